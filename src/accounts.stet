@@ -1,14 +1,20 @@
-// Logging in and out. Nobody can sign up by themselves.
-import server/http { Anyone, NoLimit, Request, Response, SignedIn }
+// The editor adds and dismisses reporters. Nobody can sign up by themselves.
+import json { Json }
+import server/http { Anyone, NoLimit, Request, Response, SignedIn, Staff }
 import server/members
 import server/verbs { Verbs }
-import ./state { database }
+import ./state { database, editor_role }
 
 pub fn add_routes(edit router: http.Router<Text>) {
   router.write("POST /logout", log_out)
+  router.read("GET /reporters", list_reporters)
+  router.write("DELETE /reporters/:id", dismiss_reporter)
 
   // Hashing a password needs a longer time limit.
-  router.with(members.slow, group => { group.write("POST /login", log_in) })
+  router.with(members.slow, group => {
+    group.write("POST /login", log_in)
+    group.write("POST /reporters", add_reporter)
+  })
 }
 
 // server/members limits guessing itself.
@@ -18,4 +24,35 @@ fn log_in(_: Anyone<NoLimit>, request: Request) -> Response {
 
 fn log_out(caller: SignedIn<Text>, request: Request) -> Response {
   members.log_out(request, caller, database)
+}
+
+data NewReporter is Json { name: Text, password: Text }
+data ReporterView is Json { id: Text, name: Text, dismissed: Bool = false }
+data ReporterList is Json { reporters: List<ReporterView> }
+
+fn add_reporter(editor: Staff<Text>, request: Request, form: NewReporter) -> Response {
+  password = members.hash_password(form.password, database)
+  database.write(request, editor, (_, tx) => {
+    member = members.add_account(edit tx, form.name, password, database)
+    http.json_of(201, ReporterView { id: member.id, name: member.name })
+  })
+}
+
+fn list_reporters(_: Staff<Text>) -> ReporterList {
+  reporters = database.members().list().items.filter(member => member.role < editor_role)
+  ReporterList {
+    reporters: reporters.map(it => ReporterView {
+      id: it.id,
+      name: it.name,
+      dismissed: it.disabled,
+    }),
+  }
+}
+
+// The account is disabled and not removed, so that the desk can still see who reported a figure.
+fn dismiss_reporter(editor: Staff<Text>, request: Request, id: Str) -> Response {
+  database.write(request, editor, (_, tx) => {
+    members.disable(edit tx, id, members.as_staff(editor), database)
+    http.empty(204)
+  })
 }

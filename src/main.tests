@@ -1,5 +1,7 @@
 // These tests run the real server on a simulated network, disk and clock.
 import json
+import server/access_test { Customer }
+import server/request_search
 import server/scenarios { Reply, TestClient, anonymous, as_user, kill, start }
 
 const editor_settings: List<Text> = ["EDITOR_NAME=eve", "EDITOR_PASSWORD=eve password"]
@@ -37,4 +39,68 @@ test "a precinct needs a plain id and a maximum in range" with scenarios {
     for bad in [-1, 0, 10_000_001] { expect put_precinct(eve, "north", bad).status() == 400 }
     expect put_precinct(eve, "north", 10_000_000).status() == 201
   })
+}
+
+fn add_reporter(editor: TestClient, name: Str) -> Reply {
+  editor.post(
+    "/reporters",
+    json.object().put("name", name).put("password", "{name} password").finish(),
+  )
+}
+
+fn hire(editor: TestClient, name: Str) -> TestClient {
+  expect add_reporter(editor, name).status() == 201
+  log_in(name)
+}
+
+test "only the editor adds reporters and precincts" with scenarios {
+  with_server(() => {
+    eve = log_in("eve")
+    ann = hire(eve, "ann")
+    expect add_reporter(eve, "Ann").status() == 409
+    expect add_reporter(ann, "bo").status() == 403
+    expect put_precinct(ann, "north", 100).status() == 403
+  })
+}
+
+test "a dismissed reporter is shut out" with scenarios {
+  with_server(() => {
+    eve = log_in("eve")
+    ann = hire(eve, "ann")
+    id = eve.get("/reporters").text_at("reporters.0.id")
+    expect eve.delete("/reporters/nobody").status() == 404
+    expect eve.delete("/reporters/{id}").status() == 204
+    expect ann.post("/logout", "").status() == 401
+    expect anonymous().post("/login", "name=ann&password=ann+password", :form).status() == 403
+    expect eve.get("/reporters").json_at("reporters.0.dismissed") == "true"
+  })
+}
+
+const editor_only = "PUT /precincts/:id"
+
+// The next two tests find each route by themselves, and start from the requests that this sends.
+fn set_up_newsroom(name: Str) -> Customer {
+  editor = log_in("eve")
+  reporter = hire(editor, name)
+  spare_id = add_reporter(editor, "{name}-spare").text_at("id")
+  spare = log_in("{name}-spare")
+  _ = editor.delete("/reporters/{spare_id}")
+  _ = put_precinct(editor, "{name}-north", 100)
+  Customer {
+    people: [editor, reporter],
+    refused: [
+      (reporter, editor_only),
+      (reporter, "GET POST DELETE /reporters/*"),
+      (spare, "/* except /login /healthz"),
+    ],
+  }
+}
+
+test "strangers see nothing, and reporters can't use the editor's routes" with scenarios {
+  set_time_limit(5m)
+  access_test.run(with_server, set_up_newsroom, [:shared("/*")])
+}
+
+test "no sequence of requests breaks a rule" (seed: request_search.Seed) with scenarios {
+  request_search.run(with_server, seed, set_up_newsroom)
 }
