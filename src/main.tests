@@ -76,7 +76,43 @@ test "a dismissed reporter is shut out" with scenarios {
   })
 }
 
-const editor_only = "PUT /precincts/:id"
+// Enters a race between Ada and Ben, unless it's given other candidates.
+fn put_race(
+  editor: TestClient,
+  id: Str,
+  precincts: List<Text>,
+  candidates: List<Text> = ["Ada", "Ben"],
+) -> Reply {
+  race = json.object().put("name", id).put("candidates", candidates).put("precincts", precincts)
+  editor.put("/races/{id}", race.finish())
+}
+
+test "a race has two candidates or more, and known precincts, each listed once" with scenarios {
+  with_server(() => {
+    eve = log_in("eve")
+    _ = put_precinct(eve, "north", 100)
+    expect put_race(eve, "mayor", ["north"], ["Ada"]).text_at("field") == "candidates"
+    expect put_race(eve, "mayor", ["north"], ["Ada", " ada"]).text_at("error") == "repeated"
+    expect put_race(eve, "mayor", ["north", "north"]).text_at("error") == "repeated"
+    expect put_race(eve, "mayor", []).text_at("error") == "no_precincts"
+    expect put_race(eve, "mayor", ["north", "south"]).text_at("field") == "precincts.south"
+    expect put_race(eve, "mayor", ["north"]).status() == 201
+    expect put_race(eve, "mayor", ["north"], ["Ada", "Ben", "Cy"]).status() == 200
+  })
+}
+
+test "a precinct can be deleted once it's in no race" with scenarios {
+  with_server(() => {
+    eve = log_in("eve")
+    _ = put_precinct(eve, "north", 100)
+    _ = put_race(eve, "mayor", ["north"])
+    expect eve.delete("/precincts/north").text_at("error") == "in_a_race"
+    for path in ["/races/mayor", "/precincts/north"] {
+      expect eve.delete(path).status() == 204
+      expect eve.delete(path).status() == 404
+    }
+  })
+}
 
 // The next two tests find each route by themselves, and start from the requests that this sends.
 fn set_up_newsroom(name: Str) -> Customer {
@@ -85,11 +121,14 @@ fn set_up_newsroom(name: Str) -> Customer {
   spare_id = add_reporter(editor, "{name}-spare").text_at("id")
   spare = log_in("{name}-spare")
   _ = editor.delete("/reporters/{spare_id}")
-  _ = put_precinct(editor, "{name}-north", 100)
+  (north, south) = ("{name}-north", "{name}-south")
+  for id in [north, south, "{name}-unused"] { _ = put_precinct(editor, id, 100) }
+  _ = put_race(editor, "{name}-mayor", [north, south])
   Customer {
     people: [editor, reporter],
     refused: [
-      (reporter, editor_only),
+      (reporter, "PUT DELETE /precincts/:id"),
+      (reporter, "PUT DELETE /races/*"),
       (reporter, "GET POST DELETE /reporters/*"),
       (spare, "/* except /login /healthz"),
     ],

@@ -1,12 +1,16 @@
 // The routes by which the editor describes the election.
 import error
 import json { Json }
+import unicode
 import server/http { Request, Response, Staff }
 import server/verbs { Verbs }
-import ./state { Ballots, database, Id, Name, Precinct }
+import ./state { Ballots, Candidates, database, Id, Name, Precinct, Race }
 
 pub fn add_routes(edit router: http.Router<Text>) {
   router.write("PUT /precincts/:id", put_precinct)
+  router.write("DELETE /precincts/:id", delete_precinct)
+  router.write("PUT /races/:id", put_race)
+  router.write("DELETE /races/:id", delete_race)
 }
 
 data PrecinctForm is Json { name: Name, max_ballots: Ballots }
@@ -17,6 +21,58 @@ fn put_precinct(editor: Staff<Text>, request: Request, id: Str, form: PrecinctFo
     status: u16 = if state.precincts.has(id) { 200 } else { 201 }
     state.precincts.put(id, Precinct { name: form.name, max_ballots: form.max_ballots })
     http.json_of(status, form)
+  })
+}
+
+fn delete_precinct(editor: Staff<Text>, request: Request, id: Str) -> Response {
+  database.write(request, editor, (state, _) => {
+    if not state.precincts.has(id) { fail error.not_found() }
+    if not state.races_in(id).is_empty() {
+      fail error.conflict("Take the precinct out of its races first.", code: "in_a_race")
+    }
+
+    state.precincts.remove(id)
+    http.empty(204)
+  })
+}
+
+data RaceForm is Json { name: Name, candidates: Candidates, precincts: List<Id> }
+
+fn put_race(editor: Staff<Text>, request: Request, id: Str, form: RaceForm) -> Response {
+  check_id(id)
+  race = form.to_race()
+  database.write(request, editor, (state, _) => {
+    for precinct_id in form.precincts {
+      if not state.precincts.has(precinct_id) {
+        unknown = error.bad_request("There's no such precinct.", code: "unknown_precinct")
+        fail error.with_field(unknown, "precincts.{precinct_id}")
+      }
+    }
+
+    status: u16 = if state.races.has(id) { 200 } else { 201 }
+    state.races.put(id, race)
+    http.json_of(status, form)
+  })
+}
+
+fn RaceForm.to_race(self) -> Race {
+  names = Set.of(@candidates.map(name => unicode.name_key(name)))
+  error.check(names.size == @candidates.size, "A candidate is listed twice.", code: "repeated")
+
+  var precincts = Set<Text>()
+  for id in @precincts {
+    error.check(precincts.add(id), "A precinct is listed twice.", code: "repeated")
+  }
+
+  error.check(not precincts.is_empty(), "A race needs a precinct.", code: "no_precincts")
+  Race { name: @name, candidates: @candidates, precincts }
+}
+
+fn delete_race(editor: Staff<Text>, request: Request, id: Str) -> Response {
+  database.write(request, editor, (state, _) => {
+    if not state.races.has(id) { fail error.not_found() }
+    state.races.remove(id)
+    http.empty(204)
   })
 }
 

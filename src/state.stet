@@ -5,6 +5,7 @@ import server/store
 pub const editor_role = 1
 
 pub const max_precincts = 1_000
+pub const max_races = 100
 
 // The editor chooses each id, such as "ward-3", so that it's easy to read out over the phone.
 pub type Id = Text where is_id(it), "must be 1 to 40 lower-case letters, digits or hyphens"
@@ -18,25 +19,63 @@ pub type Ballots = Int where 1 <= it <= 10_000_000
 
 pub data Precinct { name: Name, max_ballots: Ballots }
 
-pub type State { pub precincts: store.Table<Text, Precinct> = store.Table() }
+pub type Candidates = List<Name> where 2 <= it.size <= 30, "must have 2 to 30 names"
+
+// A race for one seat, in which a ballot is a vote for at most one candidate. Its precincts are a
+// set, so that none can be counted twice.
+pub data Race { name: Name, candidates: Candidates, precincts: Set<Text> }
+
+pub type State {
+  pub precincts: store.Table<Text, Precinct> = store.Table(),
+  pub races: store.Table<Text, Race> = store.Table(),
+}
+
 pub State is store.Tables
 
 pub const database = saved_state.Database<State>.new()
+
+// Returns the races on a precinct's ballot.
+pub fn State.races_in(self, precinct_id: Str) -> List<Text> {
+  var ids = List<Text>()
+  for row in @races.all() {
+    if row.value().precincts.has(precinct_id) { ids.push(row.key()) }
+  }
+
+  ids
+}
 
 pub State is saved_state.Stored {
   keeps_members = true
 
   fn rules(before: State, after: State, edit tx: Tx) {
-    State { precincts } = after  // A new table won't compile until it's listed here.
+    State { precincts, races } = after  // A new table won't compile until it's listed here.
 
     is_editor = tx.role >= editor_role
     only_editor = precincts.all_changes(before.precincts, (_, _, _) => is_editor)
-    tx.guard_rule("only the editor changes precincts", only_editor)
+      and races.all_changes(before.races, (_, _, _) => is_editor)
+    tx.guard_rule("only the editor changes precincts and races", only_editor)
+
+    precincts_exist = races.all_new_values(
+      before.races,
+      race => race.precincts,
+      ids => ids.all(id => precincts.has(id)),
+    )
+      and precincts.all_changes(before.precincts, (id, _, kept) => {
+        kept is not none or after.races_in(id).is_empty()
+      })
+
+    tx.guard_rule("a race's precincts exist", precincts_exist)
 
     tx.guard_rule(
       "there are at most 1,000 precincts",
       precincts.size() <= max_precincts,
       message: "There can be at most 1,000 precincts.",
+    )
+
+    tx.guard_rule(
+      "there are at most 100 races",
+      races.size() <= max_races,
+      message: "There can be at most 100 races.",
     )
   }
 }

@@ -3,9 +3,14 @@
 
 const north = Precinct { name: "North", max_ballots: 100 }
 
+fn race_in(precinct_id: Str) -> Race {
+  Race { name: "Mayor", candidates: ["Ada", "Ben"], precincts: Set.of([copy precinct_id]) }
+}
+
 fn sample_state() -> State {
   var state = State {}
   state.precincts.put("north", north)
+  state.races.put("mayor", race_in("north"))
   state
 }
 
@@ -19,10 +24,22 @@ fn is_allowed(user_id: Str, make_edit: fn(edit State)) -> Bool {
   tx.broken_rule is none
 }
 
-test "only the editor changes precincts" {
+test "only the editor changes precincts and races" {
   expect is_allowed("editor", state => state.precincts.put("south", north))
   expect not is_allowed("ann", state => state.precincts.put("south", north))
-  expect not is_allowed("ann", state => state.precincts.remove("north"))
+  expect not is_allowed("ann", state => state.races.remove("mayor"))
+  expect is_allowed("editor", state => state.races.remove("mayor"))
+}
+
+test "a race's precincts exist" {
+  expect not is_allowed("editor", state => state.races.put("judge", race_in("south")))
+  expect not is_allowed("editor", state => state.precincts.remove("north"))
+}
+
+test "there are at most 100 races" {
+  race = race_in("north")
+  expect is_allowed("editor", state => for i in 0..99 { state.races.put("{i}", race) })
+  expect not is_allowed("editor", state => for i in 0..100 { state.races.put("{i}", race) })
 }
 
 test "there are at most 1,000 precincts" {
