@@ -1,7 +1,7 @@
 // The editor adds and dismisses reporters. Nobody can sign up by themselves.
 import json { Json }
 import server/http { Anyone, NoLimit, Request, Response, SignedIn, Staff }
-import server/members
+import server/members { Members }
 import server/verbs { Verbs }
 import ./state { database, editor_role }
 
@@ -51,8 +51,19 @@ fn list_reporters(_: Staff<Text>) -> ReporterList {
 
 // The account is disabled and not removed, so that the desk can still see who reported a figure.
 fn dismiss_reporter(editor: Staff<Text>, request: Request, id: Str) -> Response {
-  database.write(request, editor, (_, tx) => {
+  database.write(request, editor, (state, tx) => {
     members.disable(edit tx, id, members.as_staff(editor), database)
+    for precinct_id in state.claims.all().keys() {
+      if state.claims.get(precinct_id) is some(current) and current.reporter == id {
+        state.claims.remove(precinct_id)
+      }
+    }
+
     http.empty(204)
   })
+}
+
+pub fn name_of(people: Members, id: Str) -> Text {
+  member = people.get(id) else panic("accounts are never removed")
+  member.name
 }

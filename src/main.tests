@@ -1,8 +1,9 @@
 // These tests run the real server on a simulated network, disk and clock.
 import json
+import tasks
 import server/access_test { Customer }
 import server/request_search
-import server/scenarios { Reply, TestClient, anonymous, as_user, kill, start }
+import server/scenarios { Reply, TestClient, anonymous, as_user, kill, start, wait }
 
 const editor_settings: List<Text> = ["EDITOR_NAME=eve", "EDITOR_PASSWORD=eve password"]
 
@@ -114,6 +115,61 @@ test "a precinct can be deleted once it's in no race" with scenarios {
   })
 }
 
+data Newsroom { eve: TestClient, ann: TestClient, bo: TestClient }
+
+// Starts a night with two reporters, and a race for mayor in three precincts.
+fn with_newsroom(scene: fn(Newsroom)) {
+  with_server(() => {
+    eve = log_in("eve")
+    _ = put_precinct(eve, "north", 1_000)
+    _ = put_precinct(eve, "south", 300)
+    _ = put_precinct(eve, "west", 100)
+    expect put_race(eve, "mayor", ["north", "south", "west"]).status() == 201
+    scene(Newsroom { eve, ann: hire(eve, "ann"), bo: hire(eve, "bo") })
+  })
+}
+
+fn claim_precinct(client: TestClient, id: Str) -> Reply { client.post("/precincts/{id}/claim", "") }
+
+test "a claim keeps others out for 30 minutes from when it was last made" with scenarios {
+  with_newsroom((Newsroom { ann, bo, .. }) => {
+    expect claim_precinct(ann, "nowhere").status() == 404
+    expect claim_precinct(ann, "north").text_at("reporter") == "ann"
+    wait(20m)
+    expect claim_precinct(ann, "north").status() == 200
+    wait(29m)
+    expect claim_precinct(bo, "north").status() == 409
+    wait(1m)
+    expect claim_precinct(bo, "north").text_at("reporter") == "bo"
+  })
+}
+
+test "a claim ends when its holder or the editor releases it, or its holder is dismissed"
+    with scenarios {
+  with_newsroom((Newsroom { eve, ann, bo }) => {
+    for releaser in [ann, eve] {
+      expect claim_precinct(ann, "north").status() == 200
+      expect bo.delete("/precincts/north/claim").status() == 403
+      expect releaser.delete("/precincts/north/claim").status() == 204
+      expect releaser.delete("/precincts/north/claim").status() == 404
+    }
+
+    _ = claim_precinct(ann, "north")
+    _ = claim_precinct(bo, "south")
+    _ = eve.delete("/reporters/{eve.get("/reporters").text_at("reporters.0.id")}")
+    expect claim_precinct(eve, "north").status() == 200
+    expect claim_precinct(eve, "south").status() == 409
+  })
+}
+
+test "of two reporters who claim a precinct at once, one gets it" with scenarios {
+  with_newsroom((Newsroom { ann, bo, .. }) => {
+    statuses =
+      simulate(only: [], () => tasks.map([ann, bo], it => claim_precinct(it, "north").status()))
+    expect statuses.sorted() == [200, 409]
+  })
+}
+
 // The next two tests find each route by themselves, and start from the requests that this sends.
 fn set_up_newsroom(name: Str) -> Customer {
   editor = log_in("eve")
@@ -124,6 +180,7 @@ fn set_up_newsroom(name: Str) -> Customer {
   (north, south) = ("{name}-north", "{name}-south")
   for id in [north, south, "{name}-unused"] { _ = put_precinct(editor, id, 100) }
   _ = put_race(editor, "{name}-mayor", [north, south])
+  _ = claim_precinct(reporter, south)
   Customer {
     people: [editor, reporter],
     refused: [

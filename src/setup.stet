@@ -32,6 +32,7 @@ fn delete_precinct(editor: Staff<Text>, request: Request, id: Str) -> Response {
     }
 
     state.precincts.remove(id)
+    state.claims.remove(id)
     http.empty(204)
   })
 }

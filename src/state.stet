@@ -25,9 +25,13 @@ pub type Candidates = List<Name> where 2 <= it.size <= 30, "must have 2 to 30 na
 // set, so that none can be counted twice.
 pub data Race { name: Name, candidates: Candidates, precincts: Set<Text> }
 
+// A claim that has expired stays in its table until someone else takes the precinct.
+pub data Claim { reporter: Text, expires: Moment }
+
 pub type State {
   pub precincts: store.Table<Text, Precinct> = store.Table(),
   pub races: store.Table<Text, Race> = store.Table(),
+  pub claims: store.Table<Text, Claim> = store.Table(),  // by precinct
 }
 
 pub State is store.Tables
@@ -44,11 +48,16 @@ pub fn State.races_in(self, precinct_id: Str) -> List<Text> {
   ids
 }
 
+pub fn State.live_claim(self, precinct_id: Str, now: Moment) -> Claim? {
+  current = try @claims.get(precinct_id)
+  if now < current.expires { current } else { none }
+}
+
 pub State is saved_state.Stored {
   keeps_members = true
 
   fn rules(before: State, after: State, edit tx: Tx) {
-    State { precincts, races } = after  // A new table won't compile until it's listed here.
+    State { precincts, races, claims } = after  // A new table won't compile until it's listed here.
 
     is_editor = tx.role >= editor_role
     only_editor = precincts.all_changes(before.precincts, (_, _, _) => is_editor)
@@ -65,6 +74,23 @@ pub State is saved_state.Stored {
       })
 
     tx.guard_rule("a race's precincts exist", precincts_exist)
+
+    nobody_displaced = claims.all_changes(before.claims, (_, earlier, later) => {
+      match (earlier, later) {
+        (some(was), some(now)) => now.reporter == was.reporter or was.expires <= tx.now
+        else => true
+      }
+    })
+
+    kept_nobody_displaced = tx.keeps_rule("a live claim is never taken over", nobody_displaced)
+    proved require kept_nobody_displaced
+
+    own_claims = claims.all_new_values(before.claims, it => it.reporter, id => id == tx.user_id)
+      and claims.all_old_rows(before.claims, was => {
+        was.reporter == tx.user_id or was.expires <= tx.now or is_editor
+      })
+
+    tx.guard_rule("reporters make and end only their own claims", own_claims)
 
     tx.guard_rule(
       "there are at most 1,000 precincts",

@@ -7,10 +7,13 @@ fn race_in(precinct_id: Str) -> Race {
   Race { name: "Mayor", candidates: ["Ada", "Ben"], precincts: Set.of([copy precinct_id]) }
 }
 
+fn claim_by(reporter: Str) -> Claim { Claim { reporter, expires: Moment.epoch() + 30m } }
+
 fn sample_state() -> State {
   var state = State {}
   state.precincts.put("north", north)
   state.races.put("mayor", race_in("north"))
+  state.claims.put("north", claim_by("ann"))
   state
 }
 
@@ -45,4 +48,17 @@ test "there are at most 100 races" {
 test "there are at most 1,000 precincts" {
   expect is_allowed("editor", state => for i in 0..999 { state.precincts.put("{i}", north) })
   expect not is_allowed("editor", state => for i in 0..1_000 { state.precincts.put("{i}", north) })
+}
+
+test "a live claim is never taken over" {
+  for id in ["bo", "editor"] {
+    expect not is_allowed(id, state => state.claims.put("north", claim_by(id)))
+  }
+}
+
+test "reporters make and end only their own claims" {
+  expect is_allowed("bo", state => state.claims.put("south", claim_by("bo")))
+  expect not is_allowed("bo", state => state.claims.put("south", claim_by("ann")))
+  expect not is_allowed("bo", state => state.claims.remove("north"))
+  for id in ["ann", "editor"] { expect is_allowed(id, state => state.claims.remove("north")) }
 }

@@ -1,0 +1,53 @@
+// A reporter claims a precinct, so that nobody else is sent there.
+import error
+import json { Json }
+import server/http { Request, Response, SignedIn }
+import server/members { Members }
+import server/saved_state { Tx }
+import server/verbs { Verbs }
+import ./accounts
+import ./state { Claim, database, editor_role, State }
+
+const claim_lifetime = 30m
+
+pub fn add_routes(edit router: http.Router<Text>) {
+  router.write("POST /precincts/:id/claim", claim_precinct)
+  router.write("DELETE /precincts/:id/claim", release_precinct)
+}
+
+pub data ClaimView is Json { reporter: Text, expires: Moment }
+
+// Returns none if the precinct is free.
+pub fn view(state: State, people: Members, precinct_id: Str, now: Moment) -> ClaimView? {
+  current = try state.live_claim(precinct_id, now)
+  ClaimView { reporter: accounts.name_of(people, current.reporter), expires: current.expires }
+}
+
+// Gives the precinct to the caller, or gives them more time if they already have it.
+pub fn grant(edit state: State, tx: Tx, precinct_id: Str) {
+  if state.live_claim(precinct_id, tx.now) is some(current) and current.reporter != tx.user_id {
+    fail error.conflict("Someone else has claimed this precinct.", code: "claimed")
+  }
+
+  state.claims.put(precinct_id, Claim { reporter: tx.user_id, expires: tx.now + claim_lifetime })
+}
+
+fn claim_precinct(caller: SignedIn<Text>, request: Request, id: Str) -> Response {
+  database.write(request, caller, (state, tx) => {
+    if not state.precincts.has(id) { fail error.not_found() }
+    grant(edit state, tx, id)
+    http.json_of(200, view(state, tx.members, id, tx.now) else panic("a new claim is live"))
+  })
+}
+
+fn release_precinct(caller: SignedIn<Text>, request: Request, id: Str) -> Response {
+  database.write(request, caller, (state, tx) => {
+    current = error.found(state.live_claim(id, tx.now))
+    if current.reporter != tx.user_id and tx.role < editor_role {
+      fail error.forbidden("Someone else has claimed this precinct.", code: "claimed")
+    }
+
+    state.claims.remove(id)
+    http.empty(204)
+  })
+}
