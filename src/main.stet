@@ -11,6 +11,7 @@ import server/members
 import server/saved_state
 import ./accounts
 import ./claims
+import ./reports
 import ./setup
 import ./state { database, editor_role }
 
@@ -18,6 +19,7 @@ fn add_routes(edit router: http.Router<Text>) {
   accounts.add_routes(edit router)
   setup.add_routes(edit router)
   claims.add_routes(edit router)
+  reports.add_routes(edit router)
   router.health("/healthz", () => true)
 }
 

@@ -170,6 +170,73 @@ test "of two reporters who claim a precinct at once, one gets it" with scenarios
   })
 }
 
+fn counts_json(race: Str, ada: Int, ben: Int) -> Text {
+  votes = json.object().put("Ada", ada).put("Ben", ben)
+  json.object().object("counts", json.object().object(race, votes)).finish()
+}
+
+fn send_counts(client: TestClient, id: Str, ada: Int, ben: Int) -> Reply {
+  client.post("/precincts/{id}/reports", counts_json("mayor", ada, ben))
+}
+
+// Claims a precinct, reports its counts for mayor, and returns their status.
+fn report(client: TestClient, id: Str, ada: Int, ben: Int) -> Text {
+  expect claim_precinct(client, id).status() == 200
+  send_counts(client, id, ada, ben).text_at("statuses.mayor")
+}
+
+test "a report takes a claim, unless it's the editor's or corrects one's own" with scenarios {
+  with_newsroom((Newsroom { eve, ann, bo }) => {
+    expect send_counts(ann, "north", 5, 3).text_at("error") == "not_claimed"
+    expect report(ann, "north", 5, 3) == "unconfirmed"
+
+    // Ann's claim ended with her report, and neither of these reports ends Bo's.
+    expect claim_precinct(bo, "north").status() == 200
+    expect send_counts(ann, "north", 6, 3).text_at("statuses.mayor") == "unconfirmed"
+    expect send_counts(eve, "north", 6, 3).text_at("statuses.mayor") == "confirmed"
+    expect claim_precinct(ann, "north").status() == 409
+  })
+}
+
+test "a late report is taken, unless someone else has been sent" with scenarios {
+  with_newsroom((Newsroom { ann, bo, .. }) => {
+    for id in ["north", "south"] { _ = claim_precinct(ann, id) }
+    wait(1h)
+    _ = claim_precinct(bo, "south")
+    expect send_counts(ann, "north", 5, 3).status() == 200
+    expect send_counts(ann, "south", 5, 3).status() == 409
+  })
+}
+
+test "a report with any bad part saves nothing" with scenarios {
+  with_newsroom((Newsroom { eve, ann, .. }) => {
+    _ = put_race(eve, "judge", ["south"])
+    for counts in [
+      `{}`,
+      `{"mayor":{"Ada":5}}`,
+      `{"mayor":{"Ada":5,"Ben":-1}}`,
+      `{"mayor":{"Ada":5,"Ben":1000000001}}`,
+      `{"mayor":{"Ada":5,"Ben":3,"Cy":1}}`,
+      `{"mayor":{"Ada":9,"Ada":5,"Ben":3}}`,
+      `{"mayor":{"Ada":5,"Ben":3},"judge":{"Ada":5,"Ben":3}}`,
+    ] {
+      expect eve.post("/precincts/north/reports", "\{\"counts\":{counts}}").status() == 400
+    }
+
+    expect report(ann, "north", 5, 3) == "unconfirmed"
+  })
+}
+
+test "a race can't change in a way that would misplace reported counts" with scenarios {
+  with_newsroom((Newsroom { eve, ann, .. }) => {
+    _ = report(ann, "north", 5, 3)
+    expect put_race(eve, "mayor", ["north"], ["Ben", "Ada"]).text_at("error") == "has_figures"
+    expect put_race(eve, "mayor", ["south"]).text_at("error") == "has_figures"
+    expect eve.delete("/races/mayor").text_at("error") == "has_figures"
+    expect put_race(eve, "mayor", ["north", "south"]).status() == 200
+  })
+}
+
 // The next two tests find each route by themselves, and start from the requests that this sends.
 fn set_up_newsroom(name: Str) -> Customer {
   editor = log_in("eve")
@@ -180,7 +247,17 @@ fn set_up_newsroom(name: Str) -> Customer {
   (north, south) = ("{name}-north", "{name}-south")
   for id in [north, south, "{name}-unused"] { _ = put_precinct(editor, id, 100) }
   _ = put_race(editor, "{name}-mayor", [north, south])
-  _ = claim_precinct(reporter, south)
+  _ = put_race(editor, "{name}-judge", [south])
+  for id in [north, south] { _ = claim_precinct(reporter, id) }
+  votes = json.object().put("Ada", 60).put("Ben", 30)
+  both_races = json.object().object("{name}-mayor", votes).object("{name}-judge", votes)
+  for client in [reporter, editor] {
+    _ = client.post(
+      "/precincts/{south}/reports",
+      json.object().object("counts", both_races).finish(),
+    )
+  }
+
   Customer {
     people: [editor, reporter],
     refused: [

@@ -4,7 +4,8 @@ import json { Json }
 import unicode
 import server/http { Request, Response, Staff }
 import server/verbs { Verbs }
-import ./state { Ballots, Candidates, database, Id, Name, Precinct, Race }
+import ./figures { Ballots }
+import ./state { Candidates, database, Id, Name, Precinct, Race }
 
 pub fn add_routes(edit router: http.Router<Text>) {
   router.write("PUT /precincts/:id", put_precinct)
@@ -50,6 +51,10 @@ fn put_race(editor: Staff<Text>, request: Request, id: Str, form: RaceForm) -> R
       }
     }
 
+    if state.races.get(id) is some(earlier) and not state.figures_allow(id, earlier, race) {
+      fail has_figures()
+    }
+
     status: u16 = if state.races.has(id) { 200 } else { 201 }
     state.races.put(id, race)
     http.json_of(status, form)
@@ -71,10 +76,14 @@ fn RaceForm.to_race(self) -> Race {
 
 fn delete_race(editor: Staff<Text>, request: Request, id: Str) -> Response {
   database.write(request, editor, (state, _) => {
-    if not state.races.has(id) { fail error.not_found() }
+    if not state.figures_allow(id, error.found(state.races.get(id)), none) { fail has_figures() }
     state.races.remove(id)
     http.empty(204)
   })
+}
+
+fn has_figures() -> error.Error {
+  error.conflict("That would lose or misplace counts that were reported.", code: "has_figures")
 }
 
 fn check_id(id: Str) {

@@ -1,6 +1,7 @@
 // The stored data of one election night, and the rules that every change to it has to pass.
 import server/saved_state { Tx }
 import server/store
+import ./figures { Ballots, Figure, PrecinctCount }
 
 pub const editor_role = 1
 
@@ -15,7 +16,6 @@ fn is_id(text: Str) -> Bool {
 }
 
 pub type Name = Text where not it.is_blank() and it.size <= 200, "must be 1 to 200 bytes of text"
-pub type Ballots = Int where 1 <= it <= 10_000_000
 
 pub data Precinct { name: Name, max_ballots: Ballots }
 
@@ -32,6 +32,10 @@ pub type State {
   pub precincts: store.Table<Text, Precinct> = store.Table(),
   pub races: store.Table<Text, Race> = store.Table(),
   pub claims: store.Table<Text, Claim> = store.Table(),  // by precinct
+
+  // By race and precinct. Only the latest figure is kept, and no total is stored, so there's
+  // nothing that a correction could miss.
+  pub figures: store.Table<(Text, Text), Figure> = store.Table(),
 }
 
 pub State is store.Tables
@@ -48,16 +52,43 @@ pub fn State.races_in(self, precinct_id: Str) -> List<Text> {
   ids
 }
 
+// The precinct has to exist, as those of a race do.
+pub fn State.count(self, race_id: Str, precinct_id: Str) -> PrecinctCount {
+  precinct = @precincts.get(precinct_id) else panic("the precinct doesn't exist")
+  PrecinctCount { max_ballots: precinct.max_ballots, figure: @figures.get((race_id, precinct_id)) }
+}
+
+// Returns whether a race could be replaced, or deleted if `later` is none, without leaving a figure
+// behind or giving its votes to other candidates.
+pub fn State.figures_allow(self, race_id: Str, earlier: Race, later: Race?) -> Bool {
+  @figures.all().under(race_id).keys().all(((_, precinct_id)) => {
+    later is some(race)
+      and race.candidates == earlier.candidates
+      and race.precincts.has(precinct_id)
+  })
+}
+
 pub fn State.live_claim(self, precinct_id: Str, now: Moment) -> Claim? {
   current = try @claims.get(precinct_id)
   if now < current.expires { current } else { none }
+}
+
+// Returns whether `user_id` can take a figure from `earlier` to `later`: by reporting it, or by
+// confirming it just as it was. A Figure's own `where` keeps its two sources apart.
+fn is_work_of(user_id: Str, earlier: Figure?, later: Figure) -> Bool {
+  second = later.confirmed_by else return later.reported_by == user_id
+  second == user_id
+    and earlier is some(was)
+    and was.counts == later.counts
+    and was.reported_by == later.reported_by
 }
 
 pub State is saved_state.Stored {
   keeps_members = true
 
   fn rules(before: State, after: State, edit tx: Tx) {
-    State { precincts, races, claims } = after  // A new table won't compile until it's listed here.
+    // A new table won't compile until it's listed here.
+    State { precincts, races, claims, figures: _ } = after
 
     is_editor = tx.role >= editor_role
     only_editor = precincts.all_changes(before.precincts, (_, _, _) => is_editor)
@@ -91,6 +122,24 @@ pub State is saved_state.Stored {
       })
 
     tx.guard_rule("reporters make and end only their own claims", own_claims)
+
+    figures_fit = after.figures.all_changes(before.figures, ((race_id, precinct_id), _, later) => {
+      figure = later else return true
+      races.get(race_id) is some(race)
+        and race.precincts.has(precinct_id)
+        and figure.counts.size == race.candidates.size
+    })
+      and races.all_changes(before.races, (id, earlier, later) => {
+        after.figures_allow(id, earlier else return true, later)
+      })
+
+    tx.guard_rule("a figure fits its race", figures_fit)
+
+    honestly_sourced = after.figures.all_changes(before.figures, (_, earlier, later) => {
+      is_work_of(tx.user_id, earlier, later else return is_editor)
+    })
+
+    tx.guard_rule("a figure is confirmed only by a second person's own report", honestly_sourced)
 
     tx.guard_rule(
       "there are at most 1,000 precincts",

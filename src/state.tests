@@ -14,6 +14,7 @@ fn sample_state() -> State {
   state.precincts.put("north", north)
   state.races.put("mayor", race_in("north"))
   state.claims.put("north", claim_by("ann"))
+  state.figures.put(("mayor", "north"), Figure { counts: [5, 3], reported_by: "ann" })
   state
 }
 
@@ -30,8 +31,8 @@ fn is_allowed(user_id: Str, make_edit: fn(edit State)) -> Bool {
 test "only the editor changes precincts and races" {
   expect is_allowed("editor", state => state.precincts.put("south", north))
   expect not is_allowed("ann", state => state.precincts.put("south", north))
-  expect not is_allowed("ann", state => state.races.remove("mayor"))
-  expect is_allowed("editor", state => state.races.remove("mayor"))
+  expect not is_allowed("ann", state => state.races.put("judge", race_in("north")))
+  expect is_allowed("editor", state => state.races.put("judge", race_in("north")))
 }
 
 test "a race's precincts exist" {
@@ -61,4 +62,28 @@ test "reporters make and end only their own claims" {
   expect not is_allowed("bo", state => state.claims.put("south", claim_by("ann")))
   expect not is_allowed("bo", state => state.claims.remove("north"))
   for id in ["ann", "editor"] { expect is_allowed(id, state => state.claims.remove("north")) }
+}
+
+fn may_save(user_id: Str, figure: Figure, precinct_id: Str = "north") -> Bool {
+  is_allowed(user_id, state => state.figures.put(("mayor", precinct_id), figure))
+}
+
+test "a figure fits its race" {
+  expect may_save("bo", Figure { counts: [1, 2], reported_by: "bo" })
+  expect not may_save("bo", Figure { counts: [1, 2], reported_by: "bo" }, "south")
+  expect not may_save("bo", Figure { counts: [1, 2, 3], reported_by: "bo" })
+
+  swapped = Race { ..race_in("north"), candidates: ["Ben", "Ada"] }
+  expect not is_allowed("editor", state => state.races.put("mayor", swapped))
+  expect not is_allowed("editor", state => state.races.remove("mayor"))
+}
+
+test "a figure is confirmed only by a second person's own report" {
+  confirmed = Figure { counts: [5, 3], reported_by: "ann", confirmed_by: "bo" }
+  expect may_save("bo", confirmed)
+  expect not may_save("ann", confirmed)
+  expect not may_save("bo", Figure { ..confirmed, counts: [6, 3] })
+  expect not may_save("bo", Figure { ..confirmed, reported_by: "cy" })
+  expect not may_save("bo", Figure { counts: [6, 3], reported_by: "ann" })
+  expect not is_allowed("ann", state => state.figures.remove(("mayor", "north")))
 }

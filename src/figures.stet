@@ -1,0 +1,59 @@
+// A figure is one precinct's counts in one race. This says what a report does to it, and how far it
+// can be trusted.
+
+pub type Ballots = Int where 1 <= it <= 10_000_000
+
+// This goes well past any maximum, so that a count with extra digits is held and not refused.
+pub type Votes = Int where 0 <= it <= 1_000_000_000
+
+// The votes for each of a race's candidates, in the race's order.
+pub type Counts = List<Votes> where it.size <= 30
+
+pub data Figure {
+  counts: Counts,
+  reported_by: Text,
+  confirmed_by: Text? = none,
+  is_disputed: Bool = false,  // It contradicts what someone else reported.
+} where confirmed_by != some(reported_by)
+
+pub fn Figure.is_vouched_for_by(self, reporter: Str) -> Bool {
+  @reported_by == reporter or (@confirmed_by is some(second) and second == reporter)
+}
+
+// Returns the figure that stands after a report. There's no other way to confirm one than to report
+// the same counts, so a confirmation can't land on counts that changed in the meantime.
+pub fn after_report(earlier: Figure?, counts: Counts, reporter: Str) -> Figure {
+  claim result.counts == counts
+  claim (result.confirmed_by is not none)
+    == (earlier is some(was)
+      and was.counts == counts
+      and (was.confirmed_by is not none or was.reported_by != reporter))
+
+  some(was) = earlier else return Figure { counts, reported_by: reporter }
+  has_other_source = was.reported_by != reporter or was.confirmed_by is not none
+  if was.counts != counts {
+    return Figure {
+      counts,
+      reported_by: reporter,
+      is_disputed: was.is_disputed or has_other_source,
+    }
+  }
+
+  if was.confirmed_by is none and was.reported_by != reporter {
+    return Figure { counts, reported_by: was.reported_by, confirmed_by: reporter }
+  }
+
+  was
+}
+
+// What's known of one precinct in one race.
+pub data PrecinctCount { max_ballots: Ballots, figure: Figure? }
+
+pub type Status = missing | held | unconfirmed | confirmed
+
+// A status isn't stored, so it follows any change to the precinct's maximum.
+pub fn PrecinctCount.status(self) -> Status {
+  figure = @figure else return :missing
+  if figure.counts.sum() > @max_ballots { return :held }
+  if figure.confirmed_by is none { :unconfirmed } else { :confirmed }
+}

@@ -1,0 +1,75 @@
+// Reporters return a precinct's counts. A first report, a correction and a confirmation are all the
+// same request.
+import error
+import json { Json }
+import server/http { Request, Response, SignedIn }
+import server/saved_state { Tx }
+import server/verbs { Verbs }
+import ./figures { Counts, Status, Votes }
+import ./state { database, editor_role, Race, State }
+
+pub fn add_routes(edit router: http.Router<Text>) {
+  router.write("POST /precincts/:id/reports", file_report)
+}
+
+data Report is Json { counts: Map<Text, Map<Text, Votes>> }  // by race, and then by candidate
+data Receipt is Json { statuses: Map<Text, Status> }         // by race
+
+fn file_report(caller: SignedIn<Text>, request: Request, id: Str, report: Report) -> Response {
+  error.check(not report.counts.is_empty(), "A report needs counts for a race.", code: "bad_counts")
+  database.write(request, caller, (state, tx) => {
+    if not state.precincts.has(id) { fail error.not_found() }
+
+    var statuses = Map<Text, Status>()
+    for race_id, by_name in report.counts {
+      counts = counts_in_order(race_on_ballot(state, race_id, id), race_id, by_name)
+      if not may_report(state, tx, race_id, id) {
+        fail error.conflict("Claim the precinct first.", code: "not_claimed")
+      }
+
+      save_counts(edit state, race_id, id, counts, tx.user_id)
+      statuses[race_id] = state.count(race_id, id).status()
+    }
+
+    if is_claimant(state, tx, id) { state.claims.remove(id) }
+    http.json_of(200, Receipt { statuses })
+  })
+}
+
+fn save_counts(edit state: State, race_id: Str, precinct_id: Str, counts: Counts, reporter: Str) {
+  // The report's counts take the place of any earlier ones, and no other figure changes.
+  claim state.figures.row((race_id, precinct_id)) is some(saved) and saved.counts == counts
+  claim state.figures.differs_only_at(old state.figures, (race_id, precinct_id))
+
+  earlier = state.figures.get((race_id, precinct_id))
+  state.figures.put((race_id, precinct_id), figures.after_report(earlier, counts, reporter))
+}
+
+// A correction of one's own figure mustn't have to wait for someone else's claim.
+fn may_report(state: State, tx: Tx, race_id: Str, precinct_id: Str) -> Bool {
+  tx.role >= editor_role
+    or is_claimant(state, tx, precinct_id)
+    or (state.figures.get((race_id, precinct_id)) is some(it) and it.is_vouched_for_by(tx.user_id))
+}
+
+// An expired claim still counts here, since late counts are welcome if nobody else has been sent.
+fn is_claimant(state: State, tx: Tx, precinct_id: Str) -> Bool {
+  state.claims.get(precinct_id) is some(current) and current.reporter == tx.user_id
+}
+
+fn race_on_ballot(state: State, race_id: Str, precinct_id: Str) -> Race {
+  if state.races.get(race_id) is some(race) and race.precincts.has(precinct_id) { return race }
+  unknown = error.bad_request("That race isn't on this precinct's ballot.", code: "unknown_race")
+  fail error.with_field(unknown, "counts.{race_id}")
+}
+
+// A candidate who is left out isn't taken to have no votes, since that could hide a slip.
+fn counts_in_order(race: Race, race_id: Str, by_name: Map<Text, Votes>) -> Counts {
+  counts = race.candidates.filter_map(name => by_name.get(name))
+  if counts.size != race.candidates.size or by_name.size != counts.size {
+    wrong = error.bad_request("Give a count for each candidate, and no other.", code: "bad_counts")
+    fail error.with_field(wrong, "counts.{race_id}")
+  }
+
+  counts
+}
