@@ -1,0 +1,133 @@
+// Adds up a race, and decides whether its lead is unbeatable.
+import ./figures { PrecinctCount }
+
+// A candidate is a position in the race's list.
+pub data Standing {
+  votes: List<Int>,  // from confirmed and unconfirmed figures
+  confirmed_votes: List<Int>,
+  front_runner: Size,  // If the lead is 0, this is just the first of those who are level.
+  lead: Int,
+  confirmed_lead: Int,     // It's negative if the front-runner trails in confirmed votes.
+  uncounted_ballots: Int,  // the maximums of missing and held precincts
+  unknown_ballots: Int,    // those, and the maximums of unconfirmed precincts
+  is_unbeatable: Bool,
+}
+
+pub fn standing(candidates: Size, precincts: [PrecinctCount]) -> Standing {
+  require candidates >= 2
+  claim result.front_runner < candidates
+  claim result.votes.size == candidates and result.confirmed_votes.size == candidates
+  claim every candidate in 0..candidates {
+    result.votes[candidate] == precincts.sum(it => counted_in(it, candidate))
+      and result.confirmed_votes[candidate] == precincts.sum(it => confirmed_in(it, candidate))
+  }
+
+  claim result.unknown_ballots == precincts.sum(it => unknown_in(it))
+  claim result.lead >= 0 and is_margin(result.lead, result.votes, result.front_runner)
+  claim is_margin(result.confirmed_lead, result.confirmed_votes, result.front_runner)
+  claim result.is_unbeatable
+    == (result.lead > result.unknown_ballots and result.confirmed_lead > result.unknown_ballots)
+
+  var votes = List.filled(candidates, 0), confirmed_votes = List.filled(candidates, 0)
+  var uncounted_ballots = 0, unknown_ballots = 0
+  for done, precinct in precincts {
+    invariant votes.size == candidates and confirmed_votes.size == candidates
+    invariant every candidate in 0..candidates {
+      votes[candidate] == precincts[..done].sum(it => counted_in(it, candidate))
+        and confirmed_votes[candidate] == precincts[..done].sum(it => confirmed_in(it, candidate))
+    }
+
+    invariant unknown_ballots == precincts[..done].sum(it => unknown_in(it))
+
+    match precinct.status() {
+      :missing | :held => {
+        uncounted_ballots += precinct.max_ballots
+        unknown_ballots += precinct.max_ballots
+      }
+      :unconfirmed => {
+        add_votes(edit votes, precinct)
+        unknown_ballots += precinct.max_ballots
+      }
+      :confirmed => {
+        add_votes(edit votes, precinct)
+        add_votes(edit confirmed_votes, precinct)
+      }
+    }
+  }
+
+  front_runner = votes.find_max_by(it => it) else panic("a race has candidates")
+  lead = margin(votes, front_runner)
+  confirmed_lead = margin(confirmed_votes, front_runner)
+  Standing {
+    votes,
+    confirmed_votes,
+    front_runner,
+    lead,
+    confirmed_lead,
+    uncounted_ballots,
+    unknown_ballots,
+    is_unbeatable: min(lead, confirmed_lead) > unknown_ballots,
+  }
+}
+
+fn add_votes(edit totals: List<Int>, precinct: PrecinctCount) {
+  claim totals.size == (old totals).size
+  claim every candidate in 0..totals.size {
+    totals[candidate] == (old totals)[candidate] + reported_in(precinct, candidate)
+  }
+
+  figure = precinct.figure else panic("a counted precinct has a figure")
+  for candidate in 0..totals.size { totals[candidate] += figure.counts[candidate] }
+}
+
+// Returns how far a candidate is ahead of their nearest rival, which is negative if they're behind.
+pub fn margin(votes: [Int], candidate: Size) -> Int {
+  require votes.size >= 2 and candidate < votes.size
+  claim is_margin(result, votes, candidate)
+
+  var nearest = if candidate == 0 { 1 } else { 0 }
+  for rival in 0..votes.size {
+    if rival != candidate and votes[rival] > votes[nearest] { nearest = rival }
+  }
+
+  votes[candidate] - votes[nearest]
+}
+
+// The terms that the claims use. They look at the figures themselves, and not at `status`, so that
+// a slip there can't hide.
+
+spec fn is_margin(amount: Int, votes: [Int], candidate: Int) -> Bool {
+  0 <= candidate < votes.size
+    and (every rival in 0..votes.size {
+      rival == candidate or votes[candidate] - votes[rival] >= amount
+    })
+    and (any rival in 0..votes.size {
+      rival != candidate and votes[candidate] - votes[rival] == amount
+    })
+}
+
+spec fn is_within_maximum(precinct: PrecinctCount) -> Bool {
+  precinct.figure is some(figure) and figure.counts.sum() <= precinct.max_ballots
+}
+
+spec fn is_certain(precinct: PrecinctCount) -> Bool {
+  is_within_maximum(precinct)
+    and precinct.figure is some(figure)
+    and figure.confirmed_by is not none
+}
+
+spec fn reported_in(precinct: PrecinctCount, candidate: Int) -> Int {
+  if precinct.figure is some(figure) { figure.counts.get(candidate) else 0 } else { 0 }
+}
+
+spec fn counted_in(precinct: PrecinctCount, candidate: Int) -> Int {
+  if is_within_maximum(precinct) { reported_in(precinct, candidate) } else { 0 }
+}
+
+spec fn confirmed_in(precinct: PrecinctCount, candidate: Int) -> Int {
+  if is_certain(precinct) { reported_in(precinct, candidate) } else { 0 }
+}
+
+spec fn unknown_in(precinct: PrecinctCount) -> Int {
+  if is_certain(precinct) { 0 } else { precinct.max_ballots }
+}
