@@ -1,5 +1,5 @@
 // Adds up a race, and decides whether its lead is unbeatable.
-import ./figures { PrecinctCount }
+import ./figures { Counts, PrecinctCount }
 
 // A candidate is a position in the race's list.
 pub data Standing {
@@ -91,6 +91,62 @@ pub fn margin(votes: [Int], candidate: Size) -> Int {
   }
 
   votes[candidate] - votes[nearest]
+}
+
+// The harm that must never happen is a wrong call. So let every precinct that isn't certain end
+// with any counts that its maximum allows: whoever was marked unbeatable still beats each rival
+// outright.
+pub proof fn unbeatable_lead_wins(
+  candidates: Size,
+  precincts: [PrecinctCount],
+  finals: [Counts],
+  rival: Size,
+) {
+  require candidates >= 2 and rival < candidates
+  require could_end_as(precincts, finals)
+  claim if standing(candidates, precincts) returns race {
+    if race.is_unbeatable and rival != race.front_runner {
+      final_total(finals, race.front_runner) > final_total(finals, rival)
+    }
+  }
+
+  if standing(candidates, precincts) returns race {
+    prove race.confirmed_votes[rival] == precincts.sum(it => confirmed_in(it, rival))
+    prove race.confirmed_votes[race.front_runner]
+      == precincts.sum(it => confirmed_in(it, race.front_runner))
+    prove rival == race.front_runner
+      or race.confirmed_votes[race.front_runner] - race.confirmed_votes[rival]
+        >= race.confirmed_lead
+    final_total_is_bounded(precincts, finals, race.front_runner)
+    final_total_is_bounded(precincts, finals, rival)
+  }
+}
+
+// A candidate ends with their confirmed votes, and at most all of the unknown ballots.
+proof fn final_total_is_bounded(precincts: [PrecinctCount], finals: [Counts], candidate: Size) {
+  require could_end_as(precincts, finals)
+  claim 0
+    <= final_total(finals, candidate) - precincts.sum(it => confirmed_in(it, candidate))
+    <= precincts.sum(it => unknown_in(it))
+
+  if precincts.size > 0 {
+    last = precincts.size - 1
+    final_total_is_bounded(precincts[..last], finals[..last], candidate)
+  }
+}
+
+spec fn could_end_as(precincts: [PrecinctCount], finals: [Counts]) -> Bool {
+  finals.size == precincts.size and every i in 0..precincts.size {
+    if is_certain(precincts[i]) {
+      precincts[i].figure is some(figure) and finals[i] == figure.counts
+    } else {
+      finals[i].sum() <= precincts[i].max_ballots
+    }
+  }
+}
+
+spec fn final_total(finals: [Counts], candidate: Int) -> Int {
+  finals.sum(counts => Int(counts.get(candidate) else 0))
 }
 
 // The terms that the claims use. They look at the figures themselves, and not at `status`, so that
