@@ -11,6 +11,7 @@ import server/members
 import server/saved_state
 import ./accounts
 import ./claims
+import ./desk
 import ./reports
 import ./setup
 import ./state { database, editor_role }
@@ -20,6 +21,7 @@ fn add_routes(edit router: http.Router<Text>) {
   setup.add_routes(edit router)
   claims.add_routes(edit router)
   reports.add_routes(edit router)
+  desk.add_routes(edit router)
   router.health("/healthz", () => true)
 }
 

@@ -237,6 +237,68 @@ test "a race can't change in a way that would misplace reported counts" with sce
   })
 }
 
+// Returns the race for mayor in a line, as the desk would read it out.
+fn board(client: TestClient) -> Text {
+  race = client.get("/races/mayor")
+  (ada, ben) = (race.int_at("candidates.0.votes"), race.int_at("candidates.1.votes"))
+  mark = if race.json_at("unbeatable") == "true" { ", unbeatable" } else { "" }
+  "{ada}-{ben}, {race.int_at("unknown_ballots")} unknown{mark}"
+}
+
+test "a lead becomes unbeatable once it's confirmed, and a correction takes that back"
+    with scenarios {
+  with_newsroom((Newsroom { eve, ann, bo }) => {
+    expect eve.get("/races").json_at("races.0.leader") == "null"
+    _ = report(ann, "north", 150, 650)
+    expect board(eve) == "150-650, 1400 unknown"
+    _ = report(bo, "north", 150, 650)
+    expect board(eve) == "150-650, 400 unknown, unbeatable"
+    expect eve.get("/races").json_at("races.0")
+      == `{"id":"mayor","name":"mayor","leader":"Ben",`
+        + `"lead":500,"confirmed_lead":500,"unknown_ballots":400,"unbeatable":true,"candidates":[`
+        + `{"name":"Ada","votes":150,"confirmed_votes":150},`
+        + `{"name":"Ben","votes":650,"confirmed_votes":650}],`
+        + `"precinct_counts":{"missing":2,"held":0,"unconfirmed":0,"confirmed":1}}`
+
+    _ = send_counts(bo, "north", 510, 290)
+    expect board(eve) == "510-290, 1400 unknown"
+  })
+}
+
+test "counts above the maximum are held out until they or the maximum are corrected"
+    with scenarios {
+  with_newsroom((Newsroom { eve, ann, bo }) => {
+    expect report(ann, "west", 60, 40) == "unconfirmed"
+    expect report(ann, "west", 60, 41) == "held"
+    expect board(eve) == "0-0, 1400 unknown"
+    expect report(bo, "west", 60, 41) == "held"
+    expect board(eve) == "0-0, 1400 unknown"
+
+    _ = put_precinct(eve, "west", 101)
+    expect board(eve) == "60-41, 1300 unknown"
+    _ = put_precinct(eve, "west", 90)
+    expect eve.get("/races/mayor").text_at("precincts.west") == "held"
+    expect report(ann, "west", 6, 41) == "unconfirmed"
+    expect board(eve) == "6-41, 1390 unknown"
+  })
+}
+
+test "a precinct shows who has claimed it, and where its figures came from" with scenarios {
+  with_newsroom((Newsroom { eve, ann, bo }) => {
+    _ = put_race(eve, "judge", ["north"])
+    for reporter in [ann, bo] { _ = report(reporter, "north", 5, 3) }
+    _ = claim_precinct(ann, "north")
+    expect eve.get("/precincts").text_at("precincts.0.claimed.reporter") == "ann"
+    expect eve.get("/precincts/north").json_at("races")
+      == `{"judge":{"status":"missing"},"mayor":`
+        + `{"status":"confirmed","counts":{"Ada":5,"Ben":3},"reported_by":"ann","confirmed_by":"bo"}}`
+
+    wait(30m)
+    expect not eve.get("/precincts").contains("claimed")
+    for path in ["/precincts/east", "/races/clerk"] { expect eve.get(path).status() == 404 }
+  })
+}
+
 // The next two tests find each route by themselves, and start from the requests that this sends.
 fn set_up_newsroom(name: Str) -> Customer {
   editor = log_in("eve")

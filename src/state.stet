@@ -58,6 +58,11 @@ pub fn State.count(self, race_id: Str, precinct_id: Str) -> PrecinctCount {
   PrecinctCount { max_ballots: precinct.max_ballots, figure: @figures.get((race_id, precinct_id)) }
 }
 
+// Returns a count for each of a race's precincts, in the race's order.
+pub fn State.counts(self, race_id: Str, race: Race) -> List<PrecinctCount> {
+  race.precincts.map(precinct_id => @count(race_id, precinct_id))
+}
+
 // Returns whether a race could be replaced, or deleted if `later` is none, without leaving a figure
 // behind or giving its votes to other candidates.
 pub fn State.figures_allow(self, race_id: Str, earlier: Race, later: Race?) -> Bool {

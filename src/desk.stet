@@ -1,0 +1,133 @@
+// What the desk sees: each lead beside the ballots still unknown, and the figures behind them.
+import error
+import json { Json }
+import server/http { Request, SignedIn }
+import server/members { Members }
+import server/verbs { Verbs }
+import ./accounts
+import ./claims { ClaimView }
+import ./figures { PrecinctCount, Status, Votes }
+import ./state { database, Race, State }
+import ./tally
+
+pub fn add_routes(edit router: http.Router<Text>) {
+  router.read("GET /races", list_races)
+  router.read("GET /races/:id", show_race)
+  router.read("GET /precincts", list_precincts)
+  router.read("GET /precincts/:id", show_precinct)
+}
+
+data CandidateView { name: Text, votes: Int, confirmed_votes: Int }
+
+data RaceView {
+  id: Text,
+  name: Text,
+  leader: Text?,  // It's none in a tie.
+  lead: Int,
+  confirmed_lead: Int,
+  unknown_ballots: Int,
+  unbeatable: Bool,
+  candidates: List<CandidateView>,
+  precinct_counts: Map<Text, Int>,        // by status
+  precincts: Map<Text, Status>?? = none,  // The list of races leaves this out.
+}
+
+RaceView is Json { writes_null = true }
+data RaceList is Json { races: List<RaceView> }
+
+fn list_races(_: SignedIn<Text>, request: Request) -> RaceList {
+  database.read(request, state => {
+    RaceList {
+      races: state.races.all()
+        .to_list()
+        .map(((id, race)) => race_view(id, race, state.counts(id, race))),
+    }
+  })
+}
+
+fn show_race(_: SignedIn<Text>, request: Request, id: Str) -> RaceView {
+  database.read(request, state => {
+    race = error.found(state.races.get(id))
+    statuses = race.precincts.map(it => (it, state.count(id, it).status()))
+    RaceView {
+      ..race_view(id, race, state.counts(id, race)),
+      precincts: some(Map.of_pairs(statuses)),
+    }
+  })
+}
+
+fn race_view(id: Str, race: Race, counts: [PrecinctCount]) -> RaceView {
+  standing = tally.standing(race.candidates.size, counts)
+  statuses = counts.map(count => count.status())
+  RaceView {
+    id,
+    name: race.name,
+    leader: if standing.lead > 0 { race.candidates[standing.front_runner] } else { none },
+    lead: standing.lead,
+    confirmed_lead: standing.confirmed_lead,
+    unknown_ballots: standing.unknown_ballots,
+    unbeatable: standing.is_unbeatable,
+    candidates: List.filled_by(race.candidates.size, i => CandidateView {
+      name: race.candidates[i],
+      votes: standing.votes[i],
+      confirmed_votes: standing.confirmed_votes[i],
+    }),
+    precinct_counts: Map.of(
+      Status.all,
+      status => (copy status.name, statuses.count(it => it == status)),
+    ),
+  }
+}
+
+data FigureView {
+  status: Status,
+  counts: Map<Text, Votes>? = none,
+  reported_by: Text? = none,
+  confirmed_by: Text? = none,
+}
+
+data PrecinctView is Json {
+  id: Text,
+  name: Text,
+  max_ballots: Int,
+  claimed: ClaimView?,
+  races: Map<Text, FigureView>? = none,  // The list of precincts leaves this out.
+}
+
+data PrecinctList is Json { precincts: List<PrecinctView> }
+
+// These two read the state before the members, who then include everyone that it names.
+fn list_precincts(_: SignedIn<Text>) -> PrecinctList {
+  (state, people, now) = (database.state(), database.members(), Clock.now())
+  PrecinctList {
+    precincts: state.precincts.all().keys().map(id => precinct_view(state, people, id, now)),
+  }
+}
+
+fn show_precinct(_: SignedIn<Text>, id: Str) -> PrecinctView {
+  (state, people) = (database.state(), database.members())
+  view = precinct_view(state, people, id, Clock.now())
+  races = Map.of(state.races_in(id), race_id => (race_id, figure_view(state, people, race_id, id)))
+  PrecinctView { ..view, races }
+}
+
+fn precinct_view(state: State, people: Members, id: Str, now: Moment) -> PrecinctView {
+  precinct = error.found(state.precincts.get(id))
+  claimed = claims.view(state, people, id, now)
+  PrecinctView { id, name: precinct.name, max_ballots: precinct.max_ballots, claimed }
+}
+
+fn figure_view(state: State, people: Members, race_id: Str, precinct_id: Str) -> FigureView {
+  race = state.races.get(race_id) else panic("the race doesn't exist")
+  count = state.count(race_id, precinct_id)
+  figure = count.figure else return FigureView { status: :missing }
+  var counts = Map<Text, Votes>()
+  for i, name in race.candidates { counts[name] = figure.counts[i] }
+
+  FigureView {
+    status: count.status(),
+    counts,
+    reported_by: accounts.name_of(people, figure.reported_by),
+    confirmed_by: figure.confirmed_by.map(id => accounts.name_of(people, id)),
+  }
+}
