@@ -1,0 +1,85 @@
+// Decides whether a precinct is worth a reporter's time in one race, and how much.
+import ./figures { Ballots, Counts, Figure, PrecinctCount }
+import ./tally { Standing }
+
+pub type Reason =
+  | missing
+  // The figure is implausible.
+  | over_maximum
+  | disputed
+  | no_votes
+  | high_turnout
+  | lopsided
+  // The figure is decisive.
+  | swings_lead
+  | needed_to_call
+
+// Returns why someone should go to this precinct for this race, or none if nobody has to.
+pub fn reason_to_visit(precinct: PrecinctCount, race: Standing) -> Reason? {
+  claim match precinct.status() {
+    :missing => result == :missing
+    :held => result == :over_maximum
+    :unconfirmed => if could_be_settled(race) { result is not none }
+    :confirmed => result is none
+  }
+
+  match precinct.status() {
+    :missing => :missing
+    :held => :over_maximum
+    :confirmed => none
+    :unconfirmed => {
+      figure = precinct.figure else panic("an unconfirmed precinct has a figure")
+      why_implausible(figure, precinct.max_ballots) else why_decisive(figure, race)
+    }
+  }
+}
+
+fn why_implausible(figure: Figure, max_ballots: Ballots) -> Reason? {
+  total = figure.counts.sum()
+  if figure.is_disputed { return :disputed }
+  if total == 0 { return :no_votes }
+  if total * 100 > max_ballots * 95 { return :high_turnout }
+
+  // A handful of voters can easily all agree.
+  if total >= 50 and figure.counts.any(votes => votes * 100 > total * 90) { return :lopsided }
+  none
+}
+
+fn why_decisive(figure: Figure, race: Standing) -> Reason? {
+  if race.is_unbeatable { return none }
+  if swings_lead(figure.counts, race) { return :swings_lead }
+  if could_be_settled(race) { :needed_to_call } else { none }
+}
+
+// Returns whether, without these counts, someone would lead who doesn't now.
+fn swings_lead(counts: Counts, race: Standing) -> Bool {
+  without = List.filled_by(race.votes.size, i => race.votes[i] - counts[i])
+  first = without.find_max_by(it => it) else panic("a race has candidates")
+  tally.margin(without, first) > 0 and (first != race.front_runner or race.lead == 0)
+}
+
+// Returns whether confirming what has been reported is all that it would take to know how an open
+// race ends. That includes a tie with nothing left to count.
+fn could_be_settled(race: Standing) -> Bool {
+  not race.is_unbeatable and (race.lead > race.uncounted_ballots or race.uncounted_ballots == 0)
+}
+
+// Returns a precinct's ballots as a percentage of what it would take to overturn the lead, so that
+// at 100 it could just do so alone. It's rounded up, to keep every open race ahead of a settled
+// one.
+pub fn score(max_ballots: Ballots, race: Standing) -> Int {
+  require race.lead >= 0
+  claim result >= 0 and (result == 0) == race.is_unbeatable
+
+  if race.is_unbeatable { 0 } else { (max_ballots * 100).ceil_div(race.lead + 1) }
+}
+
+pub proof fn larger_and_closer_never_scores_less(
+  small: Ballots,
+  large: Ballots,
+  wide: Standing,
+  close: Standing,
+) {
+  require small <= large and 0 <= close.lead <= wide.lead and not close.is_unbeatable
+  claim score(small, wide) <= score(large, close)
+}

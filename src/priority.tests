@@ -1,0 +1,45 @@
+fn missing(max_ballots: Ballots) -> PrecinctCount { PrecinctCount { max_ballots, figure: none } }
+
+fn reported(max_ballots: Ballots, counts: Counts, confirmed_by: Text? = none) -> PrecinctCount {
+  PrecinctCount { max_ballots, figure: Figure { counts, reported_by: "ann", confirmed_by } }
+}
+
+// Returns the reason to visit the first of a race's precincts.
+fn first_reason(precincts: [PrecinctCount]) -> Reason? {
+  reason_to_visit(precincts[0], tally.standing(2, precincts))
+}
+
+// The same for a precinct of 100 ballots, early in a long night.
+fn early_reason(counts: Counts) -> Reason? { first_reason([reported(100, counts), missing(9_000)]) }
+
+test "a figure is implausible only past each threshold" {
+  expect early_reason([0, 0]) == :no_votes and early_reason([1, 0]) is none
+  expect early_reason([50, 46]) == :high_turnout and early_reason([50, 45]) is none
+  expect early_reason([4, 46]) == :lopsided and early_reason([5, 45]) is none
+  expect early_reason([50, 0]) == :lopsided and early_reason([49, 0]) is none
+  expect early_reason([50, 51]) == :over_maximum
+}
+
+test "a figure is decisive if someone else would lead without it" {
+  others = [reported(100, [30, 40]), missing(9_000)]
+  expect first_reason([reported(100, [41, 30])] + others) == :swings_lead
+  expect first_reason([reported(100, [40, 30])] + others) == :swings_lead
+  expect first_reason([reported(100, [39, 30])] + others) is none
+}
+
+test "a figure is decisive once only confirmations stand in the way of a result" {
+  expect first_reason([reported(100, [50, 30]), missing(20)]) is none
+  expect first_reason([reported(100, [50, 30]), missing(19)]) == :needed_to_call
+  expect first_reason([reported(100, [30, 30])]) == :needed_to_call
+}
+
+test "in an unbeatable race, only an implausible figure needs confirming" {
+  landslide = reported(9_000, [5_000, 1_000], "bo")
+  expect first_reason([reported(100, [30, 40]), landslide]) is none
+  expect first_reason([reported(100, [0, 0]), landslide]) == :no_votes
+}
+
+test "a precinct that could just overturn the lead scores 100" {
+  race = tally.standing(2, [reported(1_000, [349, 300]), missing(50)])
+  expect [score(25, race), score(50, race), score(500, race)] == [50, 100, 1_000]
+}
