@@ -12,6 +12,7 @@ import server/saved_state
 import ./accounts
 import ./claims
 import ./desk
+import ./jobs
 import ./reports
 import ./setup
 import ./state { database, editor_role }
@@ -22,6 +23,7 @@ fn add_routes(edit router: http.Router<Text>) {
   claims.add_routes(edit router)
   reports.add_routes(edit router)
   desk.add_routes(edit router)
+  jobs.add_routes(edit router)
   router.health("/healthz", () => true)
 }
 

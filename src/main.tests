@@ -299,6 +299,76 @@ test "a precinct shows who has claimed it, and where its figures came from" with
   })
 }
 
+// Returns each job's precinct, kind and score.
+fn queue(client: TestClient) -> List<Text> {
+  reply = client.get("/jobs")
+  List.filled_by(reply.int_at("jobs.size"), i => {
+    at = "jobs.{i}"
+    "{reply.text_at("{at}.precinct")} {reply.text_at("{at}.kind")} {reply.int_at("{at}.score")}"
+  })
+}
+
+fn next_job(client: TestClient) -> Reply { client.post("/jobs/next", "") }
+
+test "a small precinct in a close race outranks a larger one in a wide race" with scenarios {
+  with_newsroom((Newsroom { eve, ann, bo }) => {
+    expect queue(ann) == ["north collect 100000", "south collect 30000", "west collect 10000"]
+    _ = put_precinct(eve, "east", 100)
+    _ = put_race(eve, "judge", ["east", "west"])
+    _ = eve.post("/precincts/east/reports", counts_json("judge", 41, 40))
+    _ = report(ann, "north", 549, 250)
+    expect queue(ann) == ["west collect 5034", "south collect 100"]
+
+    // With the mayor's race settled, South is still wanted, but last.
+    for reporter in [ann, bo] { _ = report(reporter, "north", 700, 200) }
+    expect queue(ann) == ["west collect 5000", "south collect 0"]
+    expect ann.get("/jobs?limit=1").int_at("jobs.size") == 1
+    expect ann.get("/jobs?limit=1").int_at("total") == 2
+  })
+}
+
+test "a decisive figure becomes a job for someone else, until it's confirmed" with scenarios {
+  with_newsroom((Newsroom { eve, ann, bo }) => {
+    expect next_job(ann).text_at("precinct") == "north"
+    _ = send_counts(ann, "north", 700, 200)
+    expect next_job(ann).text_at("precinct") == "south"
+
+    job = next_job(bo)
+    expect job.text_at("precinct") == "north" and job.text_at("kind") == "confirm"
+    expect job.json_at("needs") == `[{"race":"mayor","reason":"needed_to_call"}]`
+    expect eve.get("/jobs").text_at("jobs.0.claimed.reporter") == "bo"
+
+    _ = send_counts(bo, "north", 700, 200)
+    expect queue(eve) == ["south collect 0", "west collect 0"]
+  })
+}
+
+test "a held figure that two people agree on stays listed, but nobody is sent" with scenarios {
+  with_newsroom((Newsroom { eve, ann, bo }) => {
+    _ = put_race(eve, "mayor", ["west"])
+    _ = report(ann, "west", 70, 50)
+    expect next_job(ann).status() == 204
+    expect next_job(bo).text_at("needs.0.reason") == "over_maximum"
+    _ = send_counts(bo, "west", 70, 50)
+    expect queue(eve) == ["west confirm 10000"]
+    for client in [eve, ann, bo] { expect next_job(client).status() == 204 }
+
+    _ = put_precinct(eve, "west", 150)
+    expect queue(eve).is_empty()
+  })
+}
+
+test "reporters who ask at once are sent to different precincts" with scenarios {
+  with_newsroom((Newsroom { eve, ann, bo }) => {
+    sent_to =
+      simulate(only: [], () => tasks.map([eve, ann, bo], it => next_job(it).text_at("precinct")))
+    expect sent_to.sorted() == ["north", "south", "west"]
+    expect next_job(ann).status() == 204
+    wait(30m)
+    expect next_job(ann).text_at("precinct") == "north"
+  })
+}
+
 // The next two tests find each route by themselves, and start from the requests that this sends.
 fn set_up_newsroom(name: Str) -> Customer {
   editor = log_in("eve")
