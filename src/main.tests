@@ -369,6 +369,18 @@ test "reporters who ask at once are sent to different precincts" with scenarios 
   })
 }
 
+test "the editor can withdraw a figure, which is then missing again" with scenarios {
+  with_newsroom((Newsroom { eve, ann, bo }) => {
+    for reporter in [ann, bo] { _ = report(reporter, "north", 700, 200) }
+    path = "/precincts/north/reports/mayor"
+    expect ann.delete(path).status() == 403
+    expect eve.delete(path).status() == 204
+    expect eve.delete(path).status() == 404
+    expect board(eve) == "0-0, 1400 unknown"
+    expect queue(eve)[0] == "north collect 100000"
+  })
+}
+
 // The next two tests find each route by themselves, and start from the requests that this sends.
 fn set_up_newsroom(name: Str) -> Customer {
   editor = log_in("eve")
@@ -395,6 +407,7 @@ fn set_up_newsroom(name: Str) -> Customer {
     refused: [
       (reporter, "PUT DELETE /precincts/:id"),
       (reporter, "PUT DELETE /races/*"),
+      (reporter, "DELETE /precincts/:id/reports/:race"),
       (reporter, "GET POST DELETE /reporters/*"),
       (spare, "/* except /login /healthz"),
     ],

@@ -2,7 +2,7 @@
 // same request.
 import error
 import json { Json }
-import server/http { Request, Response, SignedIn }
+import server/http { Request, Response, SignedIn, Staff }
 import server/saved_state { Tx }
 import server/verbs { Verbs }
 import ./figures { Counts, Status, Votes }
@@ -10,6 +10,7 @@ import ./state { database, editor_role, Race, State }
 
 pub fn add_routes(edit router: http.Router<Text>) {
   router.write("POST /precincts/:id/reports", file_report)
+  router.write("DELETE /precincts/:id/reports/:race", withdraw_figure)
 }
 
 data Report is Json { counts: Map<Text, Map<Text, Votes>> }  // by race, and then by candidate
@@ -33,6 +34,15 @@ fn file_report(caller: SignedIn<Text>, request: Request, id: Str, report: Report
 
     if is_claimant(state, tx, id) { state.claims.remove(id) }
     http.json_of(200, Receipt { statuses })
+  })
+}
+
+// For counts that were filed under the wrong precinct, when the right ones aren't known yet.
+fn withdraw_figure(editor: Staff<Text>, request: Request, id: Str, race: Str) -> Response {
+  database.write(request, editor, (state, _) => {
+    if not state.figures.has((race, id)) { fail error.not_found() }
+    state.figures.remove((race, id))
+    http.empty(204)
   })
 }
 

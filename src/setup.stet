@@ -83,7 +83,7 @@ fn delete_race(editor: Staff<Text>, request: Request, id: Str) -> Response {
 }
 
 fn has_figures() -> error.Error {
-  error.conflict("That would lose or misplace counts that were reported.", code: "has_figures")
+  error.conflict("Withdraw the counts that this would lose or misplace.", code: "has_figures")
 }
 
 fn check_id(id: Str) {
