@@ -381,6 +381,126 @@ test "the editor can withdraw a figure, which is then missing again" with scenar
   })
 }
 
+test "a correction that races with a confirmation is never left confirmed" with scenarios {
+  with_newsroom((Newsroom { eve, ann, bo }) => {
+    _ = report(ann, "north", 700, 200)
+    _ = claim_precinct(bo, "north")
+    _ = simulate(only: [], () => tasks.map_index(2, i => {
+      if i == 0 { send_counts(ann, "north", 200, 700) } else { send_counts(bo, "north", 700, 200) }
+    }))
+
+    expect ["200-700, 1400 unknown", "700-200, 1400 unknown"].has(board(eve))
+  })
+}
+
+test "whatever fails, an acknowledged report is kept, and a retry counts it once" with scenarios {
+  with_newsroom((Newsroom { eve, ann, .. }) => {
+    ids = ["north", "south"]
+    for id in ids { _ = claim_precinct(ann, id) }
+    replies = simulate(() => tasks.map(ids, id => send_counts(ann, id, 40, 30)))
+    for i, reply in replies {
+      if reply.end is :status(200) {
+        expect eve.get("/races/mayor").text_at("precincts.{ids[i]}") == "unconfirmed"
+      }
+    }
+
+    for id in ids { expect send_counts(ann, id, 40, 30).status() == 200 }
+    expect board(eve) == "80-60, 1400 unknown"
+  })
+}
+
+// A plain model of the race for mayor, which keeps every report and calls none of the server's
+// code.
+type Place = north | south | west
+type Person = ann | bo
+type Amount = Int where 0 <= it <= 4  // With so few values, counts often agree, tie or go over.
+
+type Step =
+  | counts(Person, Place, Amount, Amount)
+  | repeat(Person, Place)
+  | maximum(Place, Amount)
+  | withdraw(Place)
+
+data Sent { by: Person, ada: Int, ben: Int }
+data ModelPrecinct { maximum: Int, reports: List<Sent> = [] }
+
+fn ModelPrecinct.counted(self) -> Sent? {
+  latest = try @reports.last()
+  if latest.ada + latest.ben <= @maximum { latest } else { none }
+}
+
+// Two people have sent the latest counts, with no other counts in between.
+fn ModelPrecinct.is_confirmed(self) -> Bool {
+  latest = @counted() else return false
+  for sent in @reports.reversed() {
+    if (sent.ada, sent.ben) != (latest.ada, latest.ben) { return false }
+    if sent.by != latest.by { return true }
+  }
+
+  false
+}
+
+fn model_board(model: [ModelPrecinct]) -> Text {
+  counted = model.filter_map(it => it.counted())
+  (ada, ben) = (counted.sum(it => it.ada), counted.sum(it => it.ben))
+  unknown = model.filter(it => not it.is_confirmed()).sum(it => it.maximum)
+  sure = model.filter(it => it.is_confirmed()).filter_map(it => it.counted())
+  is_unbeatable = (ada - ben).abs() > unknown and sure.sum(it => it.ada - it.ben).abs() > unknown
+  "{ada}-{ben}, {unknown} unknown{if is_unbeatable { ", unbeatable" } else { "" }}"
+}
+
+fn take_step(room: Newsroom, edit model: List<ModelPrecinct>, step: Step) {
+  match step {
+    :counts(by, place, ada, ben) => send_to_both(room, edit model, place, Sent { by, ada, ben })
+    :repeat(by, place) => {
+      latest = copy model[Int(place)].reports.last() else return
+      send_to_both(room, edit model, place, Sent { ..latest, by })
+    }
+    :maximum(place, amount) => {
+      _ = put_precinct(room.eve, place.name, amount + 1)
+      model[Int(place)].maximum = amount + 1
+    }
+    :withdraw(place) => {
+      _ = room.eve.delete("/precincts/{place.name}/reports/mayor")
+      model[Int(place)].reports.clear()
+    }
+  }
+}
+
+fn send_to_both(room: Newsroom, edit model: List<ModelPrecinct>, place: Place, sent: Sent) {
+  _ = report(if sent.by is :ann { room.ann } else { room.bo }, place.name, sent.ada, sent.ben)
+  model[Int(place)].reports.push(sent)
+}
+
+test "the desk and the jobs agree with a plain model" (steps: List<Step>) with scenarios {
+  set_time_limit(120s)
+  with_newsroom(room => {
+    var model = [5, 2, 1].map(maximum => ModelPrecinct { maximum })
+    for place in Place.all {
+      _ = put_precinct(room.eve, place.name, model[Int(place)].maximum)
+    }
+
+    // Chance seldom reaches an unbeatable lead, so each night begins one report short of one.
+    for step in [Step.counts(:ann, :north, 4, 0)] + steps {
+      take_step(room, edit model, step)
+      expected = model_board(model)
+      expect board(room.eve) == expected
+
+      listed = queue(room.eve)
+      for place in Place.all {
+        has_job = listed.any(job => job.starts_with(place.name))
+        if model[Int(place)].counted() is none { expect has_job }
+        if model[Int(place)].is_confirmed() { expect not has_job }
+      }
+
+      // A race is never left open with nothing to do, unless it has ended in a tie.
+      if listed.is_empty() {
+        expect expected.contains("unbeatable") or expected.contains(" 0 unknown")
+      }
+    }
+  })
+}
+
 // The next two tests find each route by themselves, and start from the requests that this sends.
 fn set_up_newsroom(name: Str) -> Customer {
   editor = log_in("eve")
@@ -402,6 +522,7 @@ fn set_up_newsroom(name: Str) -> Customer {
     )
   }
 
+  _ = editor.delete("/precincts/{south}/reports/{name}-judge")
   Customer {
     people: [editor, reporter],
     refused: [
