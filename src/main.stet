@@ -19,11 +19,20 @@ import ./state { database, editor_role }
 
 fn add_routes(edit router: http.Router<Text>) {
   accounts.add_routes(edit router)
-  setup.add_routes(edit router)
   claims.add_routes(edit router)
-  reports.add_routes(edit router)
-  desk.add_routes(edit router)
-  jobs.add_routes(edit router)
+
+  // These add up every race, which at the largest size comes near the usual limit of 250 ms.
+  router.with(http.Options { cpu: 2s }, group => {
+    desk.add_routes(edit group)
+    jobs.add_routes(edit group)
+  })
+
+  // A race lists all of its precincts, and a report may name every candidate in every race.
+  router.with(http.Options { max_body: 2 << 20 }, group => {
+    setup.add_routes(edit group)
+    reports.add_routes(edit group)
+  })
+
   router.health("/healthz", () => true)
 }
 

@@ -1,0 +1,137 @@
+// Runs the built server through the largest night that its limits allow: 100 races of 30
+// candidates, each in all of 1,000 precincts. It prints how long each part takes.
+import exec
+import json { Json }
+import settings
+import web
+
+data Login is Json { name: Text, password: Text }
+data Session is Json { token: Text }
+data Precinct is Json { name: Text, max_ballots: Int }
+data Race is Json { name: Text, candidates: List<Text>, precincts: List<Text> }
+data Report is Json { counts: Map<Text, Map<Text, Int>> }
+
+const max_ballots = 10_000_000
+const editor = Login { name: "eve", password: "a long password" }
+
+// Starts the server, and waits until it says that it's ready.
+fn start() -> exec.Child {
+  program = settings.program("PROGRAM") else panic("PROGRAM isn't set")
+  options = exec.Start {
+    output: :pipe,
+    env: [
+      exec.Variable { name: "EDITOR_NAME", value: editor.name },
+      exec.Variable { name: "EDITOR_PASSWORD", value: editor.password },
+    ],
+    overrides: exec.any_environment(),
+  }
+
+  :started(server) = exec.start(program, options) else panic("the server didn't start")
+  if Exec.stream(server, :output)?.next() is none { panic("the server didn't start") }
+  server
+}
+
+// This fails unless the reply is a 2xx.
+fn send(api: web.Client, method: Str, path: Url, body: Str = "") -> json.Doc {
+  request = web.Request {
+    method,
+    body: if body.is_empty() { :empty } else { :bytes("application/json", copy body.bytes) },
+  }
+
+  json.parse(api.request(path, request).body)
+}
+
+fn log_in(edit api: web.Client, url: Url, login: Login) {
+  session = api.post_json<Session>("/login", json.encode(login))
+  api.auth = web.bearer_from_secret(copy session.token, url)
+}
+
+fn timed<E>(what: Str, work: fn() fails E) {
+  started = Clock.monotonic()
+  work()
+  Console.print("{what}: {Clock.monotonic() - started}")
+}
+
+fn ensure(holds: Bool, what: Str) {
+  if not holds { panic("wrong: {what}") }
+}
+
+fn ids(count: Size) -> List<Text> { List.filled_by(count, i => i.zero_pad(40)) }
+
+fn candidates(name_size: Size) -> List<Text> { List.filled_by(30, i => i.zero_pad(name_size)) }
+
+fn put_races(api: web.Client, names: List<Text>) {
+  race = json.encode(Race { name: "r".repeat(200), candidates: names, precincts: ids(1_000) })
+  for id in ids(100) { _ = send(api, "PUT", "/races/{id}", race) }
+}
+
+// The first candidate gets `first_votes` in every race, and each of the others gets 300,000.
+fn report(names: List<Text>, first_votes: Int) -> Text {
+  votes = Map.of(names, name => (name, if name == names[0] { first_votes } else { 300_000 }))
+  json.encode(Report { counts: Map.of(ids(100), id => (id, votes)) })
+}
+
+fn check_desk(api: web.Client) {
+  desk = send(api, "GET", "/races")
+  ensure(desk.at("races").item(99).at("lead").int() == 1_000 * 100_000, "the lead")
+  ensure(
+    desk.at("races").item(99).at("unknown_ballots").int() == 1_000 * max_ballots,
+    "the unknown",
+  )
+}
+
+fn main() {
+  url = settings.url("URL") else panic("URL isn't set")
+  var api = web.Client { site: web.site(url) }, server = start()
+  log_in(edit api, url, editor)
+  first = 0.zero_pad(40)
+
+  timed("enter the election", () => {
+    precinct = json.encode(Precinct { name: "p".repeat(200), max_ballots })
+    for id in ids(1_000) { _ = send(api, "PUT", "/precincts/{id}", precinct) }
+    put_races(api, candidates(200))
+  })
+
+  timed("send the longest report", () => {
+    _ = send(api, "POST", "/precincts/{first}/reports", report(candidates(200), 1_000_000_000))
+  })
+
+  timed("claim a job, with nearly all missing", () => { _ = send(api, "POST", "/jobs/next") })
+
+  // Shorter names save sending 600 MB, and the figures that are stored are just as large.
+  for id in ids(100) {
+    _ = api.request("/precincts/{first}/reports/{id}", web.Request { method: "DELETE" })
+  }
+
+  put_races(api, candidates(2))
+  timed("report every precinct", () => {
+    body = report(candidates(2), 400_000)
+    for id in ids(1_000) { _ = send(api, "POST", "/precincts/{id}/reports", body) }
+  })
+
+  timed("show the races", () => check_desk(api))
+  timed("list the jobs", () => {
+    ensure(send(api, "GET", "/jobs?limit=1000").at("total").int() == 1_000, "the jobs")
+  })
+
+  ann = Login { name: "ann", password: "another long password" }
+  _ = send(api, "POST", "/reporters", json.encode(ann))
+  log_in(edit api, url, ann)
+  timed("claim a job, with all to confirm", () => {
+    ensure(send(api, "POST", "/jobs/next").at("kind").text() == "confirm", "the job")
+  })
+
+  timed("show the details", () => {
+    _ = send(api, "GET", "/races/{first}")
+    _ = send(api, "GET", "/precincts/{first}")
+    _ = send(api, "GET", "/precincts")
+  })
+
+  timed("restart after a kill", () => {
+    _ = exec.stop(server, :kill, 0s)
+    server = start()
+    check_desk(api)
+  })
+
+  ensure(exec.stop(server, :term, 10s) is :exited(0), "how the server stopped")
+}
