@@ -22,3 +22,22 @@
 5. Two reporters never hold the same precinct at once.
 6. An implausible or decisive figure always has a job, and so does a missing one.
 7. Only the editor sets up precincts, races and reporters, and strangers see nothing.
+
+## Other rules
+
+- A race has one seat, and a ballot is a vote for at most one candidate.
+- A figure is a precinct's final count. There's no way to report part of one.
+- A report gives every candidate's count in each race that it names, and leaves the precinct's other
+  races alone. If any part is refused, nothing is saved.
+- Being held is decided race by race, so a report's other figures still count.
+- A report ends its sender's claim. One on an expired claim is taken if nobody has claimed it since.
+- Whoever reported or confirmed the current figure can correct it without a claim.
+- A reporter may hold several claims. `POST /jobs/next` never sends someone to their own figure, and
+  sends nobody to a held figure that two people agree on, which is for the editor to resolve.
+- A mark isn't final. A correction, a withdrawal, a new maximum or an added precinct can take it back.
+- A race that has figures keeps its candidates, in order, and the precincts that reported, until the
+  editor withdraws those figures. A precinct can't be deleted while it's in a race.
+- Dismissing a reporter ends their claims and sessions. Their figures stay.
+- The editor chooses reporters' passwords, so "a second person" means a second account.
+- An id is 1 to 40 lower-case letters, digits or hyphens, and a name is up to 200 bytes. A maximum is
+  1 to 10,000,000, and a count is 0 to 1,000,000,000. A race has 2 to 30 candidates.
