@@ -327,6 +327,14 @@ test "a small precinct in a close race outranks a larger one in a wide race" wit
   })
 }
 
+test "of jobs with the same score, the larger precinct comes first" with scenarios {
+  with_newsroom((Newsroom { eve, ann, bo }) => {
+    _ = put_precinct(eve, "south", 99)
+    for reporter in [ann, bo] { _ = report(reporter, "north", 700, 200) }
+    expect queue(eve) == ["west collect 0", "south collect 0"]
+  })
+}
+
 test "a decisive figure becomes a job for someone else, until it's confirmed" with scenarios {
   with_newsroom((Newsroom { eve, ann, bo }) => {
     expect next_job(ann).text_at("precinct") == "north"
