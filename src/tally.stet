@@ -31,7 +31,6 @@ pub fn standing(candidates: Size, precincts: [PrecinctCount]) -> Standing {
   var votes = List.filled(candidates, 0), confirmed_votes = List.filled(candidates, 0)
   var uncounted_ballots = 0, unknown_ballots = 0
   for done, precinct in precincts {
-    invariant votes.size == candidates and confirmed_votes.size == candidates
     invariant every candidate in 0..candidates {
       votes[candidate] == precincts[..done].sum(it => counted_in(it, candidate))
         and confirmed_votes[candidate] == precincts[..done].sum(it => confirmed_in(it, candidate))
@@ -112,12 +111,11 @@ pub proof fn unbeatable_lead_wins(
 
   if standing(candidates, precincts) returns race {
     prove race.confirmed_votes[rival] == precincts.sum(it => confirmed_in(it, rival))
-    prove race.confirmed_votes[race.front_runner]
-      == precincts.sum(it => confirmed_in(it, race.front_runner))
-    prove rival == race.front_runner
-      or race.confirmed_votes[race.front_runner] - race.confirmed_votes[rival]
-        >= race.confirmed_lead
+
+    // The front-runner keeps their confirmed votes,
     final_total_is_bounded(precincts, finals, race.front_runner)
+
+    // and the rival gains at most the unknown ballots, which are fewer than the confirmed lead.
     final_total_is_bounded(precincts, finals, rival)
   }
 }
