@@ -428,6 +428,7 @@ type Step =
   | repeat(Person, Place)
   | maximum(Place, Amount)
   | withdraw(Place)
+  | finish(Place)  // Both reporters send one vote for Ben from every other place.
 
 data Sent { by: Person, ada: Int, ben: Int }
 data ModelPrecinct { maximum: Int, reports: List<Sent> = [] }
@@ -471,6 +472,11 @@ fn take_step(room: Newsroom, edit model: List<ModelPrecinct>, step: Step) {
     :withdraw(place) => {
       _ = room.eve.delete("/precincts/{place.name}/reports/mayor")
       model[Int(place)].reports.clear()
+    }
+    :finish(left_out) => for place in Place.all.filter(it => it != left_out) {
+      for by in Person.all {
+        send_to_both(room, edit model, place, Sent { by, ada: 0, ben: 1 })
+      }
     }
   }
 }
