@@ -44,7 +44,7 @@ fn put_race(editor: Staff<Text>, request: Request, id: Str, form: RaceForm) -> R
   check_id(id)
   race = form.to_race()
   database.write(request, editor, (state, _) => {
-    for precinct_id in form.precincts {
+    for precinct_id in race.precincts {
       if not state.precincts.has(precinct_id) {
         unknown = error.bad_request("There's no such precinct.", code: "unknown_precinct")
         fail error.with_field(unknown, "precincts.{precinct_id}")

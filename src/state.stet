@@ -98,7 +98,8 @@ pub State is saved_state.Stored {
     is_editor = tx.role >= editor_role
     only_editor = precincts.all_changes(before.precincts, (_, _, _) => is_editor)
       and races.all_changes(before.races, (_, _, _) => is_editor)
-    tx.guard_rule("only the editor changes precincts and races", only_editor)
+    kept_only_editor = tx.keeps_rule("only the editor changes precincts and races", only_editor)
+    proved require kept_only_editor
 
     precincts_exist = races.all_new_values(
       before.races,
@@ -109,7 +110,8 @@ pub State is saved_state.Stored {
         kept is not none or after.races_in(id).is_empty()
       })
 
-    tx.guard_rule("a race's precincts exist", precincts_exist)
+    kept_precincts_exist = tx.keeps_rule("a race's precincts exist", precincts_exist)
+    proved require kept_precincts_exist
 
     nobody_displaced = claims.all_changes(before.claims, (_, earlier, later) => {
       match (earlier, later) {
@@ -126,7 +128,8 @@ pub State is saved_state.Stored {
         was.reporter == tx.user_id or was.expires <= tx.now or is_editor
       })
 
-    tx.guard_rule("reporters make and end only their own claims", own_claims)
+    kept_own_claims = tx.keeps_rule("reporters make and end only their own claims", own_claims)
+    proved require kept_own_claims
 
     figures_fit = after.figures.all_changes(before.figures, ((race_id, precinct_id), _, later) => {
       figure = later else return true
@@ -138,13 +141,20 @@ pub State is saved_state.Stored {
         after.figures_allow(id, earlier else return true, later)
       })
 
-    tx.guard_rule("a figure fits its race", figures_fit)
+    kept_figures_fit = tx.keeps_rule("a figure fits its race", figures_fit)
+    proved require kept_figures_fit
 
     honestly_sourced = after.figures.all_changes(before.figures, (_, earlier, later) => {
       is_work_of(tx.user_id, earlier, later else return is_editor)
     })
 
-    tx.guard_rule("a figure is confirmed only by a second person's own report", honestly_sourced)
+    kept_honestly_sourced =
+      tx.keeps_rule("a figure is confirmed only by a second person's own report", honestly_sourced)
+    proved require kept_honestly_sourced
+
+    // A change with no caller has the user "", who would otherwise pass for a second person.
+    has_author = after.figures.all_changes(before.figures, (_, _, _) => tx.user_id != "")
+    tx.guard_rule("only someone who is signed in changes a figure", has_author)
 
     tx.guard_rule(
       "there are at most 1,000 precincts",

@@ -31,6 +31,10 @@ fn is_allowed(user_id: Str, make_edit: fn(edit State)) -> Bool {
 test "only the editor changes precincts and races" {
   expect is_allowed("editor", state => state.precincts.put("south", north))
   expect not is_allowed("ann", state => state.precincts.put("south", north))
+  expect not is_allowed("ann", state => {
+    state.precincts.put("north", Precinct { ..north, max_ballots: 8 })
+  })
+
   expect not is_allowed("ann", state => state.races.put("judge", race_in("north")))
   expect is_allowed("editor", state => state.races.put("judge", race_in("north")))
 }
@@ -82,8 +86,14 @@ test "a figure is confirmed only by a second person's own report" {
   confirmed = Figure { counts: [5, 3], reported_by: "ann", confirmed_by: "bo" }
   expect may_save("bo", confirmed)
   expect not may_save("ann", confirmed)
+  expect not may_save("editor", confirmed)
   expect not may_save("bo", Figure { ..confirmed, counts: [6, 3] })
   expect not may_save("bo", Figure { ..confirmed, reported_by: "cy" })
   expect not may_save("bo", Figure { counts: [6, 3], reported_by: "ann" })
   expect not is_allowed("ann", state => state.figures.remove(("mayor", "north")))
+}
+
+test "only someone who is signed in changes a figure" {
+  expect not may_save("", Figure { counts: [5, 3], reported_by: "ann", confirmed_by: "" })
+  expect not may_save("", Figure { counts: [6, 3], reported_by: "" })
 }
