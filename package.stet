@@ -8,3 +8,6 @@ limits src/main.stet
   may edit ($DATA or data) including $MORE_DATA
   // Each of these would get a change past the proofs of `State.rules`, or make it as someone else.
   nobody may use saved_state.Tx.skip_proof, saved_state.Tx.act_for
+  // The editor adds every reporter, and nobody is promoted.
+  only src/main, src/accounts may use server/members
+  nobody may use members.sign_up, members.sign_up_and_log_in, members.sign_up_by_name, members.set_role

@@ -6,6 +6,11 @@ import server/verbs { Verbs }
 import ./state { database, editor_role }
 
 pub fn add_routes(edit router: http.Router<Text>) {
+  // A reporter who could add an account could confirm their own figures with it.
+  claim before http.Router.adds(_, route, _) {
+    route.entry is :staff or route.text is "POST /login" | "POST /logout"
+  }
+
   router.write("POST /logout", log_out)
   router.read("GET /reporters", list_reporters)
   router.write("DELETE /reporters/:id", dismiss_reporter)

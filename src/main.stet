@@ -18,6 +18,11 @@ import ./setup
 import ./state { database, editor_role }
 
 fn add_routes(edit router: http.Router<Text>) {
+  // Strangers can only log in, and ask whether the server is up.
+  claim before http.Router.adds(_, route, _) {
+    route.entry is :credential | :staff or route.text is "POST /login" | "GET /healthz"
+  }
+
   accounts.add_routes(edit router)
   claims.add_routes(edit router)
 
