@@ -44,6 +44,8 @@ pub const database = saved_state.Database<State>.new()
 
 // Returns the races on a precinct's ballot.
 pub fn State.races_in(self, precinct_id: Str) -> List<Text> {
+  claim every race_id: Text { result.has(race_id) == @is_on_ballot(race_id, precinct_id) }
+
   var ids = List<Text>()
   for row in @races.all() {
     if row.value().precincts.has(precinct_id) { ids.push(row.key()) }
@@ -54,14 +56,51 @@ pub fn State.races_in(self, precinct_id: Str) -> List<Text> {
 
 // The precinct has to exist, as those of a race do.
 pub fn State.count(self, race_id: Str, precinct_id: Str) -> PrecinctCount {
+  claim result == @stored_count(race_id, precinct_id)
+
   precinct = @precincts.get(precinct_id) else panic("the precinct doesn't exist")
   PrecinctCount { max_ballots: precinct.max_ballots, figure: @figures.get((race_id, precinct_id)) }
 }
 
 // Returns a count for each of a race's precincts, in the race's order.
 pub fn State.counts(self, race_id: Str, race: Race) -> List<PrecinctCount> {
+  claim result == @stored_counts(race_id, race)
+
   race.precincts.map(precinct_id => @count(race_id, precinct_id))
 }
+
+// The terms that claims use for what's stored. They read the rows themselves.
+
+pub spec fn State.is_on_ballot(self, race_id: Str, precinct_id: Str) -> Bool {
+  @races.row(race_id) is some(race) and race.precincts.has(precinct_id)
+}
+
+// In a valid state a race's precincts all exist, so the `else` never applies to them.
+pub spec fn State.stored_count(self, race_id: Str, precinct_id: Str) -> PrecinctCount {
+  PrecinctCount {
+    max_ballots: @precincts.row(precinct_id)?.max_ballots else 1,
+    figure: @figures.row((race_id, precinct_id)),
+  }
+}
+
+pub spec fn State.stored_counts(self, race_id: Str, race: Race) -> [PrecinctCount] {
+  race.precincts.keys().map(precinct_id => @stored_count(race_id, precinct_id))
+}
+
+// Each of a race's precincts exists, and each figure has a count for every candidate in its race.
+spec fn State.is_valid(self) -> Bool {
+  every race_id: Text, precinct_id: Text {
+    figure = @figures.row((race_id, precinct_id))
+    if @races.row(race_id) is some(race) and race.precincts.has(precinct_id) {
+      @precincts.row(precinct_id) is not none
+        and if figure is some(it) { it.counts.size == race.candidates.size }
+    } else {
+      figure is none
+    }
+  }
+}
+
+pub proof fn new_state_is_valid() { claim State {}.is_valid() }
 
 // Returns whether a race could be replaced, or deleted if `later` is none, without leaving a figure
 // behind or giving its votes to other candidates.
@@ -167,5 +206,10 @@ pub State is saved_state.Stored {
       races.size() <= max_races,
       message: "There can be at most 100 races.",
     )
+
+    // The rules above look only at the rows that changed. This shows that they miss none.
+    if not tx.skips_proof {
+      proved require if before.is_valid() { after.is_valid() }
+    }
   }
 }
