@@ -6,7 +6,7 @@ import server/members { Members }
 import server/verbs { Verbs }
 import ./accounts
 import ./claims { ClaimView }
-import ./figures { PrecinctCount, Status, Votes }
+import ./figures { Counts, Status, Votes }
 import ./state { database, Race, State }
 import ./tally
 
@@ -36,27 +36,44 @@ RaceView is Json { writes_null = true }
 data RaceList is Json { races: List<RaceView> }
 
 fn list_races(_: SignedIn<Text>, request: Request) -> RaceList {
-  database.read(request, state => {
-    RaceList {
-      races: state.races.all()
-        .to_list()
-        .map(((id, race)) => race_view(id, race, state.counts(id, race))),
-    }
-  })
+  claim if succeeds {
+    any race_list(_) returned list { identical(result, list) }
+  }
+
+  database.read(request, state => race_list(state))
 }
 
 fn show_race(_: SignedIn<Text>, request: Request, id: Str) -> RaceView {
-  database.read(request, state => {
-    race = error.found(state.races.get(id))
-    statuses = race.precincts.map(it => (it, state.count(id, it).status()))
-    RaceView {
-      ..race_view(id, race, state.counts(id, race)),
-      precincts: some(Map.of_pairs(statuses)),
-    }
-  })
+  claim if succeeds {
+    any race_in_detail(_, asked) returned view { asked == id and identical(result, view) }
+  }
+
+  database.read(request, state => race_in_detail(state, id))
 }
 
-fn race_view(id: Str, race: Race, counts: [PrecinctCount]) -> RaceView {
+fn race_list(state: State) -> RaceList {
+  claim result.races.size == state.races.entries().size
+  claim every i, row in state.races.entries() { shows_race(result.races[i], state, row.0, row.1) }
+
+  RaceList { races: state.races.all().to_list().map(((id, race)) => race_view(state, id, race)) }
+}
+
+fn race_in_detail(state: State, id: Str) -> RaceView {
+  claim if state.races.row(id) is some(stored) {
+    succeeds and shows_race(result, state, id, stored)
+  } else {
+    fails
+  }
+
+  race = error.found(state.races.get(id))
+  statuses = race.precincts.map(it => (it, state.count(id, it).status()))
+  RaceView { ..race_view(state, id, race), precincts: some(Map.of_pairs(statuses)) }
+}
+
+fn race_view(state: State, id: Str, race: Race) -> RaceView {
+  claim shows_race(result, state, id, race)
+
+  counts = state.counts(id, race)
   standing = tally.standing(race.candidates.size, counts)
   statuses = counts.map(count => count.status())
   RaceView {
@@ -76,6 +93,55 @@ fn race_view(id: Str, race: Race, counts: [PrecinctCount]) -> RaceView {
       Status.all,
       status => (copy status.name, statuses.count(it => it == status)),
     ),
+  }
+}
+
+// Says what a view's totals, leads and mark have to be, in terms of the stored rows.
+spec fn shows_race(view: RaceView, state: State, id: Str, race: Race) -> Bool {
+  counts = state.stored_counts(id, race)
+  votes = view.candidates.map(it => it.votes)
+  confirmed_votes = view.candidates.map(it => it.confirmed_votes)
+  view.id == id
+    and view.name == race.name
+    and view.candidates.size == race.candidates.size
+    and (every i, candidate in view.candidates {
+      candidate.name == race.candidates[i]
+        and candidate.votes == counts.sum(it => tally.counted_in(it, i))
+        and candidate.confirmed_votes == counts.sum(it => tally.confirmed_in(it, i))
+    })
+    and view.unknown_ballots == counts.sum(it => tally.unknown_in(it))
+    and view.lead >= 0
+    and (any first in 0..race.candidates.size {
+      tally.is_margin(view.lead, votes, first)
+        and tally.is_margin(view.confirmed_lead, confirmed_votes, first)
+        and if view.lead > 0 { view.leader == race.candidates[first] } else { view.leader is none }
+    })
+    and view.unbeatable
+      == (view.lead > view.unknown_ballots and view.confirmed_lead > view.unknown_ballots)
+}
+
+// The harm that must never happen is that the desk calls a race for someone who then doesn't win.
+// `finals` is any way that the stored race's precincts could end.
+pub proof fn marked_leader_wins(
+  view: RaceView,
+  state: State,
+  id: Str,
+  race: Race,
+  finals: [Counts],
+) {
+  require shows_race(view, state, id, race) and view.unbeatable
+  require tally.could_end_as(state.stored_counts(id, race), finals)
+  claim any winner in 0..race.candidates.size {
+    view.leader == race.candidates[winner] and every rival in 0..race.candidates.size {
+      rival == winner or tally.final_total(finals, winner) > tally.final_total(finals, rival)
+    }
+  }
+
+  counts = state.stored_counts(id, race)
+  prove every i in 0..race.candidates.size {
+    0 <= tally.final_total(finals, i) - view.candidates[i].confirmed_votes <= view.unknown_ballots
+  } by {
+    tally.final_total_is_bounded(counts, finals, i)
   }
 }
 

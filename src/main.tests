@@ -265,6 +265,17 @@ test "a lead becomes unbeatable once it's confirmed, and a correction takes that
   })
 }
 
+test "the desk sees confirmed votes apart from the rest" with scenarios {
+  with_newsroom((Newsroom { eve, ann, bo }) => {
+    for reporter in [ann, bo] { _ = report(reporter, "west", 50, 30) }
+    _ = report(ann, "north", 150, 650)
+    race = eve.get("/races/mayor")
+    expect race.text_at("leader") == "Ben"
+    expect (race.int_at("lead"), race.int_at("confirmed_lead")) == (480, -20)
+    expect race.json_at("candidates.0") == `{"name":"Ada","votes":200,"confirmed_votes":50}`
+  })
+}
+
 test "counts above the maximum are held out until they or the maximum are corrected"
     with scenarios {
   with_newsroom((Newsroom { eve, ann, bo }) => {

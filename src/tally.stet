@@ -121,7 +121,7 @@ pub proof fn unbeatable_lead_wins(
 }
 
 // A candidate ends with their confirmed votes, and at most all of the unknown ballots.
-proof fn final_total_is_bounded(precincts: [PrecinctCount], finals: [Counts], candidate: Size) {
+pub proof fn final_total_is_bounded(precincts: [PrecinctCount], finals: [Counts], candidate: Size) {
   require could_end_as(precincts, finals)
   claim 0
     <= final_total(finals, candidate) - precincts.sum(it => confirmed_in(it, candidate))
@@ -133,7 +133,7 @@ proof fn final_total_is_bounded(precincts: [PrecinctCount], finals: [Counts], ca
   }
 }
 
-spec fn could_end_as(precincts: [PrecinctCount], finals: [Counts]) -> Bool {
+pub spec fn could_end_as(precincts: [PrecinctCount], finals: [Counts]) -> Bool {
   finals.size == precincts.size and every i in 0..precincts.size {
     if is_certain(precincts[i]) {
       precincts[i].figure is some(figure) and finals[i] == figure.counts
@@ -143,14 +143,14 @@ spec fn could_end_as(precincts: [PrecinctCount], finals: [Counts]) -> Bool {
   }
 }
 
-spec fn final_total(finals: [Counts], candidate: Int) -> Int {
+pub spec fn final_total(finals: [Counts], candidate: Int) -> Int {
   finals.sum(counts => Int(counts.get(candidate) else 0))
 }
 
 // The terms that the claims use. They look at the figures themselves, and not at `status`, so that
 // a slip there can't hide.
 
-spec fn is_margin(amount: Int, votes: [Int], candidate: Int) -> Bool {
+pub spec fn is_margin(amount: Int, votes: [Int], candidate: Int) -> Bool {
   0 <= candidate < votes.size
     and (every rival in 0..votes.size {
       rival == candidate or votes[candidate] - votes[rival] >= amount
@@ -164,7 +164,7 @@ spec fn is_within_maximum(precinct: PrecinctCount) -> Bool {
   precinct.figure is some(figure) and figure.counts.sum() <= precinct.max_ballots
 }
 
-spec fn is_certain(precinct: PrecinctCount) -> Bool {
+pub spec fn is_certain(precinct: PrecinctCount) -> Bool {
   is_within_maximum(precinct)
     and precinct.figure is some(figure)
     and figure.confirmed_by is not none
@@ -174,14 +174,14 @@ spec fn reported_in(precinct: PrecinctCount, candidate: Int) -> Int {
   if precinct.figure is some(figure) { figure.counts.get(candidate) else 0 } else { 0 }
 }
 
-spec fn counted_in(precinct: PrecinctCount, candidate: Int) -> Int {
+pub spec fn counted_in(precinct: PrecinctCount, candidate: Int) -> Int {
   if is_within_maximum(precinct) { reported_in(precinct, candidate) } else { 0 }
 }
 
-spec fn confirmed_in(precinct: PrecinctCount, candidate: Int) -> Int {
+pub spec fn confirmed_in(precinct: PrecinctCount, candidate: Int) -> Int {
   if is_certain(precinct) { reported_in(precinct, candidate) } else { 0 }
 }
 
-spec fn unknown_in(precinct: PrecinctCount) -> Int {
+pub spec fn unknown_in(precinct: PrecinctCount) -> Int {
   if is_certain(precinct) { 0 } else { precinct.max_ballots }
 }
