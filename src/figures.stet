@@ -29,6 +29,17 @@ pub fn after_report(earlier: Figure?, counts: Counts, reporter: Str) -> Figure {
       and was.counts == counts
       and (was.confirmed_by is not none or was.reported_by != reporter))
 
+  // A dispute begins when a report contradicts someone else, and only a confirmation ends it.
+  claim result.is_disputed
+    == (earlier is some(was)
+      and if was.counts == counts {
+        was.is_disputed and result.confirmed_by == was.confirmed_by
+      } else {
+        was.is_disputed
+          or was.reported_by != reporter
+          or (was.confirmed_by is some(second) and second != reporter)
+      })
+
   some(was) = earlier else return Figure { counts, reported_by: reporter }
   has_other_source = was.reported_by != reporter or was.confirmed_by is not none
   if was.counts != counts {
@@ -53,6 +64,9 @@ pub type Status = missing | held | unconfirmed | confirmed
 
 // A status isn't stored, so it follows any change to the precinct's maximum.
 pub fn PrecinctCount.status(self) -> Status {
+  claim (result == :missing) == (@figure is none)
+  claim (result == :held) == (@figure is some(it) and it.counts.sum() > @max_ballots)
+
   figure = @figure else return :missing
   if figure.counts.sum() > @max_ballots { return :held }
   if figure.confirmed_by is none { :unconfirmed } else { :confirmed }

@@ -23,6 +23,11 @@ pub fn reason_to_visit(precinct: PrecinctCount, race: Standing) -> Reason? {
     :confirmed => result is none
   }
 
+  claim (result is not none) == needs_visit(precinct, race)
+  claim if precinct.status() == :unconfirmed and precinct.figure is some(it) {
+    (result == :disputed) == it.is_disputed
+  }
+
   match precinct.status() {
     :missing => :missing
     :held => :over_maximum
@@ -62,6 +67,51 @@ fn swings_lead(counts: Counts, race: Standing) -> Bool {
 // race ends. That includes a tie with nothing left to count.
 fn could_be_settled(race: Standing) -> Bool {
   not race.is_unbeatable and (race.lead > race.uncounted_ballots or race.uncounted_ballots == 0)
+}
+
+// README.md's table of reasons, for claims to use. It shares nothing with the code above.
+pub spec fn needs_visit(precinct: PrecinctCount, race: Standing) -> Bool {
+  figure = precinct.figure else return true
+  figure.counts.sum() > precinct.max_ballots
+    or (figure.confirmed_by is none
+      and (is_implausible(figure, precinct.max_ballots) or is_decisive(figure, race)))
+}
+
+spec fn is_implausible(figure: Figure, max_ballots: Int) -> Bool {
+  total = figure.counts.sum()
+  figure.is_disputed
+    or total == 0
+    or 20 * total > 19 * max_ballots
+    or (total >= 50 and any votes in figure.counts { 10 * votes > 9 * total })
+}
+
+spec fn is_decisive(figure: Figure, race: Standing) -> Bool {
+  not race.is_unbeatable
+    and (race.lead > race.uncounted_ballots
+      or race.uncounted_ballots == 0
+      or any candidate in 0..race.votes.size {
+        leads_without(figure.counts, race.votes, candidate)
+          and not (candidate == race.front_runner and race.lead != 0)
+      })
+}
+
+spec fn leads_without(counts: Counts, votes: [Int], candidate: Int) -> Bool {
+  0 <= candidate < votes.size and every rival in 0..votes.size {
+    rival == candidate
+      or votes[candidate] - (counts.get(candidate) else 0)
+        > votes[rival] - (counts.get(rival) else 0)
+  }
+}
+
+// The harm would be a race that stays open with nobody sent to settle it. That's left only to a tie
+// with every figure confirmed.
+pub proof fn open_race_has_a_visit(candidates: Size, precincts: [PrecinctCount]) {
+  require candidates >= 2
+  claim if tally.standing(candidates, precincts) returns race {
+    race.is_unbeatable
+      or (race.lead == 0 and race.unknown_ballots == 0)
+      or any precinct in precincts { needs_visit(precinct, race) }
+  }
 }
 
 // Returns a precinct's ballots as a percentage of what it would take to overturn the lead, so that

@@ -20,6 +20,13 @@ test "a figure is implausible only past each threshold" {
   expect early_reason([50, 51]) == :over_maximum
 }
 
+test "a disputed figure needs a visit, however ordinary it looks and however wide the lead" {
+  figure = Figure { counts: [30, 40], reported_by: "bo", is_disputed: true }
+  for other in [missing(9_000), reported(9_000, [5_000, 1_000], "bo")] {
+    expect first_reason([PrecinctCount { max_ballots: 100, figure }, other]) == :disputed
+  }
+}
+
 test "a figure is decisive if someone else would lead without it" {
   others = [reported(100, [30, 40]), missing(9_000)]
   expect first_reason([reported(100, [41, 30])] + others) == :swings_lead

@@ -22,6 +22,7 @@ pub fn standing(candidates: Size, precincts: [PrecinctCount]) -> Standing {
       and result.confirmed_votes[candidate] == precincts.sum(it => confirmed_in(it, candidate))
   }
 
+  claim result.uncounted_ballots == precincts.sum(it => uncounted_in(it))
   claim result.unknown_ballots == precincts.sum(it => unknown_in(it))
   claim result.lead >= 0 and is_margin(result.lead, result.votes, result.front_runner)
   claim is_margin(result.confirmed_lead, result.confirmed_votes, result.front_runner)
@@ -36,6 +37,7 @@ pub fn standing(candidates: Size, precincts: [PrecinctCount]) -> Standing {
         and confirmed_votes[candidate] == precincts[..done].sum(it => confirmed_in(it, candidate))
     }
 
+    invariant uncounted_ballots == precincts[..done].sum(it => uncounted_in(it))
     invariant unknown_ballots == precincts[..done].sum(it => unknown_in(it))
 
     match precinct.status() {
@@ -180,6 +182,10 @@ pub spec fn counted_in(precinct: PrecinctCount, candidate: Int) -> Int {
 
 pub spec fn confirmed_in(precinct: PrecinctCount, candidate: Int) -> Int {
   if is_certain(precinct) { reported_in(precinct, candidate) } else { 0 }
+}
+
+pub spec fn uncounted_in(precinct: PrecinctCount) -> Int {
+  if is_within_maximum(precinct) { 0 } else { precinct.max_ballots }
 }
 
 pub spec fn unknown_in(precinct: PrecinctCount) -> Int {
