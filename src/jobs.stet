@@ -6,7 +6,7 @@ import server/verbs { Verbs }
 import ./claims { ClaimView }
 import ./figures { PrecinctCount }
 import ./priority { Reason }
-import ./state { database, State }
+import ./state { Race, database, State }
 import ./tally
 
 pub fn add_routes(edit router: http.Router<Text>) {
@@ -28,28 +28,116 @@ data Job is Json {
 }
 
 // Returns the jobs, most urgent first, from just the counts that `is_wanted` picks.
-fn ranked_jobs(state: State, is_wanted: fn(PrecinctCount) -> Bool) -> List<Job> {
-  var by_precinct = Map<Text, Job>()
-  for (race_id, race) in state.races.all().to_list() {
-    counts = state.counts(race_id, race)
-    standing = tally.standing(race.candidates.size, counts)
-    for i, precinct in race.precincts.keys() {
-      count = counts[i]
-      if not is_wanted(count) { continue }
-      reason = priority.reason_to_visit(count, standing) else continue
-
-      edit job = by_precinct.get_or_insert_by(precinct, () => Job {
-        precinct,
-        max_ballots: count.max_ballots,
-      })
-
-      job.needs.push(Need { race: race_id, reason })
-      job.score += priority.score(count.max_ballots, standing)
-      if reason is :missing { job.kind = :collect }
+fn ranked_jobs(state: State, is_wanted: pure fn(PrecinctCount) -> Bool) -> List<Job> {
+  // No stored race's need is left out.
+  claim every race_id: Text, precinct: Text {
+    if is_due(state, race_id, precinct) and is_wanted(state.stored_count(race_id, precinct)) {
+      any job in result { job.precinct == precinct and job.serves(race_id) }
     }
   }
 
+  claim every job in result { job.has_right_kind() }
+  claim every i in 1..result.size { result[i - 1].score >= result[i].score }
+
+  var by_precinct = Map<Text, Job>()
+  races = state.races.all().to_list()
+  for done, (race_id, race) in races {
+    invariant are_well_formed(by_precinct)
+    invariant every i in 0..done {
+      every precinct: Text {
+        if is_due(state, races[i].0, precinct)
+            and is_wanted(state.stored_count(races[i].0, precinct)) {
+          has_need(by_precinct, races[i].0, precinct)
+        }
+      }
+    }
+
+    add_race(edit by_precinct, state, race_id, race, is_wanted)
+  }
+
   by_precinct.values().sorted_by(job => (-job.score, -job.max_ballots, job.precinct[..]))
+}
+
+// Adds what one race needs to the jobs, which are kept by precinct.
+fn add_race(
+  edit jobs: Map<Text, Job>,
+  state: State,
+  race_id: Text,
+  race: Race,
+  is_wanted: pure fn(PrecinctCount) -> Bool,
+) {
+  proved require state.races.row(race_id) is some(stored) and identical(stored, race)
+  claim extends(jobs, old jobs)
+  claim every precinct: Text {
+    if is_due(state, race_id, precinct) and is_wanted(state.stored_count(race_id, precinct)) {
+      has_need(jobs, race_id, precinct)
+    }
+  }
+
+  counts = state.counts(race_id, race)
+  standing = tally.standing(race.candidates.size, counts)
+  precincts = race.precincts.keys()
+  for i, precinct in precincts {
+    invariant extends(jobs, old jobs)
+    invariant every earlier in 0..i {
+      if is_wanted(counts[earlier]) and priority.needs_visit(counts[earlier], standing) {
+        has_need(jobs, race_id, precincts[earlier])
+      }
+    }
+
+    count = counts[i]
+    if not is_wanted(count) { continue }
+    reason = priority.reason_to_visit(count, standing) else continue
+    score = priority.score(count.max_ballots, standing)
+    add_need(edit jobs, precinct, count.max_ballots, Need { race: race_id, reason }, score)
+  }
+}
+
+fn add_need(
+  edit jobs: Map<Text, Job>,
+  precinct: Text,
+  max_ballots: Int,
+  take need: Need,
+  score: Int,
+) {
+  claim extends(jobs, old jobs) and has_need(jobs, (old need).race, precinct)
+
+  edit job = jobs.get_or_insert_by(precinct, () => Job { precinct, max_ballots })
+  if need.reason is :missing { job.kind = :collect }
+  job.score += score
+  job.needs.push(need)
+}
+
+// Whether a stored race needs someone to visit one of its precincts.
+spec fn is_due(state: State, race_id: Text, precinct: Text) -> Bool {
+  race = state.races.row(race_id) else return false
+  standing = tally.standing(race.candidates.size, state.counts(race_id, race))
+  race.precincts.has(precinct)
+    and priority.needs_visit(state.stored_count(race_id, precinct), standing)
+}
+
+spec fn Job.serves(self, race_id: Text) -> Bool {
+  any need in @needs { need.race == race_id }
+}
+
+// A job is to collect counts if any of its races has none.
+spec fn Job.has_right_kind(self) -> Bool {
+  (@kind == :collect) == any need in @needs { need.reason == :missing }
+}
+
+spec fn has_need(jobs: Map<Text, Job>, race_id: Text, precinct: Text) -> Bool {
+  jobs.get(precinct) is some(job) and job.serves(race_id)
+}
+
+spec fn are_well_formed(jobs: Map<Text, Job>) -> Bool {
+  every precinct, job in jobs { job.precinct == precinct and job.has_right_kind() }
+}
+
+// Whether `later` is still well formed, and has lost none of the earlier needs.
+spec fn extends(later: Map<Text, Job>, earlier: Map<Text, Job>) -> Bool {
+  (if are_well_formed(earlier) { are_well_formed(later) }) and every race_id: Text, precinct: Text {
+    if has_need(earlier, race_id, precinct) { has_need(later, race_id, precinct) }
+  }
 }
 
 type PageSize = Int where 1 <= it <= 1_000

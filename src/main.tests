@@ -362,6 +362,25 @@ test "a decisive figure becomes a job for someone else, until it's confirmed" wi
   })
 }
 
+test "a disputed figure is a job until a second person agrees" with scenarios {
+  with_newsroom((Newsroom { eve, ann, bo }) => {
+    _ = report(ann, "west", 30, 40)
+    expect queue(eve).size == 2
+    _ = report(bo, "west", 31, 40)
+    expect eve.get("/jobs").json_at("jobs.2.needs") == `[{"race":"mayor","reason":"disputed"}]`
+    _ = report(ann, "west", 31, 40)
+    expect queue(eve).size == 2
+  })
+}
+
+test "a job is to collect if any of its races is missing, whichever comes last" with scenarios {
+  with_newsroom((Newsroom { eve, .. }) => {
+    for race in ["judge", "mayor"] { _ = put_race(eve, race, ["west"]) }
+    _ = eve.post("/precincts/west/reports", counts_json(each("judge", "mayor"), 0, 0))
+    expect queue(eve) == ["west collect 20000"]
+  })
+}
+
 test "a held figure that two people agree on stays listed, but nobody is sent" with scenarios {
   with_newsroom((Newsroom { eve, ann, bo }) => {
     _ = put_race(eve, "mayor", ["west"])
