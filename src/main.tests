@@ -227,6 +227,17 @@ test "a report with any bad part saves nothing" with scenarios {
   })
 }
 
+test "a report saves each of its races, under the candidates that it names" with scenarios {
+  with_newsroom((Newsroom { eve, .. }) => {
+    _ = put_race(eve, "judge", ["north"], ["Cy", "Ada", "Di"])
+    body = `{"counts":{"mayor":{"Ben":2,"Ada":1},"judge":{"Ada":4,"Di":5,"Cy":3}}}`
+    expect eve.post("/precincts/north/reports", body).status() == 200
+    north = eve.get("/precincts/north")
+    expect north.json_at("races.mayor.counts") == `{"Ada":1,"Ben":2}`
+    expect north.json_at("races.judge.counts") == `{"Cy":3,"Ada":4,"Di":5}`
+  })
+}
+
 test "a race can't change in a way that would misplace reported counts" with scenarios {
   with_newsroom((Newsroom { eve, ann, .. }) => {
     _ = report(ann, "north", 5, 3)

@@ -20,21 +20,85 @@ fn file_report(caller: SignedIn<Text>, request: Request, id: Str, report: Report
   error.check(not report.counts.is_empty(), "A report needs counts for a race.", code: "bad_counts")
   database.write(request, caller, (state, tx) => {
     if not state.precincts.has(id) { fail error.not_found() }
+    receipt = save_report(edit state, tx, id, report)
+    if is_claimant(state, tx, id) { state.claims.remove(id) }
+    http.json_of(200, receipt)
+  })
+}
 
-    var statuses = Map<Text, Status>()
-    for race_id, by_name in report.counts {
-      counts = counts_in_order(race_on_ballot(state, race_id, id), race_id, by_name)
-      if not may_report(state, tx, race_id, id) {
-        fail error.conflict("Claim the precinct first.", code: "not_claimed")
+// If this fails partway, the store discards the races that it had saved.
+fn save_report(edit state: State, tx: Tx, precinct_id: Str, report: Report) -> Receipt {
+  // A complete report is taken from anyone who may send it, and no other is.
+  claim succeeds == every race_id, by_name in report.counts {
+    is_acceptable(old state, tx, race_id, precinct_id, by_name)
+  }
+
+  // Each race that it names then has its counts, under the right candidates.
+  claim if succeeds {
+    every race_id, by_name in report.counts { is_saved(state, race_id, precinct_id, by_name) }
+  }
+
+  claim every race_id: Text, other: Text {
+    if other != precinct_id or not report.counts.has(race_id) {
+      state.figures.row((race_id, other)) == (old state).figures.row((race_id, other))
+    }
+  }
+
+  var statuses = Map<Text, Status>()
+  for race_id, by_name in report.counts {
+    invariant every other_race: Text, other: Text {
+      if other != precinct_id or not report.counts.has(other_race) or _rest.has(other_race) {
+        state.figures.row((other_race, other)) == (old state).figures.row((other_race, other))
       }
-
-      save_counts(edit state, race_id, id, counts, tx.user_id)
-      statuses[race_id] = state.count(race_id, id).status()
     }
 
-    if is_claimant(state, tx, id) { state.claims.remove(id) }
-    http.json_of(200, Receipt { statuses })
-  })
+    invariant every done, given in report.counts {
+      _rest.has(done)
+        or (is_acceptable(old state, tx, done, precinct_id, given)
+          and is_saved(state, done, precinct_id, given))
+    }
+
+    counts = counts_in_order(race_on_ballot(state, race_id, precinct_id), race_id, by_name)
+    if not may_report(state, tx, race_id, precinct_id) {
+      fail error.conflict("Claim the precinct first.", code: "not_claimed")
+    }
+
+    save_counts(edit state, race_id, precinct_id, counts, tx.user_id)
+    statuses[race_id] = state.count(race_id, precinct_id).status()
+  }
+
+  Receipt { statuses }
+}
+
+spec fn is_acceptable(
+  state: State,
+  tx: Tx,
+  race_id: Str,
+  precinct_id: Str,
+  by_name: Map<Text, Votes>,
+) -> Bool {
+  state.races.row(race_id) is some(race)
+    and race.precincts.has(precinct_id)
+    and names_each_candidate(by_name, race)
+    and (tx.role >= editor_role
+      or state.claims.row(precinct_id)?.reporter == tx.user_id
+      or (state.figures.row((race_id, precinct_id)) is some(figure)
+        and (figure.reported_by == tx.user_id or figure.confirmed_by == tx.user_id)))
+}
+
+spec fn is_saved(state: State, race_id: Str, precinct_id: Str, by_name: Map<Text, Votes>) -> Bool {
+  state.races.row(race_id) is some(race)
+    and state.figures.row((race_id, precinct_id)) is some(figure)
+    and are_in_order(figure.counts, race, by_name)
+}
+
+spec fn names_each_candidate(by_name: Map<Text, Votes>, race: Race) -> Bool {
+  by_name.size == race.candidates.size and every name in race.candidates { by_name.has(name) }
+}
+
+spec fn are_in_order(counts: Counts, race: Race, by_name: Map<Text, Votes>) -> Bool {
+  counts.size == race.candidates.size
+    and every i, name in race.candidates { by_name.get(name) == counts[i] }
 }
 
 // For counts that were filed under the wrong precinct, when the right ones aren't known yet.
@@ -75,6 +139,9 @@ fn race_on_ballot(state: State, race_id: Str, precinct_id: Str) -> Race {
 
 // A candidate who is left out isn't taken to have no votes, since that could hide a slip.
 fn counts_in_order(race: Race, race_id: Str, by_name: Map<Text, Votes>) -> Counts {
+  claim succeeds == names_each_candidate(by_name, race)
+  claim if succeeds { are_in_order(result, race, by_name) }
+
   counts = race.candidates.filter_map(name => by_name.get(name))
   if counts.size != race.candidates.size or by_name.size != counts.size {
     wrong = error.bad_request("Give a count for each candidate, and no other.", code: "bad_counts")
