@@ -4,6 +4,7 @@ import tasks
 import server/access_test { Customer }
 import server/request_search
 import server/scenarios { Reply, TestClient, anonymous, as_user, kill, start, wait }
+import ./model { Action, Contest, Entry, Night, Person, Place, ShownPrecinct, ShownRace }
 
 const editor_settings: List<Text> = ["EDITOR_NAME=eve", "EDITOR_PASSWORD=eve password"]
 
@@ -458,102 +459,139 @@ test "whatever fails, an acknowledged report is kept, and a retry counts it once
   })
 }
 
-// A plain model of the race for mayor, which keeps every report and calls none of the server's
-// code.
-type Place = north | south | west
-type Person = ann | bo
-type Amount = Int where 0 <= it <= 4  // With so few values, counts often agree, tie or go over.
+// The steps of a night, on which the server is compared with model.tests. With so few amounts,
+// counts often agree, tie, go over or land on a threshold.
+const amounts: List<Int> = [0, 1, 2, 4, 5, 20, 45, 50]
+const maximums: List<Int> = [1, 2, 3, 5, 20, 50, 100, 200]
+type Choice = Int where 0 <= it < 8
+type Choices = [Choice; 3]
 
 type Step =
-  | counts(Person, Place, Amount, Amount)
+  | claim_place(Person, Place)
+  | release(Person, Place)
+  | phone_in(Person, Place, Contest, Choices)  // One race, with no claim first.
+  | visit(Person, Place, Choices)              // Every race on the ballot.
   | repeat(Person, Place)
-  | maximum(Place, Amount)
-  | withdraw(Place)
-  | finish(Place)  // Both reporters send one vote for Ben from every other place.
+  | finish(Place)  // Two reporters send one vote from every other place.
+  | withdraw(Contest, Place)
+  | maximum(Place, Choice)
+  | add_or_drop(Contest, Place)
+  | pause
+  | crash
 
-data Sent { by: Person, ada: Int, ben: Int }
-data ModelPrecinct { maximum: Int, reports: List<Sent> = [] }
-
-fn ModelPrecinct.counted(self) -> Sent? {
-  latest = try @reports.last()
-  if latest.ada + latest.ben <= @maximum { latest } else { none }
+fn entry_of(contest: Contest, choices: Choices) -> Entry {
+  Entry { contest, votes: choices[..contest.candidates().size].map(it => amounts[it]) }
 }
 
-// Two people have sent the latest counts, with no other counts in between.
-fn ModelPrecinct.is_confirmed(self) -> Bool {
-  latest = @counted() else return false
-  for sent in @reports.reversed() {
-    if (sent.ada, sent.ben) != (latest.ada, latest.ben) { return false }
-    if sent.by != latest.by { return true }
-  }
-
-  false
+fn claim_and_report(by: Person, place: Place, entries: List<Entry>) -> List<Action> {
+  [:claim_place(by, place), :report(by, place, entries)]
 }
 
-fn model_board(model: [ModelPrecinct]) -> Text {
-  counted = model.filter_map(it => it.counted())
-  (ada, ben) = (counted.sum(it => it.ada), counted.sum(it => it.ben))
-  unknown = model.filter(it => not it.is_confirmed()).sum(it => it.maximum)
-  sure = model.filter(it => it.is_confirmed()).filter_map(it => it.counted())
-  is_unbeatable = (ada - ben).abs() > unknown and sure.sum(it => it.ada - it.ben).abs() > unknown
-  "{ada}-{ben}, {unknown} unknown{if is_unbeatable { ", unbeatable" } else { "" }}"
-}
-
-fn take_step(room: Newsroom, edit model: List<ModelPrecinct>, step: Step) {
+fn actions_in(step: Step, night: Night) -> List<Action> {
   match step {
-    :counts(by, place, ada, ben) => send_to_both(room, edit model, place, Sent { by, ada, ben })
-    :repeat(by, place) => {
-      latest = copy model[Int(place)].reports.last() else return
-      send_to_both(room, edit model, place, Sent { ..latest, by })
+    :claim_place(by, place) => [:claim_place(by, place)]
+    :release(by, place) => [:release(by, place)]
+    :phone_in(by, place, contest, choices) => [:report(by, place, [entry_of(contest, choices)])]
+    :visit(by, place, choices) =>
+      claim_and_report(by, place, night.ballot(place).map(it => entry_of(it, choices)))
+    :repeat(by, place) =>
+      claim_and_report(by, place, Contest.all.filter_map(it => night.latest(it, place)))
+    :finish(left_out) => Place.all.filter(it => it != left_out).flat_map(place => {
+      [Person.ann, :bo].flat_map(by => actions_in(:visit(by, place, [0, 1, 0]), night))
+    })
+    :withdraw(contest, place) => [:withdraw(contest, place)]
+    :maximum(place, choice) => [:set_maximum(place, maximums[choice])]
+    :add_or_drop(contest, place) => {
+      places = night.places[Int(contest)]
+      changed = if places.has(place) { places.filter(it => it != place) } else { places + [place] }
+      [:set_places(contest, changed)]
     }
-    :maximum(place, amount) => {
-      _ = put_precinct(room.eve, place.name, amount + 1)
-      model[Int(place)].maximum = amount + 1
-    }
-    :withdraw(place) => {
-      _ = room.eve.delete("/precincts/{place.name}/reports/mayor")
-      model[Int(place)].reports.clear()
-    }
-    :finish(left_out) => for place in Place.all.filter(it => it != left_out) {
-      for by in Person.all {
-        send_to_both(room, edit model, place, Sent { by, ada: 0, ben: 1 })
-      }
-    }
+    :pause | :crash => []
   }
 }
 
-fn send_to_both(room: Newsroom, edit model: List<ModelPrecinct>, place: Place, sent: Sent) {
-  _ = report(if sent.by is :ann { room.ann } else { room.bo }, place.name, sent.ada, sent.ben)
-  model[Int(place)].reports.push(sent)
+// `clients` has one for each Person.
+fn send(clients: [TestClient], action: Action) -> Reply {
+  eve = clients[Int(Person.eve)]
+  match action {
+    :claim_place(by, place) => claim_precinct(clients[Int(by)], place.name)
+    :release(by, place) => clients[Int(by)].delete("/precincts/{place.name}/claim")
+    :report(by, place, entries) => {
+      counts = Map.of(entries, it => (copy it.contest.name, it.by_name()))
+      body = json.object().put("counts", counts).finish()
+      clients[Int(by)].post("/precincts/{place.name}/reports", body)
+    }
+    :withdraw(contest, place) => eve.delete("/precincts/{place.name}/reports/{contest.name}")
+    :set_maximum(place, maximum) => put_precinct(eve, place.name, maximum)
+    :set_places(contest, places) =>
+      put_race(eve, contest.name, places.map(it => copy it.name), contest.candidates())
+  }
+}
+
+fn fetch<T: json.Json + Owned>(client: TestClient, path: Str) -> T {
+  json.decode<T>(client.get(path).body)
+}
+
+data ShownRaces is json.Json { races: List<ShownRace> }
+
+fn expect_same_desk(client: TestClient, night: Night) {
+  races = Contest.all.map(it => night.race(it))
+  expect fetch<ShownRaces>(client, "/races").races
+    == races.map(it => ShownRace { ..it, precincts: none })
+  for race in races { expect fetch<ShownRace>(client, "/races/{race.id}") == race }
+  for place in Place.all {
+    expect fetch<ShownPrecinct>(client, "/precincts/{place}") == night.precinct(place)
+  }
+}
+
+fn expect_same_jobs(client: TestClient, night: Night) {
+  listed = queue(client)
+  for place in Place.all {
+    has_job = listed.any(job => job.starts_with(place.name))
+    figures = night.precinct(place).races.values()
+    if figures.any(it => it.status is :missing | :held) { expect has_job }
+    if figures.all(it => it.status is :confirmed) { expect not has_job }
+  }
+
+  // A race is never left open with nothing to do, unless it has ended in a tie.
+  for race in Contest.all.map(it => night.race(it)) {
+    expect race.unbeatable or race.unknown_ballots == 0 or not listed.is_empty()
+  }
+}
+
+fn compare_with_model(steps: [Step]) {
+  with_server(() => {
+    eve = log_in("eve")
+    clients = Person.all.map(it => if it == :eve { eve } else { hire(eve, it.name) })
+    var night = Night {}
+    for it in Place.all { _ = send(clients, :set_maximum(it, night.maximums[Int(it)])) }
+    for it in Contest.all { _ = send(clients, :set_places(it, night.places[Int(it)])) }
+
+    for step in steps {
+      if step is :pause {
+        wait(20m)
+        night.elapsed += 20m
+      } else if step is :crash {
+        kill()
+        start([])
+      }
+
+      for action in actions_in(step, night) {
+        status = night.apply(action)
+        expect send(clients, action).status() == status
+      }
+
+      expect_same_desk(eve, night)
+      expect_same_jobs(eve, night)
+    }
+  })
 }
 
 test "the desk and the jobs agree with a plain model" (steps: List<Step>) with scenarios {
   set_time_limit(120s)
-  with_newsroom(room => {
-    var model = [5, 2, 1].map(maximum => ModelPrecinct { maximum })
-    for place in Place.all {
-      _ = put_precinct(room.eve, place.name, model[Int(place)].maximum)
-    }
 
-    // Chance seldom reaches an unbeatable lead, so each night begins one report short of one.
-    for step in [Step.counts(:ann, :north, 4, 0)] + steps {
-      take_step(room, edit model, step)
-      expected = model_board(model)
-      expect board(room.eve) == expected
-
-      listed = queue(room.eve)
-      for place in Place.all {
-        has_job = listed.any(job => job.starts_with(place.name))
-        if model[Int(place)].counted() is none { expect has_job }
-        if model[Int(place)].is_confirmed() { expect not has_job }
-      }
-
-      // A race is never left open with nothing to do, unless it has ended in a tie.
-      if listed.is_empty() {
-        expect expected.contains("unbeatable") or expected.contains(" 0 unknown")
-      }
-    }
-  })
+  // Chance seldom reaches an unbeatable lead, so each night begins one report short of one.
+  compare_with_model([Step.visit(:ann, :north, [6, 0, 0])] + steps)
 }
 
 // The next two tests find each route by themselves, and start from the requests that this sends.

@@ -1,0 +1,223 @@
+// A plain model of the whole service, written from README.md and NOTES.md. It keeps every report,
+// and imports none of the server's code. main.tests compares the two.
+import json { Json }
+
+// These are in the order of their ids, as the server lists them.
+pub type Place = north | south | west
+pub type Contest = clerk | judge | mayor
+
+pub type Person = ann | bo | cy | eve  // Eve is the editor.
+
+pub fn Contest.candidates(self) -> List<Text> {
+  match self {
+    :clerk => ["Ben", "Ada"]
+    :judge => ["Flo", "Ada", "Di"]
+    :mayor => ["Ada", "Ben"]
+  }
+}
+
+pub data Entry { contest: Contest, votes: List<Int> }
+
+pub fn Entry.by_name(self) -> Map<Text, Int> {
+  Map.of_pairs(List.filled_by(@votes.size, i => (copy @contest.candidates()[i], @votes[i])))
+}
+
+// One request to the server.
+pub type Action =
+  | claim_place(Person, Place)
+  | release(Person, Place)
+  | report(Person, Place, List<Entry>)
+  | withdraw(Contest, Place)
+  | set_maximum(Place, Int)
+  | set_places(Contest, List<Place>)
+
+data Sent { by: Person, place: Place, entry: Entry }
+data Hold { by: Person, ends: Duration }
+
+pub data Night {
+  maximums: List<Int> = [100, 20, 5],                                               // by place
+  places: List<List<Place>> = [[:west], [:west, :south], [:north, :south, :west]],  // by contest
+  sent: List<Sent> = [],
+  holds: List<Hold?> = [none, none, none],  // by place
+  elapsed: Duration = 0s,
+}
+
+fn Night.history(self, contest: Contest, place: Place) -> List<Sent> {
+  @sent.filter(it => it.entry.contest == contest and it.place == place)
+}
+
+pub fn Night.latest(self, contest: Contest, place: Place) -> Entry? {
+  @history(contest, place).last()?.entry
+}
+
+// Returns the first two people who sent the latest counts, with no other counts since.
+fn Night.sources(self, contest: Contest, place: Place) -> List<Person> {
+  var people = List<Person>(), entry: Entry? = none
+  for sent in @history(contest, place) {
+    if entry != sent.entry { people.clear() }
+    entry = sent.entry
+    if people.size < 2 { people.push_unique(sent.by) }
+  }
+
+  people
+}
+
+pub type Status = missing | held | unconfirmed | confirmed
+
+fn Night.status(self, contest: Contest, place: Place) -> Status {
+  entry = @latest(contest, place) else return :missing
+  if entry.votes.sum() > @maximums[Int(place)] { return :held }
+  if @sources(contest, place).size == 2 { :confirmed } else { :unconfirmed }
+}
+
+fn Night.holder(self, place: Place) -> Person? {
+  hold = try @holds[Int(place)]
+  if @elapsed < hold.ends { hold.by } else { none }
+}
+
+// Takes the action, and returns the HTTP status that it should get.
+pub fn Night.apply(edit self, action: Action) -> Int {
+  match action {
+    :claim_place(by, place) => {
+      if (@holder(place) else by) != by { return 409 }
+      @holds[Int(place)] = Hold { by, ends: @elapsed + 30m }
+      200
+    }
+    :release(by, place) => {
+      holder = @holder(place) else return 404
+      if by != holder and by != :eve { return 403 }
+      @holds[Int(place)] = none
+      204
+    }
+    :report(by, place, entries) => @take_report(by, place, entries)
+    :withdraw(contest, place) => {
+      if @latest(contest, place) is none { return 404 }
+      @sent.retain(it => it.entry.contest != contest or it.place != place)
+      204
+    }
+    :set_maximum(place, maximum) => {
+      @maximums[Int(place)] = maximum
+      200
+    }
+    :set_places(contest, places) => {
+      if places.is_empty() { return 400 }
+      if @sent.any(it => it.entry.contest == contest and not places.has(it.place)) { return 409 }
+      @places[Int(contest)] = places
+      200
+    }
+  }
+}
+
+fn Night.take_report(edit self, by: Person, place: Place, entries: [Entry]) -> Int {
+  if entries.is_empty() { return 400 }
+  has_claim = @holds[Int(place)]?.by == by
+  for entry in entries {
+    if not @places[Int(entry.contest)].has(place) { return 400 }
+    if not (by == :eve or has_claim or @sources(entry.contest, place).has(by)) { return 409 }
+  }
+
+  for entry in entries { @sent.push(Sent { by, place, entry }) }
+  if has_claim { @holds[Int(place)] = none }
+  200
+}
+
+fn Night.places_that_are(self, contest: Contest, statuses: [Status]) -> List<Place> {
+  @places[Int(contest)].filter(place => statuses.has(@status(contest, place)))
+}
+
+fn Night.totals(self, contest: Contest, places: [Place]) -> List<Int> {
+  entries = places.filter_map(place => @latest(contest, place))
+  List.filled_by(contest.candidates().size, i => entries.sum(it => it.votes[i]))
+}
+
+fn Night.ballots(self, places: [Place]) -> Int { places.sum(place => @maximums[Int(place)]) }
+
+fn lead_of(candidate: Size, totals: [Int]) -> Int {
+  var rivals = copy totals
+  rivals.remove(candidate)
+  totals[candidate] - (rivals.max() else panic("there's no rival"))
+}
+
+fn first_of_highest(totals: [Int]) -> Size {
+  totals.find_where(it => it == totals.max()) else panic("there's no candidate")
+}
+
+fn leader(totals: [Int]) -> Size? {
+  first = first_of_highest(totals)
+  if lead_of(first, totals) > 0 { first } else { none }
+}
+
+// The rest says what the server's replies should hold.
+
+data ShownCandidate { name: Text, votes: Int, confirmed_votes: Int }
+
+pub data ShownRace is Json {
+  id: Contest,
+  leader: Text?,
+  lead: Int,
+  confirmed_lead: Int,
+  unknown_ballots: Int,
+  unbeatable: Bool,
+  candidates: List<ShownCandidate>,
+  precinct_counts: Map<Text, Int>,
+  precincts: Map<Text, Status>?,
+}
+
+pub fn Night.race(self, contest: Contest) -> ShownRace {
+  names = contest.candidates()
+  votes = @totals(contest, @places_that_are(contest, [:unconfirmed, :confirmed]))
+  sure = @totals(contest, @places_that_are(contest, [:confirmed]))
+  unknown = @ballots(@places_that_are(contest, [:missing, :held, :unconfirmed]))
+  first = first_of_highest(votes)
+  ShownRace {
+    id: contest,
+    leader: leader(votes).map(i => copy names[i]),
+    lead: lead_of(first, votes),
+    confirmed_lead: lead_of(first, sure),
+    unknown_ballots: unknown,
+    unbeatable: lead_of(first, votes) > unknown and lead_of(first, sure) > unknown,
+    candidates: List.filled_by(names.size, i => ShownCandidate {
+      name: names[i],
+      votes: votes[i],
+      confirmed_votes: sure[i],
+    }),
+    precinct_counts: Map.of(Status.all, it => (copy it.name, @places_that_are(contest, [it]).size)),
+    precincts: Map.of(@places[Int(contest)], it => (copy it.name, @status(contest, it))),
+  }
+}
+
+data ShownClaim { reporter: Person }
+
+pub data ShownFigure {
+  status: Status,
+  counts: Map<Text, Int>?,
+  reported_by: Person?,
+  confirmed_by: Person?,
+}
+
+pub data ShownPrecinct is Json {
+  max_ballots: Int,
+  claimed: ShownClaim?,
+  races: Map<Text, ShownFigure>,
+}
+
+pub fn Night.ballot(self, place: Place) -> List<Contest> {
+  Contest.all.filter(contest => @places[Int(contest)].has(place))
+}
+
+pub fn Night.precinct(self, place: Place) -> ShownPrecinct {
+  ShownPrecinct {
+    max_ballots: @maximums[Int(place)],
+    claimed: @holder(place).map(reporter => ShownClaim { reporter }),
+    races: Map.of(@ballot(place), contest => (copy contest.name, @figure(contest, place))),
+  }
+}
+
+fn Night.figure(self, contest: Contest, place: Place) -> ShownFigure {
+  ShownFigure {
+    status: @status(contest, place),
+    counts: @latest(contest, place).map(entry => entry.by_name()),
+    reported_by: @sources(contest, place).get(0),
+    confirmed_by: @sources(contest, place).get(1),
+  }
+}
