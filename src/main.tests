@@ -1,10 +1,13 @@
 // These tests run the real server on a simulated network, disk and clock.
 import json
+import random
 import tasks
 import server/access_test { Customer }
 import server/request_search
 import server/scenarios { Reply, TestClient, anonymous, as_user, kill, start, wait }
-import ./model { Action, Contest, Entry, Night, Person, Place, ShownPrecinct, ShownRace }
+import ./model {
+  Action, Contest, Entry, Night, Person, Place, Reason, ShownJob, ShownPrecinct, ShownRace,
+}
 
 const editor_settings: List<Text> = ["EDITOR_NAME=eve", "EDITOR_PASSWORD=eve password"]
 
@@ -468,6 +471,7 @@ type Choices = [Choice; 3]
 
 type Step =
   | claim_place(Person, Place)
+  | next_job(Person)
   | release(Person, Place)
   | phone_in(Person, Place, Contest, Choices)  // One race, with no claim first.
   | visit(Person, Place, Choices)              // Every race on the ballot.
@@ -490,6 +494,7 @@ fn claim_and_report(by: Person, place: Place, entries: List<Entry>) -> List<Acti
 fn actions_in(step: Step, night: Night) -> List<Action> {
   match step {
     :claim_place(by, place) => [:claim_place(by, place)]
+    :next_job(by) => [:next_job(by)]
     :release(by, place) => [:release(by, place)]
     :phone_in(by, place, contest, choices) => [:report(by, place, [entry_of(contest, choices)])]
     :visit(by, place, choices) =>
@@ -515,6 +520,7 @@ fn send(clients: [TestClient], action: Action) -> Reply {
   eve = clients[Int(Person.eve)]
   match action {
     :claim_place(by, place) => claim_precinct(clients[Int(by)], place.name)
+    :next_job(by) => next_job(clients[Int(by)])
     :release(by, place) => clients[Int(by)].delete("/precincts/{place.name}/claim")
     :report(by, place, entries) => {
       counts = Map.of(entries, it => (copy it.contest.name, it.by_name()))
@@ -544,22 +550,21 @@ fn expect_same_desk(client: TestClient, night: Night) {
   }
 }
 
+data ShownJobs is json.Json { total: Int, jobs: List<ShownJob> }
+
 fn expect_same_jobs(client: TestClient, night: Night) {
-  listed = queue(client)
-  for place in Place.all {
-    has_job = listed.any(job => job.starts_with(place.name))
-    figures = night.precinct(place).races.values()
-    if figures.any(it => it.status is :missing | :held) { expect has_job }
-    if figures.all(it => it.status is :confirmed) { expect not has_job }
-  }
+  (listed, jobs) = (fetch<ShownJobs>(client, "/jobs"), night.jobs())
+  expect listed == ShownJobs { total: jobs.size, jobs }
 
   // A race is never left open with nothing to do, unless it has ended in a tie.
   for race in Contest.all.map(it => night.race(it)) {
-    expect race.unbeatable or race.unknown_ballots == 0 or not listed.is_empty()
+    has_job = listed.jobs.any(job => job.needs.any(it => it.race == race.id))
+    expect has_job or race.unbeatable or race.unknown_ballots == 0
   }
 }
 
-fn compare_with_model(steps: [Step]) {
+// `watch` is shown the model after each step.
+fn compare_with_model(steps: [Step], watch: fn(Night)) {
   with_server(() => {
     eve = log_in("eve")
     clients = Person.all.map(it => if it == :eve { eve } else { hire(eve, it.name) })
@@ -577,12 +582,18 @@ fn compare_with_model(steps: [Step]) {
       }
 
       for action in actions_in(step, night) {
+        reply = send(clients, action)
+        if action is :next_job(by) {
+          expect json.try_decode<ShownJob>(reply.body) == night.next_job(by)
+        }
+
         status = night.apply(action)
-        expect send(clients, action).status() == status
+        expect reply.status() == status
       }
 
       expect_same_desk(eve, night)
       expect_same_jobs(eve, night)
+      watch(night)
     }
   })
 }
@@ -591,7 +602,49 @@ test "the desk and the jobs agree with a plain model" (steps: List<Step>) with s
   set_time_limit(120s)
 
   // Chance seldom reaches an unbeatable lead, so each night begins one report short of one.
-  compare_with_model([Step.visit(:ann, :north, [6, 0, 0])] + steps)
+  compare_with_model([Step.visit(:ann, :north, [6, 0, 0])] + steps, _ => {})
+}
+
+fn random_steps(edit rng: random.Rng) -> List<Step> {
+  (by, place) = (Person.all[rng.below(4)], Place.all[rng.below(3)])
+  contest = Contest.all[rng.below(3)]
+  choices: Choices = match rng.below(5) {
+    0 => [0, 0, rng.below(2)]
+    1 => [7, rng.below(5), 0]  // a landslide
+    else => [rng.below(8), rng.below(8), rng.below(8)]
+  }
+
+  match rng.below(16) {
+    0 => [:claim_place(by, place)]
+    1 | 2 => [:next_job(by)]
+    3 => [:release(by, place)]
+    4 => [:phone_in(by, place, contest, choices)]
+    5 => [:visit(by, place, choices)]
+    6 | 7 => [:repeat(by, place)]
+    8 => [:finish(place)]
+    9 => [:withdraw(contest, place)]
+    10 => [:maximum(place, rng.below(8))]
+    11 => [:add_or_drop(contest, place)]
+    12 => [:crash, :pause]
+    // Start a place afresh, or nearly every figure would be held or disputed.
+    else => Contest.all.map(it => Step.withdraw(it, place))
+      + [:release(:eve, place), :maximum(place, 4 + rng.below(4)), :visit(by, place, choices)]
+  }
+}
+
+// Generated nights are short, and nothing says that they reach the rarer cases.
+test "a long night with every kind of job agrees with the plain model" with scenarios {
+  set_time_limit(120s)
+  var rng = random.new(1), steps = List<Step>()
+  while steps.size < 600 { steps.append(random_steps(edit rng)) }
+
+  var reasons = Set<Reason>(), called = Set<Contest>()
+  compare_with_model(steps, night => {
+    for job in night.jobs() { reasons.extend(job.needs.map(it => it.reason)) }
+    called.extend(Contest.all.filter(it => night.race(it).unbeatable))
+  })
+
+  expect reasons == Set.of(Reason.all) and called == Set.of(Contest.all)
 }
 
 // The next two tests find each route by themselves, and start from the requests that this sends.

@@ -25,6 +25,7 @@ pub fn Entry.by_name(self) -> Map<Text, Int> {
 // One request to the server.
 pub type Action =
   | claim_place(Person, Place)
+  | next_job(Person)
   | release(Person, Place)
   | report(Person, Place, List<Entry>)
   | withdraw(Contest, Place)
@@ -82,6 +83,10 @@ pub fn Night.apply(edit self, action: Action) -> Int {
       if (@holder(place) else by) != by { return 409 }
       @holds[Int(place)] = Hold { by, ends: @elapsed + 30m }
       200
+    }
+    :next_job(by) => {
+      job = @next_job(by) else return 204
+      @apply(:claim_place(by, job.precinct))
     }
     :release(by, place) => {
       holder = @holder(place) else return 404
@@ -220,4 +225,81 @@ fn Night.figure(self, contest: Contest, place: Place) -> ShownFigure {
     reported_by: @sources(contest, place).get(0),
     confirmed_by: @sources(contest, place).get(1),
   }
+}
+
+pub type Reason =
+  | missing
+  | over_maximum
+  | disputed
+  | no_votes
+  | high_turnout
+  | lopsided
+  | swings_lead
+  | needed_to_call
+
+// Returns the first reason in README.md's table that applies.
+fn Night.reason(self, contest: Contest, place: Place) -> Reason? {
+  entry = @latest(contest, place) else return :missing
+  (total, maximum) = (entry.votes.sum(), @maximums[Int(place)])
+  if total > maximum { return :over_maximum }
+  [source] = @sources(contest, place) else return none
+  if @history(contest, place).any(it => it.by != source) { return :disputed }
+  if entry.votes.all(it => it == 0) { return :no_votes }
+  if 20 * (maximum - total) < maximum { return :high_turnout }
+  if total >= 50 and entry.votes.any(it => 10 * (total - it) < total) { return :lopsided }
+
+  race = @race(contest)
+  if race.unbeatable { return none }
+  counted = @places_that_are(contest, [:unconfirmed, :confirmed])
+  without = leader(@totals(contest, counted.filter(it => it != place)))
+  if without is not none and without != leader(@totals(contest, counted)) { return :swings_lead }
+
+  left = @places_that_are(contest, [:missing, :held])
+  if left.is_empty() or race.lead > @ballots(left) { :needed_to_call } else { none }
+}
+
+type Kind = collect | confirm
+pub data ShownNeed { race: Contest, reason: Reason }
+
+pub data ShownJob is Json {
+  precinct: Place,
+  kind: Kind,
+  score: Int,
+  max_ballots: Int,
+  needs: List<ShownNeed>,
+  claimed: ShownClaim?,
+}
+
+fn Night.score(self, contest: Contest, place: Place) -> Int {
+  race = @race(contest)
+  if race.unbeatable { 0 } else { (100 * @maximums[Int(place)] + race.lead) / (race.lead + 1) }
+}
+
+// For an asker, a job leaves out the figures that their report couldn't confirm.
+fn Night.job(self, place: Place, asker: Person?) -> ShownJob? {
+  needs = @ballot(place).filter_map(race => {
+    sources = @sources(race, place)
+    if asker is some(by) and (sources.has(by) or sources.size == 2) { return none }
+    some(ShownNeed { race, reason: try @reason(race, place) })
+  })
+
+  if needs.is_empty() { return none }
+  ShownJob {
+    precinct: place,
+    kind: if needs.any(it => it.reason == :missing) { :collect } else { :confirm },
+    score: needs.sum(it => @score(it.race, place)),
+    max_ballots: @maximums[Int(place)],
+    needs,
+    claimed: @holder(place).map(reporter => ShownClaim { reporter }),
+  }
+}
+
+pub fn Night.jobs(self, asker: Person? = none) -> List<ShownJob> {
+  Place.all.filter_map(place => @job(place, asker)).sorted_by(it => (-it.score, -it.max_ballots))
+}
+
+pub fn Night.next_job(self, asker: Person) -> ShownJob? {
+  jobs = @jobs(asker)
+  job = try jobs.first_where(it => it.claimed is none)
+  ShownJob { ..job, claimed: ShownClaim { reporter: asker } }
 }
