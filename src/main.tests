@@ -166,6 +166,28 @@ test "a claim ends when its holder or the editor releases it, or its holder is d
   })
 }
 
+test "deleting a precinct ends its claim" with scenarios {
+  with_newsroom((Newsroom { eve, ann, bo }) => {
+    _ = put_precinct(eve, "east", 100)
+    expect claim_precinct(ann, "east").status() == 200
+    expect eve.delete("/precincts/east").status() == 204
+    expect send_counts(ann, "east", 5, 3).status() == 404
+    _ = put_precinct(eve, "east", 100)
+    expect claim_precinct(bo, "east").status() == 200
+  })
+}
+
+test "a claim that races with its holder's dismissal doesn't outlast it" with scenarios {
+  with_newsroom((Newsroom { eve, ann, bo }) => {
+    id = eve.get("/reporters").text_at("reporters.0.id")
+    _ = simulate(only: [], () => tasks.map_index(2, i => {
+      if i == 0 { eve.delete("/reporters/{id}") } else { claim_precinct(ann, "north") }
+    }))
+
+    expect claim_precinct(bo, "north").status() == 200
+  })
+}
+
 test "of two reporters who claim a precinct at once, one gets it" with scenarios {
   with_newsroom((Newsroom { ann, bo, .. }) => {
     statuses =
@@ -443,6 +465,22 @@ test "a correction that races with a confirmation is never left confirmed" with 
     }))
 
     expect ["200-700, 1400 unknown", "700-200, 1400 unknown"].has(board(eve))
+  })
+}
+
+test "a report that races with a reordering of the candidates keeps each one's votes"
+    with scenarios {
+  with_newsroom((Newsroom { eve, ann, .. }) => {
+    _ = claim_precinct(ann, "north")
+    replies = simulate(only: [], () => tasks.map_index(2, i => {
+      if i == 0 { return send_counts(ann, "north", 700, 200) }
+      put_race(eve, "mayor", ["north"], ["Ben", "Ada"])
+    }))
+
+    expect replies[0].status() == 200
+    race = eve.get("/races/mayor")
+    expect race.text_at("leader") == "Ada" and race.int_at("lead") == 500
+    expect replies[1].status() == if race.text_at("candidates.0.name") == "Ben" { 200 } else { 409 }
   })
 }
 
