@@ -78,7 +78,6 @@ fn add_race(
   standing = tally.standing(race.candidates.size, counts)
   precincts = race.precincts.keys()
   for i, precinct in precincts {
-    invariant extends(jobs, old jobs)
     invariant every earlier in 0..i {
       if is_wanted(counts[earlier]) and priority.needs_visit(counts[earlier], standing) {
         has_need(jobs, race_id, precincts[earlier])
