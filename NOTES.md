@@ -34,6 +34,11 @@
 - Whoever reported or confirmed the current figure can correct it without a claim.
 - A reporter may hold several claims. `POST /jobs/next` never sends someone to their own figure, and
   sends nobody to a held figure that two people agree on, which is for the editor to resolve.
+- `POST /jobs/next` ranks and describes a job by just the figures that its caller can help with.
+- A job's kind is `collect` if any of its races has no figure, and otherwise `confirm`. Each race
+  shows the first reason in README.md's table that applies. Jobs that still tie go by precinct id.
+- A disputed figure stays disputed through its reporter's own corrections.
+- A figure that only breaks a tie doesn't count as swinging the lead, though one that makes a tie does.
 - A mark isn't final. A correction, a withdrawal, a new maximum or an added precinct can take it back.
 - A race that has figures keeps its candidates, in order, and the precincts that reported, until the
   editor withdraws those figures. A precinct can't be deleted while it's in a race.
