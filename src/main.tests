@@ -331,6 +331,21 @@ test "counts above the maximum are held out until they or the maximum are correc
   })
 }
 
+test "a race isn't called while a held count could still overturn it" with scenarios {
+  with_newsroom((Newsroom { eve, ann, bo }) => {
+    _ = put_race(eve, "mayor", ["north", "west"])
+    for reporter in [ann, bo] { _ = report(reporter, "north", 500, 300) }
+    for reporter in [ann, bo] {
+      expect report(reporter, "west", 200, 600) == "held"
+      expect eve.get("/races/mayor").json_at("unbeatable") == "false"
+    }
+
+    // It was the maximum that had lost a digit.
+    _ = put_precinct(eve, "west", 1_000)
+    expect board(eve) == "700-900, 0 unknown, unbeatable"
+  })
+}
+
 test "a precinct shows who has claimed it, and where its figures came from" with scenarios {
   with_newsroom((Newsroom { eve, ann, bo }) => {
     _ = put_race(eve, "judge", ["north"])
