@@ -95,8 +95,7 @@ pub fn margin(votes: [Int], candidate: Size) -> Int {
 }
 
 // The harm that must never happen is a wrong call. So let every precinct that isn't certain end
-// with any counts that its maximum allows: whoever was marked unbeatable still beats each rival
-// outright.
+// in any way that it could: whoever was marked unbeatable still beats each rival outright.
 pub proof fn unbeatable_lead_wins(
   candidates: Size,
   precincts: [PrecinctCount],
@@ -135,12 +134,14 @@ pub proof fn final_total_is_bounded(precincts: [PrecinctCount], finals: [Counts]
   }
 }
 
+// Where a figure and its maximum disagree, either could be right about how many people voted.
 pub spec fn could_end_as(precincts: [PrecinctCount], finals: [Counts]) -> Bool {
   finals.size == precincts.size and every i in 0..precincts.size {
     if is_certain(precincts[i]) {
       precincts[i].figure is some(figure) and finals[i] == figure.counts
     } else {
       finals[i].sum() <= precincts[i].max_ballots
+        or (precincts[i].figure is some(figure) and finals[i].sum() <= figure.counts.sum())
     }
   }
 }
