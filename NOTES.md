@@ -7,14 +7,17 @@
 2. **Does a lead include unconfirmed votes?** The lead that the desk sees does. But a wrong figure
    could both pad that lead and hide votes for a rival, so "unbeatable" needs the lead in confirmed
    votes to exceed the unknown ballots too.
-3. **What if a maximum is itself wrong?** We trust the editor's number. A held-out count leaves its
-   precinct's maximum unknown, and no more than that, so raising a maximum can take back a mark.
+3. **What if a maximum is itself wrong?** We trust the editor's number until a count exceeds it.
+   Either could then be wrong, so all of that count's ballots are unknown. The price is that a count
+   with an extra digit can hold up a mark until it's corrected. Trusting the maximum instead could
+   call a race for its loser. The precinct's other races still trust the maximum, so raising one
+   can take back a mark. Should a held count hold those up too?
 4. **What do "implausible", "decisive" and "could move" mean?** The spec gives no numbers. Ours are in
    README.md, and they only steer reporters. None of them affects a total or a mark.
 
 ## What must always hold
 
-1. A lead that's marked unbeatable can't be lost or tied, however the missing and unconfirmed
+1. A lead that's marked unbeatable can't be lost or tied, however the missing, held and unconfirmed
    precincts turn out.
 2. A precinct counts once in a race. A correction replaces the earlier report in every total.
 3. Counts above a precinct's maximum are in no total until they're resolved.
@@ -39,7 +42,8 @@
   shows the first reason in README.md's table that applies. Jobs that still tie go by precinct id.
 - A disputed figure stays disputed through its reporter's own corrections.
 - A figure that only breaks a tie doesn't count as swinging the lead, though one that makes a tie does.
-- A mark isn't final. A correction, a withdrawal, a new maximum or an added precinct can take it back.
+- A mark isn't final. A correction, a held count, a withdrawal, a new maximum or an added precinct can
+  take it back.
 - A race that has figures keeps its candidates, in order, and the precincts that reported, until the
   editor withdraws those figures. A precinct can't be deleted while it's in a race.
 - Dismissing a reporter ends their claims and sessions. Their figures stay.

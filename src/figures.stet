@@ -71,3 +71,10 @@ pub fn PrecinctCount.status(self) -> Status {
   if figure.counts.sum() > @max_ballots { return :held }
   if figure.confirmed_by is none { :unconfirmed } else { :confirmed }
 }
+
+// Returns the most ballots that the precinct could turn out to have. That's its maximum, unless its
+// figure is held, when it may be the maximum that's wrong.
+pub fn PrecinctCount.possible_ballots(self) -> Int {
+  figure = @figure else return @max_ballots
+  max(figure.counts.sum(), @max_ballots)
+}

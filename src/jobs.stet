@@ -87,7 +87,7 @@ fn add_race(
     count = counts[i]
     if not is_wanted(count) { continue }
     reason = priority.reason_to_visit(count, standing) else continue
-    score = priority.score(count.max_ballots, standing)
+    score = priority.score(count.possible_ballots(), standing)
     add_need(edit jobs, precinct, count.max_ballots, Need { race: race_id, reason }, score)
   }
 }

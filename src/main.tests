@@ -318,9 +318,9 @@ test "counts above the maximum are held out until they or the maximum are correc
   with_newsroom((Newsroom { eve, ann, bo }) => {
     expect report(ann, "west", 60, 40) == "unconfirmed"
     expect report(ann, "west", 60, 41) == "held"
-    expect board(eve) == "0-0, 1400 unknown"
+    expect board(eve) == "0-0, 1401 unknown"
     expect report(bo, "west", 60, 41) == "held"
-    expect board(eve) == "0-0, 1400 unknown"
+    expect board(eve) == "0-0, 1401 unknown"
 
     _ = put_precinct(eve, "west", 101)
     expect board(eve) == "60-41, 1300 unknown"
@@ -440,7 +440,7 @@ test "a held figure that two people agree on stays listed, but nobody is sent" w
     expect next_job(ann).status() == 204
     expect next_job(bo).text_at("needs.0.reason") == "over_maximum"
     _ = send_counts(bo, "west", 70, 50)
-    expect queue(eve) == ["west confirm 10000"]
+    expect queue(eve) == ["west confirm 12000"]
     for client in [eve, ann, bo] { expect next_job(client).status() == 204 }
 
     _ = put_precinct(eve, "west", 150)

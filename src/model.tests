@@ -135,7 +135,10 @@ fn Night.totals(self, contest: Contest, places: [Place]) -> List<Int> {
   List.filled_by(contest.candidates().size, i => entries.sum(it => it.votes[i]))
 }
 
-fn Night.ballots(self, places: [Place]) -> Int { places.sum(place => @maximums[Int(place)]) }
+fn Night.ballots(self, contest: Contest, places: [Place]) -> Int {
+  held = places.filter(it => @status(contest, it) == :held)
+  @totals(contest, held).sum() + places.filter(it => not held.has(it)).sum(it => @maximums[Int(it)])
+}
 
 fn lead_of(candidate: Size, totals: [Int]) -> Int {
   var rivals = copy totals
@@ -172,7 +175,7 @@ pub fn Night.race(self, contest: Contest) -> ShownRace {
   names = contest.candidates()
   votes = @totals(contest, @places_that_are(contest, [:unconfirmed, :confirmed]))
   sure = @totals(contest, @places_that_are(contest, [:confirmed]))
-  unknown = @ballots(@places_that_are(contest, [:missing, :held, :unconfirmed]))
+  unknown = @ballots(contest, @places_that_are(contest, [:missing, :held, :unconfirmed]))
   first = first_of_highest(votes)
   ShownRace {
     id: contest,
@@ -255,7 +258,7 @@ fn Night.reason(self, contest: Contest, place: Place) -> Reason? {
   if without is not none and without != leader(@totals(contest, counted)) { return :swings_lead }
 
   left = @places_that_are(contest, [:missing, :held])
-  if left.is_empty() or race.lead > @ballots(left) { :needed_to_call } else { none }
+  if left.is_empty() or race.lead > @ballots(contest, left) { :needed_to_call } else { none }
 }
 
 type Kind = collect | confirm
@@ -272,7 +275,11 @@ pub data ShownJob is Json {
 
 fn Night.score(self, contest: Contest, place: Place) -> Int {
   race = @race(contest)
-  if race.unbeatable { 0 } else { (100 * @maximums[Int(place)] + race.lead) / (race.lead + 1) }
+  if race.unbeatable {
+    0
+  } else {
+    (100 * @ballots(contest, [place]) + race.lead) / (race.lead + 1)
+  }
 }
 
 // For an asker, a job leaves out the figures that their report couldn't confirm.

@@ -117,19 +117,19 @@ pub proof fn open_race_has_a_visit(candidates: Size, precincts: [PrecinctCount])
 // Returns a precinct's ballots as a percentage of what it would take to overturn the lead, so that
 // at 100 it could just do so alone. It's rounded up, to keep every open race ahead of a settled
 // one.
-pub fn score(max_ballots: Ballots, race: Standing) -> Int {
-  require race.lead >= 0
+pub fn score(ballots: Int, race: Standing) -> Int {
+  require ballots >= 1 and race.lead >= 0
   claim result >= 0 and (result == 0) == race.is_unbeatable
 
-  if race.is_unbeatable { 0 } else { (max_ballots * 100).ceil_div(race.lead + 1) }
+  if race.is_unbeatable { 0 } else { (ballots * 100).ceil_div(race.lead + 1) }
 }
 
 pub proof fn larger_and_closer_never_scores_less(
-  small: Ballots,
-  large: Ballots,
+  small: Int,
+  large: Int,
   wide: Standing,
   close: Standing,
 ) {
-  require small <= large and 0 <= close.lead <= wide.lead and not close.is_unbeatable
+  require 1 <= small <= large and 0 <= close.lead <= wide.lead and not close.is_unbeatable
   claim score(small, wide) <= score(large, close)
 }

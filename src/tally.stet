@@ -8,8 +8,8 @@ pub data Standing {
   front_runner: Size,  // If the lead is 0, this is just the first of those who are level.
   lead: Int,
   confirmed_lead: Int,     // It's negative if the front-runner trails in confirmed votes.
-  uncounted_ballots: Int,  // the maximums of missing and held precincts
-  unknown_ballots: Int,    // those, and the maximums of unconfirmed precincts
+  uncounted_ballots: Int,  // the possible ballots of missing and held precincts
+  unknown_ballots: Int,    // those, and the unconfirmed precincts' too
   is_unbeatable: Bool,
 }
 
@@ -42,12 +42,12 @@ pub fn standing(candidates: Size, precincts: [PrecinctCount]) -> Standing {
 
     match precinct.status() {
       :missing | :held => {
-        uncounted_ballots += precinct.max_ballots
-        unknown_ballots += precinct.max_ballots
+        uncounted_ballots += precinct.possible_ballots()
+        unknown_ballots += precinct.possible_ballots()
       }
       :unconfirmed => {
         add_votes(edit votes, precinct)
-        unknown_ballots += precinct.max_ballots
+        unknown_ballots += precinct.possible_ballots()
       }
       :confirmed => {
         add_votes(edit votes, precinct)
@@ -186,9 +186,11 @@ pub spec fn confirmed_in(precinct: PrecinctCount, candidate: Int) -> Int {
 }
 
 pub spec fn uncounted_in(precinct: PrecinctCount) -> Int {
-  if is_within_maximum(precinct) { 0 } else { precinct.max_ballots }
+  if is_within_maximum(precinct) { 0 } else { unknown_in(precinct) }
 }
 
 pub spec fn unknown_in(precinct: PrecinctCount) -> Int {
+  figure = precinct.figure else return precinct.max_ballots
+  if not is_within_maximum(precinct) { return figure.counts.sum() }
   if is_certain(precinct) { 0 } else { precinct.max_ballots }
 }
