@@ -34,6 +34,19 @@ test "a figure is decisive if someone else would lead without it" {
   expect first_reason([reported(100, [39, 30])] + others) is none
 }
 
+test "a figure is decisive if it breaks a tie, or takes someone past two who are level" {
+  level = [reported(1_000, [300, 300], "bo"), missing(9_000)]
+  expect first_reason([reported(1_000, [400, 100])] + level) == :swings_lead
+  expect first_reason([reported(1_000, [100, 100])] + level) is none
+
+  from_third = [
+    reported(1_000, [400, 100, 100]),
+    reported(1_000, [50, 200, 200], "bo"),
+    missing(9_000),
+  ]
+  expect reason_to_visit(from_third[0], tally.standing(3, from_third)) == :swings_lead
+}
+
 test "a figure is decisive once only confirmations stand in the way of a result" {
   expect first_reason([reported(100, [50, 30]), missing(20)]) is none
   expect first_reason([reported(100, [50, 30]), missing(19)]) == :needed_to_call
