@@ -103,6 +103,10 @@ spec fn leads_without(counts: Counts, votes: [Int], candidate: Int) -> Bool {
   }
 }
 
+spec fn are_only_votes(counts: Counts, votes: [Int]) -> Bool {
+  every candidate in 0..votes.size { votes[candidate] == (counts.get(candidate) else 0) }
+}
+
 // The harm would be a race that stays open with nobody sent to settle it. That's left only to a tie
 // with every figure confirmed.
 pub proof fn open_race_has_a_visit(candidates: Size, precincts: [PrecinctCount]) {
@@ -111,6 +115,26 @@ pub proof fn open_race_has_a_visit(candidates: Size, precincts: [PrecinctCount])
     race.is_unbeatable
       or (race.lead == 0 and race.unknown_ballots == 0)
       or any precinct in precincts { needs_visit(precinct, race) }
+  }
+}
+
+// Another harm would be a leader who owes that place to one figure that nobody is sent to check.
+// That's left only to a race's first votes, since they have to put someone ahead.
+pub proof fn leader_rests_on_no_unchecked_figure(
+  candidates: Size,
+  precincts: [PrecinctCount],
+  at: Size,
+) {
+  require candidates >= 2 and at < precincts.size
+  claim if tally.standing(candidates, precincts) returns race {
+    if race.lead > 0
+        and not race.is_unbeatable
+        and precincts[at].figure is some(figure)
+        and figure.confirmed_by is none
+        and reason_to_visit(precincts[at], race) is none {
+      leads_without(figure.counts, race.votes, race.front_runner)
+        or are_only_votes(figure.counts, race.votes)
+    }
   }
 }
 
