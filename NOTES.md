@@ -13,7 +13,9 @@
    call a race for its loser. The precinct's other races still trust the maximum, so raising one
    can take back a mark. Should a held count hold those up too?
 4. **What do "implausible", "decisive" and "could move" mean?** The spec gives no numbers. Ours are in
-   README.md, and they only steer reporters. None of them affects a total or a mark.
+   README.md, and they only steer reporters. None of them affects a total or a mark. A race's first
+   votes aren't decisive just for putting someone ahead, since checking them would cost a second
+   visit when most precincts have had none.
 
 ## What must always hold
 
@@ -41,7 +43,6 @@
 - A job's kind is `collect` if any of its races has no figure, and otherwise `confirm`. Each race
   shows the first reason in README.md's table that applies. Jobs that still tie go by precinct id.
 - A disputed figure stays disputed through its reporter's own corrections.
-- A figure that only breaks a tie doesn't count as swinging the lead, though one that makes a tie does.
 - A mark isn't final. A correction, a held count, a withdrawal, a new maximum or an added precinct can
   take it back.
 - A race that has figures keeps its candidates, in order, and the precincts that reported, until the

@@ -254,8 +254,10 @@ fn Night.reason(self, contest: Contest, place: Place) -> Reason? {
   race = @race(contest)
   if race.unbeatable { return none }
   counted = @places_that_are(contest, [:unconfirmed, :confirmed])
-  without = leader(@totals(contest, counted.filter(it => it != place)))
-  if without is not none and without != leader(@totals(contest, counted)) { return :swings_lead }
+  without = @totals(contest, counted.filter(it => it != place))
+  if without.sum() > 0 and leader(without) != leader(@totals(contest, counted)) {
+    return :swings_lead
+  }
 
   left = @places_that_are(contest, [:missing, :held])
   if left.is_empty() or race.lead > @ballots(contest, left) { :needed_to_call } else { none }

@@ -56,11 +56,15 @@ fn why_decisive(figure: Figure, race: Standing) -> Reason? {
   if could_be_settled(race) { :needed_to_call } else { none }
 }
 
-// Returns whether, without these counts, someone would lead who doesn't now.
+// Returns whether these counts change who leads, or make or break a tie. A race's first votes have
+// no lead to swing.
 fn swings_lead(counts: Counts, race: Standing) -> Bool {
   without = List.filled_by(race.votes.size, i => race.votes[i] - counts[i])
+  if without.all(it => it == 0) { return false }
+  if race.lead != 0 { return tally.margin(without, race.front_runner) <= 0 }
+
   first = without.find_max_by(it => it) else panic("a race has candidates")
-  tally.margin(without, first) > 0 and (first != race.front_runner or race.lead == 0)
+  tally.margin(without, first) > 0
 }
 
 // Returns whether confirming what has been reported is all that it would take to know how an open
@@ -89,10 +93,10 @@ spec fn is_decisive(figure: Figure, race: Standing) -> Bool {
   not race.is_unbeatable
     and (race.lead > race.uncounted_ballots
       or race.uncounted_ballots == 0
-      or any candidate in 0..race.votes.size {
+      or (not are_only_votes(figure.counts, race.votes) and any candidate in 0..race.votes.size {
         leads_without(figure.counts, race.votes, candidate)
-          and not (candidate == race.front_runner and race.lead != 0)
-      })
+          != (candidate == race.front_runner and race.lead != 0)
+      }))
 }
 
 spec fn leads_without(counts: Counts, votes: [Int], candidate: Int) -> Bool {
@@ -131,7 +135,7 @@ pub proof fn leader_rests_on_no_unchecked_figure(
         and not race.is_unbeatable
         and precincts[at].figure is some(figure)
         and figure.confirmed_by is none
-        and reason_to_visit(precincts[at], race) is none {
+        and not needs_visit(precincts[at], race) {
       leads_without(figure.counts, race.votes, race.front_runner)
         or are_only_votes(figure.counts, race.votes)
     }
