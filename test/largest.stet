@@ -3,6 +3,7 @@
 import exec
 import json { Json }
 import settings
+import tasks
 import web
 
 data Login is Json { name: Text, password: Text }
@@ -10,6 +11,9 @@ data Session is Json { token: Text }
 data Precinct is Json { name: Text, max_ballots: Int }
 data Race is Json { name: Text, candidates: List<Text>, precincts: List<Text> }
 data Report is Json { counts: Map<Text, Map<Text, Int>> }
+data Claim { reporter: Text }
+data Job { precinct: Text, claimed: Claim? }
+data JobList is Json { total: Int, jobs: List<Job> }
 
 const max_ballots = 10_000_000
 const editor = Login { name: "eve", password: "a long password" }
@@ -80,6 +84,21 @@ fn check_desk(api: web.Client) {
   )
 }
 
+// Only a long ranking lets another request in, so a scene can't test this.
+fn list_jobs_during_report(api: web.Client, claimed_id: Str) {
+  body = report(candidates(2), 400_000)
+  replies = tasks.map_index(2, i => {
+    if i == 0 { return send(api, "GET", "/jobs") }
+    _ = tasks.sleep(20ms)
+    send(api, "POST", "/precincts/{claimed_id}/reports", body)
+  })
+
+  list = replies[0].root().decode<JobList>()
+  was_before = list.total == 1_000 and list.jobs[0].claimed is not none
+  was_after = list.total == 999 and list.jobs[0].precinct != claimed_id
+  ensure(was_before or was_after, "a finished job is listed as free")
+}
+
 fn main() {
   url = settings.url("URL") else panic("URL isn't set")
   var api = web.Client { site: web.site(url) }, server = start()
@@ -120,6 +139,8 @@ fn main() {
   timed("claim a job, with all to confirm", () => {
     ensure(send(api, "POST", "/jobs/next").at("kind").text() == "confirm", "the job")
   })
+
+  timed("list the jobs during a report", () => list_jobs_during_report(api, first))
 
   timed("show the details", () => {
     _ = send(api, "GET", "/races/{first}")
