@@ -8,7 +8,7 @@ import server/auth
 import server/config
 import server/http
 import server/members
-import server/saved_state
+import server/saved_state { Database }
 import ./accounts
 import ./claims
 import ./desk
@@ -16,6 +16,15 @@ import ./jobs
 import ./reports
 import ./setup
 import ./state { database, editor_role }
+
+// A request reads the data once. A reply that mixed two reads could show what was never so.
+claim before Database.state(_) inside http.run_route {
+  not Database.state called and not Database.read called
+}
+
+claim before Database.read(_, _, _) inside http.run_route {
+  not Database.state called and not Database.read called
+}
 
 fn add_routes(edit router: http.Router<Text>) {
   // Strangers can only log in, and ask whether the server is up.
