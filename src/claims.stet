@@ -17,26 +17,26 @@ pub fn add_routes(edit router: http.Router<Text>) {
 
 pub data ClaimView is Json { reporter: Text, expires: Moment }
 
-// Returns none if the precinct is free.
-pub fn view(state: State, people: Members, precinct_id: Str, now: Moment) -> ClaimView? {
-  current = try state.live_claim(precinct_id, now)
+pub fn view(current: Claim, people: Members) -> ClaimView {
   ClaimView { reporter: accounts.name_of(people, current.reporter), expires: current.expires }
 }
 
 // Gives the precinct to the caller, or gives them more time if they already have it.
-pub fn grant(edit state: State, tx: Tx, precinct_id: Str) {
+pub fn grant(edit state: State, tx: Tx, precinct_id: Str) -> Claim {
   if state.live_claim(precinct_id, tx.now) is some(current) and current.reporter != tx.user_id {
     fail error.conflict("Someone else has claimed this precinct.", code: "claimed")
   }
 
-  state.claims.put(precinct_id, Claim { reporter: tx.user_id, expires: tx.now + claim_lifetime })
+  granted = Claim { reporter: tx.user_id, expires: tx.now + claim_lifetime }
+  state.claims.put(precinct_id, granted)
+  granted
 }
 
 fn claim_precinct(caller: SignedIn<Text>, request: Request, id: Str) -> Response {
   database.write(request, caller, (state, tx) => {
     if not state.precincts.has(id) { fail error.not_found() }
-    grant(edit state, tx, id)
-    http.json_of(200, view(state, tx.members, id, tx.now) else panic("a new claim is live"))
+    granted = grant(edit state, tx, id)
+    http.json_of(200, view(granted, tx.members))
   })
 }
 

@@ -179,7 +179,7 @@ fn show_precinct(_: SignedIn<Text>, id: Str) -> PrecinctView {
 
 fn precinct_view(state: State, people: Members, id: Str, now: Moment) -> PrecinctView {
   precinct = error.found(state.precincts.get(id))
-  claimed = claims.view(state, people, id, now)
+  claimed = state.live_claim(id, now).map(it => claims.view(it, people))
   PrecinctView { id, name: precinct.name, max_ballots: precinct.max_ballots, claimed }
 }
 

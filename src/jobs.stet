@@ -144,14 +144,22 @@ data Wanted is http.Query { limit: PageSize = 50 }
 data JobList is Json { total: Int, jobs: List<Job> }
 
 fn list_jobs(_: SignedIn<Text>, request: Request, wanted: Wanted) -> JobList {
-  var list = database.read(request, state => {
-    all_jobs = ranked_jobs(state, _ => true)
-    JobList { total: all_jobs.size, jobs: copy all_jobs.first_items(wanted.limit) }
+  now = Clock.now()
+  (total, page) = database.read(request, state => {
+    ranked = ranked_jobs(state, _ => true)
+    first = ranked.first_items(wanted.limit)
+    (ranked.size, first.map(job => (copy job, state.live_claim(job.precinct, now))))
   })
 
-  (state, people, now) = (database.state(), database.members(), Clock.now())
-  for edit job in list.jobs { job.claimed = claims.view(state, people, job.precinct, now) }
-  list
+  // The members are read after the state, so they include everyone that it names.
+  people = database.members()
+  JobList {
+    total,
+    jobs: page.map(((job, live)) => Job {
+      ..job,
+      claimed: live.map(it => claims.view(it, people)),
+    }),
+  }
 }
 
 // This ranks and claims in one change, so reporters who ask at once are sent to different places.
@@ -161,8 +169,8 @@ fn claim_next_job(caller: SignedIn<Text>, request: Request) -> Response {
     job = ranked.first_where(it => state.live_claim(it.precinct, tx.now) is none)
       else return http.empty(204)
 
-    claims.grant(edit state, tx, job.precinct)
-    http.json_of(200, Job { ..job, claimed: claims.view(state, tx.members, job.precinct, tx.now) })
+    granted = claims.grant(edit state, tx, job.precinct)
+    http.json_of(200, Job { ..job, claimed: claims.view(granted, tx.members) })
   })
 }
 
