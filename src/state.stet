@@ -162,7 +162,10 @@ pub State is saved_state.Stored {
     kept_nobody_displaced = tx.keeps_rule("a live claim is never taken over", nobody_displaced)
     proved require kept_nobody_displaced
 
-    own_claims = claims.all_new_values(before.claims, it => it.reporter, id => id == tx.user_id)
+    own_claims = claims.all_changes(before.claims, (_, _, later) => {
+      made = later else return true
+      made.reporter == tx.user_id
+    })
       and claims.all_old_rows(before.claims, was => {
         was.reporter == tx.user_id or was.expires <= tx.now or is_editor
       })

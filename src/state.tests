@@ -14,6 +14,7 @@ fn sample_state() -> State {
   state.precincts.put("north", north)
   state.races.put("mayor", race_in("north"))
   state.claims.put("north", claim_by("ann"))
+  state.claims.put("west", Claim { reporter: "ann", expires: Moment.epoch() })
   state.figures.put(("mayor", "north"), Figure { counts: [5, 3], reported_by: "ann" })
   state
 }
@@ -66,6 +67,14 @@ test "reporters make and end only their own claims" {
   expect not is_allowed("bo", state => state.claims.put("south", claim_by("ann")))
   expect not is_allowed("bo", state => state.claims.remove("north"))
   for id in ["ann", "editor"] { expect is_allowed(id, state => state.claims.remove("north")) }
+}
+
+test "only its holder renews a claim, even once it has expired" {
+  (place, renewed) =
+    (each("north", "west"), Claim { reporter: "ann", expires: Moment.epoch() + 1h })
+  for id in ["ann", "bo", "editor"] {
+    expect is_allowed(id, state => state.claims.put(place, renewed)) == (id == "ann")
+  }
 }
 
 fn may_save(user_id: Str, figure: Figure, precinct_id: Str = "north") -> Bool {
