@@ -115,6 +115,10 @@ fn save_counts(edit state: State, race_id: Str, precinct_id: Str, counts: Counts
   claim state.figures.row((race_id, precinct_id)) is some(saved) and saved.counts == counts
   claim state.figures.differs_only_at(old state.figures, (race_id, precinct_id))
 
+  // It's confirmed or disputed according to the figure that was stored.
+  claim state.figures.row((race_id, precinct_id))
+    == figures.after_report((old state).figures.row((race_id, precinct_id)), counts, reporter)
+
   earlier = state.figures.get((race_id, precinct_id))
   state.figures.put((race_id, precinct_id), figures.after_report(earlier, counts, reporter))
 }
