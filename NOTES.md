@@ -16,6 +16,14 @@
    README.md, and they only steer reporters. None of them affects a total or a mark. A race's first
    votes aren't decisive just for putting someone ahead, since checking them would cost a second
    visit when most precincts have had none.
+5. **Should a report of only some races end the claim?** It does, so a reporter who phones in one
+   race at a time has to claim again, and someone else may be sent meanwhile. Keeping the claim would
+   instead tie the precinct up after they've left.
+6. **Should a dismissed reporter's word still count?** It does, so a mark can rest on two people who
+   have both been dismissed. The alternative is to have their figures confirmed again.
+7. **What if a password is lost or stolen?** None can be changed. A reporter can be dismissed and
+   added under a new name, but could then confirm their own earlier figures. Starting with a new
+   `EDITOR_NAME` adds an editor, but no editor can be shut out.
 
 ## What must always hold
 
@@ -34,6 +42,8 @@
 - A figure is a precinct's final count. There's no way to report part of one.
 - A report gives every candidate's count in each race that it names, and leaves the precinct's other
   races alone. If any part is refused, nothing is saved.
+- A report has to spell each candidate's name exactly as the editor entered it.
+- In a tie, `confirmed_lead` is that of whichever level candidate is listed first.
 - Being held is decided race by race, so a report's other figures still count.
 - A report ends its sender's claim. One on an expired claim is taken if nobody has claimed it since.
 - Whoever reported or confirmed the current figure can correct it without a claim.
