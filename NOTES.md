@@ -30,7 +30,7 @@
 1. A lead that's marked unbeatable can't be lost or tied, however the missing, held and unconfirmed
    precincts turn out.
 2. A precinct counts once in a race. A correction replaces the earlier report in every total.
-3. Counts above a precinct's maximum are in no total until they're resolved.
+3. Counts above a precinct's maximum are in no candidate's total until they're resolved.
 4. Nobody confirms their own figure, and a changed figure has to be confirmed again.
 5. Two reporters never hold the same precinct at once.
 6. An implausible or decisive figure always has a job, and so does a missing one.
