@@ -274,12 +274,12 @@ test "a race can't change in a way that would misplace reported counts" with sce
   })
 }
 
-// Returns the race for mayor in a line, as the desk would read it out.
-fn board(client: TestClient) -> Text {
-  race = client.get("/races/mayor")
-  (ada, ben) = (race.int_at("candidates.0.votes"), race.int_at("candidates.1.votes"))
+// Returns a race between two candidates in a line, as the desk would read it out.
+fn board(client: TestClient, race_id: Str = "mayor") -> Text {
+  race = client.get("/races/{race_id}")
+  (first, second) = (race.int_at("candidates.0.votes"), race.int_at("candidates.1.votes"))
   mark = if race.json_at("unbeatable") == "true" { ", unbeatable" } else { "" }
-  "{ada}-{ben}, {race.int_at("unknown_ballots")} unknown{mark}"
+  "{first}-{second}, {race.int_at("unknown_ballots")} unknown{mark}"
 }
 
 test "a lead becomes unbeatable once it's confirmed, and a correction takes that back"
@@ -445,6 +445,36 @@ test "a held figure that two people agree on stays listed, but nobody is sent" w
 
     _ = put_precinct(eve, "west", 150)
     expect queue(eve).is_empty()
+  })
+}
+
+fn send_levy(client: TestClient, id: Str, yes: Int, no: Int) -> Reply {
+  counts = json.object().object("levy", json.object().put("Yes", yes).put("No", no))
+  client.post("/precincts/{id}/reports", json.object().object("counts", counts).finish())
+}
+
+// Starts a night on which North and West vote for mayor and on a levy, and North is confirmed at
+// 500-300 in each.
+fn with_two_races(scene: fn(Newsroom)) {
+  with_newsroom(room => {
+    _ = put_race(room.eve, "mayor", ["north", "west"])
+    _ = put_race(room.eve, "levy", ["north", "west"], ["Yes", "No"])
+    for reporter in [room.ann, room.bo] {
+      _ = report(reporter, "north", 500, 300)
+      _ = claim_precinct(reporter, "north")
+      expect send_levy(reporter, "north", 500, 300).status() == 200
+    }
+
+    scene(room)
+  })
+}
+
+test "a count that's held in one race holds up the mark in the precinct's others" with scenarios {
+  with_two_races((Newsroom { eve, ann, .. }) => {
+    expect report(ann, "west", 200, 600) == "held"
+    for race in ["mayor", "levy"] { expect board(eve, race) == "500-300, 800 unknown" }
+    expect queue(eve) == ["west collect 798"]
+    expect eve.get("/jobs").int_at("jobs.0.max_ballots") == 100
   })
 }
 
