@@ -130,7 +130,7 @@ pub proof fn marked_leader_wins(
   finals: [Counts],
 ) {
   require shows_race(view, state, id, race) and view.unbeatable
-  require tally.could_end_as(state.stored_counts(id, race), finals)
+  require could_end_as(state, id, race, finals)
   claim any winner in 0..race.candidates.size {
     view.leader == race.candidates[winner] and every rival in 0..race.candidates.size {
       rival == winner or tally.final_total(finals, winner) > tally.final_total(finals, rival)
@@ -142,6 +142,22 @@ pub proof fn marked_leader_wins(
     0 <= tally.final_total(finals, i) - view.candidates[i].confirmed_votes <= view.unknown_ballots
   } by {
     tally.final_total_is_bounded(counts, finals, i)
+  }
+}
+
+// A precinct that isn't certain may have as many voters as anyone has said: the editor, by its
+// maximum, or a reporter, by its figure in any race.
+spec fn could_end_as(state: State, id: Str, race: Race, finals: [Counts]) -> Bool {
+  finals.size == race.precincts.size and every i, precinct_id in race.precincts.keys() {
+    count = state.stored_count(id, precinct_id)
+    if tally.is_certain(count) {
+      count.figure is some(figure) and finals[i] == figure.counts
+    } else {
+      finals[i].sum() <= count.max_ballots or any race_id: Text {
+        state.figures.row((race_id, precinct_id)) is some(figure)
+          and finals[i].sum() <= figure.counts.sum()
+      }
+    }
   }
 }
 
