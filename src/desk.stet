@@ -7,7 +7,7 @@ import server/verbs { Verbs }
 import ./accounts
 import ./claims { ClaimView }
 import ./figures { Counts, Status, Votes }
-import ./state { database, Race, State }
+import ./state { database, Race, State, Turnouts }
 import ./tally
 
 pub fn add_routes(edit router: http.Router<Text>) {
@@ -55,7 +55,9 @@ fn race_list(state: State) -> RaceList {
   claim result.races.size == state.races.entries().size
   claim every i, row in state.races.entries() { shows_race(result.races[i], state, row.0, row.1) }
 
-  RaceList { races: state.races.all().to_list().map(((id, race)) => race_view(state, id, race)) }
+  turnouts = state.turnouts()
+  races = state.races.all().to_list()
+  RaceList { races: races.map(((id, race)) => race_view(state, id, race, turnouts)) }
 }
 
 fn race_in_detail(state: State, id: Str) -> RaceView {
@@ -66,14 +68,16 @@ fn race_in_detail(state: State, id: Str) -> RaceView {
   }
 
   race = error.found(state.races.get(id))
-  statuses = race.precincts.map(it => (it, state.count(id, it).status()))
-  RaceView { ..race_view(state, id, race), precincts: some(Map.of_pairs(statuses)) }
+  statuses = race.precincts.map(it => (it, state.status(id, it)))
+  view = race_view(state, id, race, state.turnouts())
+  RaceView { ..view, precincts: some(Map.of_pairs(statuses)) }
 }
 
-fn race_view(state: State, id: Str, race: Race) -> RaceView {
+fn race_view(state: State, id: Str, race: Race, turnouts: Turnouts) -> RaceView {
+  proved require turnouts.are_those_of(state)
   claim shows_race(result, state, id, race)
 
-  counts = state.counts(id, race)
+  counts = state.counts(id, race, turnouts)
   standing = tally.standing(race.candidates.size, counts)
   statuses = counts.map(count => count.status())
   RaceView {
@@ -201,13 +205,12 @@ fn precinct_view(state: State, people: Members, id: Str, now: Moment) -> Precinc
 
 fn figure_view(state: State, people: Members, race_id: Str, precinct_id: Str) -> FigureView {
   race = state.races.get(race_id) else panic("the race doesn't exist")
-  count = state.count(race_id, precinct_id)
-  figure = count.figure else return FigureView { status: :missing }
+  figure = state.figures.get((race_id, precinct_id)) else return FigureView { status: :missing }
   var counts = Map<Text, Votes>()
   for i, name in race.candidates { counts[name] = figure.counts[i] }
 
   FigureView {
-    status: count.status(),
+    status: state.status(race_id, precinct_id),
     counts,
     reported_by: accounts.name_of(people, figure.reported_by),
     confirmed_by: figure.confirmed_by.map(id => accounts.name_of(people, id)),

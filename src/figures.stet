@@ -57,24 +57,26 @@ pub fn after_report(earlier: Figure?, counts: Counts, reporter: Str) -> Figure {
   was
 }
 
-// What's known of one precinct in one race.
-pub data PrecinctCount { max_ballots: Ballots, figure: Figure? }
-
 pub type Status = missing | held | unconfirmed | confirmed
 
 // A status isn't stored, so it follows any change to the precinct's maximum.
-pub fn PrecinctCount.status(self) -> Status {
-  claim (result == :missing) == (@figure is none)
-  claim (result == :held) == (@figure is some(it) and it.counts.sum() > @max_ballots)
+pub fn status_of(latest: Figure?, max_ballots: Ballots) -> Status {
+  claim (result == :missing) == (latest is none)
+  claim (result == :held) == (latest is some(it) and it.counts.sum() > max_ballots)
 
-  figure = @figure else return :missing
-  if figure.counts.sum() > @max_ballots { return :held }
+  figure = latest else return :missing
+  if figure.counts.sum() > max_ballots { return :held }
   if figure.confirmed_by is none { :unconfirmed } else { :confirmed }
 }
 
-// Returns the most ballots that the precinct could turn out to have. That's its maximum, unless its
-// figure is held, when it may be the maximum that's wrong.
-pub fn PrecinctCount.possible_ballots(self) -> Int {
-  figure = @figure else return @max_ballots
-  max(figure.counts.sum(), @max_ballots)
-}
+// What's known of one precinct in one race.
+pub data PrecinctCount {
+  max_ballots: Ballots,
+
+  // The most ballots that the precinct could turn out to have. That's its maximum, unless it has a
+  // held figure in any race, when it may be the maximum that's wrong.
+  possible_ballots: Int,
+  figure: Figure?,
+} where possible_ballots >= max_ballots
+
+pub fn PrecinctCount.status(self) -> Status { status_of(@figure, @max_ballots) }

@@ -24,6 +24,6 @@ test "a figure is disputed from when it contradicts someone else until it's conf
 
 test "counts are held when they add up to more than the maximum, even if two people agree" {
   figure = Figure { counts: [60, 40], reported_by: "ann", confirmed_by: "bo" }
-  expect PrecinctCount { max_ballots: 100, figure }.status() == :confirmed
-  expect PrecinctCount { max_ballots: 99, figure }.status() == :held
+  expect status_of(figure, 100) == :confirmed
+  expect status_of(figure, 99) == :held
 }

@@ -6,7 +6,7 @@ import server/verbs { Verbs }
 import ./claims { ClaimView }
 import ./figures { PrecinctCount }
 import ./priority { Reason }
-import ./state { Race, database, State }
+import ./state { Race, database, State, Turnouts }
 import ./tally
 
 pub fn add_routes(edit router: http.Router<Text>) {
@@ -40,6 +40,7 @@ fn ranked_jobs(state: State, is_wanted: pure fn(PrecinctCount) -> Bool) -> List<
   claim every i in 1..result.size { result[i - 1].score >= result[i].score }
 
   var by_precinct = Map<Text, Job>()
+  turnouts = state.turnouts()
   races = state.races.all().to_list()
   for done, (race_id, race) in races {
     invariant are_well_formed(by_precinct)
@@ -52,7 +53,13 @@ fn ranked_jobs(state: State, is_wanted: pure fn(PrecinctCount) -> Bool) -> List<
       }
     }
 
-    add_race(edit by_precinct, state, race_id, race, is_wanted)
+    add_race(edit by_precinct, state, race_id, race, turnouts, is_wanted)
+  }
+
+  prove every race_id: Text, precinct: Text {
+    if is_due(state, race_id, precinct) and is_wanted(state.stored_count(race_id, precinct)) {
+      has_need(by_precinct, race_id, precinct)
+    }
   }
 
   by_precinct.values().sorted_by(job => (-job.score, -job.max_ballots, job.precinct[..]))
@@ -64,9 +71,11 @@ fn add_race(
   state: State,
   race_id: Text,
   race: Race,
+  turnouts: Turnouts,
   is_wanted: pure fn(PrecinctCount) -> Bool,
 ) {
   proved require state.races.row(race_id) is some(stored) and identical(stored, race)
+  proved require turnouts.are_those_of(state)
   claim extends(jobs, old jobs)
   claim every precinct: Text {
     if is_due(state, race_id, precinct) and is_wanted(state.stored_count(race_id, precinct)) {
@@ -74,7 +83,7 @@ fn add_race(
     }
   }
 
-  counts = state.counts(race_id, race)
+  counts = state.counts(race_id, race, turnouts)
   standing = tally.standing(race.candidates.size, counts)
   precincts = race.precincts.keys()
   for i, precinct in precincts {
@@ -87,7 +96,7 @@ fn add_race(
     count = counts[i]
     if not is_wanted(count) { continue }
     reason = priority.reason_to_visit(count, standing) else continue
-    score = priority.score(count.possible_ballots(), standing)
+    score = priority.score(count.possible_ballots, standing)
     add_need(edit jobs, precinct, count.max_ballots, Need { race: race_id, reason }, score)
   }
 }
@@ -110,7 +119,7 @@ fn add_need(
 // Whether a stored race needs someone to visit one of its precincts.
 spec fn is_due(state: State, race_id: Text, precinct: Text) -> Bool {
   race = state.races.row(race_id) else return false
-  standing = tally.standing(race.candidates.size, state.counts(race_id, race))
+  standing = tally.standing(race.candidates.size, state.stored_counts(race_id, race))
   race.precincts.has(precinct)
     and priority.needs_visit(state.stored_count(race_id, precinct), standing)
 }

@@ -478,6 +478,48 @@ test "a count that's held in one race holds up the mark in the precinct's others
   })
 }
 
+test "once nothing in a precinct is held, its maximum applies again" with scenarios {
+  with_two_races((Newsroom { eve, ann, .. }) => {
+    _ = report(ann, "west", 200, 600)
+    _ = send_counts(ann, "west", 20, 60)
+    expect board(eve) == "520-360, 100 unknown, unbeatable"
+    expect board(eve, "levy") == "500-300, 100 unknown, unbeatable"
+
+    expect report(ann, "west", 200, 600) == "held"
+    _ = put_precinct(eve, "west", 1_000)
+    expect board(eve, "levy") == "500-300, 1000 unknown"
+  })
+}
+
+test "beside a held figure, another leaves as many ballots unknown until it's confirmed"
+    with scenarios {
+  with_two_races((Newsroom { eve, ann, .. }) => {
+    _ = report(ann, "west", 200, 600)
+    _ = claim_precinct(ann, "west")
+    expect send_levy(ann, "west", 30, 40).text_at("statuses.levy") == "unconfirmed"
+    expect board(eve, "levy") == "530-340, 800 unknown"
+    expect eve.get("/jobs").json_at("jobs.0.needs.0") == `{"race":"levy","reason":"needed_to_call"}`
+
+    _ = send_levy(eve, "west", 30, 40)
+    expect board(eve, "levy") == "530-340, 0 unknown, unbeatable"
+    expect board(eve) == "500-300, 800 unknown"
+  })
+}
+
+test "a precinct's possible ballots are those of its largest held figure" with scenarios {
+  with_two_races((Newsroom { eve, ann, .. }) => {
+    _ = report(ann, "west", 200, 600)
+    _ = claim_precinct(ann, "west")
+    expect send_levy(ann, "west", 100, 50).text_at("statuses.levy") == "held"
+    for race in ["mayor", "levy"] { expect board(eve, race) == "500-300, 800 unknown" }
+
+    _ = eve.delete("/precincts/west/reports/mayor")
+    for race in ["mayor", "levy"] {
+      expect board(eve, race) == "500-300, 150 unknown, unbeatable"
+    }
+  })
+}
+
 test "reporters who ask at once are sent to different precincts" with scenarios {
   with_newsroom((Newsroom { eve, ann, bo }) => {
     sent_to =

@@ -135,9 +135,11 @@ fn Night.totals(self, contest: Contest, places: [Place]) -> List<Int> {
   List.filled_by(contest.candidates().size, i => entries.sum(it => it.votes[i]))
 }
 
-fn Night.ballots(self, contest: Contest, places: [Place]) -> Int {
-  held = places.filter(it => @status(contest, it) == :held)
-  @totals(contest, held).sum() + places.filter(it => not held.has(it)).sum(it => @maximums[Int(it)])
+fn Night.possible_ballots(self, places: [Place]) -> Int {
+  places.sum(place => {
+    held = Contest.all.filter(it => @status(it, place) == :held)
+    held.map(it => @totals(it, [place]).sum()).max() else @maximums[Int(place)]
+  })
 }
 
 fn lead_of(candidate: Size, totals: [Int]) -> Int {
@@ -175,7 +177,7 @@ pub fn Night.race(self, contest: Contest) -> ShownRace {
   names = contest.candidates()
   votes = @totals(contest, @places_that_are(contest, [:unconfirmed, :confirmed]))
   sure = @totals(contest, @places_that_are(contest, [:confirmed]))
-  unknown = @ballots(contest, @places_that_are(contest, [:missing, :held, :unconfirmed]))
+  unknown = @possible_ballots(@places_that_are(contest, [:missing, :held, :unconfirmed]))
   first = first_of_highest(votes)
   ShownRace {
     id: contest,
@@ -260,7 +262,7 @@ fn Night.reason(self, contest: Contest, place: Place) -> Reason? {
   }
 
   left = @places_that_are(contest, [:missing, :held])
-  if left.is_empty() or race.lead > @ballots(contest, left) { :needed_to_call } else { none }
+  if left.is_empty() or race.lead > @possible_ballots(left) { :needed_to_call } else { none }
 }
 
 type Kind = collect | confirm
@@ -280,7 +282,7 @@ fn Night.score(self, contest: Contest, place: Place) -> Int {
   if race.unbeatable {
     0
   } else {
-    (100 * @ballots(contest, [place]) + race.lead) / (race.lead + 1)
+    (100 * @possible_ballots([place]) + race.lead) / (race.lead + 1)
   }
 }
 

@@ -1,7 +1,13 @@
-fn missing(max_ballots: Ballots) -> PrecinctCount { PrecinctCount { max_ballots, figure: none } }
+fn missing(max_ballots: Ballots) -> PrecinctCount {
+  PrecinctCount { max_ballots, possible_ballots: max_ballots, figure: none }
+}
 
 fn reported(max_ballots: Ballots, counts: Counts, confirmed_by: Text? = none) -> PrecinctCount {
-  PrecinctCount { max_ballots, figure: Figure { counts, reported_by: "ann", confirmed_by } }
+  PrecinctCount {
+    max_ballots,
+    possible_ballots: max(max_ballots, counts.sum()),
+    figure: Figure { counts, reported_by: "ann", confirmed_by },
+  }
 }
 
 // Returns the reason to visit the first of a race's precincts.
@@ -20,10 +26,17 @@ test "a figure is implausible only past each threshold" {
   expect early_reason([50, 51]) == :over_maximum
 }
 
+test "the maximum decides what's held or a high turnout, even when more ballots are possible" {
+  expect first_reason([PrecinctCount { ..reported(100, [50, 46]), possible_ballots: 800 }])
+    == :high_turnout
+  expect first_reason([PrecinctCount { ..reported(100, [50, 51]), possible_ballots: 800 }])
+    == :over_maximum
+}
+
 test "a disputed figure needs a visit, however ordinary it looks and however wide the lead" {
   figure = Figure { counts: [30, 40], reported_by: "bo", is_disputed: true }
   for other in [missing(9_000), reported(9_000, [5_000, 1_000], "bo")] {
-    expect first_reason([PrecinctCount { max_ballots: 100, figure }, other]) == :disputed
+    expect first_reason([PrecinctCount { ..missing(100), figure }, other]) == :disputed
   }
 }
 
@@ -51,6 +64,9 @@ test "a figure is decisive once only confirmations stand in the way of a result"
   expect first_reason([reported(100, [50, 30]), missing(20)]) is none
   expect first_reason([reported(100, [50, 30]), missing(19)]) == :needed_to_call
   expect first_reason([reported(100, [30, 30])]) == :needed_to_call
+
+  held_elsewhere = PrecinctCount { ..missing(19), possible_ballots: 20 }
+  expect first_reason([reported(100, [50, 30]), held_elsewhere]) is none
 }
 
 test "in an unbeatable race, only an implausible figure needs confirming" {

@@ -64,7 +64,7 @@ fn save_report(edit state: State, tx: Tx, precinct_id: Str, report: Report) -> R
     }
 
     save_counts(edit state, race_id, precinct_id, counts, tx.user_id)
-    statuses[race_id] = state.count(race_id, precinct_id).status()
+    statuses[race_id] = state.status(race_id, precinct_id)
   }
 
   Receipt { statuses }

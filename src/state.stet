@@ -1,7 +1,7 @@
 // The stored data of one election night, and the rules that every change to it has to pass.
 import server/saved_state { Tx }
 import server/store
-import ./figures { Ballots, Figure, PrecinctCount }
+import ./figures { Ballots, Figure, PrecinctCount, Status }
 
 pub const editor_role = 1
 
@@ -28,6 +28,15 @@ pub data Race { name: Name, candidates: Candidates, precincts: Set<Text> }
 // A claim that has expired stays in its table until someone else takes the precinct.
 pub data Claim { reporter: Text, expires: Moment }
 
+// This finds a precinct's largest figure without reading its others.
+pub data FigureIndexes { precinct_and_total: store.Index<(Text, Int)> }
+
+pub FigureIndexes is store.Indexes<(Text, Text), Figure> {
+  fn add_keys(edit self, key: (Text, Text), figure: Figure) {
+    @precinct_and_total.add((key.1, figure.counts.sum()))
+  }
+}
+
 pub type State {
   pub precincts: store.Table<Text, Precinct> = store.Table(),
   pub races: store.Table<Text, Race> = store.Table(),
@@ -35,7 +44,7 @@ pub type State {
 
   // By race and precinct. Only the latest figure is kept, and no total is stored, so there's
   // nothing that a correction could miss.
-  pub figures: store.Table<(Text, Text), Figure> = store.Table(),
+  pub figures: store.Table<(Text, Text), Figure, store.InMemory, FigureIndexes> = store.Table(),
 }
 
 pub State is store.Tables
@@ -55,18 +64,54 @@ pub fn State.races_in(self, precinct_id: Str) -> List<Text> {
 }
 
 // The precinct has to exist, as those of a race do.
-pub fn State.count(self, race_id: Str, precinct_id: Str) -> PrecinctCount {
-  claim result == @stored_count(race_id, precinct_id)
+fn State.max_ballots(self, precinct_id: Str) -> Ballots {
+  @precincts.get(precinct_id)?.max_ballots else panic("the precinct doesn't exist")
+}
 
-  precinct = @precincts.get(precinct_id) else panic("the precinct doesn't exist")
-  PrecinctCount { max_ballots: precinct.max_ballots, figure: @figures.get((race_id, precinct_id)) }
+pub fn State.status(self, race_id: Str, precinct_id: Str) -> Status {
+  figures.status_of(@figures.get((race_id, precinct_id)), @max_ballots(precinct_id))
+}
+
+// The most votes that each precinct has reported in any one race. A request looks these up once,
+// and not again for each race.
+pub type Turnouts { by_precinct: Map<Text, Int> }
+
+pub fn State.turnouts(self) -> Turnouts {
+  claim result.are_those_of(self)
+
+  var by_precinct = Map<Text, Int>()
+  for id in @precincts.all().keys() { by_precinct[id] = @turnout(id) }
+
+  Turnouts { by_precinct }
+}
+
+fn State.turnout(self, precinct_id: Str) -> Int {
+  claim @is_turnout(result, precinct_id)
+
+  by_total = @figures.all_by(it => it.precinct_and_total).under(precinct_id)
+  [largest] = by_total.reversed().limit(1).values() else return 0
+  largest.counts.sum()
 }
 
 // Returns a count for each of a race's precincts, in the race's order.
-pub fn State.counts(self, race_id: Str, race: Race) -> List<PrecinctCount> {
+pub fn State.counts(self, race_id: Str, race: Race, turnouts: Turnouts) -> List<PrecinctCount> {
+  proved require turnouts.are_those_of(self)
   claim result == @stored_counts(race_id, race)
 
-  race.precincts.map(precinct_id => @count(race_id, precinct_id))
+  race.precincts.map(precinct_id => @count(race_id, precinct_id, turnouts))
+}
+
+fn State.count(self, race_id: Str, precinct_id: Str, turnouts: Turnouts) -> PrecinctCount {
+  proved require turnouts.are_those_of(self)
+  claim result == @stored_count(race_id, precinct_id)
+
+  max_ballots = @max_ballots(precinct_id)
+  turnout = turnouts.by_precinct.get(precinct_id) else panic("each precinct has a turnout")
+  PrecinctCount {
+    max_ballots,
+    possible_ballots: max(max_ballots, turnout),
+    figure: @figures.get((race_id, precinct_id)),
+  }
 }
 
 // The terms that claims use for what's stored. They read the rows themselves.
@@ -75,10 +120,47 @@ pub spec fn State.is_on_ballot(self, race_id: Str, precinct_id: Str) -> Bool {
   @races.row(race_id) is some(race) and race.precincts.has(precinct_id)
 }
 
+spec fn State.stored_total(self, race_id: Str, precinct_id: Str) -> Int {
+  if @figures.row((race_id, precinct_id)) is some(figure) { figure.counts.sum() } else { 0 }
+}
+
+spec fn State.is_turnout(self, votes: Int, precinct_id: Str) -> Bool {
+  (every race_id: Text { @stored_total(race_id, precinct_id) <= votes })
+    and (votes == 0 or any race_id: Text { @stored_total(race_id, precinct_id) == votes })
+}
+
+spec fn State.stored_turnout(self, precinct_id: Str) -> Int {
+  opaque
+
+  claim 0 <= result <= Int.max_value() and @is_turnout(result, precinct_id)
+
+  largest_total(@figures.entries(), precinct_id)
+}
+
+spec fn largest_total(rows: [((Text, Text), Figure)], precinct_id: Str) -> Int {
+  claim 0 <= result <= Int.max_value()
+  claim every ((_, place), figure) in rows { place != precinct_id or figure.counts.sum() <= result }
+  claim result == 0
+    or any ((_, place), figure) in rows { place == precinct_id and figure.counts.sum() == result }
+
+  ((_, place), figure) = rows.first() else return 0
+  largest_other = largest_total(rows[1..], precinct_id)
+  if place == precinct_id { max(figure.counts.sum(), largest_other) } else { largest_other }
+}
+
+pub spec fn Turnouts.are_those_of(self, state: State) -> Bool {
+  every precinct_id: Text {
+    state.precincts.row(precinct_id) is none
+      or @by_precinct.get(precinct_id) == state.stored_turnout(precinct_id)
+  }
+}
+
 // In a valid state a race's precincts all exist, so the `else` never applies to them.
 pub spec fn State.stored_count(self, race_id: Str, precinct_id: Str) -> PrecinctCount {
+  max_ballots = @precincts.row(precinct_id)?.max_ballots else 1
   PrecinctCount {
-    max_ballots: @precincts.row(precinct_id)?.max_ballots else 1,
+    max_ballots,
+    possible_ballots: max(max_ballots, @stored_turnout(precinct_id)),
     figure: @figures.row((race_id, precinct_id)),
   }
 }

@@ -42,12 +42,12 @@ pub fn standing(candidates: Size, precincts: [PrecinctCount]) -> Standing {
 
     match precinct.status() {
       :missing | :held => {
-        uncounted_ballots += precinct.possible_ballots()
-        unknown_ballots += precinct.possible_ballots()
+        uncounted_ballots += precinct.possible_ballots
+        unknown_ballots += precinct.possible_ballots
       }
       :unconfirmed => {
         add_votes(edit votes, precinct)
-        unknown_ballots += precinct.possible_ballots()
+        unknown_ballots += precinct.possible_ballots
       }
       :confirmed => {
         add_votes(edit votes, precinct)
@@ -134,14 +134,12 @@ pub proof fn final_total_is_bounded(precincts: [PrecinctCount], finals: [Counts]
   }
 }
 
-// Where a figure and its maximum disagree, either could be right about how many people voted.
 pub spec fn could_end_as(precincts: [PrecinctCount], finals: [Counts]) -> Bool {
   finals.size == precincts.size and every i in 0..precincts.size {
     if is_certain(precincts[i]) {
       precincts[i].figure is some(figure) and finals[i] == figure.counts
     } else {
-      finals[i].sum() <= precincts[i].max_ballots
-        or (precincts[i].figure is some(figure) and finals[i].sum() <= figure.counts.sum())
+      finals[i].sum() <= precincts[i].possible_ballots
     }
   }
 }
@@ -190,7 +188,5 @@ pub spec fn uncounted_in(precinct: PrecinctCount) -> Int {
 }
 
 pub spec fn unknown_in(precinct: PrecinctCount) -> Int {
-  figure = precinct.figure else return precinct.max_ballots
-  if not is_within_maximum(precinct) { return figure.counts.sum() }
-  if is_certain(precinct) { 0 } else { precinct.max_ballots }
+  if is_certain(precinct) { 0 } else { precinct.possible_ballots }
 }

@@ -1,13 +1,23 @@
 import ./figures { Ballots, Counts, Figure }
 
-fn missing(max_ballots: Ballots) -> PrecinctCount { PrecinctCount { max_ballots, figure: none } }
+fn missing(max_ballots: Ballots) -> PrecinctCount {
+  PrecinctCount { max_ballots, possible_ballots: max_ballots, figure: none }
+}
 
 fn reported(max_ballots: Ballots, counts: Counts) -> PrecinctCount {
-  PrecinctCount { max_ballots, figure: Figure { counts, reported_by: "ann" } }
+  PrecinctCount {
+    max_ballots,
+    possible_ballots: max(max_ballots, counts.sum()),
+    figure: Figure { counts, reported_by: "ann" },
+  }
 }
 
 fn confirmed(max_ballots: Ballots, counts: Counts) -> PrecinctCount {
-  PrecinctCount { max_ballots, figure: Figure { counts, reported_by: "ann", confirmed_by: "bo" } }
+  PrecinctCount {
+    max_ballots,
+    possible_ballots: max(max_ballots, counts.sum()),
+    figure: Figure { counts, reported_by: "ann", confirmed_by: "bo" },
+  }
 }
 
 test "a lead has to exceed the unknown ballots, since matching them could end in a tie" {

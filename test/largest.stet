@@ -142,8 +142,8 @@ fn main() {
 
   timed("list the jobs during a report", () => list_jobs_during_report(api, first))
 
-  timed("show the details", () => {
-    _ = send(api, "GET", "/races/{first}")
+  timed("show one race", () => { _ = send(api, "GET", "/races/{first}") })
+  timed("show the precincts", () => {
     _ = send(api, "GET", "/precincts/{first}")
     _ = send(api, "GET", "/precincts")
   })
