@@ -32,7 +32,8 @@
 - README.md's tests for "implausible" and "decisive", and its scores, only steer reporters. None
   affects a total or a mark. A race's first votes aren't decisive just for putting someone ahead.
 - A report ends its sender's claim only if none of the precinct's races is then missing, and a held
-  figure isn't missing. Otherwise the claim stays as it was, with the same expiry.
+  figure isn't missing. Otherwise the claim stays as it was, with the same expiry. So someone who
+  confirms a fully reported precinct one race at a time has to claim it again for each.
 - A report on an expired claim is taken if nobody has claimed the precinct since.
 - Whoever reported or confirmed the current figure can correct it without a claim.
 - A reporter may hold several claims. `POST /jobs/next` never sends someone to their own figure, and

@@ -348,8 +348,8 @@ test "a race isn't called while a held count could still overturn it" with scena
 
 test "a precinct shows who has claimed it, and where its figures came from" with scenarios {
   with_newsroom((Newsroom { eve, ann, bo }) => {
-    _ = put_race(eve, "judge", ["north"])
     for reporter in [ann, bo] { _ = report(reporter, "north", 5, 3) }
+    _ = put_race(eve, "judge", ["north"])
     _ = claim_precinct(ann, "north")
     expect eve.get("/precincts").text_at("precincts.0.claimed.reporter") == "ann"
     expect eve.get("/precincts/north").json_at("races")
@@ -461,7 +461,7 @@ fn with_two_races(scene: fn(Newsroom)) {
     _ = put_race(room.eve, "levy", ["north", "west"], ["Yes", "No"])
     for reporter in [room.ann, room.bo] {
       _ = report(reporter, "north", 500, 300)
-      _ = claim_precinct(reporter, "north")
+      _ = claim_precinct(reporter, "north")  // Bo's claim has ended, since nothing was missing.
       expect send_levy(reporter, "north", 500, 300).status() == 200
     }
 
@@ -495,7 +495,6 @@ test "beside a held figure, another leaves as many ballots unknown until it's co
     with scenarios {
   with_two_races((Newsroom { eve, ann, .. }) => {
     _ = report(ann, "west", 200, 600)
-    _ = claim_precinct(ann, "west")
     expect send_levy(ann, "west", 30, 40).text_at("statuses.levy") == "unconfirmed"
     expect board(eve, "levy") == "530-340, 800 unknown"
     expect eve.get("/jobs").json_at("jobs.0.needs.0") == `{"race":"levy","reason":"needed_to_call"}`
@@ -509,7 +508,6 @@ test "beside a held figure, another leaves as many ballots unknown until it's co
 test "a precinct's possible ballots are those of its largest held figure" with scenarios {
   with_two_races((Newsroom { eve, ann, .. }) => {
     _ = report(ann, "west", 200, 600)
-    _ = claim_precinct(ann, "west")
     expect send_levy(ann, "west", 100, 50).text_at("statuses.levy") == "held"
     for race in ["mayor", "levy"] { expect board(eve, race) == "500-300, 800 unknown" }
 
@@ -517,6 +515,46 @@ test "a precinct's possible ballots are those of its largest held figure" with s
     for race in ["mayor", "levy"] {
       expect board(eve, race) == "500-300, 150 unknown, unbeatable"
     }
+  })
+}
+
+test "a claim stays as it was until a report leaves none of the precinct's races missing"
+    with scenarios {
+  with_two_races((Newsroom { eve, ann, bo }) => {
+    granted = claim_precinct(ann, "west").body
+    wait(10m)
+    expect send_counts(ann, "west", 200, 600).text_at("statuses.mayor") == "held"
+    expect eve.get("/precincts/west").json_at("claimed") == granted
+    expect claim_precinct(bo, "west").status() == 409
+    expect next_job(bo).status() == 204
+
+    expect send_levy(ann, "west", 30, 40).status() == 200
+    expect not eve.get("/precincts/west").contains("claimed")
+  })
+}
+
+test "a claim that outlasts a report still expires, and can be renewed or released" with scenarios {
+  with_two_races((Newsroom { ann, bo, .. }) => {
+    _ = claim_precinct(ann, "west")
+    wait(20m)
+    expect send_counts(ann, "west", 20, 60).status() == 200
+    wait(10m)
+    expect send_counts(ann, "west", 21, 60).status() == 200
+    expect report(bo, "west", 21, 60) == "confirmed"
+
+    wait(20m)
+    expect claim_precinct(bo, "west").status() == 200
+    wait(20m)
+    expect claim_precinct(ann, "west").status() == 409
+    expect bo.delete("/precincts/west/claim").status() == 204
+  })
+}
+
+test "someone else's report of the last missing race doesn't end a claim" with scenarios {
+  with_two_races((Newsroom { eve, ann, .. }) => {
+    _ = report(ann, "west", 20, 60)
+    expect send_levy(eve, "west", 30, 40).status() == 200
+    expect eve.get("/precincts/west").text_at("claimed.reporter") == "ann"
   })
 }
 

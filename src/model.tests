@@ -122,7 +122,8 @@ fn Night.take_report(edit self, by: Person, place: Place, entries: [Entry]) -> I
   }
 
   for entry in entries { @sent.push(Sent { by, place, entry }) }
-  if has_claim { @holds[Int(place)] = none }
+  is_finished = @ballot(place).all(contest => @status(contest, place) != :missing)
+  if has_claim and is_finished { @holds[Int(place)] = none }
   200
 }
 

@@ -20,10 +20,37 @@ fn file_report(caller: SignedIn<Text>, request: Request, id: Str, report: Report
   error.check(not report.counts.is_empty(), "A report needs counts for a race.", code: "bad_counts")
   database.write(request, caller, (state, tx) => {
     if not state.precincts.has(id) { fail error.not_found() }
-    receipt = save_report(edit state, tx, id, report)
-    if is_claimant(state, tx, id) { state.claims.remove(id) }
+    receipt = take_report(edit state, tx, id, report)
     http.json_of(200, receipt)
   })
+}
+
+// Saves a report, and ends its sender's claim if the precinct has nothing left to collect.
+fn take_report(edit state: State, tx: Tx, precinct_id: Str, report: Report) -> Receipt {
+  claim if succeeds and (old state).claims.row(precinct_id)?.reporter == tx.user_id {
+    (state.claims.row(precinct_id) is none) == every race_id: Text {
+      if state.is_on_ballot(race_id, precinct_id) {
+        state.figures.row((race_id, precinct_id)) is not none
+      }
+    }
+  }
+
+  // The harm would be a precinct that's tied up for longer, or any other claim that's lost.
+  claim every id: Text {
+    (was, now) = ((old state).claims.row(id), state.claims.row(id))
+    now == was or (now is none and id == precinct_id and was?.reporter == tx.user_id)
+  }
+
+  receipt = save_report(edit state, tx, precinct_id, report)
+  if is_claimant(state, tx, precinct_id) and has_every_figure(state, precinct_id) {
+    state.claims.remove(precinct_id)
+  }
+
+  receipt
+}
+
+fn has_every_figure(state: State, precinct_id: Str) -> Bool {
+  state.races_in(precinct_id).all(race_id => state.figures.has((race_id, precinct_id)))
 }
 
 // If this fails partway, the store discards the races that it had saved.
