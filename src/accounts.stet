@@ -1,4 +1,6 @@
-// The editor adds and dismisses reporters. Nobody can sign up by themselves.
+// The editor adds and dismisses reporters, and sets their passwords. Nobody can sign up by
+// themselves.
+import error
 import json { Json }
 import server/http { Anyone, NoLimit, Request, Response, SignedIn, Staff }
 import server/members { Members }
@@ -6,7 +8,7 @@ import server/verbs { Verbs }
 import ./state { database, editor_role }
 
 pub fn add_routes(edit router: http.Router<Text>) {
-  // A reporter who could add an account could confirm their own figures with it.
+  // A reporter who could add or take over an account could confirm their own figures with it.
   claim before http.Router.adds(_, route, _) {
     route.entry is :staff or route.text is "POST /login" | "POST /logout"
   }
@@ -19,6 +21,7 @@ pub fn add_routes(edit router: http.Router<Text>) {
   router.with(members.slow, group => {
     group.write("POST /login", log_in)
     group.write("POST /reporters", add_reporter)
+    group.write("PUT /reporters/:id/password", set_password)
   })
 }
 
@@ -64,6 +67,23 @@ fn dismiss_reporter(editor: Staff<Text>, request: Request, id: Str) -> Response 
       }
     }
 
+    http.empty(204)
+  })
+}
+
+data NewPassword is Json { password: Text }
+
+// The account keeps its id, so its owner still can't confirm their own figures.
+fn set_password(editor: Staff<Text>, request: Request, id: Str, form: NewPassword) -> Response {
+  password = members.hash_password(form.password, database)
+  database.write(request, editor, (_, tx) => {
+    member = error.found(tx.members.get(id))
+    if member.role >= editor_role { fail error.not_found() }
+    if member.disabled {
+      fail error.conflict("This reporter has been dismissed.", code: "dismissed")
+    }
+
+    members.set_password(edit tx, id, password, members.as_staff(editor), database)
     http.empty(204)
   })
 }

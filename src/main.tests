@@ -625,6 +625,89 @@ test "whatever fails, an acknowledged report is kept, and a retry counts it once
   })
 }
 
+fn try_password(name: Str, password: Str) -> Reply {
+  anonymous().post("/login", json.object().put("name", name).put("password", password).finish())
+}
+
+fn account_id(name: Str) -> Text { try_password(name, "{name} password").text_at("id") }
+
+const new_password = "a new password"
+
+fn set_password(client: TestClient, id: Str, password: Str = new_password) -> Reply {
+  client.put("/reporters/{id}/password", json.object().put("password", password).finish())
+}
+
+test "a new password ends the old one and all of that reporter's sessions" with scenarios {
+  with_newsroom((Newsroom { eve, ann, bo }) => {
+    sessions = [ann, log_in("ann")]
+    expect set_password(eve, account_id("ann")).status() == 204
+    if each(false, true) {
+      kill()
+      start([])
+    }
+
+    for session in sessions { expect session.get("/races").status() == 401 }
+    expect try_password("ann", "ann password").status() == 401
+    expect try_password("ann", new_password).status() == 200
+    for other in [eve, bo] { expect other.get("/races").status() == 200 }
+  })
+}
+
+test "a reporter with a new password keeps her claim, and can't confirm her own figure"
+    with scenarios {
+  with_two_races((Newsroom { eve, ann, .. }) => {
+    _ = report(ann, "west", 200, 600)
+    earlier = eve.get("/precincts/west")
+    expect set_password(eve, account_id("ann")).status() == 204
+
+    ann_again = as_user("ann").with_login(try_password("ann", new_password))
+    expect send_counts(ann_again, "west", 200, 600).status() == 200
+    west = eve.get("/precincts/west")
+    expect west.text_at("claimed.reporter") == "ann" and not west.contains("confirmed_by")
+    expect west.body == earlier.body
+  })
+}
+
+test "only the editor sets a password, only a reporter's, and a refusal changes nothing"
+    with scenarios {
+  with_newsroom((Newsroom { eve, ann, bo }) => {
+    id = account_id("ann")
+    for reporter in [ann, bo] { expect set_password(reporter, id).status() == 403 }
+    short = set_password(eve, id, "short")
+    expect short.status() == 400 and short.text_at("error") == "bad_password"
+    expect set_password(eve, "nobody").status() == 404
+    expect set_password(eve, account_id("eve")).status() == 404
+
+    for client in [ann, eve] { expect client.get("/races").status() == 200 }
+    for name in ["ann", "eve"] { expect try_password(name, "{name} password").status() == 200 }
+  })
+}
+
+test "a dismissed reporter gets no new password" with scenarios {
+  with_newsroom((Newsroom { eve, .. }) => {
+    id = account_id("bo")
+    _ = eve.delete("/reporters/{id}")
+    refusal = set_password(eve, id)
+    expect refusal.status() == 409 and refusal.text_at("error") == "dismissed"
+    expect try_password("bo", "bo password").status() == 403
+    expect try_password("bo", new_password).status() == 401
+  })
+}
+
+test "a login that races with a new password doesn't outlast it" with scenarios {
+  with_newsroom((Newsroom { eve, .. }) => {
+    id = account_id("ann")
+    replies = simulate(only: [], () => tasks.map_index(2, i => {
+      if i == 0 { set_password(eve, id) } else { try_password("ann", "ann password") }
+    }))
+
+    expect replies[0].status() == 204
+    if replies[1].status() != 401 {
+      expect as_user("ann").with_login(replies[1]).get("/races").status() == 401
+    }
+  })
+}
+
 // The steps of a night, on which the server is compared with model.tests. With so few amounts,
 // counts often agree, tie, go over or land on a threshold.
 const amounts: List<Int> = [0, 1, 2, 4, 5, 20, 45, 50]
@@ -815,6 +898,7 @@ fn set_up_newsroom(name: Str) -> Customer {
   editor = log_in("eve")
   reporter = hire(editor, name)
   spare_id = add_reporter(editor, "{name}-spare").text_at("id")
+  _ = set_password(editor, spare_id, "{name}-spare password")
   spare = log_in("{name}-spare")
   _ = editor.delete("/reporters/{spare_id}")
   (north, south) = ("{name}-north", "{name}-south")

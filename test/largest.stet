@@ -133,8 +133,15 @@ fn main() {
     ensure(send(api, "GET", "/jobs?limit=1000").at("total").int() == 1_000, "the jobs")
   })
 
-  ann = Login { name: "ann", password: "another long password" }
-  _ = send(api, "POST", "/reporters", json.encode(ann))
+  var ann = Login { name: "ann", password: "another long password" }
+  hired = send(api, "POST", "/reporters", json.encode(ann))
+  ann.password = "the longest password".pad_end(4_096, '!')
+  timed("set the longest password", () => {
+    body = json.object().put("password", ann.password).finish()
+    request = web.Request { method: "PUT", body: :bytes("application/json", body.into_bytes()) }
+    _ = api.request("/reporters/{hired.at("id").text()}/password", request)
+  })
+
   log_in(edit api, url, ann)
   timed("claim a job, with all to confirm", () => {
     ensure(send(api, "POST", "/jobs/next").at("kind").text() == "confirm", "the job")
