@@ -1,49 +1,81 @@
 # Notes
 
+## Questions for the owner
+
+- Should a report that ends a bank by contradicting it be `disputed`, even when it corrects its
+  sender's own batch? It is for now, as it would be if it had come straight after the confirmed figure.
+  Otherwise one person could undo what two agreed on, in two steps, with nobody sent to check.
+- One report can continue a figure and also give another race's first figure, over the maximum. That
+  raises the precinct's possible ballots, and so the unknown ones. Rule 1 needs that, so rule 9 leaves
+  it out. Is that right?
+- Should `swings_lead` compare a new batch with its bank? For now it still asks who would lead without
+  the whole figure. So a last batch that changes the leader may have no job until it's
+  `needed_to_call`. No mark rests on it.
+
 ## What must always hold
 
-1. A lead that's marked unbeatable can't be lost or tied, however the missing, held and unconfirmed
-   precincts turn out. Each may have as many voters as its maximum, or as its largest held count in
-   any race.
-2. A precinct counts once in a race. A correction replaces the earlier report in every total.
+1. A lead that's marked unbeatable can't be lost or tied, however the uncounted and other unknown
+   ballots fall, so long as the confirmed and banked figures stand. A precinct with neither may have as
+   many voters as its maximum, or as the size of its largest held figure in any race.
+2. A precinct counts once in a race, and no batch counts twice. A correction replaces the earlier
+   report in every total, except that a banked figure stays in the confirmed votes.
 3. Counts above a precinct's maximum are in no candidate's total until they're resolved.
 4. Nobody confirms their own figure, before or after a new password, and a changed figure has to be
    confirmed again.
 5. Two reporters never hold the same precinct at once.
-6. An implausible or decisive figure always has a job, and so does a missing one.
+6. An implausible or decisive figure always has a job, and so does a missing or partial one.
 7. Only the editor sets up precincts, races and reporters, and strangers see nothing.
-8. A report never lengthens a claim, or ends someone else's.
+8. A report or a wait never lengthens a claim, or ends someone else's.
+9. A report that continues the figures it replaces never lowers anyone's confirmed votes. Nor does it
+   raise any race's unknown ballots, unless it also gives a missing race a figure that's held.
+10. A wait never hides a job, or changes a total, a mark or a score.
 
 ## Other rules
 
 - A race has one seat, and a ballot is a vote for at most one candidate.
-- A figure is a precinct's final count. There's no way to report part of one.
+- A report's `uncounted` belongs to each figure in it, so races with different numbers left to count
+  take separate reports. A figure with any is partial, whatever its status.
+- A figure's size, its votes plus its uncounted ballots, decides what's held, possible ballots,
+  `high_turnout` and `no_votes`. `lopsided` and `swings_lead` go by its votes.
+- A report continues a figure if no count is lower and its size is no larger. That starts no dispute,
+  and ends none.
+- A confirmed figure that's continued is banked, until a report doesn't continue the banked figure, or
+  the latest is confirmed or withdrawn. A held figure that two people agree on is banked too, and like
+  any bank it's ignored while its size is over the maximum.
 - A report gives every candidate's count in each race that it names, and leaves the precinct's other
   races alone. If any part is refused, nothing is saved.
 - A report has to spell each candidate's name exactly as the editor entered it.
-- Every figure is unconfirmed until a second person reports the same counts, even one with no job.
+- Every figure is unconfirmed until a second person reports the same counts and `uncounted`, even one
+  with no job.
 - The lead that the desk sees includes unconfirmed votes, so a mark needs the lead in confirmed votes
   to exceed the unknown ballots too.
 - In a tie, `confirmed_lead` is that of whichever level candidate is listed first.
 - Being held is decided race by race, so a report's other figures still count.
-- While a precinct has a held figure, its possible ballots in every race are the largest total among
+- While a precinct has a held figure, its possible ballots in every race are the largest size among
   its held figures. So one typo can hold up several marks until it's corrected. The editor's maximum
   still decides what's held, `high_turnout`, the `max_ballots` shown and the order of jobs that tie.
 - README.md's tests for "implausible" and "decisive", and its scores, only steer reporters. None
   affects a total or a mark. A race's first votes aren't decisive just for putting someone ahead.
-- A report ends its sender's claim only if none of the precinct's races is then missing, and a held
-  figure isn't missing. Otherwise the claim stays as it was, with the same expiry. So someone who
-  confirms a fully reported precinct one race at a time has to claim it again for each.
-- A report on an expired claim is taken if nobody has claimed the precinct since.
+- A report ends its sender's claim only if none of the precinct's races is then missing or partial,
+  and a held figure isn't missing. Otherwise the claim stays as it was, with the same expiry. So
+  someone who confirms a fully counted precinct one race at a time has to claim it again for each.
+- A report or a wait on an expired claim is taken if nobody has claimed the precinct since.
+- A wait ends its sender's own claim, even a wait of 0 minutes. A bad number gets its 400 before an
+  unknown precinct's 404, and that comes before `not_claimed`.
+- A wait ends when its time is up, at a new wait, at any saved report for the precinct, even one that
+  changes no figure, or when the precinct is deleted. It outlasts a claim, a release, a withdrawal and
+  its sender's dismissal.
 - Whoever reported or confirmed the current figure can correct it without a claim.
-- A reporter may hold several claims. `POST /jobs/next` never sends someone to their own figure, and
-  sends nobody to a held figure that two people agree on, which is for the editor to resolve.
+- A reporter may hold several claims. `POST /jobs/next` may send anyone to a partial figure that isn't
+  held. Otherwise it never sends someone to their own figure, and sends nobody to a held figure that
+  two people agree on, which is for the editor to resolve. It sends nobody to a precinct with a wait.
 - `POST /jobs/next` ranks and describes a job by just the figures that its caller can help with.
-- A job's kind is `collect` if any of its races has no figure, and otherwise `confirm`. Each race
-  shows the first reason in README.md's table that applies. Jobs that still tie go by precinct id.
+- Each race in a job shows the first reason in README.md's table that applies. The job's kind is
+  `collect` if any shows `missing` or `partial`, so an implausible partial figure is one to `confirm`.
+  Jobs that still tie go by precinct id.
 - A disputed figure stays disputed through its reporter's own corrections.
 - A mark isn't final. A correction, a held count, a withdrawal, a new maximum or an added precinct can
-  take it back.
+  take it back. So can a batch that narrows the lead, until it's confirmed.
 - A race that has figures keeps its candidates, in order, and the precincts that reported, until the
   editor withdraws those figures. A precinct can't be deleted while it's in a race.
 - Dismissing a reporter ends their claims and sessions. Their figures and confirmations stay, and can
