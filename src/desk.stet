@@ -29,6 +29,7 @@ data RaceView {
   unbeatable: Bool,
   candidates: List<CandidateView>,
   precinct_counts: Map<Text, Int>,        // by status
+  partial_precincts: Int,                 // of any status
   precincts: Map<Text, Status>?? = none,  // The list of races leaves this out.
 }
 
@@ -97,6 +98,7 @@ fn race_view(state: State, id: Str, race: Race, turnouts: Turnouts) -> RaceView 
       Status.all,
       status => (copy status.name, statuses.count(it => it == status)),
     ),
+    partial_precincts: counts.count(it => it.is_partial()),
   }
 }
 
@@ -155,11 +157,11 @@ spec fn could_end_as(state: State, id: Str, race: Race, finals: [Counts]) -> Boo
   finals.size == race.precincts.size and every i, precinct_id in race.precincts.keys() {
     count = state.stored_count(id, precinct_id)
     if tally.is_certain(count) {
-      count.figure is some(figure) and finals[i] == figure.counts
+      count.figure is some(figure) and tally.could_grow_to(figure.posting(), finals[i])
     } else {
       finals[i].sum() <= count.max_ballots or any race_id: Text {
         state.figures.row((race_id, precinct_id)) is some(figure)
-          and finals[i].sum() <= figure.counts.sum()
+          and finals[i].sum() <= figure.counts.sum() + figure.uncounted
       }
     }
   }
@@ -168,6 +170,7 @@ spec fn could_end_as(state: State, id: Str, race: Race, finals: [Counts]) -> Boo
 data FigureView {
   status: Status,
   counts: Map<Text, Votes>? = none,
+  uncounted: Int? = none,
   reported_by: Text? = none,
   confirmed_by: Text? = none,
 }
@@ -212,6 +215,7 @@ fn figure_view(state: State, people: Members, race_id: Str, precinct_id: Str) ->
   FigureView {
     status: state.status(race_id, precinct_id),
     counts,
+    uncounted: if figure.is_partial() { figure.uncounted } else { none },
     reported_by: accounts.name_of(people, figure.reported_by),
     confirmed_by: figure.confirmed_by.map(id => accounts.name_of(people, id)),
   }

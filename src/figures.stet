@@ -9,12 +9,24 @@ pub type Votes = Int where 0 <= it <= 1_000_000_000
 // The votes for each of a race's candidates, in the race's order.
 pub type Counts = List<Votes> where it.size <= 30
 
+pub type Uncounted = Int where 0 <= it <= 10_000_000
+
+// What a precinct has posted in one race: its counts so far, and the ballots still to count.
+pub data Posting { counts: Counts, uncounted: Uncounted }
+
 pub data Figure {
   counts: Counts,
+  uncounted: Uncounted = 0,
   reported_by: Text,
   confirmed_by: Text? = none,
   is_disputed: Bool = false,  // It contradicts what someone else reported.
 } where confirmed_by != some(reported_by)
+
+pub fn Figure.posting(self) -> Posting { Posting { counts: @counts, uncounted: @uncounted } }
+
+pub fn Figure.size(self) -> Int { @counts.sum() + @uncounted }
+
+pub fn Figure.is_partial(self) -> Bool { @uncounted > 0 }
 
 pub fn Figure.is_vouched_for_by(self, reporter: Str) -> Bool {
   @reported_by == reporter or (@confirmed_by is some(second) and second == reporter)
@@ -22,17 +34,18 @@ pub fn Figure.is_vouched_for_by(self, reporter: Str) -> Bool {
 
 // Returns the figure that stands after a report. There's no other way to confirm one than to report
 // the same counts, so a confirmation can't land on counts that changed in the meantime.
-pub fn after_report(earlier: Figure?, counts: Counts, reporter: Str) -> Figure {
-  claim result.counts == counts
+pub fn after_report(earlier: Figure?, posting: Posting, reporter: Str) -> Figure {
+  claim result.counts == posting.counts and result.uncounted == posting.uncounted
   claim (result.confirmed_by is not none)
     == (earlier is some(was)
-      and was.counts == counts
+      and was.counts == posting.counts
+      and was.uncounted == posting.uncounted
       and (was.confirmed_by is not none or was.reported_by != reporter))
 
   // A dispute begins when a report contradicts someone else, and only a confirmation ends it.
   claim result.is_disputed
     == (earlier is some(was)
-      and if was.counts == counts {
+      and if was.posting() == posting {
         was.is_disputed and result.confirmed_by == was.confirmed_by
       } else {
         was.is_disputed
@@ -40,18 +53,15 @@ pub fn after_report(earlier: Figure?, counts: Counts, reporter: Str) -> Figure {
           or (was.confirmed_by is some(second) and second != reporter)
       })
 
-  some(was) = earlier else return Figure { counts, reported_by: reporter }
+  fresh = Figure { counts: posting.counts, uncounted: posting.uncounted, reported_by: reporter }
+  some(was) = earlier else return fresh
   has_other_source = was.reported_by != reporter or was.confirmed_by is not none
-  if was.counts != counts {
-    return Figure {
-      counts,
-      reported_by: reporter,
-      is_disputed: was.is_disputed or has_other_source,
-    }
+  if was.posting() != posting {
+    return Figure { ..fresh, is_disputed: was.is_disputed or has_other_source }
   }
 
   if was.confirmed_by is none and was.reported_by != reporter {
-    return Figure { counts, reported_by: was.reported_by, confirmed_by: reporter }
+    return Figure { ..fresh, reported_by: was.reported_by, confirmed_by: reporter }
   }
 
   was
@@ -62,10 +72,10 @@ pub type Status = missing | held | unconfirmed | confirmed
 // A status isn't stored, so it follows any change to the precinct's maximum.
 pub fn status_of(latest: Figure?, max_ballots: Ballots) -> Status {
   claim (result == :missing) == (latest is none)
-  claim (result == :held) == (latest is some(it) and it.counts.sum() > max_ballots)
+  claim (result == :held) == (latest is some(it) and it.counts.sum() + it.uncounted > max_ballots)
 
   figure = latest else return :missing
-  if figure.counts.sum() > max_ballots { return :held }
+  if figure.size() > max_ballots { return :held }
   if figure.confirmed_by is none { :unconfirmed } else { :confirmed }
 }
 
@@ -80,3 +90,10 @@ pub data PrecinctCount {
 } where possible_ballots >= max_ballots
 
 pub fn PrecinctCount.status(self) -> Status { status_of(@figure, @max_ballots) }
+
+pub fn PrecinctCount.is_partial(self) -> Bool { @figure is some(it) and it.is_partial() }
+
+// Returns how many of the precinct's ballots could still go to anyone.
+pub fn PrecinctCount.unknown_ballots(self) -> Int {
+  if @status() == :confirmed and @figure is some(it) { it.uncounted } else { @possible_ballots }
+}

@@ -1,6 +1,9 @@
 fn after_reports(reports: [(Str, Votes)]) -> Figure {
   var figure: Figure? = none
-  for (reporter, votes) in reports { figure = after_report(figure, [votes, 0], reporter) }
+  for (reporter, votes) in reports {
+    figure = after_report(figure, Posting { counts: [votes, 0], uncounted: 0 }, reporter)
+  }
+
   figure else panic("there's no report")
 }
 

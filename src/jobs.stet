@@ -96,7 +96,7 @@ fn add_race(
     count = counts[i]
     if not is_wanted(count) { continue }
     reason = priority.reason_to_visit(count, standing) else continue
-    score = priority.score(count.possible_ballots, standing)
+    score = priority.score(count.unknown_ballots(), standing)
     add_need(edit jobs, precinct, count.max_ballots, Need { race: race_id, reason }, score)
   }
 }
@@ -111,7 +111,7 @@ fn add_need(
   claim extends(jobs, old jobs) and has_need(jobs, (old need).race, precinct)
 
   edit job = jobs.get_or_insert_by(precinct, () => Job { precinct, max_ballots })
-  if need.reason is :missing { job.kind = :collect }
+  if need.reason is :missing | :partial { job.kind = :collect }
   job.score += score
   job.needs.push(need)
 }
@@ -128,9 +128,9 @@ spec fn Job.serves(self, race_id: Text) -> Bool {
   any need in @needs { need.race == race_id }
 }
 
-// A job is to collect counts if any of its races has none.
+// A job is to collect counts if any of its reasons is that some are still to come.
 spec fn Job.has_right_kind(self) -> Bool {
-  (@kind == :collect) == any need in @needs { need.reason == :missing }
+  (@kind == :collect) == any need in @needs { need.reason == :missing or need.reason == :partial }
 }
 
 spec fn has_need(jobs: Map<Text, Job>, race_id: Text, precinct: Text) -> Bool {

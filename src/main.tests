@@ -295,7 +295,8 @@ test "a lead becomes unbeatable once it's confirmed, and a correction takes that
         + `"lead":500,"confirmed_lead":500,"unknown_ballots":400,"unbeatable":true,"candidates":[`
         + `{"name":"Ada","votes":150,"confirmed_votes":150},`
         + `{"name":"Ben","votes":650,"confirmed_votes":650}],`
-        + `"precinct_counts":{"missing":2,"held":0,"unconfirmed":0,"confirmed":1}}`
+        + `"precinct_counts":{"missing":2,"held":0,"unconfirmed":0,"confirmed":1},`
+        + `"partial_precincts":0}`
 
     _ = send_counts(bo, "north", 510, 290)
     expect board(eve) == "510-290, 1400 unknown"
@@ -625,6 +626,77 @@ test "whatever fails, an acknowledged report is kept, and a retry counts it once
   })
 }
 
+fn send_partial(client: TestClient, ada: Int, ben: Int, uncounted: Int) -> Reply {
+  counts = json.object().object("mayor", json.object().put("Ada", ada).put("Ben", ben))
+  body = json.object().object("counts", counts).put("uncounted", uncounted)
+  client.post("/precincts/north/reports", body.finish())
+}
+
+// Starts a night on which North and West vote for mayor. Ann has claimed North, and has reported
+// 500-200 with 150 uncounted.
+fn with_north_counting(scene: fn(Newsroom)) {
+  with_newsroom(room => {
+    _ = put_race(room.eve, "mayor", ["north", "west"])
+    _ = claim_precinct(room.ann, "north")
+    expect send_partial(room.ann, 500, 200, 150).text_at("statuses.mayor") == "unconfirmed"
+    scene(room)
+  })
+}
+
+fn north_job(client: TestClient) -> Text {
+  jobs = fetch<ShownJobs>(client, "/jobs").jobs
+  job = jobs.first_where(it => it.precinct == :north) else return "none"
+  "{job.kind} for {job.needs[0].reason}, {job.score}"
+}
+
+test "a confirmed partial figure leaves just its uncounted ballots unknown" with scenarios {
+  with_north_counting((Newsroom { eve, .. }) => {
+    expect board(eve) == "500-200, 1100 unknown"
+    expect eve.get("/races/mayor").int_at("lead") == 300
+    expect eve.get("/races/mayor").int_at("partial_precincts") == 1
+    expect eve.get("/precincts/north").int_at("races.mayor.uncounted") == 150
+    expect north_job(eve) == "collect for partial, 333"
+
+    expect send_partial(eve, 500, 200, 150).text_at("statuses.mayor") == "confirmed"
+    expect board(eve) == "500-200, 250 unknown, unbeatable"
+    expect north_job(eve) == "collect for partial, 0"
+  })
+}
+
+test "a confirmation has to match the uncounted ballots too" with scenarios {
+  with_north_counting((Newsroom { eve, ann, .. }) => {
+    expect send_partial(eve, 500, 200, 200).text_at("statuses.mayor") == "unconfirmed"
+    expect north_job(eve) == "confirm for disputed, 333"
+    _ = claim_precinct(ann, "north")
+    expect send_partial(ann, 500, 200, 200).text_at("statuses.mayor") == "confirmed"
+    expect board(eve) == "500-200, 300 unknown"
+    expect north_job(eve) == "collect for partial, 67"
+  })
+}
+
+test "a figure's size decides whether it's held, a high turnout or empty" with scenarios {
+  with_north_counting((Newsroom { eve, ann, .. }) => {
+    expect send_partial(ann, 500, 200, 301).text_at("statuses.mayor") == "held"
+    expect board(eve) == "0-0, 1101 unknown"
+    expect eve.get("/races").int_at("races.0.partial_precincts") == 1
+
+    expect send_partial(ann, 500, 200, 300).text_at("statuses.mayor") == "unconfirmed"
+    expect north_job(eve) == "confirm for high_turnout, 333"
+
+    _ = send_partial(ann, 0, 0, 850)
+    expect north_job(eve) == "collect for partial, 100000"
+  })
+}
+
+test "an `uncounted` that's out of range is refused, and changes nothing" with scenarios {
+  with_north_counting((Newsroom { eve, ann, .. }) => {
+    earlier = eve.get("/precincts/north").body
+    for bad in [-1, 10_000_001] { expect send_partial(ann, 510, 200, bad).status() == 400 }
+    expect eve.get("/precincts/north").body == earlier
+    expect send_partial(ann, 510, 200, 10_000_000).text_at("statuses.mayor") == "held"
+  })
+}
+
 fn try_password(name: Str, password: Str) -> Reply {
   anonymous().post("/login", json.object().put("name", name).put("password", password).finish())
 }
@@ -719,8 +791,9 @@ type Step =
   | claim_place(Person, Place)
   | next_job(Person)
   | release(Person, Place)
-  | phone_in(Person, Place, Contest, Choices)  // One race, with no claim first.
-  | visit(Person, Place, Choices)              // Every race on the ballot.
+  | phone_in(Person, Place, Contest, Choices)    // One race, with no claim first.
+  | visit(Person, Place, Choices)                // Every race on the ballot.
+  | early_visit(Person, Place, Choices, Choice)  // The same, with some ballots uncounted.
   | repeat(Person, Place)
   | finish(Place)  // Two reporters send one vote from every other place.
   | withdraw(Contest, Place)
@@ -729,12 +802,18 @@ type Step =
   | pause
   | crash
 
-fn entry_of(contest: Contest, choices: Choices) -> Entry {
-  Entry { contest, votes: choices[..contest.candidates().size].map(it => amounts[it]) }
+fn entry_of(contest: Contest, choices: Choices, uncounted: Int = 0) -> Entry {
+  Entry { contest, votes: choices[..contest.candidates().size].map(it => amounts[it]), uncounted }
 }
 
 fn claim_and_report(by: Person, place: Place, entries: List<Entry>) -> List<Action> {
   [:claim_place(by, place), :report(by, place, entries)]
+}
+
+// Returns a place's latest figures, leaving out any that can't go in one report with the first.
+fn latest_entries(night: Night, place: Place) -> List<Entry> {
+  entries = Contest.all.filter_map(it => night.latest(it, place))
+  entries.filter(it => it.uncounted == entries[0].uncounted)
 }
 
 fn actions_in(step: Step, night: Night) -> List<Action> {
@@ -745,8 +824,11 @@ fn actions_in(step: Step, night: Night) -> List<Action> {
     :phone_in(by, place, contest, choices) => [:report(by, place, [entry_of(contest, choices)])]
     :visit(by, place, choices) =>
       claim_and_report(by, place, night.ballot(place).map(it => entry_of(it, choices)))
-    :repeat(by, place) =>
-      claim_and_report(by, place, Contest.all.filter_map(it => night.latest(it, place)))
+    :early_visit(by, place, choices, left) => {
+      entries = night.ballot(place).map(it => entry_of(it, choices, amounts[left]))
+      claim_and_report(by, place, entries)
+    }
+    :repeat(by, place) => claim_and_report(by, place, latest_entries(night, place))
     :finish(left_out) => Place.all.filter(it => it != left_out).flat_map(place => {
       [Person.ann, :bo].flat_map(by => actions_in(:visit(by, place, [0, 1, 0]), night))
     })
@@ -770,7 +852,8 @@ fn send(clients: [TestClient], action: Action) -> Reply {
     :release(by, place) => clients[Int(by)].delete("/precincts/{place.name}/claim")
     :report(by, place, entries) => {
       counts = Map.of(entries, it => (copy it.contest.name, it.by_name()))
-      body = json.object().put("counts", counts).finish()
+      uncounted = entries.first()?.uncounted else 0
+      body = json.object().put("counts", counts).put("uncounted", uncounted).finish()
       clients[Int(by)].post("/precincts/{place.name}/reports", body)
     }
     :withdraw(contest, place) => eve.delete("/precincts/{place.name}/reports/{contest.name}")
@@ -860,12 +943,18 @@ fn random_steps(edit rng: random.Rng) -> List<Step> {
     else => [rng.below(8), rng.below(8), rng.below(8)]
   }
 
+  visit: Step = if rng.below(2) == 0 {
+    :visit(by, place, choices)
+  } else {
+    :early_visit(by, place, choices, rng.below(8))
+  }
+
   match rng.below(16) {
     0 => [:claim_place(by, place)]
     1 | 2 => [:next_job(by)]
     3 => [:release(by, place)]
     4 => [:phone_in(by, place, contest, choices)]
-    5 => [:visit(by, place, choices)]
+    5 => [visit]
     6 | 7 => [:repeat(by, place)]
     8 => [:finish(place)]
     9 => [:withdraw(contest, place)]
@@ -874,7 +963,7 @@ fn random_steps(edit rng: random.Rng) -> List<Step> {
     12 => [:crash, :pause]
     // Start a place afresh, or nearly every figure would be held or disputed.
     else => Contest.all.map(it => Step.withdraw(it, place))
-      + [:release(:eve, place), :maximum(place, 4 + rng.below(4)), :visit(by, place, choices)]
+      + [:release(:eve, place), :maximum(place, 4 + rng.below(4)), visit]
   }
 }
 
@@ -911,7 +1000,7 @@ fn set_up_newsroom(name: Str) -> Customer {
   for client in [reporter, editor] {
     _ = client.post(
       "/precincts/{south}/reports",
-      json.object().object("counts", both_races).finish(),
+      json.object().object("counts", both_races).put("uncounted", 5).finish(),
     )
   }
 

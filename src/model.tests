@@ -16,7 +16,9 @@ pub fn Contest.candidates(self) -> List<Text> {
   }
 }
 
-pub data Entry { contest: Contest, votes: List<Int> }
+pub data Entry { contest: Contest, votes: List<Int>, uncounted: Int }
+
+fn Entry.size(self) -> Int { @votes.sum() + @uncounted }
 
 pub fn Entry.by_name(self) -> Map<Text, Int> {
   Map.of_pairs(List.filled_by(@votes.size, i => (copy @contest.candidates()[i], @votes[i])))
@@ -27,7 +29,7 @@ pub type Action =
   | claim_place(Person, Place)
   | next_job(Person)
   | release(Person, Place)
-  | report(Person, Place, List<Entry>)
+  | report(Person, Place, List<Entry>)  // Its entries all have the same `uncounted`.
   | withdraw(Contest, Place)
   | set_maximum(Place, Int)
   | set_places(Contest, List<Place>)
@@ -67,7 +69,7 @@ pub type Status = missing | held | unconfirmed | confirmed
 
 fn Night.status(self, contest: Contest, place: Place) -> Status {
   entry = @latest(contest, place) else return :missing
-  if entry.votes.sum() > @maximums[Int(place)] { return :held }
+  if entry.size() > @maximums[Int(place)] { return :held }
   if @sources(contest, place).size == 2 { :confirmed } else { :unconfirmed }
 }
 
@@ -139,8 +141,21 @@ fn Night.totals(self, contest: Contest, places: [Place]) -> List<Int> {
 fn Night.possible_ballots(self, places: [Place]) -> Int {
   places.sum(place => {
     held = Contest.all.filter(it => @status(it, place) == :held)
-    held.map(it => @totals(it, [place]).sum()).max() else @maximums[Int(place)]
+    held.filter_map(it => @latest(it, place)?.size()).max() else @maximums[Int(place)]
   })
+}
+
+fn Night.uncounted(self, contest: Contest, places: [Place]) -> Int {
+  places.filter_map(place => @latest(contest, place)).sum(it => it.uncounted)
+}
+
+fn Night.is_partial(self, contest: Contest, place: Place) -> Bool {
+  @uncounted(contest, [place]) > 0
+}
+
+fn Night.unknown(self, contest: Contest, place: Place) -> Int {
+  if @status(contest, place) == :confirmed { return @uncounted(contest, [place]) }
+  @possible_ballots([place])
 }
 
 fn lead_of(candidate: Size, totals: [Int]) -> Int {
@@ -171,6 +186,7 @@ pub data ShownRace is Json {
   unbeatable: Bool,
   candidates: List<ShownCandidate>,
   precinct_counts: Map<Text, Int>,
+  partial_precincts: Int,
   precincts: Map<Text, Status>?,
 }
 
@@ -178,7 +194,7 @@ pub fn Night.race(self, contest: Contest) -> ShownRace {
   names = contest.candidates()
   votes = @totals(contest, @places_that_are(contest, [:unconfirmed, :confirmed]))
   sure = @totals(contest, @places_that_are(contest, [:confirmed]))
-  unknown = @possible_ballots(@places_that_are(contest, [:missing, :held, :unconfirmed]))
+  unknown = @places[Int(contest)].sum(place => @unknown(contest, place))
   first = first_of_highest(votes)
   ShownRace {
     id: contest,
@@ -193,6 +209,7 @@ pub fn Night.race(self, contest: Contest) -> ShownRace {
       confirmed_votes: sure[i],
     }),
     precinct_counts: Map.of(Status.all, it => (copy it.name, @places_that_are(contest, [it]).size)),
+    partial_precincts: @places[Int(contest)].count(it => @is_partial(contest, it)),
     precincts: Map.of(@places[Int(contest)], it => (copy it.name, @status(contest, it))),
   }
 }
@@ -202,6 +219,7 @@ data ShownClaim { reporter: Person }
 pub data ShownFigure {
   status: Status,
   counts: Map<Text, Int>?,
+  uncounted: Int?,
   reported_by: Person?,
   confirmed_by: Person?,
 }
@@ -228,6 +246,7 @@ fn Night.figure(self, contest: Contest, place: Place) -> ShownFigure {
   ShownFigure {
     status: @status(contest, place),
     counts: @latest(contest, place).map(entry => entry.by_name()),
+    uncounted: if @is_partial(contest, place) { @uncounted(contest, [place]) } else { none },
     reported_by: @sources(contest, place).get(0),
     confirmed_by: @sources(contest, place).get(1),
   }
@@ -240,6 +259,7 @@ pub type Reason =
   | no_votes
   | high_turnout
   | lopsided
+  | partial
   | swings_lead
   | needed_to_call
 
@@ -247,12 +267,13 @@ pub type Reason =
 fn Night.reason(self, contest: Contest, place: Place) -> Reason? {
   entry = @latest(contest, place) else return :missing
   (total, maximum) = (entry.votes.sum(), @maximums[Int(place)])
-  if total > maximum { return :over_maximum }
-  [source] = @sources(contest, place) else return none
+  if entry.size() > maximum { return :over_maximum }
+  [source] = @sources(contest, place) else return if entry.uncounted > 0 { :partial } else { none }
   if @history(contest, place).any(it => it.by != source) { return :disputed }
-  if entry.votes.all(it => it == 0) { return :no_votes }
-  if 20 * (maximum - total) < maximum { return :high_turnout }
+  if entry.size() == 0 { return :no_votes }
+  if 20 * (maximum - entry.size()) < maximum { return :high_turnout }
   if total >= 50 and entry.votes.any(it => 10 * (total - it) < total) { return :lopsided }
+  if entry.uncounted > 0 { return :partial }
 
   race = @race(contest)
   if race.unbeatable { return none }
@@ -262,8 +283,9 @@ fn Night.reason(self, contest: Contest, place: Place) -> Reason? {
     return :swings_lead
   }
 
-  left = @places_that_are(contest, [:missing, :held])
-  if left.is_empty() or race.lead > @possible_ballots(left) { :needed_to_call } else { none }
+  absent = @places_that_are(contest, [:missing, :held])
+  left = @possible_ballots(absent) + @uncounted(contest, counted)
+  if left == 0 or race.lead > left { :needed_to_call } else { none }
 }
 
 type Kind = collect | confirm
@@ -283,7 +305,7 @@ fn Night.score(self, contest: Contest, place: Place) -> Int {
   if race.unbeatable {
     0
   } else {
-    (100 * @possible_ballots([place]) + race.lead) / (race.lead + 1)
+    (100 * @unknown(contest, place) + race.lead) / (race.lead + 1)
   }
 }
 
@@ -298,7 +320,7 @@ fn Night.job(self, place: Place, asker: Person?) -> ShownJob? {
   if needs.is_empty() { return none }
   ShownJob {
     precinct: place,
-    kind: if needs.any(it => it.reason == :missing) { :collect } else { :confirm },
+    kind: if needs.any(it => it.reason is :missing | :partial) { :collect } else { :confirm },
     score: needs.sum(it => @score(it.race, place)),
     max_ballots: @maximums[Int(place)],
     needs,

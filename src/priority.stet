@@ -10,6 +10,8 @@ pub type Reason =
   | no_votes
   | high_turnout
   | lopsided
+  // The precinct is still counting.
+  | partial
   // The figure is decisive.
   | swings_lead
   | needed_to_call
@@ -20,7 +22,7 @@ pub fn reason_to_visit(precinct: PrecinctCount, race: Standing) -> Reason? {
     :missing => result == :missing
     :held => result == :over_maximum
     :unconfirmed => if could_be_settled(race) { result is not none }
-    :confirmed => result is none
+    :confirmed => if precinct.is_partial() { result == :partial } else { result is none }
   }
 
   claim (result is not none) == needs_visit(precinct, race)
@@ -31,19 +33,20 @@ pub fn reason_to_visit(precinct: PrecinctCount, race: Standing) -> Reason? {
   match precinct.status() {
     :missing => :missing
     :held => :over_maximum
-    :confirmed => none
+    :confirmed => if precinct.is_partial() { :partial } else { none }
     :unconfirmed => {
       figure = precinct.figure else panic("an unconfirmed precinct has a figure")
-      why_implausible(figure, precinct.max_ballots) else why_decisive(figure, race)
+      if why_implausible(figure, precinct.max_ballots) is some(reason) { return reason }
+      if figure.is_partial() { :partial } else { why_decisive(figure, race) }
     }
   }
 }
 
 fn why_implausible(figure: Figure, max_ballots: Ballots) -> Reason? {
-  total = figure.counts.sum()
+  (total, size) = (figure.counts.sum(), figure.size())
   if figure.is_disputed { return :disputed }
-  if total == 0 { return :no_votes }
-  if total * 100 > max_ballots * 95 { return :high_turnout }
+  if size == 0 { return :no_votes }
+  if size * 100 > max_ballots * 95 { return :high_turnout }
 
   // A handful of voters can easily all agree.
   if total >= 50 and figure.counts.any(votes => votes * 100 > total * 90) { return :lopsided }
@@ -76,7 +79,8 @@ fn could_be_settled(race: Standing) -> Bool {
 // README.md's table of reasons, for claims to use. It shares nothing with the code above.
 pub spec fn needs_visit(precinct: PrecinctCount, race: Standing) -> Bool {
   figure = precinct.figure else return true
-  figure.counts.sum() > precinct.max_ballots
+  figure.counts.sum() + figure.uncounted > precinct.max_ballots
+    or figure.uncounted > 0
     or (figure.confirmed_by is none
       and (is_implausible(figure, precinct.max_ballots) or is_decisive(figure, race)))
 }
@@ -84,8 +88,8 @@ pub spec fn needs_visit(precinct: PrecinctCount, race: Standing) -> Bool {
 spec fn is_implausible(figure: Figure, max_ballots: Int) -> Bool {
   total = figure.counts.sum()
   figure.is_disputed
-    or total == 0
-    or 20 * total > 19 * max_ballots
+    or total + figure.uncounted == 0
+    or 20 * (total + figure.uncounted) > 19 * max_ballots
     or (total >= 50 and any votes in figure.counts { 10 * votes > 9 * total })
 }
 
@@ -142,9 +146,9 @@ pub proof fn leader_rests_on_no_unchecked_figure(
   }
 }
 
-// Returns a precinct's ballots as a percentage of what it would take to overturn the lead, so that
-// at 100 it could just do so alone. It's rounded up, to keep every open race ahead of a settled
-// one.
+// Returns a precinct's unknown ballots as a percentage of what it would take to overturn the lead,
+// so that at 100 it could just do so alone. It's rounded up, to keep every open race ahead of a
+// settled one.
 pub fn score(ballots: Int, race: Standing) -> Int {
   require ballots >= 1 and race.lead >= 0
   claim result >= 0 and (result == 0) == race.is_unbeatable

@@ -10,6 +10,16 @@ fn reported(max_ballots: Ballots, counts: Counts, confirmed_by: Text? = none) ->
   }
 }
 
+// A precinct of 100 ballots that's still counting.
+fn counting(
+  counts: Counts,
+  uncounted: figures.Uncounted,
+  confirmed_by: Text? = none,
+) -> PrecinctCount {
+  figure = Figure { counts, uncounted, reported_by: "ann", confirmed_by }
+  PrecinctCount { max_ballots: 100, possible_ballots: max(100, figure.size()), figure }
+}
+
 // Returns the reason to visit the first of a race's precincts.
 fn first_reason(precincts: [PrecinctCount]) -> Reason? {
   reason_to_visit(precincts[0], tally.standing(2, precincts))
@@ -67,6 +77,19 @@ test "a figure is decisive once only confirmations stand in the way of a result"
 
   held_elsewhere = PrecinctCount { ..missing(19), possible_ballots: 20 }
   expect first_reason([reported(100, [50, 30]), held_elsewhere]) is none
+}
+
+test "a partial figure is implausible first, and only partial once it's confirmed" {
+  expect first_reason([counting([4, 46], 30)]) == :lopsided
+  expect first_reason([counting([49, 0], 30)]) == :partial
+  expect first_reason([counting([4, 46], 50, "bo")]) == :partial
+  expect first_reason([counting([4, 46], 51, "bo")]) == :over_maximum
+}
+
+test "a figure isn't needed for a call that uncounted ballots would still hold up" {
+  second: Text? = each(none, "bo")
+  expect first_reason([reported(100, [50, 30]), counting([0, 0], 20, second)]) is none
+  expect first_reason([reported(100, [50, 30]), counting([0, 0], 19, second)]) == :needed_to_call
 }
 
 test "in an unbeatable race, only an implausible figure needs confirming" {

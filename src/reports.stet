@@ -5,7 +5,7 @@ import json { Json }
 import server/http { Request, Response, SignedIn, Staff }
 import server/saved_state { Tx }
 import server/verbs { Verbs }
-import ./figures { Counts, Status, Votes }
+import ./figures { Counts, Posting, Status, Uncounted, Votes }
 import ./state { database, editor_role, Race, State }
 
 pub fn add_routes(edit router: http.Router<Text>) {
@@ -13,8 +13,12 @@ pub fn add_routes(edit router: http.Router<Text>) {
   router.write("DELETE /precincts/:id/reports/:race", withdraw_figure)
 }
 
-data Report is Json { counts: Map<Text, Map<Text, Votes>> }  // by race, and then by candidate
-data Receipt is Json { statuses: Map<Text, Status> }         // by race
+data Report is Json {
+  counts: Map<Text, Map<Text, Votes>>,  // by race, and then by candidate
+  uncounted: Uncounted = 0,             // in each of those races
+}
+
+data Receipt is Json { statuses: Map<Text, Status> }  // by race
 
 fn file_report(caller: SignedIn<Text>, request: Request, id: Str, report: Report) -> Response {
   error.check(not report.counts.is_empty(), "A report needs counts for a race.", code: "bad_counts")
@@ -60,9 +64,11 @@ fn save_report(edit state: State, tx: Tx, precinct_id: Str, report: Report) -> R
     is_acceptable(old state, tx, race_id, precinct_id, by_name)
   }
 
-  // Each race that it names then has its counts, under the right candidates.
+  // Each race that it names then has its counts, under the right candidates, and its `uncounted`.
   claim if succeeds {
-    every race_id, by_name in report.counts { is_saved(state, race_id, precinct_id, by_name) }
+    every race_id, by_name in report.counts {
+      is_saved(state, race_id, precinct_id, by_name, report.uncounted)
+    }
   }
 
   claim every race_id: Text, other: Text {
@@ -82,7 +88,7 @@ fn save_report(edit state: State, tx: Tx, precinct_id: Str, report: Report) -> R
     invariant every done, given in report.counts {
       _rest.has(done)
         or (is_acceptable(old state, tx, done, precinct_id, given)
-          and is_saved(state, done, precinct_id, given))
+          and is_saved(state, done, precinct_id, given, report.uncounted))
     }
 
     counts = counts_in_order(race_on_ballot(state, race_id, precinct_id), race_id, by_name)
@@ -90,7 +96,8 @@ fn save_report(edit state: State, tx: Tx, precinct_id: Str, report: Report) -> R
       fail error.conflict("Claim the precinct first.", code: "not_claimed")
     }
 
-    save_counts(edit state, race_id, precinct_id, counts, tx.user_id)
+    posting = Posting { counts, uncounted: report.uncounted }
+    save_counts(edit state, race_id, precinct_id, posting, tx.user_id)
     statuses[race_id] = state.status(race_id, precinct_id)
   }
 
@@ -113,10 +120,17 @@ spec fn is_acceptable(
         and (figure.reported_by == tx.user_id or figure.confirmed_by == tx.user_id)))
 }
 
-spec fn is_saved(state: State, race_id: Str, precinct_id: Str, by_name: Map<Text, Votes>) -> Bool {
+spec fn is_saved(
+  state: State,
+  race_id: Str,
+  precinct_id: Str,
+  by_name: Map<Text, Votes>,
+  uncounted: Int,
+) -> Bool {
   state.races.row(race_id) is some(race)
     and state.figures.row((race_id, precinct_id)) is some(figure)
     and are_in_order(figure.counts, race, by_name)
+    and figure.uncounted == uncounted
 }
 
 spec fn names_each_candidate(by_name: Map<Text, Votes>, race: Race) -> Bool {
@@ -137,17 +151,17 @@ fn withdraw_figure(editor: Staff<Text>, request: Request, id: Str, race: Str) ->
   })
 }
 
-fn save_counts(edit state: State, race_id: Str, precinct_id: Str, counts: Counts, reporter: Str) {
+fn save_counts(edit state: State, race_id: Str, precinct_id: Str, posting: Posting, reporter: Str) {
   // The report's counts take the place of any earlier ones, and no other figure changes.
-  claim state.figures.row((race_id, precinct_id)) is some(saved) and saved.counts == counts
+  claim state.figures.row((race_id, precinct_id)) is some(saved) and saved.posting() == posting
   claim state.figures.differs_only_at(old state.figures, (race_id, precinct_id))
 
   // It's confirmed or disputed according to the figure that was stored.
   claim state.figures.row((race_id, precinct_id))
-    == figures.after_report((old state).figures.row((race_id, precinct_id)), counts, reporter)
+    == figures.after_report((old state).figures.row((race_id, precinct_id)), posting, reporter)
 
   earlier = state.figures.get((race_id, precinct_id))
-  state.figures.put((race_id, precinct_id), figures.after_report(earlier, counts, reporter))
+  state.figures.put((race_id, precinct_id), figures.after_report(earlier, posting, reporter))
 }
 
 // A correction of one's own figure mustn't have to wait for someone else's claim.

@@ -29,11 +29,11 @@ pub data Race { name: Name, candidates: Candidates, precincts: Set<Text> }
 pub data Claim { reporter: Text, expires: Moment }
 
 // This finds a precinct's largest figure without reading its others.
-pub data FigureIndexes { precinct_and_total: store.Index<(Text, Int)> }
+pub data FigureIndexes { precinct_and_size: store.Index<(Text, Int)> }
 
 pub FigureIndexes is store.Indexes<(Text, Text), Figure> {
   fn add_keys(edit self, key: (Text, Text), figure: Figure) {
-    @precinct_and_total.add((key.1, figure.counts.sum()))
+    @precinct_and_size.add((key.1, figure.size()))
   }
 }
 
@@ -72,8 +72,8 @@ pub fn State.status(self, race_id: Str, precinct_id: Str) -> Status {
   figures.status_of(@figures.get((race_id, precinct_id)), @max_ballots(precinct_id))
 }
 
-// The most votes that each precinct has reported in any one race. A request looks these up once,
-// and not again for each race.
+// The size of each precinct's largest figure in any race. A request looks these up once, and not
+// again for each race.
 pub type Turnouts { by_precinct: Map<Text, Int> }
 
 pub fn State.turnouts(self) -> Turnouts {
@@ -88,9 +88,9 @@ pub fn State.turnouts(self) -> Turnouts {
 fn State.turnout(self, precinct_id: Str) -> Int {
   claim @is_turnout(result, precinct_id)
 
-  by_total = @figures.all_by(it => it.precinct_and_total).under(precinct_id)
-  [largest] = by_total.reversed().limit(1).values() else return 0
-  largest.counts.sum()
+  by_size = @figures.all_by(it => it.precinct_and_size).under(precinct_id)
+  [largest] = by_size.reversed().limit(1).values() else return 0
+  largest.size()
 }
 
 // Returns a count for each of a race's precincts, in the race's order.
@@ -120,13 +120,17 @@ pub spec fn State.is_on_ballot(self, race_id: Str, precinct_id: Str) -> Bool {
   @races.row(race_id) is some(race) and race.precincts.has(precinct_id)
 }
 
-spec fn State.stored_total(self, race_id: Str, precinct_id: Str) -> Int {
-  if @figures.row((race_id, precinct_id)) is some(figure) { figure.counts.sum() } else { 0 }
+spec fn State.stored_size(self, race_id: Str, precinct_id: Str) -> Int {
+  if @figures.row((race_id, precinct_id)) is some(figure) {
+    figure.counts.sum() + figure.uncounted
+  } else {
+    0
+  }
 }
 
-spec fn State.is_turnout(self, votes: Int, precinct_id: Str) -> Bool {
-  (every race_id: Text { @stored_total(race_id, precinct_id) <= votes })
-    and (votes == 0 or any race_id: Text { @stored_total(race_id, precinct_id) == votes })
+spec fn State.is_turnout(self, ballots: Int, precinct_id: Str) -> Bool {
+  (every race_id: Text { @stored_size(race_id, precinct_id) <= ballots })
+    and (ballots == 0 or any race_id: Text { @stored_size(race_id, precinct_id) == ballots })
 }
 
 spec fn State.stored_turnout(self, precinct_id: Str) -> Int {
@@ -134,18 +138,18 @@ spec fn State.stored_turnout(self, precinct_id: Str) -> Int {
 
   claim 0 <= result <= Int.max_value() and @is_turnout(result, precinct_id)
 
-  largest_total(@figures.entries(), precinct_id)
+  largest_size(@figures.entries(), precinct_id)
 }
 
-spec fn largest_total(rows: [((Text, Text), Figure)], precinct_id: Str) -> Int {
+spec fn largest_size(rows: [((Text, Text), Figure)], precinct_id: Str) -> Int {
   claim 0 <= result <= Int.max_value()
-  claim every ((_, place), figure) in rows { place != precinct_id or figure.counts.sum() <= result }
+  claim every ((_, place), figure) in rows { place != precinct_id or figure.size() <= result }
   claim result == 0
-    or any ((_, place), figure) in rows { place == precinct_id and figure.counts.sum() == result }
+    or any ((_, place), figure) in rows { place == precinct_id and figure.size() == result }
 
   ((_, place), figure) = rows.first() else return 0
-  largest_other = largest_total(rows[1..], precinct_id)
-  if place == precinct_id { max(figure.counts.sum(), largest_other) } else { largest_other }
+  largest_other = largest_size(rows[1..], precinct_id)
+  if place == precinct_id { max(figure.size(), largest_other) } else { largest_other }
 }
 
 pub spec fn Turnouts.are_those_of(self, state: State) -> Bool {
@@ -206,6 +210,7 @@ fn is_work_of(user_id: Str, earlier: Figure?, later: Figure) -> Bool {
   second == user_id
     and earlier is some(was)
     and was.counts == later.counts
+    and was.uncounted == later.uncounted
     and was.reported_by == later.reported_by
 }
 

@@ -97,6 +97,7 @@ test "a figure is confirmed only by a second person's own report" {
   expect not may_save("ann", confirmed)
   expect not may_save("editor", confirmed)
   expect not may_save("bo", Figure { ..confirmed, counts: [6, 3] })
+  expect not may_save("bo", Figure { ..confirmed, uncounted: 1 })
   expect not may_save("bo", Figure { ..confirmed, reported_by: "cy" })
   expect not may_save("bo", Figure { counts: [6, 3], reported_by: "ann" })
   expect not is_allowed("ann", state => state.figures.remove(("mayor", "north")))

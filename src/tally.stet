@@ -1,5 +1,5 @@
 // Adds up a race, and decides whether its lead is unbeatable.
-import ./figures { Counts, PrecinctCount }
+import ./figures { Counts, Posting, PrecinctCount }
 
 // A candidate is a position in the race's list.
 pub data Standing {
@@ -8,8 +8,8 @@ pub data Standing {
   front_runner: Size,  // If the lead is 0, this is just the first of those who are level.
   lead: Int,
   confirmed_lead: Int,     // It's negative if the front-runner trails in confirmed votes.
-  uncounted_ballots: Int,  // the possible ballots of missing and held precincts
-  unknown_ballots: Int,    // those, and the unconfirmed precincts' too
+  uncounted_ballots: Int,  // what would stay unknown if every unconfirmed figure were confirmed
+  unknown_ballots: Int,
   is_unbeatable: Bool,
 }
 
@@ -40,20 +40,17 @@ pub fn standing(candidates: Size, precincts: [PrecinctCount]) -> Standing {
     invariant uncounted_ballots == precincts[..done].sum(it => uncounted_in(it))
     invariant unknown_ballots == precincts[..done].sum(it => unknown_in(it))
 
-    match precinct.status() {
-      :missing | :held => {
-        uncounted_ballots += precinct.possible_ballots
-        unknown_ballots += precinct.possible_ballots
-      }
-      :unconfirmed => {
-        add_votes(edit votes, precinct)
-        unknown_ballots += precinct.possible_ballots
-      }
-      :confirmed => {
-        add_votes(edit votes, precinct)
-        add_votes(edit confirmed_votes, precinct)
-      }
+    unknown_ballots += precinct.unknown_ballots()
+    status = precinct.status()
+    if status is :missing | :held {
+      uncounted_ballots += precinct.possible_ballots
+      continue
     }
+
+    figure = precinct.figure else panic("a counted precinct has a figure")
+    uncounted_ballots += figure.uncounted
+    add_votes(edit votes, figure.counts)
+    if status == :confirmed { add_votes(edit confirmed_votes, figure.counts) }
   }
 
   front_runner = votes.find_max_by(it => it) else panic("a race has candidates")
@@ -71,14 +68,13 @@ pub fn standing(candidates: Size, precincts: [PrecinctCount]) -> Standing {
   }
 }
 
-fn add_votes(edit totals: List<Int>, precinct: PrecinctCount) {
+fn add_votes(edit totals: List<Int>, counts: Counts) {
   claim totals.size == (old totals).size
   claim every candidate in 0..totals.size {
-    totals[candidate] == (old totals)[candidate] + reported_in(precinct, candidate)
+    totals[candidate] == (old totals)[candidate] + (counts.get(candidate) else 0)
   }
 
-  figure = precinct.figure else panic("a counted precinct has a figure")
-  for candidate in 0..totals.size { totals[candidate] += figure.counts[candidate] }
+  for candidate in 0..totals.size { totals[candidate] += counts[candidate] }
 }
 
 // Returns how far a candidate is ahead of their nearest rival, which is negative if they're behind.
@@ -94,8 +90,8 @@ pub fn margin(votes: [Int], candidate: Size) -> Int {
   votes[candidate] - votes[nearest]
 }
 
-// The harm that must never happen is a wrong call. So let every precinct that isn't certain end
-// in any way that it could: whoever was marked unbeatable still beats each rival outright.
+// The harm that must never happen is a wrong call. So let every precinct end in any way that it
+// could: whoever was marked unbeatable still beats each rival outright.
 pub proof fn unbeatable_lead_wins(
   candidates: Size,
   precincts: [PrecinctCount],
@@ -137,11 +133,18 @@ pub proof fn final_total_is_bounded(precincts: [PrecinctCount], finals: [Counts]
 pub spec fn could_end_as(precincts: [PrecinctCount], finals: [Counts]) -> Bool {
   finals.size == precincts.size and every i in 0..precincts.size {
     if is_certain(precincts[i]) {
-      precincts[i].figure is some(figure) and finals[i] == figure.counts
+      precincts[i].figure is some(figure) and could_grow_to(figure.posting(), finals[i])
     } else {
       finals[i].sum() <= precincts[i].possible_ballots
     }
   }
+}
+
+// Each uncounted ballot goes to any one candidate, or to none.
+pub spec fn could_grow_to(posting: Posting, final: Counts) -> Bool {
+  final.size == posting.counts.size
+    and (every i in 0..final.size { final[i] >= posting.counts[i] })
+    and final.sum() <= posting.counts.sum() + posting.uncounted
 }
 
 pub spec fn final_total(finals: [Counts], candidate: Int) -> Int {
@@ -162,7 +165,7 @@ pub spec fn is_margin(amount: Int, votes: [Int], candidate: Int) -> Bool {
 }
 
 spec fn is_within_maximum(precinct: PrecinctCount) -> Bool {
-  precinct.figure is some(figure) and figure.counts.sum() <= precinct.max_ballots
+  precinct.figure is some(figure) and figure.counts.sum() + figure.uncounted <= precinct.max_ballots
 }
 
 pub spec fn is_certain(precinct: PrecinctCount) -> Bool {
@@ -184,9 +187,13 @@ pub spec fn confirmed_in(precinct: PrecinctCount, candidate: Int) -> Int {
 }
 
 pub spec fn uncounted_in(precinct: PrecinctCount) -> Int {
-  if is_within_maximum(precinct) { 0 } else { unknown_in(precinct) }
+  if is_within_maximum(precinct) and precinct.figure is some(figure) {
+    figure.uncounted
+  } else {
+    precinct.possible_ballots
+  }
 }
 
 pub spec fn unknown_in(precinct: PrecinctCount) -> Int {
-  if is_certain(precinct) { 0 } else { precinct.possible_ballots }
+  if is_certain(precinct) { uncounted_in(precinct) } else { precinct.possible_ballots }
 }
