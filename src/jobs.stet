@@ -183,9 +183,11 @@ fn claim_next_job(caller: SignedIn<Text>, request: Request) -> Response {
   })
 }
 
-// Nobody is sent to check their own figure. Nor is anyone sent to a held figure that two people
-// agree on, since it's then for the editor to look at the maximum.
+// Anyone can collect the rest of a count, but nobody is sent to check their own figure. Nor is
+// anyone sent to a held figure that two people agree on, since it's then for the editor to look at
+// the maximum.
 fn can_help(reporter: Str, count: PrecinctCount) -> Bool {
   figure = count.figure else return true
+  if figure.is_partial() and count.status() != :held { return true }
   figure.reported_by != reporter and figure.confirmed_by is none
 }

@@ -667,10 +667,12 @@ test "a confirmation has to match the uncounted ballots too" with scenarios {
   with_north_counting((Newsroom { eve, ann, .. }) => {
     expect send_partial(eve, 500, 200, 200).text_at("statuses.mayor") == "unconfirmed"
     expect north_job(eve) == "confirm for disputed, 333"
-    _ = claim_precinct(ann, "north")
     expect send_partial(ann, 500, 200, 200).text_at("statuses.mayor") == "confirmed"
     expect board(eve) == "500-200, 300 unknown"
     expect north_job(eve) == "collect for partial, 67"
+
+    expect ann.delete("/precincts/north/claim").status() == 204
+    expect next_job(ann).text_at("precinct") == "north"
   })
 }
 
@@ -694,6 +696,29 @@ test "an `uncounted` that's out of range is refused, and changes nothing" with s
     for bad in [-1, 10_000_001] { expect send_partial(ann, 510, 200, bad).status() == 400 }
     expect eve.get("/precincts/north").body == earlier
     expect send_partial(ann, 510, 200, 10_000_000).text_at("statuses.mayor") == "held"
+  })
+}
+
+test "a claim stays as it was until a report leaves nothing uncounted" with scenarios {
+  with_newsroom((Newsroom { eve, ann, .. }) => {
+    granted = claim_precinct(ann, "north").body
+    for uncounted in [150, 301, 1] {
+      wait(5m)
+      expect send_partial(ann, 500, 200, uncounted).status() == 200
+      expect eve.get("/precincts/north").json_at("claimed") == granted
+    }
+
+    _ = send_counts(ann, "north", 501, 200)
+    expect not eve.get("/precincts/north").contains("claimed")
+  })
+}
+
+test "a reporter is sent back to her own partial figure, unless it's held" with scenarios {
+  with_north_counting((Newsroom { ann, .. }) => {
+    (uncounted, place) = each((150, "north"), (300, "north"), (301, "west"))
+    _ = send_partial(ann, 500, 200, uncounted)
+    expect ann.delete("/precincts/north/claim").status() == 204
+    expect next_job(ann).text_at("precinct") == place
   })
 }
 

@@ -124,7 +124,8 @@ fn Night.take_report(edit self, by: Person, place: Place, entries: [Entry]) -> I
   }
 
   for entry in entries { @sent.push(Sent { by, place, entry }) }
-  is_finished = @ballot(place).all(contest => @status(contest, place) != :missing)
+  is_finished =
+    @ballot(place).all(it => @status(it, place) != :missing and not @is_partial(it, place))
   if has_claim and is_finished { @holds[Int(place)] = none }
   200
 }
@@ -309,11 +310,15 @@ fn Night.score(self, contest: Contest, place: Place) -> Int {
   }
 }
 
-// For an asker, a job leaves out the figures that their report couldn't confirm.
+// For an asker, a job leaves out the figures that their report couldn't confirm or add to.
 fn Night.job(self, place: Place, asker: Person?) -> ShownJob? {
   needs = @ballot(place).filter_map(race => {
     sources = @sources(race, place)
-    if asker is some(by) and (sources.has(by) or sources.size == 2) { return none }
+    is_for_anyone = @is_partial(race, place) and @status(race, place) != :held
+    if asker is some(by) and not is_for_anyone and (sources.has(by) or sources.size == 2) {
+      return none
+    }
+
     some(ShownNeed { race, reason: try @reason(race, place) })
   })
 

@@ -34,7 +34,7 @@ fn take_report(edit state: State, tx: Tx, precinct_id: Str, report: Report) -> R
   claim if succeeds and (old state).claims.row(precinct_id)?.reporter == tx.user_id {
     (state.claims.row(precinct_id) is none) == every race_id: Text {
       if state.is_on_ballot(race_id, precinct_id) {
-        state.figures.row((race_id, precinct_id)) is not none
+        state.figures.row((race_id, precinct_id)) is some(figure) and figure.uncounted == 0
       }
     }
   }
@@ -46,15 +46,17 @@ fn take_report(edit state: State, tx: Tx, precinct_id: Str, report: Report) -> R
   }
 
   receipt = save_report(edit state, tx, precinct_id, report)
-  if is_claimant(state, tx, precinct_id) and has_every_figure(state, precinct_id) {
+  if is_claimant(state, tx, precinct_id) and is_fully_counted(state, precinct_id) {
     state.claims.remove(precinct_id)
   }
 
   receipt
 }
 
-fn has_every_figure(state: State, precinct_id: Str) -> Bool {
-  state.races_in(precinct_id).all(race_id => state.figures.has((race_id, precinct_id)))
+fn is_fully_counted(state: State, precinct_id: Str) -> Bool {
+  state.races_in(precinct_id).all(race_id => {
+    state.figures.get((race_id, precinct_id)) is some(figure) and not figure.is_partial()
+  })
 }
 
 // If this fails partway, the store discards the races that it had saved.
