@@ -151,13 +151,13 @@ pub proof fn marked_leader_wins(
   }
 }
 
-// A precinct that isn't certain may have as many voters as anyone has said: the editor, by its
-// maximum, or a reporter, by its figure in any race.
+// A precinct with nothing confirmed or banked may have as many voters as anyone has said: the
+// editor, by its maximum, or a reporter, by its figure in any race.
 spec fn could_end_as(state: State, id: Str, race: Race, finals: [Counts]) -> Bool {
   finals.size == race.precincts.size and every i, precinct_id in race.precincts.keys() {
     count = state.stored_count(id, precinct_id)
-    if tally.is_certain(count) {
-      count.figure is some(figure) and tally.could_grow_to(figure.posting(), finals[i])
+    if tally.certain_part(count) is some(certain) {
+      tally.could_grow_to(certain, finals[i])
     } else {
       finals[i].sum() <= count.max_ballots or any race_id: Text {
         state.figures.row((race_id, precinct_id)) is some(figure)
@@ -167,12 +167,15 @@ spec fn could_end_as(state: State, id: Str, race: Race, finals: [Counts]) -> Boo
   }
 }
 
+data BankView { counts: Map<Text, Votes>, uncounted: Int }
+
 data FigureView {
   status: Status,
   counts: Map<Text, Votes>? = none,
   uncounted: Int? = none,
   reported_by: Text? = none,
   confirmed_by: Text? = none,
+  banked: BankView? = none,
 }
 
 data PrecinctView is Json {
@@ -209,14 +212,23 @@ fn precinct_view(state: State, people: Members, id: Str, now: Moment) -> Precinc
 fn figure_view(state: State, people: Members, race_id: Str, precinct_id: Str) -> FigureView {
   race = state.races.get(race_id) else panic("the race doesn't exist")
   figure = state.figures.get((race_id, precinct_id)) else return FigureView { status: :missing }
-  var counts = Map<Text, Votes>()
-  for i, name in race.candidates { counts[name] = figure.counts[i] }
-
+  bank = figure.bank_in_force(state.max_ballots(precinct_id))
   FigureView {
     status: state.status(race_id, precinct_id),
-    counts,
+    counts: by_candidate(race, figure.counts),
     uncounted: if figure.is_partial() { figure.uncounted } else { none },
     reported_by: accounts.name_of(people, figure.reported_by),
     confirmed_by: figure.confirmed_by.map(id => accounts.name_of(people, id)),
+    banked: bank.map(it => BankView {
+      counts: by_candidate(race, it.counts),
+      uncounted: it.uncounted,
+    }),
   }
+}
+
+fn by_candidate(race: Race, counts: Counts) -> Map<Text, Votes> {
+  var by_name = Map<Text, Votes>()
+  for i, name in race.candidates { by_name[name] = counts[i] }
+
+  by_name
 }

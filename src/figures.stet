@@ -14,12 +14,22 @@ pub type Uncounted = Int where 0 <= it <= 10_000_000
 // What a precinct has posted in one race: its counts so far, and the ballots still to count.
 pub data Posting { counts: Counts, uncounted: Uncounted }
 
+// Returns whether this could be the same count, further on.
+pub fn Posting.continues(self, earlier: Posting) -> Bool {
+  @counts.size == earlier.counts.size
+    and (every i in 0..@counts.size { @counts[i] >= earlier.counts[i] })
+    and @size() <= earlier.size()
+}
+
+fn Posting.size(self) -> Int { @counts.sum() + @uncounted }
+
 pub data Figure {
   counts: Counts,
   uncounted: Uncounted = 0,
   reported_by: Text,
   confirmed_by: Text? = none,
   is_disputed: Bool = false,  // It contradicts what someone else reported.
+  banked: Posting? = none,    // the confirmed figure that this one continues
 } where confirmed_by != some(reported_by)
 
 pub fn Figure.posting(self) -> Posting { Posting { counts: @counts, uncounted: @uncounted } }
@@ -49,15 +59,21 @@ pub fn after_report(earlier: Figure?, posting: Posting, reporter: Str) -> Figure
         was.is_disputed and result.confirmed_by == was.confirmed_by
       } else {
         was.is_disputed
-          or was.reported_by != reporter
-          or (was.confirmed_by is some(second) and second != reporter)
+          or (was.banked is some(bank) and not posting.continues(bank))
+          or (not posting.continues(was.posting())
+            and (was.reported_by != reporter
+              or (was.confirmed_by is some(second) and second != reporter)))
       })
 
   fresh = Figure { counts: posting.counts, uncounted: posting.uncounted, reported_by: reporter }
   some(was) = earlier else return fresh
-  has_other_source = was.reported_by != reporter or was.confirmed_by is not none
   if was.posting() != posting {
-    return Figure { ..fresh, is_disputed: was.is_disputed or has_other_source }
+    agreed: Posting? = if was.confirmed_by is none { was.banked } else { was.posting() }
+    return Figure {
+      ..fresh,
+      is_disputed: was.is_disputed or contradicts_others(posting, was, reporter),
+      banked: if agreed is some(it) and posting.continues(it) { it } else { none },
+    }
   }
 
   if was.confirmed_by is none and was.reported_by != reporter {
@@ -65,6 +81,13 @@ pub fn after_report(earlier: Figure?, posting: Posting, reporter: Str) -> Figure
   }
 
   was
+}
+
+// Two people agreed on a bank, so even a correction of one's own batch can contradict someone else.
+fn contradicts_others(posting: Posting, was: Figure, reporter: Str) -> Bool {
+  has_other_source = was.reported_by != reporter or was.confirmed_by is not none
+  (has_other_source and not posting.continues(was.posting()))
+    or (was.banked is some(bank) and not posting.continues(bank))
 }
 
 pub type Status = missing | held | unconfirmed | confirmed
@@ -77,6 +100,11 @@ pub fn status_of(latest: Figure?, max_ballots: Ballots) -> Status {
   figure = latest else return :missing
   if figure.size() > max_ballots { return :held }
   if figure.confirmed_by is none { :unconfirmed } else { :confirmed }
+}
+
+// A bank that's over the maximum is kept, since it may be the maximum that's wrong.
+pub fn Figure.bank_in_force(self, max_ballots: Ballots) -> read Posting? {
+  if @banked is some(bank) and bank.size() <= max_ballots { bank } else { none }
 }
 
 // What's known of one precinct in one race.
@@ -95,5 +123,14 @@ pub fn PrecinctCount.is_partial(self) -> Bool { @figure is some(it) and it.is_pa
 
 // Returns how many of the precinct's ballots could still go to anyone.
 pub fn PrecinctCount.unknown_ballots(self) -> Int {
-  if @status() == :confirmed and @figure is some(it) { it.uncounted } else { @possible_ballots }
+  figure = @figure else return @possible_ballots
+  match @status() {
+    :missing | :held => @possible_ballots
+    :unconfirmed => if figure.bank_in_force(@max_ballots) is some(bank) {
+      bank.uncounted
+    } else {
+      @possible_ballots
+    }
+    :confirmed => figure.uncounted
+  }
 }

@@ -1,10 +1,15 @@
-fn after_reports(reports: [(Str, Votes)]) -> Figure {
+// Each report has its sender, the first candidate's votes and the uncounted ballots.
+fn after_batches(reports: [(Str, Votes, Uncounted)]) -> Figure {
   var figure: Figure? = none
-  for (reporter, votes) in reports {
-    figure = after_report(figure, Posting { counts: [votes, 0], uncounted: 0 }, reporter)
+  for (reporter, votes, uncounted) in reports {
+    figure = after_report(figure, Posting { counts: [votes, 0], uncounted }, reporter)
   }
 
   figure else panic("there's no report")
+}
+
+fn after_reports(reports: [(Str, Votes)]) -> Figure {
+  after_batches(reports.map(((reporter, votes)) => (reporter, votes, Uncounted(0))))
 }
 
 test "it takes a second person to confirm a figure" {
@@ -29,4 +34,30 @@ test "counts are held when they add up to more than the maximum, even if two peo
   figure = Figure { counts: [60, 40], reported_by: "ann", confirmed_by: "bo" }
   expect status_of(figure, 100) == :confirmed
   expect status_of(figure, 99) == :held
+}
+
+test "a report that continues a figure starts no dispute, and ends none" {
+  expect not after_batches([("ann", 5, 3), ("bo", 6, 2)]).is_disputed
+  expect not after_batches([("ann", 5, 3), ("bo", 5, 0)]).is_disputed
+  expect after_batches([("ann", 5, 3), ("bo", 6, 3)]).is_disputed
+  expect after_batches([("ann", 5, 3), ("bo", 4, 3), ("cy", 7, 0)]).is_disputed
+}
+
+test "a bank outlasts later batches and repeats, until one is confirmed" {
+  batches: List<(Str, Votes, Uncounted)> = [
+    ("ann", 5, 3),
+    ("bo", 5, 3),
+    ("ann", 6, 2),
+    ("cy", 7, 1),
+    ("cy", 7, 1),
+  ]
+  expect after_batches(batches).banked == Posting { counts: [5, 0], uncounted: 3 }
+  expect after_batches(batches + [("bo", 7, 1)]).banked is none
+  expect after_batches(batches + [("bo", 7, 1), ("bo", 8, 0)]).banked
+    == Posting { counts: [7, 0], uncounted: 1 }
+}
+
+test "a dispute over a batch leaves the bank, if both sides continue it" {
+  figure = after_batches([("ann", 5, 3), ("bo", 5, 3), ("ann", 7, 0), ("bo", 6, 0)])
+  expect figure.is_disputed and figure.banked == Posting { counts: [5, 0], uncounted: 3 }
 }

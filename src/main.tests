@@ -722,6 +722,88 @@ test "a reporter is sent back to her own partial figure, unless it's held" with 
   })
 }
 
+// Goes on from there. The editor confirms Ann's figure, and Bo reports the last batch, at 580-260.
+fn with_north_banked(scene: fn(Newsroom)) {
+  with_north_counting(room => {
+    _ = send_partial(room.eve, 500, 200, 150)
+    expect room.ann.delete("/precincts/north/claim").status() == 204
+    expect report(room.bo, "north", 580, 260) == "unconfirmed"
+    scene(room)
+  })
+}
+
+fn confirmed_votes(client: TestClient) -> Text {
+  race = client.get("/races/mayor")
+  "{race.int_at("candidates.0.confirmed_votes")}-{race.int_at("candidates.1.confirmed_votes")}"
+}
+
+test "a confirmed figure is banked until the batch that continues it is confirmed" with scenarios {
+  with_north_banked((Newsroom { eve, .. }) => {
+    if each(false, true) {
+      kill()
+      start([])
+    }
+
+    north = eve.get("/precincts/north")
+    expect north.json_at("races.mayor")
+      == `{"status":"unconfirmed","counts":{"Ada":580,"Ben":260},"reported_by":"bo",`
+        + `"banked":{"counts":{"Ada":500,"Ben":200},"uncounted":150}}`
+    expect not north.contains("claimed") and north_job(eve) == "none"
+    expect board(eve) == "580-260, 250 unknown, unbeatable" and confirmed_votes(eve) == "500-200"
+    expect eve.get("/races/mayor").int_at("partial_precincts") == 0
+
+    _ = send_counts(eve, "north", 580, 260)
+    expect board(eve) == "580-260, 100 unknown, unbeatable" and confirmed_votes(eve) == "580-260"
+    expect not eve.get("/precincts/north").contains("banked")
+  })
+}
+
+test "a bank ends for good at a report that doesn't continue it" with scenarios {
+  with_north_banked((Newsroom { eve, bo, .. }) => {
+    _ = send_counts(bo, "north", 570, 270)
+    expect board(eve) == "570-270, 250 unknown, unbeatable" and confirmed_votes(eve) == "500-200"
+    expect north_job(eve) == "none"
+
+    _ = send_counts(bo, "north", 499, 270)
+    expect board(eve) == "499-270, 1100 unknown" and confirmed_votes(eve) == "0-0"
+    expect north_job(eve) == "confirm for disputed, 435"
+
+    _ = send_counts(bo, "north", 570, 270)
+    expect board(eve) == "570-270, 1100 unknown" and confirmed_votes(eve) == "0-0"
+  })
+}
+
+test "a bank is ignored while it's over the maximum, and ends with a withdrawal" with scenarios {
+  with_north_banked((Newsroom { eve, .. }) => {
+    _ = put_precinct(eve, "north", 845)
+    north = eve.get("/precincts/north")
+    expect north.text_at("races.mayor.status") == "unconfirmed" and not north.contains("banked")
+    expect board(eve) == "580-260, 945 unknown" and confirmed_votes(eve) == "0-0"
+
+    for maximum in [850, 1_000] {
+      _ = put_precinct(eve, "north", maximum)
+      expect eve.get("/precincts/north").int_at("races.mayor.banked.uncounted") == 150
+      expect board(eve) == "580-260, 250 unknown, unbeatable"
+    }
+
+    _ = eve.delete("/precincts/north/reports/mayor")
+    _ = send_counts(eve, "north", 580, 260)
+    expect board(eve) == "580-260, 1100 unknown" and confirmed_votes(eve) == "0-0"
+  })
+}
+
+test "a batch that races with a confirmation banks only what two people agreed on" with scenarios {
+  with_north_counting((Newsroom { eve, ann, .. }) => {
+    _ = simulate(only: [], () => tasks.map_index(2, i => {
+      if i == 0 { send_partial(eve, 500, 200, 150) } else { send_partial(ann, 580, 260, 0) }
+    }))
+
+    expect [("580-260, 250 unknown, unbeatable", "500-200"), ("500-200, 1100 unknown", "0-0")].has(
+      (board(eve), confirmed_votes(eve))
+    )
+  })
+}
+
 fn try_password(name: Str, password: Str) -> Reply {
   anonymous().post("/login", json.object().put("name", name).put("password", password).finish())
 }
@@ -820,6 +902,7 @@ type Step =
   | visit(Person, Place, Choices)                // Every race on the ballot.
   | early_visit(Person, Place, Choices, Choice)  // The same, with some ballots uncounted.
   | repeat(Person, Place)
+  | next_batch(Person, Place, Choice, Choice)  // Who gets some uncounted ballots, and how many.
   | finish(Place)  // Two reporters send one vote from every other place.
   | withdraw(Contest, Place)
   | maximum(Place, Choice)
@@ -841,6 +924,14 @@ fn latest_entries(night: Night, place: Place) -> List<Entry> {
   entries.filter(it => it.uncounted == entries[0].uncounted)
 }
 
+fn with_batch(entry: Entry, candidate: Choice, ballots: Int) -> Entry {
+  var next = copy entry
+  counted = min(ballots, entry.uncounted)
+  next.votes[candidate % entry.votes.size] += counted
+  next.uncounted -= counted
+  next
+}
+
 fn actions_in(step: Step, night: Night) -> List<Action> {
   match step {
     :claim_place(by, place) => [:claim_place(by, place)]
@@ -854,6 +945,10 @@ fn actions_in(step: Step, night: Night) -> List<Action> {
       claim_and_report(by, place, entries)
     }
     :repeat(by, place) => claim_and_report(by, place, latest_entries(night, place))
+    :next_batch(by, place, candidate, amount) => {
+      entries = latest_entries(night, place).map(it => with_batch(it, candidate, amounts[amount]))
+      claim_and_report(by, place, entries)
+    }
     :finish(left_out) => Place.all.filter(it => it != left_out).flat_map(place => {
       [Person.ann, :bo].flat_map(by => actions_in(:visit(by, place, [0, 1, 0]), night))
     })
@@ -968,13 +1063,20 @@ fn random_steps(edit rng: random.Rng) -> List<Step> {
     else => [rng.below(8), rng.below(8), rng.below(8)]
   }
 
-  visit: Step = if rng.below(2) == 0 {
-    :visit(by, place, choices)
-  } else {
+  early_visit: Step = :early_visit(:eve, place, choices, rng.below(8))
+  visit: Step = if rng.below(4) == 0 {
     :early_visit(by, place, choices, rng.below(8))
+  } else {
+    :visit(by, place, choices)
   }
 
-  match rng.below(16) {
+  batch: Step = :next_batch(by, place, rng.below(8), rng.below(8))
+
+  // Without some fresh starts, nearly every figure would be held or disputed.
+  afresh = Contest.all.map(it => Step.withdraw(it, place))
+    + [:release(:eve, place), :maximum(place, 4 + rng.below(4))]
+
+  match rng.below(20) {
     0 => [:claim_place(by, place)]
     1 | 2 => [:next_job(by)]
     3 => [:release(by, place)]
@@ -986,9 +1088,9 @@ fn random_steps(edit rng: random.Rng) -> List<Step> {
     10 => [:maximum(place, rng.below(8))]
     11 => [:add_or_drop(contest, place)]
     12 => [:crash, :pause]
-    // Start a place afresh, or nearly every figure would be held or disputed.
-    else => Contest.all.map(it => Step.withdraw(it, place))
-      + [:release(:eve, place), :maximum(place, 4 + rng.below(4)), visit]
+    13 | 14 => [batch]
+    15 | 16 => afresh + [early_visit, :release(:eve, place), :repeat(by, place), batch]
+    else => afresh + [visit]
   }
 }
 
@@ -996,15 +1098,19 @@ fn random_steps(edit rng: random.Rng) -> List<Step> {
 test "a long night with every kind of job agrees with the plain model" with scenarios {
   set_time_limit(120s)
   var rng = random.new(1), steps = List<Step>()
-  while steps.size < 600 { steps.append(random_steps(edit rng)) }
+  while steps.size < 900 { steps.append(random_steps(edit rng)) }
 
-  var reasons = Set<Reason>(), called = Set<Contest>()
+  var reasons = Set<Reason>(), called = Set<Contest>(), banked = Set<Place>()
   compare_with_model(steps, night => {
     for job in night.jobs() { reasons.extend(job.needs.map(it => it.reason)) }
     called.extend(Contest.all.filter(it => night.race(it).unbeatable))
+    banked.extend(
+      Place.all.filter(place => Contest.all.any(it => night.bank(it, place) is not none))
+    )
   })
 
   expect reasons == Set.of(Reason.all) and called == Set.of(Contest.all)
+  expect banked == Set.of(Place.all)
 }
 
 // The next two tests find each route by themselves, and start from the requests that this sends.

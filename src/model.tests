@@ -20,6 +20,11 @@ pub data Entry { contest: Contest, votes: List<Int>, uncounted: Int }
 
 fn Entry.size(self) -> Int { @votes.sum() + @uncounted }
 
+fn Entry.continues(self, earlier: Entry) -> Bool {
+  gains = List.filled_by(@votes.size, i => @votes[i] - earlier.votes[i])
+  gains.all(it => it >= 0) and gains.sum() <= earlier.uncounted - @uncounted
+}
+
 pub fn Entry.by_name(self) -> Map<Text, Int> {
   Map.of_pairs(List.filled_by(@votes.size, i => (copy @contest.candidates()[i], @votes[i])))
 }
@@ -54,15 +59,48 @@ pub fn Night.latest(self, contest: Contest, place: Place) -> Entry? {
 }
 
 // Returns the first two people who sent the latest counts, with no other counts since.
-fn Night.sources(self, contest: Contest, place: Place) -> List<Person> {
-  var people = List<Person>(), entry: Entry? = none
-  for sent in @history(contest, place) {
-    if entry != sent.entry { people.clear() }
-    entry = sent.entry
+fn sources_in(history: [Sent]) -> List<Person> {
+  since = history.find_last_where(it => it.entry != history.last()?.entry) else -1
+  var people = List<Person>()
+  for sent in history[since + 1..] {
     if people.size < 2 { people.push_unique(sent.by) }
   }
 
   people
+}
+
+fn Night.sources(self, contest: Contest, place: Place) -> List<Person> {
+  sources_in(@history(contest, place))
+}
+
+// Returns where in a figure's history it last stood confirmed.
+fn last_agreed(history: [Sent]) -> Size? {
+  for at in reverse 0..history.size {
+    if sources_in(history[..at + 1]).size == 2 { return at }
+  }
+
+  none
+}
+
+pub fn Night.bank(self, contest: Contest, place: Place) -> Entry? {
+  history = @history(contest, place)
+  at = try last_agreed(history)
+  (agreed, since) = (history[at].entry, history[at + 1..])
+  if since.is_empty() or agreed.size() > @maximums[Int(place)] { return none }
+  if since.all(it => it.entry.continues(agreed)) { agreed } else { none }
+}
+
+fn Night.is_disputed(self, contest: Contest, place: Place) -> Bool {
+  history = @history(contest, place)
+  agreed = last_agreed(history)
+  for at in (agreed else 0) + 1..history.size {
+    sent = history[at]
+    if agreed is some(it) and not sent.entry.continues(history[it].entry) { return true }
+    replaces_another = sources_in(history[..at]) != [sent.by]
+    if replaces_another and not sent.entry.continues(history[at - 1].entry) { return true }
+  }
+
+  false
 }
 
 pub type Status = missing | held | unconfirmed | confirmed
@@ -135,7 +173,10 @@ fn Night.places_that_are(self, contest: Contest, statuses: [Status]) -> List<Pla
 }
 
 fn Night.totals(self, contest: Contest, places: [Place]) -> List<Int> {
-  entries = places.filter_map(place => @latest(contest, place))
+  add_up(contest, places.filter_map(place => @latest(contest, place)))
+}
+
+fn add_up(contest: Contest, entries: [Entry]) -> List<Int> {
   List.filled_by(contest.candidates().size, i => entries.sum(it => it.votes[i]))
 }
 
@@ -156,7 +197,7 @@ fn Night.is_partial(self, contest: Contest, place: Place) -> Bool {
 
 fn Night.unknown(self, contest: Contest, place: Place) -> Int {
   if @status(contest, place) == :confirmed { return @uncounted(contest, [place]) }
-  @possible_ballots([place])
+  @bank(contest, place)?.uncounted else @possible_ballots([place])
 }
 
 fn lead_of(candidate: Size, totals: [Int]) -> Int {
@@ -194,7 +235,8 @@ pub data ShownRace is Json {
 pub fn Night.race(self, contest: Contest) -> ShownRace {
   names = contest.candidates()
   votes = @totals(contest, @places_that_are(contest, [:unconfirmed, :confirmed]))
-  sure = @totals(contest, @places_that_are(contest, [:confirmed]))
+  confirmed = @places_that_are(contest, [:confirmed]).filter_map(it => @latest(contest, it))
+  sure = add_up(contest, confirmed + Place.all.filter_map(it => @bank(contest, it)))
   unknown = @places[Int(contest)].sum(place => @unknown(contest, place))
   first = first_of_highest(votes)
   ShownRace {
@@ -217,12 +259,15 @@ pub fn Night.race(self, contest: Contest) -> ShownRace {
 
 data ShownClaim { reporter: Person }
 
+data ShownBank { counts: Map<Text, Int>, uncounted: Int }
+
 pub data ShownFigure {
   status: Status,
   counts: Map<Text, Int>?,
   uncounted: Int?,
   reported_by: Person?,
   confirmed_by: Person?,
+  banked: ShownBank?,
 }
 
 pub data ShownPrecinct is Json {
@@ -250,6 +295,8 @@ fn Night.figure(self, contest: Contest, place: Place) -> ShownFigure {
     uncounted: if @is_partial(contest, place) { @uncounted(contest, [place]) } else { none },
     reported_by: @sources(contest, place).get(0),
     confirmed_by: @sources(contest, place).get(1),
+    banked: @bank(contest, place)
+      .map(it => ShownBank { counts: it.by_name(), uncounted: it.uncounted }),
   }
 }
 
@@ -269,8 +316,8 @@ fn Night.reason(self, contest: Contest, place: Place) -> Reason? {
   entry = @latest(contest, place) else return :missing
   (total, maximum) = (entry.votes.sum(), @maximums[Int(place)])
   if entry.size() > maximum { return :over_maximum }
-  [source] = @sources(contest, place) else return if entry.uncounted > 0 { :partial } else { none }
-  if @history(contest, place).any(it => it.by != source) { return :disputed }
+  [_] = @sources(contest, place) else return if entry.uncounted > 0 { :partial } else { none }
+  if @is_disputed(contest, place) { return :disputed }
   if entry.size() == 0 { return :no_votes }
   if 20 * (maximum - entry.size()) < maximum { return :high_turnout }
   if total >= 50 and entry.votes.any(it => 10 * (total - it) < total) { return :lopsided }

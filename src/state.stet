@@ -64,7 +64,7 @@ pub fn State.races_in(self, precinct_id: Str) -> List<Text> {
 }
 
 // The precinct has to exist, as those of a race do.
-fn State.max_ballots(self, precinct_id: Str) -> Ballots {
+pub fn State.max_ballots(self, precinct_id: Str) -> Ballots {
   @precincts.get(precinct_id)?.max_ballots else panic("the precinct doesn't exist")
 }
 
@@ -214,6 +214,15 @@ fn is_work_of(user_id: Str, earlier: Figure?, later: Figure) -> Bool {
     and was.reported_by == later.reported_by
 }
 
+// Returns whether any bank that `later` has was confirmed or banked before, and is continued by it.
+fn is_rightly_banked(earlier: Figure?, later: Figure) -> Bool {
+  bank = later.banked else return true
+  later.confirmed_by is none
+    and later.posting().continues(bank)
+    and earlier is some(was)
+    and if was.confirmed_by is none { was.banked == bank } else { was.posting() == bank }
+}
+
 pub State is saved_state.Stored {
   keeps_members = true
 
@@ -280,6 +289,14 @@ pub State is saved_state.Stored {
     kept_honestly_sourced =
       tx.keeps_rule("a figure is confirmed only by a second person's own report", honestly_sourced)
     proved require kept_honestly_sourced
+
+    rightly_banked = after.figures.all_changes(before.figures, (_, earlier, later) => {
+      is_rightly_banked(earlier, later else return true)
+    })
+
+    kept_rightly_banked =
+      tx.keeps_rule("only a confirmed figure that's continued is banked", rightly_banked)
+    proved require kept_rightly_banked
 
     // A change with no caller has the user "", who would otherwise pass for a second person.
     has_author = after.figures.all_changes(before.figures, (_, _, _) => tx.user_id != "")

@@ -107,3 +107,20 @@ test "only someone who is signed in changes a figure" {
   expect not may_save("", Figure { counts: [5, 3], reported_by: "ann", confirmed_by: "" })
   expect not may_save("", Figure { counts: [6, 3], reported_by: "" })
 }
+
+test "only a confirmed figure that's continued is banked" {
+  bank = figures.Posting { counts: [5, 3], uncounted: 0 }
+  later = Figure { counts: [5, 3], reported_by: "bo", banked: bank }
+  expect not may_save("bo", later)
+
+  confirmed = Figure { counts: [5, 3], reported_by: "ann", confirmed_by: "cy" }
+  for earlier in [confirmed, later] {
+    expect is_rightly_banked(earlier, later)
+    expect not is_rightly_banked(earlier, Figure { ..later, counts: [4, 4] })
+    expect not is_rightly_banked(earlier, Figure { ..later, confirmed_by: "ann" })
+    expect not is_rightly_banked(earlier, Figure {
+      ..later,
+      banked: figures.Posting { ..bank, uncounted: 1 },
+    })
+  }
+}

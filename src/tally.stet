@@ -3,9 +3,9 @@ import ./figures { Counts, Posting, PrecinctCount }
 
 // A candidate is a position in the race's list.
 pub data Standing {
-  votes: List<Int>,  // from confirmed and unconfirmed figures
-  confirmed_votes: List<Int>,
-  front_runner: Size,  // If the lead is 0, this is just the first of those who are level.
+  votes: List<Int>,            // from confirmed and unconfirmed figures
+  confirmed_votes: List<Int>,  // from confirmed and banked ones
+  front_runner: Size,          // If the lead is 0, this is just the first of those who are level.
   lead: Int,
   confirmed_lead: Int,     // It's negative if the front-runner trails in confirmed votes.
   uncounted_ballots: Int,  // what would stay unknown if every unconfirmed figure were confirmed
@@ -50,7 +50,11 @@ pub fn standing(candidates: Size, precincts: [PrecinctCount]) -> Standing {
     figure = precinct.figure else panic("a counted precinct has a figure")
     uncounted_ballots += figure.uncounted
     add_votes(edit votes, figure.counts)
-    if status == :confirmed { add_votes(edit confirmed_votes, figure.counts) }
+    if status == :confirmed {
+      add_votes(edit confirmed_votes, figure.counts)
+    } else if figure.bank_in_force(precinct.max_ballots) is some(bank) {
+      add_votes(edit confirmed_votes, bank.counts)
+    }
   }
 
   front_runner = votes.find_max_by(it => it) else panic("a race has candidates")
@@ -132,8 +136,8 @@ pub proof fn final_total_is_bounded(precincts: [PrecinctCount], finals: [Counts]
 
 pub spec fn could_end_as(precincts: [PrecinctCount], finals: [Counts]) -> Bool {
   finals.size == precincts.size and every i in 0..precincts.size {
-    if is_certain(precincts[i]) {
-      precincts[i].figure is some(figure) and could_grow_to(figure.posting(), finals[i])
+    if certain_part(precincts[i]) is some(certain) {
+      could_grow_to(certain, finals[i])
     } else {
       finals[i].sum() <= precincts[i].possible_ballots
     }
@@ -168,10 +172,16 @@ spec fn is_within_maximum(precinct: PrecinctCount) -> Bool {
   precinct.figure is some(figure) and figure.counts.sum() + figure.uncounted <= precinct.max_ballots
 }
 
-pub spec fn is_certain(precinct: PrecinctCount) -> Bool {
-  is_within_maximum(precinct)
-    and precinct.figure is some(figure)
-    and figure.confirmed_by is not none
+// The confirmed or banked figure that a mark may rest on.
+pub spec fn certain_part(precinct: PrecinctCount) -> Posting? {
+  figure = precinct.figure else return none
+  if not is_within_maximum(precinct) { return none }
+  if figure.confirmed_by is not none {
+    return Posting { counts: figure.counts, uncounted: figure.uncounted }
+  }
+
+  bank = figure.banked else return none
+  if bank.counts.sum() + bank.uncounted <= precinct.max_ballots { bank } else { none }
 }
 
 spec fn reported_in(precinct: PrecinctCount, candidate: Int) -> Int {
@@ -183,7 +193,7 @@ pub spec fn counted_in(precinct: PrecinctCount, candidate: Int) -> Int {
 }
 
 pub spec fn confirmed_in(precinct: PrecinctCount, candidate: Int) -> Int {
-  if is_certain(precinct) { reported_in(precinct, candidate) } else { 0 }
+  if certain_part(precinct) is some(certain) { certain.counts.get(candidate) else 0 } else { 0 }
 }
 
 pub spec fn uncounted_in(precinct: PrecinctCount) -> Int {
@@ -195,5 +205,9 @@ pub spec fn uncounted_in(precinct: PrecinctCount) -> Int {
 }
 
 pub spec fn unknown_in(precinct: PrecinctCount) -> Int {
-  if is_certain(precinct) { uncounted_in(precinct) } else { precinct.possible_ballots }
+  if certain_part(precinct) is some(certain) {
+    certain.uncounted
+  } else {
+    precinct.possible_ballots
+  }
 }
