@@ -32,6 +32,15 @@ pub fn grant(edit state: State, tx: Tx, precinct_id: Str) -> Claim {
   granted
 }
 
+// An expired claim still counts here, since late news is welcome if nobody else has been sent.
+pub fn is_claimant(state: State, tx: Tx, precinct_id: Str) -> Bool {
+  state.claims.get(precinct_id) is some(current) and current.reporter == tx.user_id
+}
+
+pub fn not_claimed() -> error.Error {
+  error.conflict("Claim the precinct first.", code: "not_claimed")
+}
+
 fn claim_precinct(caller: SignedIn<Text>, request: Request, id: Str) -> Response {
   database.write(request, caller, (state, tx) => {
     if not state.precincts.has(id) { fail error.not_found() }

@@ -183,6 +183,7 @@ data PrecinctView is Json {
   name: Text,
   max_ballots: Int,
   claimed: ClaimView?,
+  waiting_until: Moment?,
   races: Map<Text, FigureView>? = none,  // The list of precincts leaves this out.
 }
 
@@ -206,7 +207,13 @@ fn show_precinct(_: SignedIn<Text>, id: Str) -> PrecinctView {
 fn precinct_view(state: State, people: Members, id: Str, now: Moment) -> PrecinctView {
   precinct = error.found(state.precincts.get(id))
   claimed = state.live_claim(id, now).map(it => claims.view(it, people))
-  PrecinctView { id, name: precinct.name, max_ballots: precinct.max_ballots, claimed }
+  PrecinctView {
+    id,
+    name: precinct.name,
+    max_ballots: precinct.max_ballots,
+    claimed,
+    waiting_until: state.waiting_until(id, now),
+  }
 }
 
 fn figure_view(state: State, people: Members, race_id: Str, precinct_id: Str) -> FigureView {

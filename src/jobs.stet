@@ -25,6 +25,7 @@ data Job is Json {
   max_ballots: Int,
   needs: List<Need> = [],
   claimed: ClaimView? = none,
+  waiting_until: Moment? = none,
 }
 
 // Returns the jobs, most urgent first, from just the counts that `is_wanted` picks.
@@ -157,6 +158,7 @@ fn list_jobs(_: SignedIn<Text>, request: Request, wanted: Wanted) -> JobList {
   (total, page) = database.read(request, state => {
     ranked = ranked_jobs(state, _ => true)
     first = ranked.first_items(wanted.limit)
+      .map(job => Job { ..job, waiting_until: state.waiting_until(job.precinct, now) })
     (ranked.size, first.map(job => (copy job, state.live_claim(job.precinct, now))))
   })
 
@@ -175,12 +177,15 @@ fn list_jobs(_: SignedIn<Text>, request: Request, wanted: Wanted) -> JobList {
 fn claim_next_job(caller: SignedIn<Text>, request: Request) -> Response {
   database.write(request, caller, (state, tx) => {
     ranked = ranked_jobs(state, count => can_help(tx.user_id, count))
-    job = ranked.first_where(it => state.live_claim(it.precinct, tx.now) is none)
-      else return http.empty(204)
+    job = ranked.first_where(it => is_free(state, it.precinct, tx.now)) else return http.empty(204)
 
     granted = claims.grant(edit state, tx, job.precinct)
     http.json_of(200, Job { ..job, claimed: claims.view(granted, tx.members) })
   })
+}
+
+fn is_free(state: State, precinct_id: Str, now: Moment) -> Bool {
+  state.live_claim(precinct_id, now) is none and state.waiting_until(precinct_id, now) is none
 }
 
 // Anyone can collect the rest of a count, but nobody is sent to check their own figure. Nor is

@@ -16,6 +16,7 @@ import ./jobs
 import ./reports
 import ./setup
 import ./state { database, editor_role }
+import ./waits
 
 // A request reads the data once. A reply that mixed two reads could show what was never so.
 claim before Database.state(_) inside http.run_route {
@@ -34,6 +35,7 @@ fn add_routes(edit router: http.Router<Text>) {
 
   accounts.add_routes(edit router)
   claims.add_routes(edit router)
+  waits.add_routes(edit router)
 
   // These add up every race, which at the largest size comes near the usual limit of 250 ms.
   router.with(http.Options { cpu: 2s }, group => {

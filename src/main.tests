@@ -804,6 +804,101 @@ test "a batch that races with a confirmation banks only what two people agreed o
   })
 }
 
+fn put_wait(client: TestClient, id: Str, minutes: Int) -> Reply {
+  client.put("/precincts/{id}/wait", json.object().put("minutes", minutes).finish())
+}
+
+test "a wait keeps a job listed, but nobody is sent until it ends" with scenarios {
+  with_north_counting((Newsroom { eve, ann, bo }) => {
+    asked = Clock.now()
+    expect put_wait(ann, "north", 20).status() == 204
+    if each(false, true) {
+      kill()
+      start([])
+    }
+
+    north = eve.get("/precincts/north")
+    expect not north.contains("claimed")
+    expect 20m - 1s < json.decode<Moment>(north.json_at("waiting_until")) - asked < 20m + 1s
+    expect queue(eve) == ["north collect 333", "west collect 34"]
+    expect eve.get("/jobs").text_at("jobs.0.waiting_until") == north.text_at("waiting_until")
+    expect next_job(bo).text_at("precinct") == "west"
+    wait(19m)
+    expect next_job(ann).status() == 204
+
+    if each(false, true) { wait(1m) } else { expect put_wait(eve, "north", 0).status() == 204 }
+    for path in ["/precincts/north", "/jobs"] { expect not eve.get(path).contains("waiting_until") }
+    expect next_job(ann).text_at("precinct") == "north"
+  })
+}
+
+test "a wait leaves others' claims alone, and outlasts them until a report" with scenarios {
+  with_north_counting((Newsroom { eve, ann, bo }) => {
+    expect put_wait(eve, "north", 60).status() == 204
+    earlier = eve.get("/precincts/north")
+    expect earlier.text_at("claimed.reporter") == "ann"
+    expect ann.delete("/precincts/north/claim").status() == 204
+    expect claim_precinct(bo, "north").status() == 200
+    expect bo.post("/precincts/north/reports", counts_json("judge", 5, 3)).status() == 400
+    expect eve.get("/precincts/north").text_at("waiting_until") == earlier.text_at("waiting_until")
+
+    expect send_partial(bo, 540, 230, 80).status() == 200
+    north = eve.get("/precincts/north")
+    expect not north.contains("waiting_until") and not north.contains("banked")
+    expect north.text_at("claimed.reporter") == "bo"
+    expect north_job(eve) == "collect for partial, 322"
+  })
+}
+
+test "a refused wait changes nothing" with scenarios {
+  with_north_counting((Newsroom { eve, ann, bo }) => {
+    expect put_wait(eve, "north", 180).status() == 204
+    earlier = eve.get("/precincts/north").body
+    refusal = put_wait(bo, "north", each(0, 20))
+    expect refusal.status() == 409 and refusal.text_at("error") == "not_claimed"
+    for bad in [-1, 181] { expect put_wait(ann, "north", bad).status() == 400 }
+    for bad in [`{}`, `{"minutes":1.5}`] {
+      expect ann.put("/precincts/north/wait", bad).status() == 400
+    }
+
+    for client in [eve, ann] { expect put_wait(client, "east", 20).status() == 404 }
+    expect put_wait(ann, "east", 181).status() == 400
+    expect eve.get("/precincts/north").body == earlier
+  })
+}
+
+test "a wait on an expired claim is taken once, unless someone else has been sent" with scenarios {
+  with_newsroom((Newsroom { ann, bo, .. }) => {
+    for id in ["north", "south"] { _ = claim_precinct(ann, id) }
+    wait(1h)
+    _ = claim_precinct(bo, "south")
+    expect put_wait(ann, "north", 20).status() == 204
+    for id in ["north", "south"] { expect put_wait(ann, id, 20).status() == 409 }
+  })
+}
+
+test "a shorter wait replaces a longer one, and deleting a precinct ends its wait" with scenarios {
+  with_newsroom((Newsroom { eve, .. }) => {
+    _ = put_precinct(eve, "east", 100)
+    for id in ["north", "east"] { expect put_wait(eve, id, 60).status() == 204 }
+    _ = put_wait(eve, "north", 5)
+    _ = eve.delete("/precincts/east")
+    expect put_precinct(eve, "east", 100).status() == 201
+    wait(5m)
+    expect not eve.get("/precincts").contains("waiting_until")
+  })
+}
+
+test "nobody is sent to a precinct between its claim's end and its wait's start" with scenarios {
+  with_north_counting((Newsroom { ann, bo, .. }) => {
+    replies = simulate(only: [], () => tasks.map_index(2, i => {
+      if i == 0 { put_wait(ann, "north", 20) } else { next_job(bo) }
+    }))
+
+    expect replies[0].status() == 204 and replies[1].text_at("precinct") == "west"
+  })
+}
+
 fn try_password(name: Str, password: Str) -> Reply {
   anonymous().post("/login", json.object().put("name", name).put("password", password).finish())
 }
@@ -891,6 +986,7 @@ test "a login that races with a new password doesn't outlast it" with scenarios 
 // counts often agree, tie, go over or land on a threshold.
 const amounts: List<Int> = [0, 1, 2, 4, 5, 20, 45, 50]
 const maximums: List<Int> = [1, 2, 3, 5, 20, 50, 100, 200]
+const wait_minutes: List<Int> = [-1, 0, 1, 20, 25, 60, 180, 181]
 type Choice = Int where 0 <= it < 8
 type Choices = [Choice; 3]
 
@@ -904,6 +1000,7 @@ type Step =
   | repeat(Person, Place)
   | next_batch(Person, Place, Choice, Choice)  // Who gets some uncounted ballots, and how many.
   | finish(Place)  // Two reporters send one vote from every other place.
+  | set_wait(Person, Place, Choice)
   | withdraw(Contest, Place)
   | maximum(Place, Choice)
   | add_or_drop(Contest, Place)
@@ -952,6 +1049,7 @@ fn actions_in(step: Step, night: Night) -> List<Action> {
     :finish(left_out) => Place.all.filter(it => it != left_out).flat_map(place => {
       [Person.ann, :bo].flat_map(by => actions_in(:visit(by, place, [0, 1, 0]), night))
     })
+    :set_wait(by, place, choice) => [:set_wait(by, place, wait_minutes[choice])]
     :withdraw(contest, place) => [:withdraw(contest, place)]
     :maximum(place, choice) => [:set_maximum(place, maximums[choice])]
     :add_or_drop(contest, place) => {
@@ -976,6 +1074,7 @@ fn send(clients: [TestClient], action: Action) -> Reply {
       body = json.object().put("counts", counts).put("uncounted", uncounted).finish()
       clients[Int(by)].post("/precincts/{place.name}/reports", body)
     }
+    :set_wait(by, place, minutes) => put_wait(clients[Int(by)], place.name, minutes)
     :withdraw(contest, place) => eve.delete("/precincts/{place.name}/reports/{contest.name}")
     :set_maximum(place, maximum) => put_precinct(eve, place.name, maximum)
     :set_places(contest, places) =>
@@ -1012,6 +1111,19 @@ fn expect_same_jobs(client: TestClient, night: Night) {
   }
 }
 
+// The model has no time of day, so it says only where a wait shows.
+fn expect_same_waits(client: TestClient, night: Night) {
+  for (list, places) in [
+    ("precincts", copy Place.all[..]),
+    ("jobs", night.jobs().map(it => it.precinct)),
+  ] {
+    reply = client.get("/{list}")
+    for i, place in places {
+      expect reply.json_at("{list}.{i}").contains("waiting_until") == night.is_waiting(place)
+    }
+  }
+}
+
 // `watch` is shown the model after each step.
 fn compare_with_model(steps: [Step], watch: fn(Night)) {
   with_server(() => {
@@ -1042,6 +1154,7 @@ fn compare_with_model(steps: [Step], watch: fn(Night)) {
 
       expect_same_desk(eve, night)
       expect_same_jobs(eve, night)
+      expect_same_waits(eve, night)
       watch(night)
     }
   })
@@ -1076,7 +1189,7 @@ fn random_steps(edit rng: random.Rng) -> List<Step> {
   afresh = Contest.all.map(it => Step.withdraw(it, place))
     + [:release(:eve, place), :maximum(place, 4 + rng.below(4))]
 
-  match rng.below(20) {
+  match rng.below(23) {
     0 => [:claim_place(by, place)]
     1 | 2 => [:next_job(by)]
     3 => [:release(by, place)]
@@ -1090,6 +1203,8 @@ fn random_steps(edit rng: random.Rng) -> List<Step> {
     12 => [:crash, :pause]
     13 | 14 => [batch]
     15 | 16 => afresh + [early_visit, :release(:eve, place), :repeat(by, place), batch]
+    17 | 18 => [:set_wait(by, place, rng.below(8))]
+    19 => [:claim_place(by, place), :set_wait(by, place, rng.below(8)), :next_job(by)]
     else => afresh + [visit]
   }
 }
@@ -1125,6 +1240,7 @@ fn set_up_newsroom(name: Str) -> Customer {
   for id in [north, south, "{name}-unused"] { _ = put_precinct(editor, id, 100) }
   _ = put_race(editor, "{name}-mayor", [north, south])
   _ = put_race(editor, "{name}-judge", [south])
+  _ = put_wait(editor, north, 20)
   for id in [north, south] { _ = claim_precinct(reporter, id) }
   votes = json.object().put("Ada", 60).put("Ben", 30)
   both_races = json.object().object("{name}-mayor", votes).object("{name}-judge", votes)

@@ -35,6 +35,7 @@ pub type Action =
   | next_job(Person)
   | release(Person, Place)
   | report(Person, Place, List<Entry>)  // Its entries all have the same `uncounted`.
+  | set_wait(Person, Place, Int)
   | withdraw(Contest, Place)
   | set_maximum(Place, Int)
   | set_places(Contest, List<Place>)
@@ -46,7 +47,8 @@ pub data Night {
   maximums: List<Int> = [100, 20, 5],                                               // by place
   places: List<List<Place>> = [[:west], [:west, :south], [:north, :south, :west]],  // by contest
   sent: List<Sent> = [],
-  holds: List<Hold?> = [none, none, none],  // by place
+  holds: List<Hold?> = [none, none, none],   // by place
+  waits_end: List<Duration> = [0s, 0s, 0s],  // by place
   elapsed: Duration = 0s,
 }
 
@@ -116,6 +118,8 @@ fn Night.holder(self, place: Place) -> Person? {
   if @elapsed < hold.ends { hold.by } else { none }
 }
 
+pub fn Night.is_waiting(self, place: Place) -> Bool { @elapsed < @waits_end[Int(place)] }
+
 // Takes the action, and returns the HTTP status that it should get.
 pub fn Night.apply(edit self, action: Action) -> Int {
   match action {
@@ -135,6 +139,14 @@ pub fn Night.apply(edit self, action: Action) -> Int {
       204
     }
     :report(by, place, entries) => @take_report(by, place, entries)
+    :set_wait(by, place, minutes) => {
+      if not (0 <= minutes <= 180) { return 400 }
+      has_claim = @holds[Int(place)]?.by == by
+      if not has_claim and by != :eve { return 409 }
+      if has_claim { @holds[Int(place)] = none }
+      @waits_end[Int(place)] = @elapsed + 1m * minutes
+      204
+    }
     :withdraw(contest, place) => {
       if @latest(contest, place) is none { return 404 }
       @sent.retain(it => it.entry.contest != contest or it.place != place)
@@ -162,6 +174,7 @@ fn Night.take_report(edit self, by: Person, place: Place, entries: [Entry]) -> I
   }
 
   for entry in entries { @sent.push(Sent { by, place, entry }) }
+  @waits_end[Int(place)] = @elapsed
   is_finished =
     @ballot(place).all(it => @status(it, place) != :missing and not @is_partial(it, place))
   if has_claim and is_finished { @holds[Int(place)] = none }
@@ -386,6 +399,6 @@ pub fn Night.jobs(self, asker: Person? = none) -> List<ShownJob> {
 
 pub fn Night.next_job(self, asker: Person) -> ShownJob? {
   jobs = @jobs(asker)
-  job = try jobs.first_where(it => it.claimed is none)
+  job = try jobs.first_where(it => it.claimed is none and not @is_waiting(it.precinct))
   ShownJob { ..job, claimed: ShownClaim { reporter: asker } }
 }

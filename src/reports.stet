@@ -5,6 +5,7 @@ import json { Json }
 import server/http { Request, Response, SignedIn, Staff }
 import server/saved_state { Tx }
 import server/verbs { Verbs }
+import ./claims
 import ./figures { Counts, Posting, Status, Uncounted, Votes }
 import ./state { database, editor_role, Race, State }
 
@@ -29,7 +30,8 @@ fn file_report(caller: SignedIn<Text>, request: Request, id: Str, report: Report
   })
 }
 
-// Saves a report, and ends its sender's claim if the precinct has nothing left to collect.
+// Saves a report, which ends any wait. It ends its sender's claim too, if the precinct has nothing
+// left to collect.
 fn take_report(edit state: State, tx: Tx, precinct_id: Str, report: Report) -> Receipt {
   claim if succeeds and (old state).claims.row(precinct_id)?.reporter == tx.user_id {
     (state.claims.row(precinct_id) is none) == every race_id: Text {
@@ -46,7 +48,8 @@ fn take_report(edit state: State, tx: Tx, precinct_id: Str, report: Report) -> R
   }
 
   receipt = save_report(edit state, tx, precinct_id, report)
-  if is_claimant(state, tx, precinct_id) and is_fully_counted(state, precinct_id) {
+  state.waits.remove(precinct_id)
+  if claims.is_claimant(state, tx, precinct_id) and is_fully_counted(state, precinct_id) {
     state.claims.remove(precinct_id)
   }
 
@@ -94,9 +97,7 @@ fn save_report(edit state: State, tx: Tx, precinct_id: Str, report: Report) -> R
     }
 
     counts = counts_in_order(race_on_ballot(state, race_id, precinct_id), race_id, by_name)
-    if not may_report(state, tx, race_id, precinct_id) {
-      fail error.conflict("Claim the precinct first.", code: "not_claimed")
-    }
+    if not may_report(state, tx, race_id, precinct_id) { fail claims.not_claimed() }
 
     posting = Posting { counts, uncounted: report.uncounted }
     save_counts(edit state, race_id, precinct_id, posting, tx.user_id)
@@ -169,13 +170,8 @@ fn save_counts(edit state: State, race_id: Str, precinct_id: Str, posting: Posti
 // A correction of one's own figure mustn't have to wait for someone else's claim.
 fn may_report(state: State, tx: Tx, race_id: Str, precinct_id: Str) -> Bool {
   tx.role >= editor_role
-    or is_claimant(state, tx, precinct_id)
+    or claims.is_claimant(state, tx, precinct_id)
     or (state.figures.get((race_id, precinct_id)) is some(it) and it.is_vouched_for_by(tx.user_id))
-}
-
-// An expired claim still counts here, since late counts are welcome if nobody else has been sent.
-fn is_claimant(state: State, tx: Tx, precinct_id: Str) -> Bool {
-  state.claims.get(precinct_id) is some(current) and current.reporter == tx.user_id
 }
 
 fn race_on_ballot(state: State, race_id: Str, precinct_id: Str) -> Race {

@@ -34,6 +34,7 @@ fn delete_precinct(editor: Staff<Text>, request: Request, id: Str) -> Response {
 
     state.precincts.remove(id)
     state.claims.remove(id)
+    state.waits.remove(id)
     http.empty(204)
   })
 }

@@ -42,8 +42,11 @@ pub type State {
   pub races: store.Table<Text, Race> = store.Table(),
   pub claims: store.Table<Text, Claim> = store.Table(),  // by precinct
 
-  // By race and precinct. Only the latest figure is kept, and no total is stored, so there's
-  // nothing that a correction could miss.
+  // When each precinct's wait ends. One that has run out stays until a report or another wait.
+  pub waits: store.Table<Text, Moment> = store.Table(),
+
+  // By race and precinct. Only the latest figure is kept, with any bank. No total is stored, so
+  // there's nothing that a correction could miss.
   pub figures: store.Table<(Text, Text), Figure, store.InMemory, FigureIndexes> = store.Table(),
 }
 
@@ -203,6 +206,11 @@ pub fn State.live_claim(self, precinct_id: Str, now: Moment) -> Claim? {
   if now < current.expires { current } else { none }
 }
 
+pub fn State.waiting_until(self, precinct_id: Str, now: Moment) -> Moment? {
+  end = try @waits.get(precinct_id)
+  if now < end { end } else { none }
+}
+
 // Returns whether `user_id` can take a figure from `earlier` to `later`: by reporting it, or by
 // confirming it just as it was. A Figure's own `where` keeps its two sources apart.
 fn is_work_of(user_id: Str, earlier: Figure?, later: Figure) -> Bool {
@@ -228,7 +236,7 @@ pub State is saved_state.Stored {
 
   fn rules(before: State, after: State, edit tx: Tx) {
     // A new table won't compile until it's listed here.
-    State { precincts, races, claims, figures: _ } = after
+    State { precincts, races, claims, waits, figures: _ } = after
 
     is_editor = tx.role >= editor_role
     only_editor = precincts.all_changes(before.precincts, (_, _, _) => is_editor)
@@ -268,6 +276,14 @@ pub State is saved_state.Stored {
 
     kept_own_claims = tx.keeps_rule("reporters make and end only their own claims", own_claims)
     proved require kept_own_claims
+
+    waits_allowed = waits.all_changes(before.waits, (id, _, later) => {
+      later is none or is_editor or before.claims.get(id)?.reporter == tx.user_id
+    })
+
+    kept_waits_allowed =
+      tx.keeps_rule("only a claim's holder or the editor sets a wait", waits_allowed)
+    proved require kept_waits_allowed
 
     figures_fit = after.figures.all_changes(before.figures, ((race_id, precinct_id), _, later) => {
       figure = later else return true

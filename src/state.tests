@@ -77,6 +77,11 @@ test "only its holder renews a claim, even once it has expired" {
   }
 }
 
+test "only a claim's holder or the editor sets a wait" {
+  (id, place) = (each("ann", "bo", "editor"), each("north", "west"))
+  expect is_allowed(id, state => state.waits.put(place, Moment.epoch() + 20m)) == (id != "bo")
+}
+
 fn may_save(user_id: Str, figure: Figure, precinct_id: Str = "north") -> Bool {
   is_allowed(user_id, state => state.figures.put(("mayor", precinct_id), figure))
 }
