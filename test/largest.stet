@@ -10,7 +10,7 @@ data Login is Json { name: Text, password: Text }
 data Session is Json { token: Text }
 data Precinct is Json { name: Text, max_ballots: Int }
 data Race is Json { name: Text, candidates: List<Text>, precincts: List<Text> }
-data Report is Json { counts: Map<Text, Map<Text, Int>> }
+data Report is Json { counts: Map<Text, Map<Text, Int>>, uncounted: Int }
 data Claim { reporter: Text }
 data Job { precinct: Text, claimed: Claim? }
 data JobList is Json { total: Int, jobs: List<Job> }
@@ -45,6 +45,14 @@ fn send(api: web.Client, method: Str, path: Url, body: Str = "") -> json.Doc {
   json.parse(api.request(path, request).body)
 }
 
+// The same for a PUT whose reply has no body.
+fn put(api: web.Client, path: Url, body: Str) {
+  _ = api.request(path, web.Request {
+    method: "PUT",
+    body: :bytes("application/json", copy body.bytes),
+  })
+}
+
 fn log_in(edit api: web.Client, url: Url, login: Login) {
   session = api.post_json<Session>("/login", json.encode(login))
   api.auth = web.bearer_from_secret(copy session.token, url)
@@ -70,18 +78,20 @@ fn put_races(api: web.Client, names: List<Text>) {
 }
 
 // The first candidate gets `first_votes` in every race, and each of the others gets 300,000.
-fn report(names: List<Text>, first_votes: Int) -> Text {
+fn report(names: List<Text>, first_votes: Int, uncounted: Int = 0) -> Text {
   votes = Map.of(names, name => (name, if name == names[0] { first_votes } else { 300_000 }))
-  json.encode(Report { counts: Map.of(ids(100), id => (id, votes)) })
+  json.encode(Report { counts: Map.of(ids(100), id => (id, votes)), uncounted })
 }
 
-fn check_desk(api: web.Client, unconfirmed: Int) {
+fn report_everywhere(api: web.Client, first_votes: Int, uncounted: Int = 0) {
+  body = report(candidates(2), first_votes, uncounted)
+  for id in ids(1_000) { _ = send(api, "POST", "/precincts/{id}/reports", body) }
+}
+
+fn check_desk(api: web.Client, unknown: Int) {
   desk = send(api, "GET", "/races")
   ensure(desk.at("races").item(99).at("lead").int() == 1_000 * 100_000, "the lead")
-  ensure(
-    desk.at("races").item(99).at("unknown_ballots").int() == unconfirmed * max_ballots,
-    "the unknown",
-  )
+  ensure(desk.at("races").item(99).at("unknown_ballots").int() == unknown, "the unknown")
 }
 
 // Only a long ranking lets another request in, so a scene can't test this.
@@ -103,7 +113,7 @@ fn main() {
   url = settings.url("URL") else panic("URL isn't set")
   var api = web.Client { site: web.site(url) }, server = start()
   log_in(edit api, url, editor)
-  first = 0.zero_pad(40)
+  (first, last) = (0.zero_pad(40), 999.zero_pad(40))
 
   timed("enter the election", () => {
     precinct = json.encode(Precinct { name: "p".repeat(200), max_ballots })
@@ -112,7 +122,12 @@ fn main() {
   })
 
   timed("send the longest report", () => {
-    _ = send(api, "POST", "/precincts/{first}/reports", report(candidates(200), 1_000_000_000))
+    _ = send(
+      api,
+      "POST",
+      "/precincts/{first}/reports",
+      report(candidates(200), 1_000_000_000, max_ballots),
+    )
   })
 
   timed("claim a job, with nearly all missing", () => { _ = send(api, "POST", "/jobs/next") })
@@ -123,12 +138,9 @@ fn main() {
   }
 
   put_races(api, candidates(2))
-  timed("report every precinct", () => {
-    body = report(candidates(2), 400_000)
-    for id in ids(1_000) { _ = send(api, "POST", "/precincts/{id}/reports", body) }
-  })
+  timed("report every precinct", () => report_everywhere(api, 400_000))
 
-  timed("show the races", () => check_desk(api, unconfirmed: 1_000))
+  timed("show the races", () => check_desk(api, unknown: 1_000 * max_ballots))
   timed("list the jobs", () => {
     ensure(send(api, "GET", "/jobs?limit=1000").at("total").int() == 1_000, "the jobs")
   })
@@ -138,8 +150,7 @@ fn main() {
   ann.password = "the longest password".pad_end(4_096, '!')
   timed("set the longest password", () => {
     body = json.object().put("password", ann.password).finish()
-    request = web.Request { method: "PUT", body: :bytes("application/json", body.into_bytes()) }
-    _ = api.request("/reporters/{hired.at("id").text()}/password", request)
+    put(api, "/reporters/{hired.at("id").text()}/password", body)
   })
 
   log_in(edit api, url, ann)
@@ -158,7 +169,37 @@ fn main() {
   timed("restart after a kill", () => {
     _ = exec.stop(server, :kill, 0s)
     server = start()
-    check_desk(api, unconfirmed: 999)
+    check_desk(api, unknown: 999 * max_ballots)
+  })
+
+  // A figure with a bank is about twice as large.
+  timed("bank every figure", () => {
+    for id in ids(1_000) { _ = send(api, "POST", "/precincts/{id}/claim") }
+    report_everywhere(api, 350_000, uncounted: 70_000)
+    log_in(edit api, url, editor)
+    report_everywhere(api, 350_000, uncounted: 70_000)
+    report_everywhere(api, 400_000, uncounted: 20_000)
+  })
+
+  timed("put a wait on all but the last", () => {
+    for id in ids(999) { put(api, "/precincts/{id}/wait", `{"minutes":180}`) }
+  })
+
+  timed("restart with banks and waits", () => {
+    _ = exec.stop(server, :kill, 0s)
+    server = start()
+  })
+
+  timed("show the banked races", () => check_desk(api, unknown: 1_000 * 70_000))
+  timed("show a banked precinct", () => { _ = send(api, "GET", "/precincts/{first}") })
+  timed("list the waiting jobs", () => {
+    ensure(send(api, "GET", "/jobs?limit=1000").at("total").int() == 1_000, "the waiting jobs")
+  })
+
+  // Ann still holds each precinct, since its figures are partial.
+  _ = api.request("/precincts/{last}/claim", web.Request { method: "DELETE" })
+  timed("claim the job with no wait", () => {
+    ensure(send(api, "POST", "/jobs/next").at("precinct").text() == last, "the free job")
   })
 
   ensure(exec.stop(server, :term, 10s) is :exited(0), "how the server stopped")
