@@ -116,6 +116,8 @@ spec fn shows_race(view: RaceView, state: State, id: Str, race: Race) -> Bool {
         and candidate.confirmed_votes == counts.sum(it => tally.confirmed_in(it, i))
     })
     and view.unknown_ballots == counts.sum(it => tally.unknown_in(it))
+    and view.partial_precincts
+      == counts.count(it => it.figure is some(figure) and figure.uncounted > 0)
     and view.lead >= 0
     and (any first in 0..race.candidates.size {
       tally.is_margin(view.lead, votes, first)

@@ -38,6 +38,10 @@ pub fn Figure.size(self) -> Int { @counts.sum() + @uncounted }
 
 pub fn Figure.is_partial(self) -> Bool { @uncounted > 0 }
 
+pub spec fn Figure.continues_its_bank(self) -> Bool {
+  if @banked is some(bank) { @posting().continues(bank) }
+}
+
 pub fn Figure.is_vouched_for_by(self, reporter: Str) -> Bool {
   @reported_by == reporter or (@confirmed_by is some(second) and second == reporter)
 }
@@ -64,6 +68,24 @@ pub fn after_report(earlier: Figure?, posting: Posting, reporter: Str) -> Figure
             and (was.reported_by != reporter
               or (was.confirmed_by is some(second) and second != reporter)))
       })
+
+  // A bank begins when a confirmed figure is continued, and lasts until a report doesn't continue
+  // it, or confirms a later one.
+  claim if earlier is some(was) and result != was and result.confirmed_by is none {
+    if was.confirmed_by is not none and posting.continues(was.posting()) {
+      result.banked == was.posting()
+    } else if was.confirmed_by is none and was.banked is some(bank) and posting.continues(bank) {
+      result.banked == bank
+    } else {
+      result.banked is none
+    }
+  } else {
+    result.banked is none or earlier == result
+  }
+
+  claim if earlier is some(was) and was.posting() == posting and was.reported_by == reporter {
+    result == was
+  }
 
   fresh = Figure { counts: posting.counts, uncounted: posting.uncounted, reported_by: reporter }
   some(was) = earlier else return fresh

@@ -6,8 +6,9 @@ import server/http { Request, Response, SignedIn, Staff }
 import server/saved_state { Tx }
 import server/verbs { Verbs }
 import ./claims
-import ./figures { Counts, Posting, Status, Uncounted, Votes }
+import ./figures { Counts, Posting, PrecinctCount, Status, Uncounted, Votes }
 import ./state { database, editor_role, Race, State }
+import ./tally
 
 pub fn add_routes(edit router: http.Router<Text>) {
   router.write("POST /precincts/:id/reports", file_report)
@@ -47,6 +48,8 @@ fn take_report(edit state: State, tx: Tx, precinct_id: Str, report: Report) -> R
     now == was or (now is none and id == precinct_id and was?.reporter == tx.user_id)
   }
 
+  claim is_reported_by(tx.user_id, old state, state)
+
   receipt = save_report(edit state, tx, precinct_id, report)
   state.waits.remove(precinct_id)
   if claims.is_claimant(state, tx, precinct_id) and is_fully_counted(state, precinct_id) {
@@ -82,8 +85,11 @@ fn save_report(edit state: State, tx: Tx, precinct_id: Str, report: Report) -> R
     }
   }
 
+  claim is_reported_by(tx.user_id, old state, state)
+
   var statuses = Map<Text, Status>()
   for race_id, by_name in report.counts {
+    invariant is_reported_by(tx.user_id, old state, state)
     invariant every other_race: Text, other: Text {
       if other != precinct_id or not report.counts.has(other_race) or _rest.has(other_race) {
         state.figures.row((other_race, other)) == (old state).figures.row((other_race, other))
@@ -143,6 +149,96 @@ spec fn names_each_candidate(by_name: Map<Text, Votes>, race: Race) -> Bool {
 spec fn are_in_order(counts: Counts, race: Race, by_name: Map<Text, Votes>) -> Bool {
   counts.size == race.candidates.size
     and every i, name in race.candidates { by_name.get(name) == counts[i] }
+}
+
+// Whether all that has happened to the precincts and their figures is that some have had one
+// report.
+spec fn is_reported_by(reporter: Str, before: State, after: State) -> Bool {
+  identical(after.precincts, before.precincts) and every race_id: Text, precinct_id: Text {
+    (was, now) =
+      (before.figures.row((race_id, precinct_id)), after.figures.row((race_id, precinct_id)))
+    now == was
+      or (now is some(figure) and figure == figures.after_report(was, figure.posting(), reporter))
+  }
+}
+
+// A first figure that's held is left out, since it has to raise its precinct's possible ballots.
+spec fn only_continues(before: State, after: State) -> Bool {
+  every race_id: Text, precinct_id: Text {
+    if after.figures.row((race_id, precinct_id)) is some(figure) {
+      if before.figures.row((race_id, precinct_id)) is some(was) {
+        figure.posting().continues(was.posting())
+      } else {
+        figure.size() <= before.stored_count(race_id, precinct_id).max_ballots
+      }
+    }
+  }
+}
+
+// The harm would be a next batch that sets the desk back, in its own race or any other.
+pub proof fn continuing_report_loses_nothing(
+  reporter: Str,
+  before: State,
+  after: State,
+  race_id: Text,
+  race: Race,
+  candidate: Size,
+) {
+  require before.is_valid(), is_reported_by(reporter, before, after), only_continues(before, after)
+  claim after.stored_counts(race_id, race).sum(it => tally.confirmed_in(it, candidate))
+    >= before.stored_counts(race_id, race).sum(it => tally.confirmed_in(it, candidate))
+  claim after.stored_counts(race_id, race).sum(it => tally.unknown_in(it))
+    <= before.stored_counts(race_id, race).sum(it => tally.unknown_in(it))
+
+  (was, now) = (before.stored_counts(race_id, race), after.stored_counts(race_id, race))
+  prove every i in 0..was.size { loses_nothing(was[i], now[i], candidate) } by {
+    precinct_loses_nothing(reporter, before, after, race_id, race.precincts.keys()[i], candidate)
+  }
+}
+
+spec fn loses_nothing(was: PrecinctCount, now: PrecinctCount, candidate: Int) -> Bool {
+  tally.confirmed_in(now, candidate) >= tally.confirmed_in(was, candidate)
+    and tally.unknown_in(now) <= tally.unknown_in(was)
+}
+
+proof fn precinct_loses_nothing(
+  reporter: Str,
+  before: State,
+  after: State,
+  race_id: Text,
+  id: Text,
+  candidate: Size,
+) {
+  require before.is_valid(), is_reported_by(reporter, before, after), only_continues(before, after)
+  claim loses_nothing(before.stored_count(race_id, id), after.stored_count(race_id, id), candidate)
+
+  (was, now) = (before.stored_count(race_id, id), after.stored_count(race_id, id))
+
+  // No figure there has grown, in any race.
+  prove now.possible_ballots <= was.possible_ballots
+  if now.figure != was.figure and was.figure is not none {
+    batch_loses_nothing(reporter, was, now, candidate)
+  }
+}
+
+proof fn batch_loses_nothing(
+  reporter: Str,
+  was: PrecinctCount,
+  now: PrecinctCount,
+  candidate: Size,
+) {
+  require now.max_ballots == was.max_ballots and now.possible_ballots <= was.possible_ballots
+  require was.figure is some(earlier)
+    and now.figure is some(later)
+    and earlier.continues_its_bank()
+    and later.posting().continues(earlier.posting())
+    and later == figures.after_report(earlier, later.posting(), reporter)
+  claim loses_nothing(was, now, candidate)
+
+  if was.figure is some(earlier) and now.figure is some(later) {
+    prove later.counts.sum() >= earlier.counts.sum()
+    prove if earlier.banked is some(bank) { earlier.counts.sum() >= bank.counts.sum() }
+  }
 }
 
 // For counts that were filed under the wrong precinct, when the right ones aren't known yet.

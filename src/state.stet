@@ -176,13 +176,16 @@ pub spec fn State.stored_counts(self, race_id: Str, race: Race) -> [PrecinctCoun
   race.precincts.keys().map(precinct_id => @stored_count(race_id, precinct_id))
 }
 
-// Each of a race's precincts exists, and each figure has a count for every candidate in its race.
-spec fn State.is_valid(self) -> Bool {
+// Each of a race's precincts exists, and each figure has a count for every candidate in its race
+// and continues any bank.
+pub spec fn State.is_valid(self) -> Bool {
   every race_id: Text, precinct_id: Text {
     figure = @figures.row((race_id, precinct_id))
     if @races.row(race_id) is some(race) and race.precincts.has(precinct_id) {
       @precincts.row(precinct_id) is not none
-        and if figure is some(it) { it.counts.size == race.candidates.size }
+        and if figure is some(it) {
+          it.counts.size == race.candidates.size and it.continues_its_bank()
+        }
     } else {
       figure is none
     }

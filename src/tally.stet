@@ -134,6 +134,18 @@ pub proof fn final_total_is_bounded(precincts: [PrecinctCount], finals: [Counts]
   }
 }
 
+// Another harm would be a batch that counts twice: among the confirmed votes and the unknown
+// ballots, or in a bank and in the figure that continues it.
+pub proof fn no_batch_counts_twice(precinct: PrecinctCount, candidate: Size) {
+  require if precinct.figure is some(figure) { figure.continues_its_bank() }
+  claim confirmed_in(precinct, candidate)
+    <= counted_in(precinct, candidate)
+    <= reported_in(precinct, candidate)
+  claim if certain_part(precinct) is some(certain) {
+    certain.counts.sum() + unknown_in(precinct) <= precinct.max_ballots
+  }
+}
+
 pub spec fn could_end_as(precincts: [PrecinctCount], finals: [Counts]) -> Bool {
   finals.size == precincts.size and every i in 0..precincts.size {
     if certain_part(precincts[i]) is some(certain) {
