@@ -175,6 +175,10 @@ fn list_jobs(_: SignedIn<Text>, request: Request, wanted: Wanted) -> JobList {
 
 // This ranks and claims in one change, so reporters who ask at once are sent to different places.
 fn claim_next_job(caller: SignedIn<Text>, request: Request) -> Response {
+  claim before claims.grant(stored, change, precinct_id) {
+    if stored.waits.row(precinct_id) is some(end) { end <= change.now }
+  }
+
   database.write(request, caller, (state, tx) => {
     ranked = ranked_jobs(state, count => can_help(tx.user_id, count))
     job = ranked.first_where(it => is_free(state, it.precinct, tx.now)) else return http.empty(204)

@@ -49,6 +49,8 @@ fn take_report(edit state: State, tx: Tx, precinct_id: Str, report: Report) -> R
   }
 
   claim is_reported_by(tx.user_id, old state, state)
+  claim if succeeds { state.waits.row(precinct_id) is none }
+  claim state.waits.differs_only_at(old state.waits, precinct_id)
 
   receipt = save_report(edit state, tx, precinct_id, report)
   state.waits.remove(precinct_id)

@@ -23,6 +23,29 @@ fn put_wait(caller: SignedIn<Text>, request: Request, id: Str, form: WaitForm) -
 }
 
 fn set_wait(edit state: State, tx: Tx, precinct_id: Str, minutes: Minutes) {
+  claim succeeds
+    == ((old state).precincts.row(precinct_id) is not none
+      and (tx.role >= editor_role or (old state).claims.row(precinct_id)?.reporter == tx.user_id))
+
+  claim state.waits.differs_only_at(old state.waits, precinct_id)
+  claim if succeeds {
+    end = state.waits.row(precinct_id)
+    if minutes == 0 { end is none } else { end == tx.now + 60s * minutes }
+  }
+
+  // It ends its sender's own claim there, and changes no other.
+  claim every id: Text {
+    (was, now) = ((old state).claims.row(id), state.claims.row(id))
+    if succeeds and id == precinct_id and was?.reporter == tx.user_id {
+      now is none
+    } else {
+      now == was
+    }
+  }
+
+  // The harm would be a wait that changes what the totals, marks and jobs are worked out from.
+  claim identical(state, State { ..old state, claims: state.claims, waits: state.waits })
+
   if not state.precincts.has(precinct_id) { fail error.not_found() }
   if claims.is_claimant(state, tx, precinct_id) {
     state.claims.remove(precinct_id)
