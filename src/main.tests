@@ -792,6 +792,28 @@ test "a bank is ignored while it's over the maximum, and ends with a withdrawal"
   })
 }
 
+test "a held figure that two people agree on is banked, in case the maximum is raised"
+    with scenarios {
+  with_north_counting((Newsroom { eve, ann, .. }) => {
+    for client in [ann, eve] { _ = send_partial(client, 500, 200, 301) }
+    _ = send_counts(ann, "north", 580, 260)
+    expect board(eve) == "580-260, 1100 unknown" and confirmed_votes(eve) == "0-0"
+
+    _ = put_precinct(eve, "north", 1_001)
+    expect board(eve) == "580-260, 401 unknown" and confirmed_votes(eve) == "500-200"
+  })
+}
+
+test "a first figure that's held raises the unknown ballots, even beside a next batch"
+    with scenarios {
+  with_north_counting((Newsroom { eve, ann, .. }) => {
+    _ = put_race(eve, "judge", ["north"])
+    body = `{"counts":{"mayor":{"Ada":540,"Ben":230},"judge":{"Ada":700,"Ben":230}},"uncounted":80}`
+    expect ann.post("/precincts/north/reports", body).text_at("statuses.judge") == "held"
+    expect board(eve) == "540-230, 1110 unknown"
+  })
+}
+
 test "a batch that races with a confirmation banks only what two people agreed on" with scenarios {
   with_north_counting((Newsroom { eve, ann, .. }) => {
     _ = simulate(only: [], () => tasks.map_index(2, i => {
