@@ -236,11 +236,6 @@ proof fn batch_loses_nothing(
     and later.posting().continues(earlier.posting())
     and later == figures.after_report(earlier, later.posting(), reporter)
   claim loses_nothing(was, now, candidate)
-
-  if was.figure is some(earlier) and now.figure is some(later) {
-    prove later.counts.sum() >= earlier.counts.sum()
-    prove if earlier.banked is some(bank) { earlier.counts.sum() >= bank.counts.sum() }
-  }
 }
 
 // For counts that were filed under the wrong precinct, when the right ones aren't known yet.

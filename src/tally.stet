@@ -32,6 +32,7 @@ pub fn standing(candidates: Size, precincts: [PrecinctCount]) -> Standing {
   var votes = List.filled(candidates, 0), confirmed_votes = List.filled(candidates, 0)
   var uncounted_ballots = 0, unknown_ballots = 0
   for done, precinct in precincts {
+    // Each total covers just the precincts so far.
     invariant every candidate in 0..candidates {
       votes[candidate] == precincts[..done].sum(it => counted_in(it, candidate))
         and confirmed_votes[candidate] == precincts[..done].sum(it => confirmed_in(it, candidate))
