@@ -2,15 +2,13 @@
 
 ## Questions for the owner
 
-- Should a report that ends a bank by contradicting it be `disputed`, even when it corrects its
-  sender's own batch? It is for now, as it would be if it had come straight after the confirmed figure.
-  Otherwise one person could undo what two agreed on, in two steps, with nobody sent to check.
-- One report can continue a figure and also give another race's first figure, over the maximum. That
-  raises the precinct's possible ballots, and so the unknown ones. Rule 1 needs that, so rule 9 leaves
-  it out. Is that right?
-- Should `swings_lead` compare a new batch with its bank? For now it still asks who would lead without
-  the whole figure. So a last batch that changes the leader may have no job until it's
-  `needed_to_call`. No mark rests on it.
+- Should a mend be able to move a name to another place in the list, as in Ada, Ben to Ben, Ada? By the
+  ticket's words Ben would get Ada's counts, still confirmed by two people who never reported that, and
+  her mark with them. That breaks rules 1 and 4, so it still gets 409 `has_figures` whenever it would
+  change that name's count in a figure or a bank. Is that right?
+- The service can't tell a new spelling from another person, and keeps no earlier names. So Adda, Benn
+  to Ben, Ada is taken, and so is a swap that's made in two steps through other names. Rules 1 and 4
+  trust the editor there. Should a mend leave a record on the desk?
 
 ## What must always hold
 
@@ -29,6 +27,10 @@
 9. A report that continues the figures it replaces never lowers anyone's confirmed votes. Nor does it
    raise any race's unknown ballots, unless it also gives a missing race a figure that's held.
 10. A wait never hides a job, or changes a total, a mark or a score.
+11. Mending a name changes no number on the desk, and no job.
+12. A refused change leaves the race as it was.
+13. An open race's leader never owes that place to one unconfirmed batch that has no job, unless it has
+    the race's only votes.
 
 ## Other rules
 
@@ -42,9 +44,12 @@
 - A confirmed figure that's continued is banked, until a report doesn't continue the banked figure, or
   the latest is confirmed or withdrawn. A held figure that two people agree on is banked too, and like
   any bank it's ignored while its size is over the maximum.
+- A report that ends a bank by contradicting it is `disputed`, whoever sends it.
+- A figure with a bank in force also `swings_lead` if the bank's counts in its place would change who
+  leads, or make or break a tie for the lead, unless the race would then have no votes.
 - A report gives every candidate's count in each race that it names, and leaves the precinct's other
   races alone. If any part is refused, nothing is saved.
-- A report has to spell each candidate's name exactly as the editor entered it.
+- A report has to spell each candidate's name exactly as the editor last entered it.
 - Every figure is unconfirmed until a second person reports the same counts and `uncounted`, even one
   with no job.
 - The lead that the desk sees includes unconfirmed votes, so a mark needs the lead in confirmed votes
@@ -76,8 +81,13 @@
 - A disputed figure stays disputed through its reporter's own corrections.
 - A mark isn't final. A correction, a held count, a withdrawal, a new maximum or an added precinct can
   take it back. So can a batch that narrows the lead, until it's confirmed.
-- A race that has figures keeps its candidates, in order, and the precincts that reported, until the
+- A race that has figures keeps its number of candidates, and the precincts that reported, until the
   editor withdraws those figures. A precinct can't be deleted while it's in a race.
+- The editor can mend the names in such a race. Each takes the place and the counts of the one at the
+  same position, in figures and banks alike. Names follow the rules for a new race's, which are checked
+  before `has_figures`.
+- A name that's in both the old list and the new has to keep its count in every figure and bank, even a
+  held or ignored one. Names are compared as for `repeated`, ignoring case and spaces at either end.
 - Dismissing a reporter ends their claims and sessions. Their figures and confirmations stay, and can
   still support a mark.
 - The editor chooses reporters' passwords, so "a second person" means a second account.
