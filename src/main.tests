@@ -826,6 +826,42 @@ test "a batch that races with a confirmation banks only what two people agreed o
   })
 }
 
+// Starts a night on which three precincts of 1,200 vote for mayor, and West is missing. Ann holds
+// North, which is confirmed at 500-200 with 300 uncounted.
+fn with_last_batch_due(east_for_ben: Int, scene: fn(Newsroom)) {
+  with_newsroom(room => {
+    ids: List<Text> = ["north", "east", "west"]
+    for id in ids { _ = put_precinct(room.eve, id, 1_200) }
+    _ = put_race(room.eve, "mayor", ids)
+    for reporter in [room.ann, room.bo] { _ = report(reporter, "east", 100, east_for_ben) }
+    _ = claim_precinct(room.ann, "north")
+    for client in [room.ann, room.eve] { _ = send_partial(client, 500, 200, 300) }
+    scene(room)
+  })
+}
+
+test "a last batch that changes the leader is a job until it's confirmed" with scenarios {
+  with_last_batch_due(350, (Newsroom { eve, ann, .. }) => {
+    expect board(eve) == "600-550, 1500 unknown"
+    _ = send_counts(ann, "north", 600, 400)
+    expect board(eve) == "700-750, 1500 unknown"
+    expect north_job(eve) == "confirm for swings_lead, 589"
+
+    _ = send_counts(eve, "north", 600, 400)
+    expect north_job(eve) == "none"
+  })
+}
+
+test "a last batch that breaks a tie is a job, and one that widens a lead isn't" with scenarios {
+  (ben, lead, job) = each((400, 100, "confirm for swings_lead, 298"), (450, 150, "none"))
+  with_last_batch_due(ben, (Newsroom { eve, ann, .. }) => {
+    _ = send_counts(ann, "north", 600, 400)
+    race = eve.get("/races/mayor")
+    expect race.text_at("leader") == "Ben" and race.int_at("lead") == lead
+    expect north_job(eve) == job
+  })
+}
+
 fn put_wait(client: TestClient, id: Str, minutes: Int) -> Reply {
   client.put("/precincts/{id}/wait", json.object().put("minutes", minutes).finish())
 }

@@ -339,9 +339,12 @@ fn Night.reason(self, contest: Contest, place: Place) -> Reason? {
   race = @race(contest)
   if race.unbeatable { return none }
   counted = @places_that_are(contest, [:unconfirmed, :confirmed])
-  without = @totals(contest, counted.filter(it => it != place))
-  if without.sum() > 0 and leader(without) != leader(@totals(contest, counted)) {
-    return :swings_lead
+  others = counted.filter(it => it != place).filter_map(it => @latest(contest, it))
+  with_bank = add_up(contest, others + [@bank(contest, place) else entry])
+  for totals in [add_up(contest, others), with_bank] {
+    if totals.sum() > 0 and leader(totals) != leader(@totals(contest, counted)) {
+      return :swings_lead
+    }
   }
 
   absent = @places_that_are(contest, [:missing, :held])

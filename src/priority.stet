@@ -37,7 +37,7 @@ pub fn reason_to_visit(precinct: PrecinctCount, race: Standing) -> Reason? {
     :unconfirmed => {
       figure = precinct.figure else panic("an unconfirmed precinct has a figure")
       if why_implausible(figure, precinct.max_ballots) is some(reason) { return reason }
-      if figure.is_partial() { :partial } else { why_decisive(figure, race) }
+      if figure.is_partial() { :partial } else { why_decisive(figure, precinct.max_ballots, race) }
     }
   }
 }
@@ -53,15 +53,20 @@ fn why_implausible(figure: Figure, max_ballots: Ballots) -> Reason? {
   none
 }
 
-fn why_decisive(figure: Figure, race: Standing) -> Reason? {
+fn why_decisive(figure: Figure, max_ballots: Ballots, race: Standing) -> Reason? {
   if race.is_unbeatable { return none }
   if swings_lead(figure.counts, race) { return :swings_lead }
+  if figure.bank_in_force(max_ballots) is some(bank) {
+    batch = List.filled_by(race.votes.size, i => figure.counts[i] - bank.counts[i])
+    if swings_lead(batch, race) { return :swings_lead }
+  }
+
   if could_be_settled(race) { :needed_to_call } else { none }
 }
 
 // Returns whether these counts change who leads, or make or break a tie. A race's first votes have
 // no lead to swing.
-fn swings_lead(counts: Counts, race: Standing) -> Bool {
+fn swings_lead(counts: [Int], race: Standing) -> Bool {
   without = List.filled_by(race.votes.size, i => race.votes[i] - counts[i])
   if without.all(it => it == 0) { return false }
   if race.lead != 0 { return tally.margin(without, race.front_runner) <= 0 }

@@ -70,6 +70,46 @@ test "a figure is decisive if it breaks a tie, or takes someone past two who are
   expect reason_to_visit(from_third[0], tally.standing(3, from_third)) == :swings_lead
 }
 
+// A precinct of 1,000 ballots, whose last batch followed a confirmed figure of size 900.
+fn finished(counts: Counts, bank: Counts) -> PrecinctCount {
+  banked = figures.Posting { counts: bank, uncounted: 900 - bank.sum() }
+  PrecinctCount { ..missing(1_000), figure: Figure { counts, reported_by: "ann", banked } }
+}
+
+test "a last batch is decisive if it changes who leads, or makes or breaks a tie" {
+  others = [reported(1_000, [100, 350], "bo"), missing(9_000)]
+  expect first_reason([finished([500, 251], [500, 200])] + others) == :swings_lead
+  expect first_reason([finished([500, 300], [500, 250])] + others) == :swings_lead
+  expect first_reason([finished([500, 300], [500, 251])] + others) is none
+
+  level = [reported(1_000, [100, 100], "bo"), missing(9_000)]
+  expect first_reason([finished([300, 300], [300, 299])] + level) == :swings_lead
+  expect first_reason([finished([300, 300], [299, 299])] + level) is none
+}
+
+test "a figure with a bank is still decisive if someone else would lead without all of it" {
+  others = [reported(1_000, [100, 350], "bo"), missing(9_000)]
+  expect first_reason([finished([510, 200], [500, 200])] + others) == :swings_lead
+}
+
+test "a batch in a race's only figure can swing the lead, unless it has all of the votes" {
+  expect first_reason([finished([300, 400], [1, 0]), missing(9_000)]) == :swings_lead
+  expect first_reason([finished([300, 400], [0, 1]), missing(9_000)]) is none
+  expect first_reason([finished([300, 400], [0, 0]), missing(9_000)]) is none
+}
+
+test "a batch is compared only with a bank that's in force" {
+  swung = finished([300, 400], [300, 200])
+  expect first_reason([PrecinctCount { ..swung, max_ballots: 900 }, missing(9_000)]) == :swings_lead
+  expect first_reason([PrecinctCount { ..swung, max_ballots: 899 }, missing(9_000)]) is none
+}
+
+test "a batch that swings the lead shows that after being implausible, and before being needed" {
+  expect first_reason([finished([60, 600], [60, 0])]) == :lopsided
+  expect first_reason([finished([300, 400], [300, 200])]) == :swings_lead
+  expect first_reason([finished([300, 400], [200, 300])]) == :needed_to_call
+}
+
 test "a figure is decisive once only confirmations stand in the way of a result" {
   expect first_reason([reported(100, [50, 30]), missing(20)]) is none
   expect first_reason([reported(100, [50, 30]), missing(19)]) == :needed_to_call
