@@ -38,6 +38,12 @@ pub fn Figure.size(self) -> Int { @counts.sum() + @uncounted }
 
 pub fn Figure.is_partial(self) -> Bool { @uncounted > 0 }
 
+// Returns whether two candidates are level here, and in any bank.
+pub fn Figure.has_same_counts(self, first: Int, second: Int) -> Bool {
+  @counts.get(first) == @counts.get(second)
+    and @banked?.counts.get(first) == @banked?.counts.get(second)
+}
+
 pub spec fn Figure.continues_its_bank(self) -> Bool {
   if @banked is some(bank) { @posting().continues(bank) }
 }

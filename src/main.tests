@@ -957,6 +957,172 @@ test "nobody is sent to a precinct between its claim's end and its wait's start"
   })
 }
 
+fn send_votes(
+  client: TestClient,
+  id: Str,
+  votes: [(Str, Int)],
+  uncounted: Int = 0,
+  race: Str = "mayor",
+) -> Reply {
+  counts = json.object().put(race, Map.of(votes, ((name, count)) => (copy name, count)))
+  body = json.object().object("counts", counts).put("uncounted", uncounted)
+  client.post("/precincts/{id}/reports", body.finish())
+}
+
+fn name_candidates(client: TestClient, names: List<Text>) -> Reply {
+  put_race(client, "mayor", ["north", "west"], names)
+}
+
+// Starts a night on which North and West vote for mayor, and Ada is entered as Adda. Ann holds
+// North, which is confirmed at 500-200 with 150 uncounted.
+fn with_misspelling(scene: fn(Newsroom)) {
+  with_newsroom(room => {
+    _ = name_candidates(room.eve, ["Adda", "Ben"])
+    _ = claim_precinct(room.ann, "north")
+    for client in [room.ann, room.eve] {
+      expect send_votes(client, "north", [("Adda", 500), ("Ben", 200)], 150).status() == 200
+    }
+
+    scene(room)
+  })
+}
+
+// Returns all that the desk can see of the race for mayor.
+fn whole_desk(client: TestClient) -> Text {
+  paths = ["/races", "/races/mayor", "/precincts/north", "/precincts/west", "/jobs"]
+  paths.map(path => client.get(path).body).join("\n")
+}
+
+test "a mended name keeps its counts, its sources and its mark" with scenarios {
+  with_misspelling((Newsroom { eve, .. }) => {
+    earlier = whole_desk(eve)
+    expect name_candidates(eve, ["Ada", "Ben"]).status() == 200
+    if each(false, true) {
+      kill()
+      start([])
+    }
+
+    expect eve.get("/races/mayor").text_at("leader") == "Ada"
+    expect board(eve) == "500-200, 250 unknown, unbeatable" and confirmed_votes(eve) == "500-200"
+    north = eve.get("/precincts/north")
+    expect north.json_at("races.mayor")
+      == `{"status":"confirmed","counts":{"Ada":500,"Ben":200},"uncounted":150,`
+        + `"reported_by":"ann","confirmed_by":"eve"}`
+    expect north.text_at("claimed.reporter") == "ann"
+    expect whole_desk(eve) == earlier.replace("Adda", "Ada")
+  })
+}
+
+test "mended names show in a bank, and don't let anyone confirm their own figure" with scenarios {
+  with_misspelling((Newsroom { eve, ann, .. }) => {
+    _ = send_votes(ann, "north", [("Adda", 580), ("Ben", 260)])
+    expect name_candidates(eve, ["Ada", "Benjamin"]).status() == 200
+    north = eve.get("/precincts/north")
+    expect north.json_at("races.mayor.counts") == `{"Ada":580,"Benjamin":260}`
+    expect north.json_at("races.mayor.banked.counts") == `{"Ada":500,"Benjamin":200}`
+    expect board(eve) == "580-260, 250 unknown, unbeatable"
+
+    votes = [("Ada", 580), ("Benjamin", 260)]
+    expect send_votes(ann, "north", votes).text_at("statuses.mayor") == "unconfirmed"
+    expect send_votes(eve, "north", votes).text_at("statuses.mayor") == "confirmed"
+    expect board(eve) == "580-260, 100 unknown, unbeatable"
+  })
+}
+
+test "a mend leaves other races alone, and the old spelling is then refused" with scenarios {
+  with_misspelling((Newsroom { eve, ann, .. }) => {
+    _ = put_race(eve, "council", ["north"], ["Adda", "Cy"])
+    _ = send_votes(ann, "north", [("Adda", 400), ("Cy", 300)], race: "council")
+    expect name_candidates(eve, ["Ada", "Ben"]).status() == 200
+    expect eve.get("/races/council").json_at("candidates.0")
+      == `{"name":"Adda","votes":400,"confirmed_votes":0}`
+
+    earlier = whole_desk(eve)
+    refusal = send_votes(ann, "north", [("Adda", 580), ("Ben", 260)])
+    expect refusal.status() == 400 and refusal.text_at("error") == "bad_counts"
+    expect whole_desk(eve) == earlier
+  })
+}
+
+test "a mend leaves a held figure, a wait and the jobs as they were" with scenarios {
+  with_misspelling((Newsroom { eve, .. }) => {
+    _ = send_votes(eve, "west", [("Adda", 90), ("Ben", 20)])
+    _ = put_wait(eve, "west", 20)
+    earlier = eve.get("/jobs").body
+    expect name_candidates(eve, ["Ada", "Ben"]).status() == 200
+    expect eve.get("/precincts/west").json_at("races.mayor")
+      == `{"status":"held","counts":{"Ada":90,"Ben":20},"reported_by":"eve"}`
+    expect board(eve) == "500-200, 260 unknown, unbeatable"
+    expect eve.get("/jobs").body == earlier and earlier.contains("waiting_until")
+  })
+}
+
+fn outcome(reply: Reply) -> Text { "{reply.status()} {reply.text_at("error")}" }
+
+test "a refused mend leaves the race as it was" with scenarios {
+  with_misspelling((Newsroom { eve, ann, .. }) => {
+    earlier = whole_desk(eve)
+    expect outcome(name_candidates(eve, ["Ada", "Ben", "Cy"])) == "409 has_figures"
+    expect outcome(put_race(eve, "mayor", ["west"], ["Ada", "Ben"])) == "409 has_figures"
+    expect outcome(put_race(eve, "mayor", ["north", "east"])) == "400 unknown_precinct"
+    expect outcome(name_candidates(eve, ["Ada", "Ada"])) == "400 repeated"
+    expect outcome(name_candidates(eve, ["Ada", "Ben", " ada"])) == "400 repeated"
+    for bad in ["", " ", "a".repeat(201)] {
+      expect name_candidates(eve, [bad, "Ben"]).status() == 400
+    }
+
+    expect name_candidates(ann, ["Ada", "Ben"]).status() == 403
+    expect eve.get("/races/mayor").text_at("leader") == "Adda" and whole_desk(eve) == earlier
+  })
+}
+
+test "a mend can't hand one candidate's counts to another who is on the list" with scenarios {
+  with_misspelling((Newsroom { eve, .. }) => {
+    earlier = whole_desk(eve)
+    (first, second) = each(("Ben", "Adda"), ("Ben", "Ada"), ("Cy", "Adda"), (" BEN", "Ada"))
+    expect outcome(name_candidates(eve, [first, second])) == "409 has_figures"
+    expect whole_desk(eve) == earlier
+    expect name_candidates(eve, ["ADDA", "ben"]).status() == 200
+  })
+}
+
+test "names can change places only while they're level in every figure and bank" with scenarios {
+  with_newsroom((Newsroom { eve, ann, .. }) => {
+    _ = name_candidates(eve, ["Ada", "Ben", "Cy"])
+    _ = claim_precinct(ann, "north")
+    for client in [ann, eve] {
+      _ = send_votes(client, "north", [("Ada", 50), ("Ben", 20), ("Cy", 20)], 10)
+    }
+
+    expect outcome(name_candidates(eve, ["Ada", "Ben"])) == "409 has_figures"
+    expect name_candidates(eve, ["Ada", "Cy", "Ben"]).status() == 200
+
+    for client in [ann, eve] {
+      _ = send_votes(client, "north", [("Ada", 50), ("Ben", 25), ("Cy", 20)], 5)
+    }
+
+    _ = send_votes(ann, "north", [("Ada", 50), ("Ben", 25), ("Cy", 25)])
+    expect outcome(name_candidates(eve, ["Ada", "Ben", "Cy"])) == "409 has_figures"
+    _ = send_votes(eve, "north", [("Ada", 50), ("Ben", 25), ("Cy", 25)])
+    expect name_candidates(eve, ["Ada", "Ben", "Cy"]).status() == 200
+  })
+}
+
+test "a report that races with a mend is saved under the new name, or refused" with scenarios {
+  with_misspelling((Newsroom { eve, ann, .. }) => {
+    replies = simulate(only: [], () => tasks.map_index(2, i => {
+      if i == 0 { return name_candidates(eve, ["Ada", "Ben"]) }
+      send_votes(ann, "north", [("Adda", 580), ("Ben", 260)])
+    }))
+
+    counts = eve.get("/precincts/north").json_at("races.mayor.counts")
+    expect replies[0].status() == 200
+    expect [(200, `{"Ada":580,"Ben":260}`), (400, `{"Ada":500,"Ben":200}`)].has(
+      (replies[1].status(), counts)
+    )
+  })
+}
+
 fn try_password(name: Str, password: Str) -> Reply {
   anonymous().post("/login", json.object().put("name", name).put("password", password).finish())
 }

@@ -1,4 +1,5 @@
 // The stored data of one election night, and the rules that every change to it has to pass.
+import unicode
 import server/saved_state { Tx }
 import server/store
 import ./figures { Ballots, Figure, PrecinctCount, Status }
@@ -195,13 +196,31 @@ pub spec fn State.is_valid(self) -> Bool {
 pub proof fn new_state_is_valid() { claim State {}.is_valid() }
 
 // Returns whether a race could be replaced, or deleted if `later` is none, without leaving a figure
-// behind or giving its votes to other candidates.
+// behind or giving its votes to other candidates. Counts go by position, so a name can be mended.
+// But one that moves would get counts that nobody reported for it, and perhaps a rival's mark.
 pub fn State.figures_allow(self, race_id: Str, earlier: Race, later: Race?) -> Bool {
-  @figures.all().under(race_id).keys().all(((_, precinct_id)) => {
-    later is some(race)
-      and race.candidates == earlier.candidates
+  reported = @figures.all().under(race_id).to_list()
+  race = later else return reported.is_empty()
+  moves = moved_names(earlier.candidates, race.candidates)
+  reported.all((((_, precinct_id), figure)) => {
+    race.candidates.size == earlier.candidates.size
       and race.precincts.has(precinct_id)
+      and moves.all(((from, to)) => figure.has_same_counts(from, to))
   })
+}
+
+// Returns the old and new positions of each name that's in both lists, in different places.
+fn moved_names(earlier: Candidates, later: Candidates) -> List<(Int, Int)> {
+  (old_keys, new_keys) =
+    (earlier.map(it => unicode.name_key(it)), later.map(it => unicode.name_key(it)))
+  var moves = List<(Int, Int)>()
+  for from, key in old_keys {
+    for to in 0..new_keys.size {
+      if to != from and new_keys[to] == key { moves.push((from, to)) }
+    }
+  }
+
+  moves
 }
 
 pub fn State.live_claim(self, precinct_id: Str, now: Moment) -> Claim? {

@@ -96,6 +96,16 @@ test "a figure fits its race" {
   expect not is_allowed("editor", state => state.races.remove("mayor"))
 }
 
+fn may_rename(candidates: Candidates) -> Bool {
+  is_allowed("editor", state => state.races.put("mayor", Race { ..race_in("north"), candidates }))
+}
+
+test "a race that has figures can have its names mended, but not added to or moved" {
+  expect may_rename(["Adda", "Benjamin"])
+  expect not may_rename(["Ada", "Ben", "Cy"])
+  expect not may_rename(["Cy", "Ada"])
+}
+
 test "a figure is confirmed only by a second person's own report" {
   confirmed = Figure { counts: [5, 3], reported_by: "ann", confirmed_by: "bo" }
   expect may_save("bo", confirmed)
