@@ -1211,6 +1211,7 @@ test "a login that races with a new password doesn't outlast it" with scenarios 
 const amounts: List<Int> = [0, 1, 2, 4, 5, 20, 45, 50]
 const maximums: List<Int> = [1, 2, 3, 5, 20, 50, 100, 200]
 const wait_minutes: List<Int> = [-1, 0, 1, 20, 25, 60, 180, 181]
+const spellings: List<Text> = ["Ada", "Adda", " ada", "Ben", "Benjamin", "Cy", "Di", "Flo"]
 type Choice = Int where 0 <= it < 8
 type Choices = [Choice; 3]
 
@@ -1228,6 +1229,7 @@ type Step =
   | withdraw(Contest, Place)
   | maximum(Place, Choice)
   | add_or_drop(Contest, Place)
+  | mend(Contest, Choices)
   | pause
   | crash
 
@@ -1281,19 +1283,22 @@ fn actions_in(step: Step, night: Night) -> List<Action> {
       changed = if places.has(place) { places.filter(it => it != place) } else { places + [place] }
       [:set_places(contest, changed)]
     }
+    :mend(contest, choices) => [
+      :set_names(contest, choices[..contest.candidates().size].map(it => copy spellings[it])),
+    ]
     :pause | :crash => []
   }
 }
 
 // `clients` has one for each Person.
-fn send(clients: [TestClient], action: Action) -> Reply {
+fn send(clients: [TestClient], night: Night, action: Action) -> Reply {
   eve = clients[Int(Person.eve)]
   match action {
     :claim_place(by, place) => claim_precinct(clients[Int(by)], place.name)
     :next_job(by) => next_job(clients[Int(by)])
     :release(by, place) => clients[Int(by)].delete("/precincts/{place.name}/claim")
     :report(by, place, entries) => {
-      counts = Map.of(entries, it => (copy it.contest.name, it.by_name()))
+      counts = Map.of(entries, it => (copy it.contest.name, night.by_name(it)))
       uncounted = entries.first()?.uncounted else 0
       body = json.object().put("counts", counts).put("uncounted", uncounted).finish()
       clients[Int(by)].post("/precincts/{place.name}/reports", body)
@@ -1302,7 +1307,9 @@ fn send(clients: [TestClient], action: Action) -> Reply {
     :withdraw(contest, place) => eve.delete("/precincts/{place.name}/reports/{contest.name}")
     :set_maximum(place, maximum) => put_precinct(eve, place.name, maximum)
     :set_places(contest, places) =>
-      put_race(eve, contest.name, places.map(it => copy it.name), contest.candidates())
+      put_race(eve, contest.name, places.map(it => copy it.name), night.names[Int(contest)])
+    :set_names(contest, names) =>
+      put_race(eve, contest.name, night.places[Int(contest)].map(it => copy it.name), names)
   }
 }
 
@@ -1354,8 +1361,13 @@ fn compare_with_model(steps: [Step], watch: fn(Night)) {
     eve = log_in("eve")
     clients = Person.all.map(it => if it == :eve { eve } else { hire(eve, it.name) })
     var night = Night {}
-    for it in Place.all { _ = send(clients, :set_maximum(it, night.maximums[Int(it)])) }
-    for it in Contest.all { _ = send(clients, :set_places(it, night.places[Int(it)])) }
+    for it in Place.all {
+      _ = send(clients, night, :set_maximum(it, night.maximums[Int(it)]))
+    }
+
+    for it in Contest.all {
+      _ = send(clients, night, :set_places(it, night.places[Int(it)]))
+    }
 
     for step in steps {
       if step is :pause {
@@ -1367,7 +1379,7 @@ fn compare_with_model(steps: [Step], watch: fn(Night)) {
       }
 
       for action in actions_in(step, night) {
-        reply = send(clients, action)
+        reply = send(clients, night, action)
         if action is :next_job(by) {
           expect json.try_decode<ShownJob>(reply.body) == night.next_job(by)
         }
@@ -1422,8 +1434,8 @@ fn random_steps(edit rng: random.Rng) -> List<Step> {
     6 | 7 => [:repeat(by, place)]
     8 => [:finish(place)]
     9 => [:withdraw(contest, place)]
-    10 => [:maximum(place, rng.below(8))]
-    11 => [:add_or_drop(contest, place)]
+    10 => [:maximum(place, rng.below(8)), :mend(contest, choices)]
+    11 => [:add_or_drop(contest, place), :mend(contest, choices)]
     12 => [:crash, :pause]
     13 | 14 => [batch]
     15 | 16 => afresh + [early_visit, :release(:eve, place), :repeat(by, place), batch]

@@ -8,6 +8,7 @@ pub type Contest = clerk | judge | mayor
 
 pub type Person = ann | bo | cy | eve  // Eve is the editor.
 
+// These are the names at the start of the night.
 pub fn Contest.candidates(self) -> List<Text> {
   match self {
     :clerk => ["Ben", "Ada"]
@@ -25,8 +26,8 @@ fn Entry.continues(self, earlier: Entry) -> Bool {
   gains.all(it => it >= 0) and gains.sum() <= earlier.uncounted - @uncounted
 }
 
-pub fn Entry.by_name(self) -> Map<Text, Int> {
-  Map.of_pairs(List.filled_by(@votes.size, i => (copy @contest.candidates()[i], @votes[i])))
+fn Entry.by_name(self, names: [Text]) -> Map<Text, Int> {
+  Map.of_pairs(List.filled_by(@votes.size, i => (copy names[i], @votes[i])))
 }
 
 // One request to the server.
@@ -39,6 +40,7 @@ pub type Action =
   | withdraw(Contest, Place)
   | set_maximum(Place, Int)
   | set_places(Contest, List<Place>)
+  | set_names(Contest, List<Text>)  // It has as many as before.
 
 data Sent { by: Person, place: Place, entry: Entry }
 data Hold { by: Person, ends: Duration }
@@ -46,10 +48,15 @@ data Hold { by: Person, ends: Duration }
 pub data Night {
   maximums: List<Int> = [100, 20, 5],                                               // by place
   places: List<List<Place>> = [[:west], [:west, :south], [:north, :south, :west]],  // by contest
+  names: List<List<Text>> = Contest.all.map(it => it.candidates()),                 // by contest
   sent: List<Sent> = [],
   holds: List<Hold?> = [none, none, none],   // by place
   waits_end: List<Duration> = [0s, 0s, 0s],  // by place
   elapsed: Duration = 0s,
+}
+
+pub fn Night.by_name(self, entry: Entry) -> Map<Text, Int> {
+  entry.by_name(@names[Int(entry.contest)])
 }
 
 fn Night.history(self, contest: Contest, place: Place) -> List<Sent> {
@@ -84,12 +91,18 @@ fn last_agreed(history: [Sent]) -> Size? {
   none
 }
 
-pub fn Night.bank(self, contest: Contest, place: Place) -> Entry? {
+// Returns a figure's bank, even one that's ignored for being over the maximum.
+fn Night.kept_bank(self, contest: Contest, place: Place) -> Entry? {
   history = @history(contest, place)
   at = try last_agreed(history)
   (agreed, since) = (history[at].entry, history[at + 1..])
-  if since.is_empty() or agreed.size() > @maximums[Int(place)] { return none }
+  if since.is_empty() { return none }
   if since.all(it => it.entry.continues(agreed)) { agreed } else { none }
+}
+
+pub fn Night.bank(self, contest: Contest, place: Place) -> Entry? {
+  kept = try @kept_bank(contest, place)
+  if kept.size() > @maximums[Int(place)] { none } else { kept }
 }
 
 fn Night.is_disputed(self, contest: Contest, place: Place) -> Bool {
@@ -162,7 +175,25 @@ pub fn Night.apply(edit self, action: Action) -> Int {
       @places[Int(contest)] = places
       200
     }
+    :set_names(contest, names) => @take_names(contest, names)
   }
+}
+
+fn people_in(names: [Text]) -> List<Text> { names.map(it => it.trim().lower_ascii()) }
+
+fn Night.take_names(edit self, contest: Contest, names: List<Text>) -> Int {
+  (were, are) = (people_in(@names[Int(contest)]), people_in(names))
+  if Set.of(are).size < are.size { return 400 }
+  entries = Place.all.filter_map(it => @latest(contest, it))
+    + Place.all.filter_map(it => @kept_bank(contest, it))
+  for entry in entries {
+    for person, votes in entry.by_name(were) {
+      if (entry.by_name(are).get(person) else votes) != votes { return 409 }
+    }
+  }
+
+  @names[Int(contest)] = names
+  200
 }
 
 fn Night.take_report(edit self, by: Person, place: Place, entries: [Entry]) -> Int {
@@ -246,7 +277,7 @@ pub data ShownRace is Json {
 }
 
 pub fn Night.race(self, contest: Contest) -> ShownRace {
-  names = contest.candidates()
+  names = @names[Int(contest)]
   votes = @totals(contest, @places_that_are(contest, [:unconfirmed, :confirmed]))
   confirmed = @places_that_are(contest, [:confirmed]).filter_map(it => @latest(contest, it))
   sure = add_up(contest, confirmed + Place.all.filter_map(it => @bank(contest, it)))
@@ -304,12 +335,12 @@ pub fn Night.precinct(self, place: Place) -> ShownPrecinct {
 fn Night.figure(self, contest: Contest, place: Place) -> ShownFigure {
   ShownFigure {
     status: @status(contest, place),
-    counts: @latest(contest, place).map(entry => entry.by_name()),
+    counts: @latest(contest, place).map(entry => @by_name(entry)),
     uncounted: if @is_partial(contest, place) { @uncounted(contest, [place]) } else { none },
     reported_by: @sources(contest, place).get(0),
     confirmed_by: @sources(contest, place).get(1),
     banked: @bank(contest, place)
-      .map(it => ShownBank { counts: it.by_name(), uncounted: it.uncounted }),
+      .map(it => ShownBank { counts: @by_name(it), uncounted: it.uncounted }),
   }
 }
 
