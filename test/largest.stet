@@ -1,5 +1,6 @@
 // Runs the built server through the largest night that its limits allow: 100 races of 30
-// candidates, each in all of 1,000 precincts. It prints how long each part takes.
+// candidates, each in all of 1,000 precincts. It prints how long each part takes. Banking every
+// figure takes about a minute, so that's left to slow/banked.sh.
 import exec
 import json { Json }
 import settings
@@ -109,11 +110,44 @@ fn list_jobs_during_report(api: web.Client, claimed_id: Str) {
   ensure(was_before or was_after, "a finished job is listed as free")
 }
 
+// A figure with a bank is about twice as large. `api` starts as Ann's, and ends as the editor's.
+fn bank_everything(edit api: web.Client, url: Url, edit server: exec.Child) {
+  (first, last) = (0.zero_pad(40), 999.zero_pad(40))
+  timed("bank every figure", () => {
+    for id in ids(1_000) { _ = send(api, "POST", "/precincts/{id}/claim") }
+    report_everywhere(api, 350_000, uncounted: 70_000)
+    log_in(edit api, url, editor)
+    report_everywhere(api, 350_000, uncounted: 70_000)
+    report_everywhere(api, 400_000, uncounted: 20_000)
+  })
+
+  timed("put a wait on all but the last", () => {
+    for id in ids(999) { put(api, "/precincts/{id}/wait", `{"minutes":180}`) }
+  })
+
+  timed("restart with banks and waits", () => {
+    _ = exec.stop(server, :kill, 0s)
+    server = start()
+  })
+
+  timed("show the banked races", () => check_desk(api, unknown: 1_000 * 70_000))
+  timed("show a banked precinct", () => { _ = send(api, "GET", "/precincts/{first}") })
+  timed("list the waiting jobs", () => {
+    ensure(send(api, "GET", "/jobs?limit=1000").at("total").int() == 1_000, "the waiting jobs")
+  })
+
+  // Ann still holds each precinct, since its figures are partial.
+  _ = api.request("/precincts/{last}/claim", web.Request { method: "DELETE" })
+  timed("claim the job with no wait", () => {
+    ensure(send(api, "POST", "/jobs/next").at("precinct").text() == last, "the free job")
+  })
+}
+
 fn main() {
   url = settings.url("URL") else panic("URL isn't set")
   var api = web.Client { site: web.site(url) }, server = start()
   log_in(edit api, url, editor)
-  (first, last) = (0.zero_pad(40), 999.zero_pad(40))
+  first = 0.zero_pad(40)
 
   timed("enter the election", () => {
     precinct = json.encode(Precinct { name: "p".repeat(200), max_ballots })
@@ -172,35 +206,7 @@ fn main() {
     check_desk(api, unknown: 999 * max_ballots)
   })
 
-  // A figure with a bank is about twice as large.
-  timed("bank every figure", () => {
-    for id in ids(1_000) { _ = send(api, "POST", "/precincts/{id}/claim") }
-    report_everywhere(api, 350_000, uncounted: 70_000)
-    log_in(edit api, url, editor)
-    report_everywhere(api, 350_000, uncounted: 70_000)
-    report_everywhere(api, 400_000, uncounted: 20_000)
-  })
-
-  timed("put a wait on all but the last", () => {
-    for id in ids(999) { put(api, "/precincts/{id}/wait", `{"minutes":180}`) }
-  })
-
-  timed("restart with banks and waits", () => {
-    _ = exec.stop(server, :kill, 0s)
-    server = start()
-  })
-
-  timed("show the banked races", () => check_desk(api, unknown: 1_000 * 70_000))
-  timed("show a banked precinct", () => { _ = send(api, "GET", "/precincts/{first}") })
-  timed("list the waiting jobs", () => {
-    ensure(send(api, "GET", "/jobs?limit=1000").at("total").int() == 1_000, "the waiting jobs")
-  })
-
-  // Ann still holds each precinct, since its figures are partial.
-  _ = api.request("/precincts/{last}/claim", web.Request { method: "DELETE" })
-  timed("claim the job with no wait", () => {
-    ensure(send(api, "POST", "/jobs/next").at("precinct").text() == last, "the free job")
-  })
+  if Env.args().any(it => it == "--banked") { bank_everything(edit api, url, edit server) }
 
   ensure(exec.stop(server, :term, 10s) is :exited(0), "how the server stopped")
 }
