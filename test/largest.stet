@@ -141,6 +141,26 @@ fn bank_everything(edit api: web.Client, url: Url, edit server: exec.Child) {
   timed("claim the job with no wait", () => {
     ensure(send(api, "POST", "/jobs/next").at("precinct").text() == last, "the free job")
   })
+
+  // Only a figure with nothing uncounted is compared with its bank.
+  timed("report every last batch", () => report_everywhere(api, 400_000))
+  timed("list the jobs, with every batch to compare", () => {
+    jobs = send(api, "GET", "/jobs?limit=1000").root().json()
+    ensure(jobs.count("needed_to_call") == 100 * 1_000, "the last batches")
+  })
+}
+
+// All but the leader are level, so they can change places, which checks every figure and bank.
+fn mend_every_name(api: web.Client) {
+  jobs = send(api, "GET", "/jobs?limit=1000").root().json()
+  names = candidates(200)
+  timed("mend every name", () => put_races(api, names))
+  timed("move all names but the leader's", () => put_races(api, names[..1] + names[1..].reversed()))
+
+  race = send(api, "GET", "/races/{99.zero_pad(40)}")
+  ensure(race.at("leader").text() == names[0], "the mended name")
+  ensure(race.at("lead").int() == 1_000 * 100_000, "the lead after a mend")
+  ensure(send(api, "GET", "/jobs?limit=1000").root().json() == jobs, "the jobs after a mend")
 }
 
 fn main() {
@@ -208,5 +228,7 @@ fn main() {
 
   if Env.args().any(it => it == "--banked") { bank_everything(edit api, url, edit server) }
 
+  log_in(edit api, url, editor)
+  mend_every_name(api)
   ensure(exec.stop(server, :term, 10s) is :exited(0), "how the server stopped")
 }
