@@ -87,7 +87,8 @@ pub spec fn needs_visit(precinct: PrecinctCount, race: Standing) -> Bool {
   figure.counts.sum() + figure.uncounted > precinct.max_ballots
     or figure.uncounted > 0
     or (figure.confirmed_by is none
-      and (is_implausible(figure, precinct.max_ballots) or is_decisive(figure, race)))
+      and (is_implausible(figure, precinct.max_ballots)
+        or is_decisive(figure, precinct.max_ballots, race)))
 }
 
 spec fn is_implausible(figure: Figure, max_ballots: Int) -> Bool {
@@ -98,26 +99,39 @@ spec fn is_implausible(figure: Figure, max_ballots: Int) -> Bool {
     or (total >= 50 and any votes in figure.counts { 10 * votes > 9 * total })
 }
 
-spec fn is_decisive(figure: Figure, race: Standing) -> Bool {
+spec fn is_decisive(figure: Figure, max_ballots: Int, race: Standing) -> Bool {
   not race.is_unbeatable
     and (race.lead > race.uncounted_ballots
       or race.uncounted_ballots == 0
-      or (not are_only_votes(figure.counts, race.votes) and any candidate in 0..race.votes.size {
-        leads_without(figure.counts, race.votes, candidate)
-          != (candidate == race.front_runner and race.lead != 0)
-      }))
+      or is_swung(race, figure.counts, [])
+      or (figure.banked is some(bank)
+        and bank.counts.sum() + bank.uncounted <= max_ballots
+        and is_swung(race, figure.counts, bank.counts)))
 }
 
-spec fn leads_without(counts: Counts, votes: [Int], candidate: Int) -> Bool {
-  0 <= candidate < votes.size and every rival in 0..votes.size {
-    rival == candidate
-      or votes[candidate] - (counts.get(candidate) else 0)
-        > votes[rival] - (counts.get(rival) else 0)
+// Whether the race would stand differently with `stand_in` in place of `counts`. An empty list
+// stands for no votes.
+spec fn is_swung(race: Standing, counts: Counts, stand_in: Counts) -> Bool {
+  not is_empty_with(race.votes, counts, stand_in) and any candidate in 0..race.votes.size {
+    leads_with(race.votes, counts, stand_in, candidate)
+      != (candidate == race.front_runner and race.lead != 0)
   }
 }
 
-spec fn are_only_votes(counts: Counts, votes: [Int]) -> Bool {
-  every candidate in 0..votes.size { votes[candidate] == (counts.get(candidate) else 0) }
+spec fn leads_with(votes: [Int], counts: Counts, stand_in: Counts, candidate: Int) -> Bool {
+  0 <= candidate < votes.size and every rival in 0..votes.size {
+    rival == candidate
+      or votes[candidate] - lost_with(counts, stand_in, candidate)
+        > votes[rival] - lost_with(counts, stand_in, rival)
+  }
+}
+
+spec fn is_empty_with(votes: [Int], counts: Counts, stand_in: Counts) -> Bool {
+  every candidate in 0..votes.size { votes[candidate] == lost_with(counts, stand_in, candidate) }
+}
+
+spec fn lost_with(counts: Counts, stand_in: Counts, candidate: Int) -> Int {
+  (counts.get(candidate) else 0) - (stand_in.get(candidate) else 0)
 }
 
 // The harm would be a race that stays open with nobody sent to settle it. That's left only to a tie
@@ -145,10 +159,34 @@ pub proof fn leader_rests_on_no_unchecked_figure(
         and precincts[at].figure is some(figure)
         and figure.confirmed_by is none
         and not needs_visit(precincts[at], race) {
-      leads_without(figure.counts, race.votes, race.front_runner)
-        or are_only_votes(figure.counts, race.votes)
+      leads_with(race.votes, figure.counts, [], race.front_runner)
+        or is_empty_with(race.votes, figure.counts, [])
     }
   }
+}
+
+// The same goes for one batch, which is whatever a precinct adds to the votes beyond what it adds
+// to the confirmed votes.
+pub proof fn leader_rests_on_no_unchecked_batch(
+  candidates: Size,
+  precincts: [PrecinctCount],
+  at: Size,
+) {
+  require candidates >= 2 and at < precincts.size
+  claim if tally.standing(candidates, precincts) returns race {
+    (precinct, leader) = (precincts[at], race.front_runner)
+    if race.lead > 0 and not race.is_unbeatable and not needs_visit(precinct, race) {
+      (every rival in 0..candidates {
+        rival == leader
+          or race.votes[leader] - batch_in(precinct, leader)
+            > race.votes[rival] - batch_in(precinct, rival)
+      }) or (every anyone in 0..candidates { race.votes[anyone] == batch_in(precinct, anyone) })
+    }
+  }
+}
+
+spec fn batch_in(precinct: PrecinctCount, candidate: Int) -> Int {
+  tally.counted_in(precinct, candidate) - tally.confirmed_in(precinct, candidate)
 }
 
 // Returns a precinct's unknown ballots as a percentage of what it would take to overturn the lead,
