@@ -5,7 +5,7 @@ import unicode
 import server/http { Request, Response, Staff }
 import server/verbs { Verbs }
 import ./figures { Ballots }
-import ./state { Candidates, database, Id, Name, Precinct, Race }
+import ./state { are_level, Candidates, carries_over, database, Id, Name, Precinct, Race, State }
 
 pub fn add_routes(edit router: http.Router<Text>) {
   router.write("PUT /precincts/:id", put_precinct)
@@ -45,21 +45,63 @@ fn put_race(editor: Staff<Text>, request: Request, id: Str, form: RaceForm) -> R
   check_id(id)
   race = form.to_race()
   database.write(request, editor, (state, _) => {
-    for precinct_id in race.precincts {
-      if not state.precincts.has(precinct_id) {
-        unknown = error.bad_request("There's no such precinct.", code: "unknown_precinct")
-        fail error.with_field(unknown, "precincts.{precinct_id}")
-      }
-    }
-
-    if state.races.get(id) is some(earlier) and not state.figures_allow(id, earlier, race) {
-      fail has_figures()
-    }
-
     status: u16 = if state.races.has(id) { 200 } else { 201 }
-    state.races.put(id, race)
+    save_race(edit state, id, race)
     http.json_of(status, form)
   })
+}
+
+fn save_race(edit state: State, id: Str, race: Race) {
+  claim succeeds == is_acceptable(old state, id, race)
+  claim if succeeds {
+    state.races.row(id) is some(saved) and identical(saved, race)
+  }
+
+  claim if fails { identical(state, old state) }
+
+  // One harm would be a mend that changes what the totals, marks and jobs are worked out from.
+  claim identical(state, State { ..old state, races: state.races })
+  claim state.races.differs_only_at(old state.races, id)
+  claim every race_id: Text, precinct_id: Text {
+    state.stored_count(race_id, precinct_id) == (old state).stored_count(race_id, precinct_id)
+  }
+
+  // Another would be a candidate who is shown with a rival's counts.
+  claim every precinct_id: Text {
+    if succeeds
+        and (old state).races.row(id) is some(was)
+        and state.races.row(id) is some(now)
+        and state.figures.row((id, precinct_id)) is some(figure) {
+      every from, old_name in was.candidates {
+        every to, name in now.candidates {
+          if name == old_name { are_level(figure, from, to) }
+        }
+      }
+    }
+  }
+
+  for precinct_id in race.precincts {
+    if not state.precincts.has(precinct_id) {
+      unknown = error.bad_request("There's no such precinct.", code: "unknown_precinct")
+      fail error.with_field(unknown, "precincts.{precinct_id}")
+    }
+  }
+
+  if state.races.get(id) is some(earlier) and not state.figures_allow(id, earlier, race) {
+    fail has_figures()
+  }
+
+  state.races.put(id, race)
+}
+
+spec fn is_acceptable(state: State, id: Str, race: Race) -> Bool {
+  every precinct_id: Text {
+    (if race.precincts.has(precinct_id) { state.precincts.row(precinct_id) is not none })
+      and if state.races.row(id) is some(was)
+          and state.figures.row((id, precinct_id)) is some(figure) {
+            carries_over(figure, precinct_id, was, race)
+          }
+  }
 }
 
 fn RaceForm.to_race(self) -> Race {

@@ -199,28 +199,76 @@ pub proof fn new_state_is_valid() { claim State {}.is_valid() }
 // behind or giving its votes to other candidates. Counts go by position, so a name can be mended.
 // But one that moves would get counts that nobody reported for it, and perhaps a rival's mark.
 pub fn State.figures_allow(self, race_id: Str, earlier: Race, later: Race?) -> Bool {
-  reported = @figures.all().under(race_id).to_list()
-  race = later else return reported.is_empty()
-  moves = moved_names(earlier.candidates, race.candidates)
-  reported.all((((_, precinct_id), figure)) => {
-    race.candidates.size == earlier.candidates.size
-      and race.precincts.has(precinct_id)
-      and moves.all(((from, to)) => figure.has_same_counts(from, to))
-  })
-}
-
-// Returns the old and new positions of each name that's in both lists, in different places.
-fn moved_names(earlier: Candidates, later: Candidates) -> List<(Int, Int)> {
-  (old_keys, new_keys) =
-    (earlier.map(it => unicode.name_key(it)), later.map(it => unicode.name_key(it)))
-  var moves = List<(Int, Int)>()
-  for from, key in old_keys {
-    for to in 0..new_keys.size {
-      if to != from and new_keys[to] == key { moves.push((from, to)) }
+  claim result == every precinct_id: Text {
+    if @figures.row((race_id, precinct_id)) is some(figure) {
+      later is some(race) and carries_over(figure, precinct_id, earlier, race)
     }
   }
 
-  moves
+  reported = @figures.all().under(race_id).to_list()
+  prove every precinct_id: Text {
+    if @figures.row((race_id, precinct_id)) is some(figure) {
+      any row in reported { row.0.1 == precinct_id and row.1 == figure }
+    }
+  }
+
+  prove every row in reported { @figures.row((race_id, row.0.1)) == row.1 }
+
+  if reported.is_empty() { return true }
+  race = later else return false
+  race.candidates.size == earlier.candidates.size
+    and reported.all((((_, precinct_id), _)) => race.precincts.has(precinct_id))
+    and names_keep_their_counts(reported, earlier.candidates, race.candidates)
+}
+
+fn names_keep_their_counts(
+  rows: [((Text, Text), Figure)],
+  earlier: Candidates,
+  later: Candidates,
+) -> Bool {
+  claim result == every (_, figure) in rows { misplaces_nobody(figure, earlier, later) }
+
+  new_keys = later.map(name => unicode.name_key(name))
+  for from, name in earlier {
+    invariant every (_, figure) in rows {
+      every done in 0..from { keeps_own_count(figure, done, earlier[done], later) }
+    }
+
+    key = unicode.name_key(name)
+    for to in 0..new_keys.size {
+      invariant every (_, figure) in rows {
+        every done in 0..to {
+          if unicode.name_key(later[done]) == key { are_level(figure, from, done) }
+        }
+      }
+
+      if to == from or new_keys[to] != key { continue }
+      if not rows.all(((_, figure)) => figure.has_same_counts(from, to)) { return false }
+    }
+  }
+
+  true
+}
+
+pub spec fn carries_over(figure: Figure, precinct_id: Str, earlier: Race, later: Race) -> Bool {
+  later.precincts.has(precinct_id)
+    and later.candidates.size == earlier.candidates.size
+    and misplaces_nobody(figure, earlier.candidates, later.candidates)
+}
+
+spec fn misplaces_nobody(figure: Figure, earlier: Candidates, later: Candidates) -> Bool {
+  every from, name in earlier { keeps_own_count(figure, from, name, later) }
+}
+
+spec fn keeps_own_count(figure: Figure, from: Int, name: Str, later: Candidates) -> Bool {
+  every to in 0..later.size {
+    if unicode.name_key(later[to]) == unicode.name_key(name) { are_level(figure, from, to) }
+  }
+}
+
+pub spec fn are_level(figure: Figure, first: Int, second: Int) -> Bool {
+  figure.counts.get(first) == figure.counts.get(second)
+    and if figure.banked is some(bank) { bank.counts.get(first) == bank.counts.get(second) }
 }
 
 pub fn State.live_claim(self, precinct_id: Str, now: Moment) -> Claim? {
