@@ -48,3 +48,54 @@ Each of these follows the written rules, but could hurt. All were seen. Counts a
    500-200. Cy claims the precinct and reports 200-500. That's `disputed` and the mark goes, but Ben leads
    at once, and `GET /precincts/north` shows only Cy's counts. Ann's old partial report, sent again after
    the final count that she reported was confirmed, does the same. Should a dispute show both sides?
+
+## 2027-01-08, at 2f6339a
+
+**No bug found.** This review looked where the one above didn't.
+
+### What was tried
+
+- Upgrades. Nights were saved by fbbc400 and 6a8e0ea, which have the two older layouts, and opened by
+  this build, directly and through both, after a kill and after a clean stop. The desk, the precincts and
+  the jobs matched the same night on a new store, as did later banks and mends. Sessions, claims and
+  dismissals carried over. An old build refuses the new data, and leaves it whole.
+- Storage. A file that can't grow gives 507, loses nothing, and takes reports again once it can. A data
+  folder that's removed, moved or replaced while in use gives 503, and one behind a link works. Each of
+  80 flipped bits in the journal kept the server from starting.
+- Accounts. A report whose body arrives after a dismissal, a new password or a logout gets 401 and saves
+  nothing. Also tried: odd and accented account names, 60 logins at once, two people with the same
+  `Idempotency-Key`, and a search of the log for passwords and tokens.
+- Requests: encoded paths, a repeated `limit`, an escaped duplicate key, fractions, and text after the
+  JSON. 60 callers at once got exactly 100 races and 1,000 precincts.
+- The largest report with its names in `\u` escapes (1.9 MB) is taken. On the largest night, all banked,
+  40 callers polled without a pause while another took jobs and reported. Every reply was a 200. The
+  slowest read took 12 s, the slowest report 4.7 s, and memory peaked at 560 MiB.
+
+### For the owner to decide
+
+Each of these follows the written rules, but could hurt. All were seen. They're numbered on from those
+above, and counts are Ada's, then Ben's.
+
+6. **A slip in a mend can call a race.** A mend has to send the whole list of precincts again. North
+   (maximum 1,000) is confirmed at 300-200. West (5,000) is missing, and Ann has claimed it. The editor
+   mends Ben's name, but lists only North. That gets 200, and Ada is unbeatable at once, with 0 unknown.
+   West's job is gone, and Ann's report of 100-3,000 gets 400 `unknown_race`. Typing 500 for a missing
+   precinct's 5,000 can make a call in the same way. Should a change to the setup that gives a mark be
+   refused until the editor says that it's meant?
+7. **One person can drop ballots that two agreed on, and so call a race.** North (2,000) is confirmed at
+   900-300. In West (500), Ann and Bob agree on 150-150 with 900 uncounted. That's held, with 1,200 unknown
+   and no mark. Bob then reports 160-160, and forgets `uncounted`. Ada is unbeatable, with a lead of 600
+   and 500 unknown. West has no job and shows no bank, so nothing is left to tell the editor that its
+   maximum may be wrong. Raising it to 1,200 takes the mark back. Should a held bank keep its ballots
+   unknown, or keep a job, until a second person agrees with the smaller figure?
+8. **An unconfirmed typo can hide the closest race, and get no job.** For mayor, North (1,000) is confirmed
+   at 405-400, East (5,000) has Ann's 400-398, and West (4,000) is missing. West is the top job, at 50,000.
+   Ann mistypes East as 3,400-398. That's just short of `lopsided` and keeps the same leader, so East has
+   no job. West falls to 133, and Bob is sent to a race with a lead of 500 instead, though the confirmed
+   lead for mayor is 5. Should a score go by the closer of the two leads?
+9. **A dismissal can't be undone.** No route brings back a reporter who was dismissed by mistake, and
+   adding her name again gets 409 `taken`. She needs a second account, which counts as a second person
+   for her own figures. Should the editor be able to reinstate her?
+10. **`/healthz` answers 200 while nothing can be saved.** It did so while every report got 507 or 503 in
+    the storage cases above. Reads still worked with the file full, so that may be wanted, but a monitor
+    wouldn't notice. Should it fail then?
