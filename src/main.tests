@@ -1123,6 +1123,55 @@ test "a report that races with a mend is saved under the new name, or refused" w
   })
 }
 
+// Starts a night on which North and West vote for mayor. Ann and Bo have confirmed North, and West
+// is missing. Each precinct is given by its maximum.
+fn with_north_confirmed(north: Int, west: Int, votes: (Int, Int), scene: fn(Newsroom)) {
+  with_newsroom(room => {
+    _ = put_precinct(room.eve, "north", north)
+    _ = put_precinct(room.eve, "west", west)
+    _ = put_race(room.eve, "mayor", ["north", "west"])
+    for reporter in [room.ann, room.bo] { _ = report(reporter, "north", votes.0, votes.1) }
+    scene(room)
+  })
+}
+
+fn last_confirmed(client: TestClient, id: Str) -> Text {
+  precinct = client.get("/precincts/{id}")
+  if precinct.contains("last_confirmed") {
+    precinct.json_at("races.mayor.last_confirmed")
+  } else {
+    "none"
+  }
+}
+
+test "a confirmed figure that's contradicted stays in sight until two agree again" with scenarios {
+  with_north_confirmed(1_000, 100, (500, 200), (Newsroom { eve, ann, bo }) => {
+    cy = hire(eve, "cy")
+    for (ada, ben, score) in [(200, 500, 333), (300, 300, 100_000)] {
+      _ = report(cy, "north", ada, ben)
+      expect north_job(eve) == "confirm for disputed, {score}"
+      expect last_confirmed(eve, "north") == `{"counts":{"Ada":500,"Ben":200},"uncounted":0}`
+      expect board(eve) == "{ada}-{ben}, 1100 unknown" and confirmed_votes(eve) == "0-0"
+    }
+
+    kill()
+    start([])
+    expect outcome(name_candidates(eve, ["Ben", "Ada"])) == "409 has_figures"
+    expect name_candidates(eve, ["Ada", "Benjamin"]).status() == 200
+    expect last_confirmed(eve, "north") == `{"counts":{"Ada":500,"Benjamin":200},"uncounted":0}`
+
+    votes = [("Ada", 500), ("Benjamin", 200)]
+    _ = claim_precinct(ann, "north")
+    expect send_votes(ann, "north", votes).text_at("statuses.mayor") == "unconfirmed"
+    expect board(eve) == "500-200, 1100 unknown" and last_confirmed(eve, "north") != "none"
+
+    _ = claim_precinct(bo, "north")
+    expect send_votes(bo, "north", votes).text_at("statuses.mayor") == "confirmed"
+    expect board(eve) == "500-200, 100 unknown, unbeatable"
+    expect last_confirmed(eve, "north") == "none"
+  })
+}
+
 fn try_password(name: Str, password: Str) -> Reply {
   anonymous().post("/login", json.object().put("name", name).put("password", password).finish())
 }
