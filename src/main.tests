@@ -1501,16 +1501,19 @@ test "a long night with every kind of job agrees with the plain model" with scen
   while steps.size < 900 { steps.append(random_steps(edit rng)) }
 
   var reasons = Set<Reason>(), called = Set<Contest>(), banked = Set<Place>()
+  var unbanked = Set<Place>()
   compare_with_model(steps, night => {
     for job in night.jobs() { reasons.extend(job.needs.map(it => it.reason)) }
     called.extend(Contest.all.filter(it => night.race(it).unbeatable))
-    banked.extend(
-      Place.all.filter(place => Contest.all.any(it => night.bank(it, place) is not none))
-    )
+    for place in Place.all {
+      for contest in Contest.all.filter(it => night.last_confirmed(it, place) is not none) {
+        if night.bank(contest, place) is none { unbanked.add(place) } else { banked.add(place) }
+      }
+    }
   })
 
   expect reasons == Set.of(Reason.all) and called == Set.of(Contest.all)
-  expect banked == Set.of(Place.all)
+  expect banked == Set.of(Place.all) and unbanked == Set.of(Place.all)
 }
 
 // The next two tests find each route by themselves, and start from the requests that this sends.

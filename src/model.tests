@@ -91,18 +91,19 @@ fn last_agreed(history: [Sent]) -> Size? {
   none
 }
 
-// Returns a figure's bank, even one that's ignored for being over the maximum.
-fn Night.kept_bank(self, contest: Contest, place: Place) -> Entry? {
+pub fn Night.last_confirmed(self, contest: Contest, place: Place) -> Entry? {
+  history = @history(contest, place)
+  at = try last_agreed(history)
+  if at == history.size - 1 { none } else { history[at].entry }
+}
+
+// Returns a figure's bank, if it's in force.
+pub fn Night.bank(self, contest: Contest, place: Place) -> Entry? {
   history = @history(contest, place)
   at = try last_agreed(history)
   (agreed, since) = (history[at].entry, history[at + 1..])
-  if since.is_empty() { return none }
+  if since.is_empty() or agreed.size() > @maximums[Int(place)] { return none }
   if since.all(it => it.entry.continues(agreed)) { agreed } else { none }
-}
-
-pub fn Night.bank(self, contest: Contest, place: Place) -> Entry? {
-  kept = try @kept_bank(contest, place)
-  if kept.size() > @maximums[Int(place)] { none } else { kept }
 }
 
 fn Night.is_disputed(self, contest: Contest, place: Place) -> Bool {
@@ -185,7 +186,7 @@ fn Night.take_names(edit self, contest: Contest, names: List<Text>) -> Int {
   (were, are) = (people_in(@names[Int(contest)]), people_in(names))
   if Set.of(are).size < are.size { return 400 }
   entries = Place.all.filter_map(it => @latest(contest, it))
-    + Place.all.filter_map(it => @kept_bank(contest, it))
+    + Place.all.filter_map(it => @last_confirmed(contest, it))
   for entry in entries {
     for person, votes in entry.by_name(were) {
       if (entry.by_name(are).get(person) else votes) != votes { return 409 }
@@ -303,7 +304,7 @@ pub fn Night.race(self, contest: Contest) -> ShownRace {
 
 data ShownClaim { reporter: Person }
 
-data ShownBank { counts: Map<Text, Int>, uncounted: Int }
+data ShownEntry { counts: Map<Text, Int>, uncounted: Int }
 
 pub data ShownFigure {
   status: Status,
@@ -311,7 +312,8 @@ pub data ShownFigure {
   uncounted: Int?,
   reported_by: Person?,
   confirmed_by: Person?,
-  banked: ShownBank?,
+  banked: ShownEntry?,
+  last_confirmed: ShownEntry?,
 }
 
 pub data ShownPrecinct is Json {
@@ -332,15 +334,21 @@ pub fn Night.precinct(self, place: Place) -> ShownPrecinct {
   }
 }
 
+fn Night.shown(self, entry: Entry) -> ShownEntry {
+  ShownEntry { counts: @by_name(entry), uncounted: entry.uncounted }
+}
+
 fn Night.figure(self, contest: Contest, place: Place) -> ShownFigure {
+  banked = @bank(contest, place).map(it => @shown(it))
+  last_confirmed = @last_confirmed(contest, place).map(it => @shown(it))
   ShownFigure {
     status: @status(contest, place),
     counts: @latest(contest, place).map(entry => @by_name(entry)),
     uncounted: if @is_partial(contest, place) { @uncounted(contest, [place]) } else { none },
     reported_by: @sources(contest, place).get(0),
     confirmed_by: @sources(contest, place).get(1),
-    banked: @bank(contest, place)
-      .map(it => ShownBank { counts: @by_name(it), uncounted: it.uncounted }),
+    banked,
+    last_confirmed: if banked is none { last_confirmed } else { none },
   }
 }
 

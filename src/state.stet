@@ -301,6 +301,13 @@ fn is_rightly_banked(earlier: Figure?, later: Figure) -> Bool {
     and if was.confirmed_by is none { was.banked == bank } else { was.posting() == bank }
 }
 
+// Returns whether `later` has kept just what two people last agreed on, unless two agree on it.
+fn keeps_last_confirmed(earlier: Figure?, later: Figure) -> Bool {
+  if later.confirmed_by is not none { return later.banked is none }
+  was = earlier else return later.banked is none
+  if was.confirmed_by is none { later.banked == was.banked } else { later.banked == was.posting() }
+}
+
 pub State is saved_state.Stored {
   keeps_members = true
 
@@ -383,6 +390,14 @@ pub State is saved_state.Stored {
     kept_rightly_banked =
       tx.keeps_rule("only a confirmed figure that's continued is banked", rightly_banked)
     proved require kept_rightly_banked
+
+    agreement_stays = after.figures.all_changes(before.figures, (_, earlier, later) => {
+      keeps_last_confirmed(earlier, later else return true)
+    })
+
+    kept_agreement_stays =
+      tx.keeps_rule("a figure that two agreed on is kept until two agree again", agreement_stays)
+    proved require kept_agreement_stays
 
     // A change with no caller has the user "", who would otherwise pass for a second person.
     has_author = after.figures.all_changes(before.figures, (_, _, _) => tx.user_id != "")
