@@ -31,6 +31,7 @@
 12. A refused change leaves the race as it was.
 13. An open race's leader never owes that place to one unconfirmed batch that has no job, unless it has
     the race's only votes.
+14. A figure that two people agreed on stays in sight until two agree again or it's withdrawn.
 
 ## Other rules
 
@@ -43,7 +44,8 @@
   and ends none.
 - A confirmed figure that's continued is banked, until a report doesn't continue the banked figure, or
   the latest is confirmed or withdrawn. A held figure that two people agree on is banked too, and like
-  any bank it's ignored while its size is over the maximum.
+  any bank it's ignored while its size is over the maximum. A bank that has ended doesn't come back,
+  even if a later report continues or repeats it.
 - A report that ends a bank by contradicting it is `disputed`, whoever sends it.
 - A figure with a bank in force also `swings_lead` if the bank's counts in its place would change who
   leads, or make or break a tie for the lead, unless the race would then have no votes.
@@ -84,10 +86,10 @@
 - A race that has figures keeps its number of candidates, and the precincts that reported, until the
   editor withdraws those figures. A precinct can't be deleted while it's in a race.
 - The editor can mend the names in such a race. Each takes the place and the counts of the one at the
-  same position, in figures and banks alike. Names follow the rules for a new race's, which are checked
-  before `has_figures`.
-- A name that's in both the old list and the new has to keep its count in every figure and bank, even a
-  held or ignored one. Names are compared as for `repeated`, ignoring case and spaces at either end.
+  same position, in last confirmed figures too. Names follow the rules for a new race's, which are
+  checked before `has_figures`.
+- A name that's in both the old list and the new has to keep its count in every figure and last
+  confirmed figure, even a held one. Names are compared as for `repeated`, ignoring case and spaces at either end.
 - Dismissing a reporter ends their claims and sessions. Their figures and confirmations stay, and can
   still support a mark.
 - The editor chooses reporters' passwords, so "a second person" means a second account.

@@ -6,7 +6,7 @@ import server/members { Members }
 import server/verbs { Verbs }
 import ./accounts
 import ./claims { ClaimView }
-import ./figures { Counts, Status, Votes }
+import ./figures { Counts, Posting, Status, Votes }
 import ./state { database, Race, State, Turnouts }
 import ./tally
 
@@ -169,7 +169,7 @@ spec fn could_end_as(state: State, id: Str, race: Race, finals: [Counts]) -> Boo
   }
 }
 
-data BankView { counts: Map<Text, Votes>, uncounted: Int }
+data PostingView { counts: Map<Text, Votes>, uncounted: Int }
 
 data FigureView {
   status: Status,
@@ -177,7 +177,8 @@ data FigureView {
   uncounted: Int? = none,
   reported_by: Text? = none,
   confirmed_by: Text? = none,
-  banked: BankView? = none,
+  banked: PostingView? = none,
+  last_confirmed: PostingView? = none,  // It's left out if it's shown as `banked`.
 }
 
 data PrecinctView is Json {
@@ -221,18 +222,21 @@ fn precinct_view(state: State, people: Members, id: Str, now: Moment) -> Precinc
 fn figure_view(state: State, people: Members, race_id: Str, precinct_id: Str) -> FigureView {
   race = state.races.get(race_id) else panic("the race doesn't exist")
   figure = state.figures.get((race_id, precinct_id)) else return FigureView { status: :missing }
-  bank = figure.bank_in_force(state.max_ballots(precinct_id))
+  is_banked = figure.bank_in_force(state.max_ballots(precinct_id)) is not none
+  agreed = figure.last_confirmed.map(it => posting_view(race, it))
   FigureView {
     status: state.status(race_id, precinct_id),
     counts: by_candidate(race, figure.counts),
     uncounted: if figure.is_partial() { figure.uncounted } else { none },
     reported_by: accounts.name_of(people, figure.reported_by),
     confirmed_by: figure.confirmed_by.map(id => accounts.name_of(people, id)),
-    banked: bank.map(it => BankView {
-      counts: by_candidate(race, it.counts),
-      uncounted: it.uncounted,
-    }),
+    banked: if is_banked { agreed } else { none },
+    last_confirmed: if is_banked { none } else { agreed },
   }
+}
+
+fn posting_view(race: Race, posting: Posting) -> PostingView {
+  PostingView { counts: by_candidate(race, posting.counts), uncounted: posting.uncounted }
 }
 
 fn by_candidate(race: Race, counts: Counts) -> Map<Text, Votes> {

@@ -1,5 +1,6 @@
 // A figure is one precinct's counts in one race. This says what a report does to it, and how far it
 // can be trusted.
+import server/store
 
 pub type Ballots = Int where 1 <= it <= 10_000_000
 
@@ -28,9 +29,18 @@ pub data Figure {
   uncounted: Uncounted = 0,
   reported_by: Text,
   confirmed_by: Text? = none,
-  is_disputed: Bool = false,  // It contradicts what someone else reported.
-  banked: Posting? = none,    // the confirmed figure that this one continues
+  is_disputed: Bool = false,        // It contradicts what someone else reported.
+  last_confirmed: Posting? = none,  // what two people last agreed on, until two agree again
+  bank_has_ended: Bool = false,     // A report since then didn't continue it.
 } where confirmed_by != some(reported_by)
+
+// Older data has only banks, which are read as last confirmed figures.
+pub Figure is store.Row { last_confirmed as "banked" }
+
+// The last confirmed figure is a bank for as long as every report continues it.
+pub fn Figure.bank(self) -> read Posting? {
+  if not @bank_has_ended and @last_confirmed is some(agreed) { agreed } else { none }
+}
 
 pub fn Figure.posting(self) -> Posting { Posting { counts: @counts, uncounted: @uncounted } }
 
@@ -38,14 +48,14 @@ pub fn Figure.size(self) -> Int { @counts.sum() + @uncounted }
 
 pub fn Figure.is_partial(self) -> Bool { @uncounted > 0 }
 
-// Returns whether two candidates are level here, and in any bank.
+// Returns whether two candidates are level here, and in any last confirmed figure.
 pub fn Figure.has_same_counts(self, first: Int, second: Int) -> Bool {
   @counts.get(first) == @counts.get(second)
-    and @banked?.counts.get(first) == @banked?.counts.get(second)
+    and @last_confirmed?.counts.get(first) == @last_confirmed?.counts.get(second)
 }
 
 pub spec fn Figure.continues_its_bank(self) -> Bool {
-  if @banked is some(bank) { @posting().continues(bank) }
+  if @bank() is some(bank) { @posting().continues(bank) }
 }
 
 pub fn Figure.is_vouched_for_by(self, reporter: Str) -> Bool {
@@ -69,7 +79,7 @@ pub fn after_report(earlier: Figure?, posting: Posting, reporter: Str) -> Figure
         was.is_disputed and result.confirmed_by == was.confirmed_by
       } else {
         was.is_disputed
-          or (was.banked is some(bank) and not posting.continues(bank))
+          or (was.bank() is some(bank) and not posting.continues(bank))
           or (not posting.continues(was.posting())
             and (was.reported_by != reporter
               or (was.confirmed_by is some(second) and second != reporter)))
@@ -79,14 +89,14 @@ pub fn after_report(earlier: Figure?, posting: Posting, reporter: Str) -> Figure
   // it, or confirms a later one.
   claim if earlier is some(was) and result != was and result.confirmed_by is none {
     if was.confirmed_by is not none and posting.continues(was.posting()) {
-      result.banked == was.posting()
-    } else if was.confirmed_by is none and was.banked is some(bank) and posting.continues(bank) {
-      result.banked == bank
+      result.bank() == was.posting()
+    } else if was.confirmed_by is none and was.bank() is some(bank) and posting.continues(bank) {
+      result.bank() == bank
     } else {
-      result.banked is none
+      result.bank() is none
     }
   } else {
-    result.banked is none or earlier == result
+    result.bank() is none or earlier == result
   }
 
   claim if earlier is some(was) and was.posting() == posting and was.reported_by == reporter {
@@ -96,11 +106,13 @@ pub fn after_report(earlier: Figure?, posting: Posting, reporter: Str) -> Figure
   fresh = Figure { counts: posting.counts, uncounted: posting.uncounted, reported_by: reporter }
   some(was) = earlier else return fresh
   if was.posting() != posting {
-    agreed: Posting? = if was.confirmed_by is none { was.banked } else { was.posting() }
+    agreed: Posting? = if was.confirmed_by is none { was.last_confirmed } else { was.posting() }
+    has_ended = was.confirmed_by is none and was.bank_has_ended
     return Figure {
       ..fresh,
       is_disputed: was.is_disputed or contradicts_others(posting, was, reporter),
-      banked: if agreed is some(it) and posting.continues(it) { it } else { none },
+      bank_has_ended: has_ended or (agreed is some(it) and not posting.continues(it)),
+      last_confirmed: agreed,
     }
   }
 
@@ -115,7 +127,7 @@ pub fn after_report(earlier: Figure?, posting: Posting, reporter: Str) -> Figure
 fn contradicts_others(posting: Posting, was: Figure, reporter: Str) -> Bool {
   has_other_source = was.reported_by != reporter or was.confirmed_by is not none
   (has_other_source and not posting.continues(was.posting()))
-    or (was.banked is some(bank) and not posting.continues(bank))
+    or (was.bank() is some(bank) and not posting.continues(bank))
 }
 
 pub type Status = missing | held | unconfirmed | confirmed
@@ -132,7 +144,7 @@ pub fn status_of(latest: Figure?, max_ballots: Ballots) -> Status {
 
 // A bank that's over the maximum is kept, since it may be the maximum that's wrong.
 pub fn Figure.bank_in_force(self, max_ballots: Ballots) -> read Posting? {
-  if @banked is some(bank) and bank.size() <= max_ballots { bank } else { none }
+  if @bank() is some(bank) and bank.size() <= max_ballots { bank } else { none }
 }
 
 // What's known of one precinct in one race.

@@ -20,7 +20,13 @@ test "it takes a second person to confirm a figure" {
 
 test "a correction has to be confirmed again" {
   corrected = after_reports([("ann", 5), ("bo", 5), ("ann", 6)])
-  expect corrected == Figure { counts: [6, 0], reported_by: "ann", is_disputed: true }
+  expect corrected == Figure {
+    counts: [6, 0],
+    reported_by: "ann",
+    is_disputed: true,
+    last_confirmed: Posting { counts: [5, 0], uncounted: 0 },
+    bank_has_ended: true,
+  }
 }
 
 test "a figure is disputed from when it contradicts someone else until it's confirmed" {
@@ -51,13 +57,13 @@ test "a bank outlasts later batches and repeats, until one is confirmed" {
     ("cy", 7, 1),
     ("cy", 7, 1),
   ]
-  expect after_batches(batches).banked == Posting { counts: [5, 0], uncounted: 3 }
-  expect after_batches(batches + [("bo", 7, 1)]).banked is none
-  expect after_batches(batches + [("bo", 7, 1), ("bo", 8, 0)]).banked
+  expect after_batches(batches).bank() == Posting { counts: [5, 0], uncounted: 3 }
+  expect after_batches(batches + [("bo", 7, 1)]).bank() is none
+  expect after_batches(batches + [("bo", 7, 1), ("bo", 8, 0)]).bank()
     == Posting { counts: [7, 0], uncounted: 1 }
 }
 
 test "a dispute over a batch leaves the bank, if both sides continue it" {
   figure = after_batches([("ann", 5, 3), ("bo", 5, 3), ("ann", 7, 0), ("bo", 6, 0)])
-  expect figure.is_disputed and figure.banked == Posting { counts: [5, 0], uncounted: 3 }
+  expect figure.is_disputed and figure.bank() == Posting { counts: [5, 0], uncounted: 3 }
 }

@@ -104,7 +104,7 @@ spec fn is_decisive(figure: Figure, max_ballots: Int, race: Standing) -> Bool {
     and (race.lead > race.uncounted_ballots
       or race.uncounted_ballots == 0
       or is_swung(race, figure.counts, [])
-      or (figure.banked is some(bank)
+      or (figure.bank() is some(bank)
         and bank.counts.sum() + bank.uncounted <= max_ballots
         and is_swung(race, figure.counts, bank.counts)))
 }

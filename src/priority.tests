@@ -72,8 +72,8 @@ test "a figure is decisive if it breaks a tie, or takes someone past two who are
 
 // A precinct of 1,000 ballots, whose last batch followed a confirmed figure of size 900.
 fn finished(counts: Counts, bank: Counts) -> PrecinctCount {
-  banked = figures.Posting { counts: bank, uncounted: 900 - bank.sum() }
-  PrecinctCount { ..missing(1_000), figure: Figure { counts, reported_by: "ann", banked } }
+  last_confirmed = figures.Posting { counts: bank, uncounted: 900 - bank.sum() }
+  PrecinctCount { ..missing(1_000), figure: Figure { counts, reported_by: "ann", last_confirmed } }
 }
 
 test "a last batch is decisive if it changes who leads, or makes or breaks a tie" {

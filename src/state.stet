@@ -46,8 +46,8 @@ pub type State {
   // When each precinct's wait ends. One that has run out stays until a report or another wait.
   pub waits: store.Table<Text, Moment> = store.Table(),
 
-  // By race and precinct. Only the latest figure is kept, with any bank. No total is stored, so
-  // there's nothing that a correction could miss.
+  // By race and precinct. Only the latest figure is kept, with any last confirmed one. No total is
+  // stored, so there's nothing that a correction could miss.
   pub figures: store.Table<(Text, Text), Figure, store.InMemory, FigureIndexes> = store.Table(),
 }
 
@@ -268,7 +268,7 @@ spec fn keeps_own_count(figure: Figure, from: Int, name: Str, later: Candidates)
 
 pub spec fn are_level(figure: Figure, first: Int, second: Int) -> Bool {
   figure.counts.get(first) == figure.counts.get(second)
-    and if figure.banked is some(bank) { bank.counts.get(first) == bank.counts.get(second) }
+    and if figure.last_confirmed is some(it) { it.counts.get(first) == it.counts.get(second) }
 }
 
 pub fn State.live_claim(self, precinct_id: Str, now: Moment) -> Claim? {
@@ -294,18 +294,19 @@ fn is_work_of(user_id: Str, earlier: Figure?, later: Figure) -> Bool {
 
 // Returns whether any bank that `later` has was confirmed or banked before, and is continued by it.
 fn is_rightly_banked(earlier: Figure?, later: Figure) -> Bool {
-  bank = later.banked else return true
+  bank = later.bank() else return true
   later.confirmed_by is none
     and later.posting().continues(bank)
     and earlier is some(was)
-    and if was.confirmed_by is none { was.banked == bank } else { was.posting() == bank }
+    and if was.confirmed_by is none { was.bank() == bank } else { was.posting() == bank }
 }
 
 // Returns whether `later` has kept just what two people last agreed on, unless two agree on it.
 fn keeps_last_confirmed(earlier: Figure?, later: Figure) -> Bool {
-  if later.confirmed_by is not none { return later.banked is none }
-  was = earlier else return later.banked is none
-  if was.confirmed_by is none { later.banked == was.banked } else { later.banked == was.posting() }
+  kept = later.last_confirmed
+  if later.confirmed_by is not none { return kept is none }
+  was = earlier else return kept is none
+  if was.confirmed_by is none { kept == was.last_confirmed } else { kept == was.posting() }
 }
 
 pub State is saved_state.Stored {

@@ -125,17 +125,32 @@ test "only someone who is signed in changes a figure" {
 
 test "only a confirmed figure that's continued is banked" {
   bank = figures.Posting { counts: [5, 3], uncounted: 0 }
-  later = Figure { counts: [5, 3], reported_by: "bo", banked: bank }
+  later = Figure { counts: [5, 3], reported_by: "bo", last_confirmed: bank }
   expect not may_save("bo", later)
 
   confirmed = Figure { counts: [5, 3], reported_by: "ann", confirmed_by: "cy" }
+  expect not is_rightly_banked(Figure { ..later, bank_has_ended: true }, later)
   for earlier in [confirmed, later] {
     expect is_rightly_banked(earlier, later)
     expect not is_rightly_banked(earlier, Figure { ..later, counts: [4, 4] })
     expect not is_rightly_banked(earlier, Figure { ..later, confirmed_by: "ann" })
     expect not is_rightly_banked(earlier, Figure {
       ..later,
-      banked: figures.Posting { ..bank, uncounted: 1 },
+      last_confirmed: figures.Posting { ..bank, uncounted: 1 },
     })
+  }
+}
+
+test "a figure that two agreed on is kept until two agree again" {
+  confirmed = Figure { counts: [5, 3], reported_by: "ann", confirmed_by: "cy" }
+  bare = Figure { counts: [3, 5], reported_by: "bo", bank_has_ended: true }
+  later = Figure { ..bare, last_confirmed: confirmed.posting() }
+  expect may_save("bo", bare) and not may_save("bo", later)
+
+  for earlier in [confirmed, later] {
+    expect keeps_last_confirmed(earlier, later)
+    expect not keeps_last_confirmed(earlier, bare)
+    expect not keeps_last_confirmed(earlier, Figure { ..later, last_confirmed: later.posting() })
+    expect not keeps_last_confirmed(earlier, Figure { ..later, confirmed_by: "ann" })
   }
 }

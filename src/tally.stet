@@ -193,7 +193,7 @@ pub spec fn certain_part(precinct: PrecinctCount) -> Posting? {
     return Posting { counts: figure.counts, uncounted: figure.uncounted }
   }
 
-  bank = figure.banked else return none
+  bank = figure.bank() else return none
   if bank.counts.sum() + bank.uncounted <= precinct.max_ballots { bank } else { none }
 }
 
