@@ -643,11 +643,13 @@ fn with_north_counting(scene: fn(Newsroom)) {
   })
 }
 
-fn north_job(client: TestClient) -> Text {
+fn job_in(client: TestClient, place: Place) -> Text {
   jobs = fetch<ShownJobs>(client, "/jobs").jobs
-  job = jobs.first_where(it => it.precinct == :north) else return "none"
+  job = jobs.first_where(it => it.precinct == place) else return "none"
   "{job.kind} for {job.needs[0].reason}, {job.score}"
 }
+
+fn north_job(client: TestClient) -> Text { job_in(client, :north) }
 
 test "a confirmed partial figure leaves just its uncounted ballots unknown" with scenarios {
   with_north_counting((Newsroom { eve, .. }) => {
@@ -1169,6 +1171,64 @@ test "a confirmed figure that's contradicted stays in sight until two agree agai
     expect send_votes(bo, "north", votes).text_at("statuses.mayor") == "confirmed"
     expect board(eve) == "500-200, 100 unknown, unbeatable"
     expect last_confirmed(eve, "north") == "none"
+  })
+}
+
+// Starts a night on which North (2,000) is confirmed at 900-300. In West (500), Ann and Bo agree on
+// 150-150 with 900 uncounted, and Bo then reports 160-160 with none.
+fn with_uncounted_forgotten(scene: fn(Newsroom)) {
+  with_north_confirmed(2_000, 500, (900, 300), room => {
+    _ = claim_precinct(room.ann, "west")
+    _ = send_votes(room.ann, "west", [("Ada", 150), ("Ben", 150)], 900)
+    _ = room.ann.delete("/precincts/west/claim")
+    _ = claim_precinct(room.bo, "west")
+    _ = send_votes(room.bo, "west", [("Ada", 150), ("Ben", 150)], 900)
+    expect send_counts(room.bo, "west", 160, 160).text_at("statuses.mayor") == "unconfirmed"
+    scene(room)
+  })
+}
+
+test "one person can't drop ballots that two agreed on" with scenarios {
+  with_uncounted_forgotten((Newsroom { eve, ann, bo }) => {
+    expect last_confirmed(eve, "west") == `{"counts":{"Ada":150,"Ben":150},"uncounted":900}`
+    expect board(eve) == "1060-460, 1200 unknown"
+    expect job_in(eve, :west) == "confirm for over_maximum, 200"
+
+    _ = send_counts(bo, "west", 140, 160)
+    if each(false, true) {
+      kill()
+      start([])
+    }
+
+    expect board(eve) == "1040-460, 1200 unknown"
+    expect job_in(eve, :west) == "confirm for over_maximum, 207"
+    expect next_job(bo).status() == 204 and next_job(ann).text_at("precinct") == "west"
+
+    _ = send_counts(ann, "west", 140, 160)
+    expect board(eve) == "1040-460, 0 unknown, unbeatable"
+    expect last_confirmed(eve, "west") == "none"
+  })
+}
+
+test "a last confirmed figure's ballots stay possible in the precinct's other races"
+    with scenarios {
+  with_uncounted_forgotten((Newsroom { eve, ann, .. }) => {
+    _ = put_race(eve, "levy", ["north", "west"], ["Yes", "No"])
+    _ = claim_precinct(ann, "north")
+    for client in [ann, eve] { _ = send_levy(client, "north", 900, 300) }
+    expect board(eve) == "1060-460, 1200 unknown" and board(eve, "levy") == "900-300, 1200 unknown"
+
+    if each(false, true) {
+      _ = eve.delete("/precincts/west/reports/mayor")
+      for race in ["mayor", "levy"] {
+        expect board(eve, race) == "900-300, 500 unknown, unbeatable"
+      }
+    } else {
+      _ = put_precinct(eve, "west", 1_200)
+      expect board(eve) == "1060-460, 900 unknown" and board(eve, "levy") == "900-300, 1200 unknown"
+      expect eve.get("/precincts/west").int_at("races.mayor.banked.uncounted") == 900
+      expect last_confirmed(eve, "west") == "none"
+    }
   })
 }
 
