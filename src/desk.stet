@@ -154,7 +154,7 @@ pub proof fn marked_leader_wins(
 }
 
 // A precinct with nothing confirmed or banked may have as many voters as anyone has said: the
-// editor, by its maximum, or a reporter, by its figure in any race.
+// editor, by its maximum, or a reporter, by its latest or last confirmed figure in any race.
 spec fn could_end_as(state: State, id: Str, race: Race, finals: [Counts]) -> Bool {
   finals.size == race.precincts.size and every i, precinct_id in race.precincts.keys() {
     count = state.stored_count(id, precinct_id)
@@ -163,7 +163,9 @@ spec fn could_end_as(state: State, id: Str, race: Race, finals: [Counts]) -> Boo
     } else {
       finals[i].sum() <= count.max_ballots or any race_id: Text {
         state.figures.row((race_id, precinct_id)) is some(figure)
-          and finals[i].sum() <= figure.counts.sum() + figure.uncounted
+          and (finals[i].sum() <= figure.counts.sum() + figure.uncounted
+            or (figure.last_confirmed is some(agreed)
+              and finals[i].sum() <= agreed.counts.sum() + agreed.uncounted))
       }
     }
   }

@@ -1534,7 +1534,7 @@ fn random_steps(edit rng: random.Rng) -> List<Step> {
   afresh = Contest.all.map(it => Step.withdraw(it, place))
     + [:release(:eve, place), :maximum(place, 4 + rng.below(4))]
 
-  match rng.below(23) {
+  match rng.below(25) {
     0 => [:claim_place(by, place)]
     1 | 2 => [:next_job(by)]
     3 => [:release(by, place)]
@@ -1550,6 +1550,10 @@ fn random_steps(edit rng: random.Rng) -> List<Step> {
     15 | 16 => afresh + [early_visit, :release(:eve, place), :repeat(by, place), batch]
     17 | 18 => [:set_wait(by, place, rng.below(8))]
     19 => [:claim_place(by, place), :set_wait(by, place, rng.below(8)), :next_job(by)]
+    20 | 21 => {
+      shrink: Step = :visit(by, place, [rng.below(4), rng.below(4), 0])
+      afresh + [early_visit, :release(:eve, place), :repeat(by, place), shrink]
+    }
     else => afresh + [visit]
   }
 }
@@ -1561,19 +1565,22 @@ test "a long night with every kind of job agrees with the plain model" with scen
   while steps.size < 900 { steps.append(random_steps(edit rng)) }
 
   var reasons = Set<Reason>(), called = Set<Contest>(), banked = Set<Place>()
-  var unbanked = Set<Place>()
+  var unbanked = Set<Place>(), shrunk = Set<Place>()
   compare_with_model(steps, night => {
     for job in night.jobs() { reasons.extend(job.needs.map(it => it.reason)) }
     called.extend(Contest.all.filter(it => night.race(it).unbeatable))
     for place in Place.all {
-      for contest in Contest.all.filter(it => night.last_confirmed(it, place) is not none) {
+      for contest in Contest.all {
+        agreed = night.last_confirmed(contest, place) else continue
         if night.bank(contest, place) is none { unbanked.add(place) } else { banked.add(place) }
+        is_held = night.status(contest, place) == :held
+        if agreed.size() > night.maximums[Int(place)] and not is_held { shrunk.add(place) }
       }
     }
   })
 
   expect reasons == Set.of(Reason.all) and called == Set.of(Contest.all)
-  expect banked == Set.of(Place.all) and unbanked == Set.of(Place.all)
+  for reached in [banked, unbanked, shrunk] { expect reached == Set.of(Place.all) }
 }
 
 // The next two tests find each route by themselves, and start from the requests that this sends.

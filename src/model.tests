@@ -19,7 +19,7 @@ pub fn Contest.candidates(self) -> List<Text> {
 
 pub data Entry { contest: Contest, votes: List<Int>, uncounted: Int }
 
-fn Entry.size(self) -> Int { @votes.sum() + @uncounted }
+pub fn Entry.size(self) -> Int { @votes.sum() + @uncounted }
 
 fn Entry.continues(self, earlier: Entry) -> Bool {
   gains = List.filled_by(@votes.size, i => @votes[i] - earlier.votes[i])
@@ -121,7 +121,7 @@ fn Night.is_disputed(self, contest: Contest, place: Place) -> Bool {
 
 pub type Status = missing | held | unconfirmed | confirmed
 
-fn Night.status(self, contest: Contest, place: Place) -> Status {
+pub fn Night.status(self, contest: Contest, place: Place) -> Status {
   entry = @latest(contest, place) else return :missing
   if entry.size() > @maximums[Int(place)] { return :held }
   if @sources(contest, place).size == 2 { :confirmed } else { :unconfirmed }
@@ -228,7 +228,8 @@ fn add_up(contest: Contest, entries: [Entry]) -> List<Int> {
 fn Night.possible_ballots(self, places: [Place]) -> Int {
   places.sum(place => {
     held = Contest.all.filter(it => @status(it, place) == :held)
-    held.filter_map(it => @latest(it, place)?.size()).max() else @maximums[Int(place)]
+    usual = held.filter_map(it => @latest(it, place)?.size()).max() else @maximums[Int(place)]
+    max(usual, Contest.all.filter_map(it => @last_confirmed(it, place)?.size()).max() else 0)
   })
 }
 
@@ -368,6 +369,7 @@ fn Night.reason(self, contest: Contest, place: Place) -> Reason? {
   entry = @latest(contest, place) else return :missing
   (total, maximum) = (entry.votes.sum(), @maximums[Int(place)])
   if entry.size() > maximum { return :over_maximum }
+  if @last_confirmed(contest, place) is some(it) and it.size() > maximum { return :over_maximum }
   [_] = @sources(contest, place) else return if entry.uncounted > 0 { :partial } else { none }
   if @is_disputed(contest, place) { return :disputed }
   if entry.size() == 0 { return :no_votes }

@@ -93,7 +93,8 @@ pub spec fn needs_visit(precinct: PrecinctCount, race: Standing) -> Bool {
 
 spec fn is_implausible(figure: Figure, max_ballots: Int) -> Bool {
   total = figure.counts.sum()
-  figure.is_disputed
+  (figure.last_confirmed is some(agreed) and agreed.counts.sum() + agreed.uncounted > max_ballots)
+    or figure.is_disputed
     or total + figure.uncounted == 0
     or 20 * (total + figure.uncounted) > 19 * max_ballots
     or (total >= 50 and any votes in figure.counts { 10 * votes > 9 * total })
