@@ -14,7 +14,7 @@
 
 1. A lead that's marked unbeatable can't be lost or tied, however the uncounted and other unknown
    ballots fall, so long as the confirmed and banked figures stand. A precinct with neither may have as
-   many voters as its maximum, or as the size of its largest held figure in any race.
+   many voters as its maximum, or as the size of any of its held or last confirmed figures, in any race.
 2. A precinct counts once in a race, and no batch counts twice. A correction replaces the earlier
    report in every total, except that a banked figure stays in the confirmed votes.
 3. Counts above a precinct's maximum are in no candidate's total until they're resolved.
@@ -44,8 +44,8 @@
   and ends none.
 - A confirmed figure that's continued is banked, until a report doesn't continue the banked figure, or
   the latest is confirmed or withdrawn. A held figure that two people agree on is banked too, and like
-  any bank it's ignored while its size is over the maximum. A bank that has ended doesn't come back,
-  even if a later report continues or repeats it.
+  any bank it's not in force while its size is over the maximum. A bank that has ended doesn't come
+  back, even if a later report continues or repeats it.
 - A report that ends a bank by contradicting it is `disputed`, whoever sends it.
 - A figure with a bank in force also `swings_lead` if the bank's counts in its place would change who
   leads, or make or break a tie for the lead, unless the race would then have no votes.
@@ -58,9 +58,11 @@
   to exceed the unknown ballots too.
 - In a tie, `confirmed_lead` is that of whichever level candidate is listed first.
 - Being held is decided race by race, so a report's other figures still count.
-- While a precinct has a held figure, its possible ballots in every race are the largest size among
-  its held figures. So one typo can hold up several marks until it's corrected. The editor's maximum
-  still decides what's held, `high_turnout`, the `max_ballots` shown and the order of jobs that tie.
+- A precinct's possible ballots are the same in every race, so one typo can hold up several marks until
+  it's corrected. The editor's maximum still decides what's held, `high_turnout`, the `max_ballots`
+  shown and the order of jobs that tie.
+- A last confirmed figure that's over the maximum makes a job in its own race alone. That shows
+  `over_maximum` even if the latest figure is also disputed or partial.
 - README.md's tests for "implausible" and "decisive", and its scores, only steer reporters. None
   affects a total or a mark. A race's first votes aren't decisive just for putting someone ahead.
 - A report ends its sender's claim only if none of the precinct's races is then missing or partial,

@@ -22,7 +22,7 @@ pub fn Posting.continues(self, earlier: Posting) -> Bool {
     and @size() <= earlier.size()
 }
 
-fn Posting.size(self) -> Int { @counts.sum() + @uncounted }
+pub fn Posting.size(self) -> Int { @counts.sum() + @uncounted }
 
 pub data Figure {
   counts: Counts,
@@ -45,6 +45,12 @@ pub fn Figure.bank(self) -> read Posting? {
 pub fn Figure.posting(self) -> Posting { Posting { counts: @counts, uncounted: @uncounted } }
 
 pub fn Figure.size(self) -> Int { @counts.sum() + @uncounted }
+
+// Returns the most ballots that this says its precinct has. One person can't take back ballots that
+// two agreed on.
+pub fn Figure.turnout(self) -> Int {
+  if @last_confirmed is some(agreed) { max(@size(), agreed.size()) } else { @size() }
+}
 
 pub fn Figure.is_partial(self) -> Bool { @uncounted > 0 }
 
@@ -151,8 +157,8 @@ pub fn Figure.bank_in_force(self, max_ballots: Ballots) -> read Posting? {
 pub data PrecinctCount {
   max_ballots: Ballots,
 
-  // The most ballots that the precinct could turn out to have. That's its maximum, unless it has a
-  // held figure in any race, when it may be the maximum that's wrong.
+  // The most ballots that the precinct could turn out to have. That's its maximum, unless a latest
+  // or last confirmed figure in any race is larger, when it may be the maximum that's wrong.
   possible_ballots: Int,
   figure: Figure?,
 } where possible_ballots >= max_ballots

@@ -328,7 +328,9 @@ test "counts above the maximum are held out until they or the maximum are correc
     _ = put_precinct(eve, "west", 90)
     expect eve.get("/races/mayor").text_at("precincts.west") == "held"
     expect report(ann, "west", 6, 41) == "unconfirmed"
-    expect board(eve) == "6-41, 1390 unknown"
+    expect board(eve) == "6-41, 1401 unknown"
+    expect report(bo, "west", 6, 41) == "confirmed"
+    expect board(eve) == "6-41, 1300 unknown"
   })
 }
 
@@ -780,7 +782,9 @@ test "a bank is ignored while it's over the maximum, and ends with a withdrawal"
     _ = put_precinct(eve, "north", 845)
     north = eve.get("/precincts/north")
     expect north.text_at("races.mayor.status") == "unconfirmed" and not north.contains("banked")
-    expect board(eve) == "580-260, 945 unknown" and confirmed_votes(eve) == "0-0"
+    expect board(eve) == "580-260, 950 unknown" and confirmed_votes(eve) == "0-0"
+    expect last_confirmed(eve, "north") == `{"counts":{"Ada":500,"Ben":200},"uncounted":150}`
+    expect north_job(eve) == "confirm for over_maximum, 265"
 
     for maximum in [850, 1_000] {
       _ = put_precinct(eve, "north", maximum)
@@ -799,7 +803,7 @@ test "a held figure that two people agree on is banked, in case the maximum is r
   with_north_counting((Newsroom { eve, ann, .. }) => {
     for client in [ann, eve] { _ = send_partial(client, 500, 200, 301) }
     _ = send_counts(ann, "north", 580, 260)
-    expect board(eve) == "580-260, 1100 unknown" and confirmed_votes(eve) == "0-0"
+    expect board(eve) == "580-260, 1101 unknown" and confirmed_votes(eve) == "0-0"
 
     _ = put_precinct(eve, "north", 1_001)
     expect board(eve) == "580-260, 401 unknown" and confirmed_votes(eve) == "500-200"

@@ -27,7 +27,8 @@ pub fn reason_to_visit(precinct: PrecinctCount, race: Standing) -> Reason? {
 
   claim (result is not none) == needs_visit(precinct, race)
   claim if precinct.status() == :unconfirmed and precinct.figure is some(it) {
-    (result == :disputed) == it.is_disputed
+    (result == :over_maximum) == was_agreed_to_exceed(it, precinct.max_ballots)
+      and (result == :disputed) == (it.is_disputed and result != :over_maximum)
   }
 
   match precinct.status() {
@@ -44,6 +45,7 @@ pub fn reason_to_visit(precinct: PrecinctCount, race: Standing) -> Reason? {
 
 fn why_implausible(figure: Figure, max_ballots: Ballots) -> Reason? {
   (total, size) = (figure.counts.sum(), figure.size())
+  if figure.turnout() > max_ballots { return :over_maximum }
   if figure.is_disputed { return :disputed }
   if size == 0 { return :no_votes }
   if size * 100 > max_ballots * 95 { return :high_turnout }
@@ -93,11 +95,15 @@ pub spec fn needs_visit(precinct: PrecinctCount, race: Standing) -> Bool {
 
 spec fn is_implausible(figure: Figure, max_ballots: Int) -> Bool {
   total = figure.counts.sum()
-  (figure.last_confirmed is some(agreed) and agreed.counts.sum() + agreed.uncounted > max_ballots)
+  was_agreed_to_exceed(figure, max_ballots)
     or figure.is_disputed
     or total + figure.uncounted == 0
     or 20 * (total + figure.uncounted) > 19 * max_ballots
     or (total >= 50 and any votes in figure.counts { 10 * votes > 9 * total })
+}
+
+spec fn was_agreed_to_exceed(figure: Figure, max_ballots: Int) -> Bool {
+  figure.last_confirmed is some(agreed) and agreed.counts.sum() + agreed.uncounted > max_ballots
 }
 
 spec fn is_decisive(figure: Figure, max_ballots: Int, race: Standing) -> Bool {

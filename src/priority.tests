@@ -98,10 +98,22 @@ test "a batch in a race's only figure can swing the lead, unless it has all of t
   expect first_reason([finished([300, 400], [0, 0]), missing(9_000)]) is none
 }
 
-test "a batch is compared only with a bank that's in force" {
+test "a batch is compared with a bank that's in force, and a larger bank is over the maximum" {
   swung = finished([300, 400], [300, 200])
   expect first_reason([PrecinctCount { ..swung, max_ballots: 900 }, missing(9_000)]) == :swings_lead
-  expect first_reason([PrecinctCount { ..swung, max_ballots: 899 }, missing(9_000)]) is none
+  expect first_reason([PrecinctCount { ..swung, max_ballots: 899 }, missing(9_000)])
+    == :over_maximum
+}
+
+test "a batch isn't compared with a bank that has ended" {
+  ended = Figure {
+    counts: [300, 400],
+    reported_by: "ann",
+    last_confirmed: figures.Posting { counts: [300, 200], uncounted: 400 },
+    bank_has_ended: true,
+  }
+
+  expect first_reason([PrecinctCount { ..missing(1_000), figure: ended }, missing(9_000)]) is none
 }
 
 test "a batch that swings the lead shows that after being implausible, and before being needed" {

@@ -30,11 +30,11 @@ pub data Race { name: Name, candidates: Candidates, precincts: Set<Text> }
 pub data Claim { reporter: Text, expires: Moment }
 
 // This finds a precinct's largest figure without reading its others.
-pub data FigureIndexes { precinct_and_size: store.Index<(Text, Int)> }
+pub data FigureIndexes { precinct_and_turnout: store.Index<(Text, Int)> }
 
 pub FigureIndexes is store.Indexes<(Text, Text), Figure> {
   fn add_keys(edit self, key: (Text, Text), figure: Figure) {
-    @precinct_and_size.add((key.1, figure.size()))
+    @precinct_and_turnout.add((key.1, figure.turnout()))
   }
 }
 
@@ -76,8 +76,8 @@ pub fn State.status(self, race_id: Str, precinct_id: Str) -> Status {
   figures.status_of(@figures.get((race_id, precinct_id)), @max_ballots(precinct_id))
 }
 
-// The size of each precinct's largest figure in any race. A request looks these up once, and not
-// again for each race.
+// The size of each precinct's largest figure in any race, counting last confirmed ones. A request
+// looks these up once, and not again for each race.
 pub type Turnouts { by_precinct: Map<Text, Int> }
 
 pub fn State.turnouts(self) -> Turnouts {
@@ -92,9 +92,9 @@ pub fn State.turnouts(self) -> Turnouts {
 fn State.turnout(self, precinct_id: Str) -> Int {
   claim @is_turnout(result, precinct_id)
 
-  by_size = @figures.all_by(it => it.precinct_and_size).under(precinct_id)
-  [largest] = by_size.reversed().limit(1).values() else return 0
-  largest.size()
+  by_turnout = @figures.all_by(it => it.precinct_and_turnout).under(precinct_id)
+  [largest] = by_turnout.reversed().limit(1).values() else return 0
+  largest.turnout()
 }
 
 // Returns a count for each of a race's precincts, in the race's order.
@@ -125,11 +125,10 @@ pub spec fn State.is_on_ballot(self, race_id: Str, precinct_id: Str) -> Bool {
 }
 
 spec fn State.stored_size(self, race_id: Str, precinct_id: Str) -> Int {
-  if @figures.row((race_id, precinct_id)) is some(figure) {
-    figure.counts.sum() + figure.uncounted
-  } else {
-    0
-  }
+  figure = @figures.row((race_id, precinct_id)) else return 0
+  latest = figure.counts.sum() + figure.uncounted
+  agreed = figure.last_confirmed else return latest
+  max(latest, agreed.counts.sum() + agreed.uncounted)
 }
 
 spec fn State.is_turnout(self, ballots: Int, precinct_id: Str) -> Bool {
@@ -147,13 +146,13 @@ spec fn State.stored_turnout(self, precinct_id: Str) -> Int {
 
 spec fn largest_size(rows: [((Text, Text), Figure)], precinct_id: Str) -> Int {
   claim 0 <= result <= Int.max_value()
-  claim every ((_, place), figure) in rows { place != precinct_id or figure.size() <= result }
+  claim every ((_, place), figure) in rows { place != precinct_id or figure.turnout() <= result }
   claim result == 0
-    or any ((_, place), figure) in rows { place == precinct_id and figure.size() == result }
+    or any ((_, place), figure) in rows { place == precinct_id and figure.turnout() == result }
 
   ((_, place), figure) = rows.first() else return 0
   largest_other = largest_size(rows[1..], precinct_id)
-  if place == precinct_id { max(figure.size(), largest_other) } else { largest_other }
+  if place == precinct_id { max(figure.turnout(), largest_other) } else { largest_other }
 }
 
 pub spec fn Turnouts.are_those_of(self, state: State) -> Bool {
