@@ -1236,6 +1236,29 @@ test "a last confirmed figure's ballots stay possible in the precinct's other ra
   })
 }
 
+test "continuing someone's figure doesn't let a reporter contradict it with no dispute"
+    with scenarios {
+  with_newsroom((Newsroom { eve, ann, bo }) => {
+    _ = put_precinct(eve, "west", 5_000)
+    _ = put_race(eve, "mayor", ["north", "west"])
+    _ = claim_precinct(ann, "north")
+    _ = send_partial(ann, 300, 200, 300)
+    _ = ann.delete("/precincts/north/claim")
+
+    (corrector, job) = each((bo, "confirm for disputed, 333"), (ann, "none"))
+    _ = claim_precinct(corrector, "north")
+    for (ada, uncounted) in [(310, 290), (305, 295)] {
+      expect send_partial(corrector, ada, 200, uncounted).status() == 200
+      expect north_job(eve).starts_with("collect for partial")
+    }
+
+    kill()
+    start([])
+    expect send_counts(corrector, "north", 100, 400).status() == 200
+    expect north_job(eve) == job and last_confirmed(eve, "north") == "none"
+  })
+}
+
 fn try_password(name: Str, password: Str) -> Reply {
   anonymous().post("/login", json.object().put("name", name).put("password", password).finish())
 }
