@@ -67,3 +67,25 @@ test "a dispute over a batch leaves the bank, if both sides continue it" {
   figure = after_batches([("ann", 5, 3), ("bo", 5, 3), ("ann", 7, 0), ("bo", 6, 0)])
   expect figure.is_disputed and figure.bank() == Posting { counts: [5, 0], uncounted: 3 }
 }
+
+type Reporter = ann | bo | cy
+type Few = Int where 0 <= it <= 3
+
+// Each report has its sender, the first candidate's votes, and how far its size is below 6.
+test "a change is disputed just if it contradicts someone else's latest report, or already was" (
+  reports: List<(Reporter, Few, Few)>,
+) {
+  var figure: Figure? = none, sent = List<(Reporter, Posting)>()
+  for (reporter, votes, short) in reports {
+    posting = Posting { counts: [votes, 0], uncounted: 6 - votes - short }
+    next = after_report(figure, posting, reporter.name)
+    if figure is some(was) and was.posting() != posting {
+      other = sent.last_where(it => it.0 != reporter)
+      contradicts = other is some((_, theirs)) and not posting.continues(theirs)
+      expect next.is_disputed == (was.is_disputed or contradicts)
+    }
+
+    sent.push((reporter, posting))
+    figure = next
+  }
+}

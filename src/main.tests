@@ -1561,7 +1561,7 @@ fn random_steps(edit rng: random.Rng) -> List<Step> {
   afresh = Contest.all.map(it => Step.withdraw(it, place))
     + [:release(:eve, place), :maximum(place, 4 + rng.below(4))]
 
-  match rng.below(25) {
+  match rng.below(26) {
     0 => [:claim_place(by, place)]
     1 | 2 => [:next_job(by)]
     3 => [:release(by, place)]
@@ -1580,6 +1580,10 @@ fn random_steps(edit rng: random.Rng) -> List<Step> {
     20 | 21 => {
       shrink: Step = :visit(by, place, [rng.below(4), rng.below(4), 0])
       afresh + [early_visit, :release(:eve, place), :repeat(by, place), shrink]
+    }
+    22 => {
+      small: Step = :early_visit(:eve, place, [1, 2, 1], 4)
+      afresh + [small, :release(:eve, place), batch, :visit(by, place, [rng.below(3), 2, 1])]
     }
     else => afresh + [visit]
   }

@@ -112,8 +112,8 @@ fn Night.is_disputed(self, contest: Contest, place: Place) -> Bool {
   for at in (agreed else 0) + 1..history.size {
     sent = history[at]
     if agreed is some(it) and not sent.entry.continues(history[it].entry) { return true }
-    replaces_another = sources_in(history[..at]) != [sent.by]
-    if replaces_another and not sent.entry.continues(history[at - 1].entry) { return true }
+    other = history[..at].last_where(it => it.by != sent.by) else continue
+    if not sent.entry.continues(other.entry) { return true }
   }
 
   false
