@@ -47,6 +47,8 @@
   any bank it's not in force while its size is over the maximum. A bank that has ended doesn't come
   back, even if a later report continues or repeats it.
 - A report that ends a bank by contradicting it is `disputed`, whoever sends it.
+- Data saved before disputes looked further back has only each latest figure and its bank, so a
+  correction there is compared with those alone.
 - A figure with a bank in force also `swings_lead` if the bank's counts in its place would change who
   leads, or make or break a tie for the lead, unless the race would then have no votes.
 - A report gives every candidate's count in each race that it names, and leaves the precinct's other
@@ -91,7 +93,8 @@
   same position, in last confirmed figures too. Names follow the rules for a new race's, which are
   checked before `has_figures`.
 - A name that's in both the old list and the new has to keep its count in every figure and last
-  confirmed figure, even a held one. Names are compared as for `repeated`, ignoring case and spaces at either end.
+  confirmed figure, even a held one. The same goes for someone else's figure that an undisputed one
+  continues. Names are compared as for `repeated`, ignoring case and spaces at either end.
 - Dismissing a reporter ends their claims and sessions. Their figures and confirmations stay, and can
   still support a mark.
 - The editor chooses reporters' passwords, so "a second person" means a second account.

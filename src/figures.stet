@@ -32,6 +32,9 @@ pub data Figure {
   is_disputed: Bool = false,        // It contradicts what someone else reported.
   last_confirmed: Posting? = none,  // what two people last agreed on, until two agree again
   bank_has_ended: Bool = false,     // A report since then didn't continue it.
+
+  // The unconfirmed figure that its reporter took over from someone else, until there's a dispute.
+  taken_over: Posting? = none,
 } where confirmed_by != some(reported_by)
 
 // Older data has only banks, which are read as last confirmed figures.
@@ -54,10 +57,11 @@ pub fn Figure.turnout(self) -> Int {
 
 pub fn Figure.is_partial(self) -> Bool { @uncounted > 0 }
 
-// Returns whether two candidates are level here, and in any last confirmed figure.
+// Returns whether two candidates are level here, and in each earlier figure that's kept.
 pub fn Figure.has_same_counts(self, first: Int, second: Int) -> Bool {
   @counts.get(first) == @counts.get(second)
     and @last_confirmed?.counts.get(first) == @last_confirmed?.counts.get(second)
+    and @taken_over?.counts.get(first) == @taken_over?.counts.get(second)
 }
 
 pub spec fn Figure.continues_its_bank(self) -> Bool {
@@ -86,10 +90,27 @@ pub fn after_report(earlier: Figure?, posting: Posting, reporter: Str) -> Figure
       } else {
         was.is_disputed
           or (was.bank() is some(bank) and not posting.continues(bank))
+          or (was.reported_by == reporter
+            and was.confirmed_by is none
+            and was.taken_over is some(theirs)
+            and not posting.continues(theirs))
           or (not posting.continues(was.posting())
             and (was.reported_by != reporter
               or (was.confirmed_by is some(second) and second != reporter)))
       })
+
+  // Someone else's unconfirmed figure is remembered through all of this reporter's corrections.
+  claim if earlier is some(was) and was.posting() != posting {
+    if result.is_disputed or was.confirmed_by is not none {
+      result.taken_over is none
+    } else if was.reported_by == reporter {
+      result.taken_over == was.taken_over
+    } else {
+      result.taken_over == was.posting()
+    }
+  } else {
+    result.taken_over is none or earlier == result
+  }
 
   // A bank begins when a confirmed figure is continued, and lasts until a report doesn't continue
   // it, or confirms a later one.
@@ -111,17 +132,7 @@ pub fn after_report(earlier: Figure?, posting: Posting, reporter: Str) -> Figure
 
   fresh = Figure { counts: posting.counts, uncounted: posting.uncounted, reported_by: reporter }
   some(was) = earlier else return fresh
-  if was.posting() != posting {
-    agreed: Posting? = if was.confirmed_by is none { was.last_confirmed } else { was.posting() }
-    has_ended = was.confirmed_by is none and was.bank_has_ended
-    return Figure {
-      ..fresh,
-      is_disputed: was.is_disputed or contradicts_others(posting, was, reporter),
-      bank_has_ended: has_ended or (agreed is some(it) and not posting.continues(it)),
-      last_confirmed: agreed,
-    }
-  }
-
+  if was.posting() != posting { return in_place_of(was, fresh) }
   if was.confirmed_by is none and was.reported_by != reporter {
     return Figure { ..fresh, reported_by: was.reported_by, confirmed_by: reporter }
   }
@@ -129,11 +140,27 @@ pub fn after_report(earlier: Figure?, posting: Posting, reporter: Str) -> Figure
   was
 }
 
-// Two people agreed on a bank, so even a correction of one's own batch can contradict someone else.
-fn contradicts_others(posting: Posting, was: Figure, reporter: Str) -> Bool {
-  has_other_source = was.reported_by != reporter or was.confirmed_by is not none
-  (has_other_source and not posting.continues(was.posting()))
-    or (was.bank() is some(bank) and not posting.continues(bank))
+// Returns a changed figure, with what it has to remember of the one that it replaces.
+fn in_place_of(was: Figure, fresh: Figure) -> Figure {
+  (posting, was_confirmed) = (fresh.posting(), was.confirmed_by is not none)
+  is_own = was.reported_by == fresh.reported_by and not was_confirmed
+  theirs: Posting? = if is_own { was.taken_over } else { was.posting() }
+  agreed: Posting? = if was_confirmed { was.posting() } else { was.last_confirmed }
+
+  // Two people agreed on a bank, so even a correction of one's own batch can contradict someone
+  // else.
+  is_disputed = was.is_disputed or posting.contradicts(theirs) or posting.contradicts(was.bank())
+  Figure {
+    ..fresh,
+    is_disputed,
+    bank_has_ended: (was.bank_has_ended and not was_confirmed) or posting.contradicts(agreed),
+    last_confirmed: agreed,
+    taken_over: if is_disputed or was_confirmed { none } else { theirs },
+  }
+}
+
+fn Posting.contradicts(self, earlier: Posting?) -> Bool {
+  earlier is some(it) and not @continues(it)
 }
 
 pub type Status = missing | held | unconfirmed | confirmed

@@ -1259,6 +1259,21 @@ test "continuing someone's figure doesn't let a reporter contradict it with no d
   })
 }
 
+test "moving names can't hide a disagreement with a figure that was taken over" with scenarios {
+  with_north_counting((Newsroom { eve, ann, .. }) => {
+    // After a swap, Ada 250 and Ben 300 would seem to continue Ann's Ada 300 and Ben 200.
+    _ = send_partial(ann, 300, 200, 300)
+    _ = send_partial(eve, 300, 300, 200)
+    expect outcome(name_candidates(eve, ["Ben", "Ada"])) == "409 has_figures"
+    _ = send_partial(eve, 250, 300, 200)
+    expect north_job(eve).starts_with("confirm for disputed")
+
+    // Once there's a dispute, Ann's figure no longer matters.
+    _ = send_partial(eve, 300, 300, 200)
+    expect name_candidates(eve, ["Ben", "Ada"]).status() == 200
+  })
+}
+
 fn try_password(name: Str, password: Str) -> Reply {
   anonymous().post("/login", json.object().put("name", name).put("password", password).finish())
 }

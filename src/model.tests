@@ -119,6 +119,13 @@ fn Night.is_disputed(self, contest: Contest, place: Place) -> Bool {
   false
 }
 
+// Returns the figure that a correction would have to continue, to stay out of a dispute.
+fn Night.latest_from_others(self, contest: Contest, place: Place) -> Entry? {
+  history = @history(contest, place)
+  if @is_disputed(contest, place) { return none }
+  history.last_where(it => it.by != history.last()?.by)?.entry
+}
+
 pub type Status = missing | held | unconfirmed | confirmed
 
 pub fn Night.status(self, contest: Contest, place: Place) -> Status {
@@ -187,6 +194,7 @@ fn Night.take_names(edit self, contest: Contest, names: List<Text>) -> Int {
   if Set.of(are).size < are.size { return 400 }
   entries = Place.all.filter_map(it => @latest(contest, it))
     + Place.all.filter_map(it => @last_confirmed(contest, it))
+    + Place.all.filter_map(it => @latest_from_others(contest, it))
   for entry in entries {
     for person, votes in entry.by_name(were) {
       if (entry.by_name(are).get(person) else votes) != votes { return 409 }

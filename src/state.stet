@@ -46,8 +46,8 @@ pub type State {
   // When each precinct's wait ends. One that has run out stays until a report or another wait.
   pub waits: store.Table<Text, Moment> = store.Table(),
 
-  // By race and precinct. Only the latest figure is kept, with any last confirmed one. No total is
-  // stored, so there's nothing that a correction could miss.
+  // By race and precinct. Only the latest figure is kept, with what it remembers of earlier ones.
+  // No total is stored, so there's nothing that a correction could miss.
   pub figures: store.Table<(Text, Text), Figure, store.InMemory, FigureIndexes> = store.Table(),
 }
 
@@ -267,7 +267,8 @@ spec fn keeps_own_count(figure: Figure, from: Int, name: Str, later: Candidates)
 
 pub spec fn are_level(figure: Figure, first: Int, second: Int) -> Bool {
   figure.counts.get(first) == figure.counts.get(second)
-    and if figure.last_confirmed is some(it) { it.counts.get(first) == it.counts.get(second) }
+    and (if figure.last_confirmed is some(it) { it.counts.get(first) == it.counts.get(second) })
+    and if figure.taken_over is some(it) { it.counts.get(first) == it.counts.get(second) }
 }
 
 pub fn State.live_claim(self, precinct_id: Str, now: Moment) -> Claim? {
