@@ -18,11 +18,15 @@ fn log_in(name: Str) -> TestClient {
     .with_login(anonymous().post("/login", "name={name}&password={name}+password", :form))
 }
 
-fn put_precinct(editor: TestClient, id: Str, max_ballots: Int) -> Reply {
-  editor.put(
-    "/precincts/{id}",
-    json.object().put("name", id).put("max_ballots", max_ballots).finish(),
-  )
+fn put_precinct(
+  editor: TestClient,
+  id: Str,
+  max_ballots: Int,
+  drop_ballots: Bool? = none,
+) -> Reply {
+  var precinct = json.object().put("name", id).put("max_ballots", max_ballots)
+  if drop_ballots is some(it) { precinct = precinct.put("drop_ballots", it) }
+  editor.put("/precincts/{id}", precinct.finish())
 }
 
 test "the editor enters a precinct, and it survives a crash" with scenarios {
@@ -87,8 +91,10 @@ fn put_race(
   id: Str,
   precincts: List<Text>,
   candidates: List<Text> = ["Ada", "Ben"],
+  drop_ballots: Bool? = none,
 ) -> Reply {
-  race = json.object().put("name", id).put("candidates", candidates).put("precincts", precincts)
+  var race = json.object().put("name", id).put("candidates", candidates).put("precincts", precincts)
+  if drop_ballots is some(it) { race = race.put("drop_ballots", it) }
   editor.put("/races/{id}", race.finish())
 }
 
@@ -1271,6 +1277,62 @@ test "moving names can't hide a disagreement with a figure that was taken over" 
     // Once there's a dispute, Ann's figure no longer matters.
     _ = send_partial(eve, 300, 300, 200)
     expect name_candidates(eve, ["Ben", "Ada"]).status() == 200
+  })
+}
+
+test "a slip in the setup can't drop ballots from a race that has a figure" with scenarios {
+  with_north_confirmed(1_000, 5_000, (300, 200), (Newsroom { eve, .. }) => {
+    earlier = whole_desk(eve)
+    drop_ballots: Bool? = each(none, false)
+    for refusal in [
+      put_race(eve, "mayor", ["north"], ["Ada", "Benjamin"], drop_ballots),
+      put_race(eve, "mayor", ["north", "south"], ["Ada", "Ben"], drop_ballots),
+      put_precinct(eve, "west", 4_999, drop_ballots),
+      put_precinct(eve, "north", 999, drop_ballots),
+    ] {
+      expect refusal.status() == 409 and refusal.text_at("error") == "drops_ballots"
+      expect refusal.text_at("message").contains(`"drop_ballots":true`)
+    }
+
+    expect whole_desk(eve) == earlier and board(eve) == "300-200, 5000 unknown"
+    expect eve.put("/precincts/west", `{"name":"West Hall","max_ballots":5000}`).status() == 200
+    expect put_precinct(eve, "west", 6_000).status() == 200
+  })
+}
+
+test "the editor can insist on dropping ballots, and that does nothing else" with scenarios {
+  with_north_confirmed(1_000, 5_000, (300, 200), (Newsroom { eve, ann, .. }) => {
+    for drop_ballots in [false, true] {
+      for (id, first, second, refusal) in [
+        ("west", "Ada", "Ben", "409 has_figures"),
+        ("north", "Ben", "Ada", "409 has_figures"),
+        ("east", "Ada", "Ben", "400 unknown_precinct"),
+        ("north", "Ada", "ada", "400 repeated"),
+      ] {
+        expect outcome(put_race(eve, "mayor", [id], [first, second], drop_ballots)) == refusal
+      }
+
+      expect put_precinct(eve, "west", 0, drop_ballots).status() == 400
+      expect put_precinct(ann, "west", 50, drop_ballots).status() == 403
+    }
+
+    expect put_precinct(eve, "west", 50, true).body == `{"name":"west","max_ballots":50}`
+    expect board(eve) == "300-200, 50 unknown, unbeatable"
+    expect put_race(eve, "mayor", ["north"], drop_ballots: true).body
+      == `{"name":"mayor","candidates":["Ada","Ben"],"precincts":["north"]}`
+    expect board(eve) == "300-200, 0 unknown, unbeatable"
+  })
+}
+
+test "a race with no figure can lose ballots freely, even beside one that has some" with scenarios {
+  with_north_confirmed(1_000, 5_000, (300, 200), (Newsroom { eve, .. }) => {
+    _ = put_race(eve, "judge", ["north", "south", "west"])
+    expect put_precinct(eve, "south", 50).status() == 200
+    expect put_race(eve, "judge", ["south"]).status() == 200
+
+    _ = eve.delete("/precincts/north/reports/mayor")
+    expect put_precinct(eve, "west", 50).status() == 200
+    expect put_race(eve, "mayor", ["north"]).status() == 200
   })
 }
 
