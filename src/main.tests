@@ -1440,8 +1440,8 @@ type Step =
   | finish(Place)  // Two reporters send one vote from every other place.
   | set_wait(Person, Place, Choice)
   | withdraw(Contest, Place)
-  | maximum(Place, Choice)
-  | add_or_drop(Contest, Place)
+  | maximum(Place, Choice, Bool)  // The Bool is `drop_ballots`, here and below.
+  | add_or_drop(Contest, Place, Bool)
   | mend(Contest, Choices)
   | pause
   | crash
@@ -1490,11 +1490,11 @@ fn actions_in(step: Step, night: Night) -> List<Action> {
     })
     :set_wait(by, place, choice) => [:set_wait(by, place, wait_minutes[choice])]
     :withdraw(contest, place) => [:withdraw(contest, place)]
-    :maximum(place, choice) => [:set_maximum(place, maximums[choice])]
-    :add_or_drop(contest, place) => {
+    :maximum(place, choice, is_meant) => [:set_maximum(place, maximums[choice], is_meant)]
+    :add_or_drop(contest, place, is_meant) => {
       places = night.places[Int(contest)]
       changed = if places.has(place) { places.filter(it => it != place) } else { places + [place] }
-      [:set_places(contest, changed)]
+      [:set_places(contest, changed, is_meant)]
     }
     :mend(contest, choices) => [
       :set_names(contest, choices[..contest.candidates().size].map(it => copy spellings[it])),
@@ -1518,9 +1518,11 @@ fn send(clients: [TestClient], night: Night, action: Action) -> Reply {
     }
     :set_wait(by, place, minutes) => put_wait(clients[Int(by)], place.name, minutes)
     :withdraw(contest, place) => eve.delete("/precincts/{place.name}/reports/{contest.name}")
-    :set_maximum(place, maximum) => put_precinct(eve, place.name, maximum)
-    :set_places(contest, places) =>
-      put_race(eve, contest.name, places.map(it => copy it.name), night.names[Int(contest)])
+    :set_maximum(place, maximum, is_meant) => put_precinct(eve, place.name, maximum, is_meant)
+    :set_places(contest, places, is_meant) => {
+      ids = places.map(it => copy it.name)
+      put_race(eve, contest.name, ids, night.names[Int(contest)], is_meant)
+    }
     :set_names(contest, names) =>
       put_race(eve, contest.name, night.places[Int(contest)].map(it => copy it.name), names)
   }
@@ -1575,11 +1577,11 @@ fn compare_with_model(steps: [Step], watch: fn(Night)) {
     clients = Person.all.map(it => if it == :eve { eve } else { hire(eve, it.name) })
     var night = Night {}
     for it in Place.all {
-      _ = send(clients, night, :set_maximum(it, night.maximums[Int(it)]))
+      _ = send(clients, night, :set_maximum(it, night.maximums[Int(it)], false))
     }
 
     for it in Contest.all {
-      _ = send(clients, night, :set_places(it, night.places[Int(it)]))
+      _ = send(clients, night, :set_places(it, night.places[Int(it)], false))
     }
 
     for step in steps {
@@ -1636,9 +1638,9 @@ fn random_steps(edit rng: random.Rng) -> List<Step> {
 
   // Without some fresh starts, nearly every figure would be held or disputed.
   afresh = Contest.all.map(it => Step.withdraw(it, place))
-    + [:release(:eve, place), :maximum(place, 4 + rng.below(4))]
+    + [:release(:eve, place), :maximum(place, 4 + rng.below(4), true)]
 
-  match rng.below(26) {
+  match rng.below(27) {
     0 => [:claim_place(by, place)]
     1 | 2 => [:next_job(by)]
     3 => [:release(by, place)]
@@ -1647,8 +1649,8 @@ fn random_steps(edit rng: random.Rng) -> List<Step> {
     6 | 7 => [:repeat(by, place)]
     8 => [:finish(place)]
     9 => [:withdraw(contest, place)]
-    10 => [:maximum(place, rng.below(8)), :mend(contest, choices)]
-    11 => [:add_or_drop(contest, place), :mend(contest, choices)]
+    10 => [:maximum(place, rng.below(8), rng.below(2) == 0), :mend(contest, choices)]
+    11 => [:add_or_drop(contest, place, rng.below(2) == 0), :mend(contest, choices)]
     12 => [:crash, :pause]
     13 | 14 => [batch]
     15 | 16 => afresh + [early_visit, :release(:eve, place), :repeat(by, place), batch]
@@ -1662,6 +1664,7 @@ fn random_steps(edit rng: random.Rng) -> List<Step> {
       small: Step = :early_visit(:eve, place, [1, 2, 1], 4)
       afresh + [small, :release(:eve, place), batch, :visit(by, place, [rng.below(3), 2, 1])]
     }
+    23 => [:withdraw(contest, place), :add_or_drop(contest, place, rng.below(2) == 0)]
     else => afresh + [visit]
   }
 }

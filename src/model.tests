@@ -38,8 +38,8 @@ pub type Action =
   | report(Person, Place, List<Entry>)  // Its entries all have the same `uncounted`.
   | set_wait(Person, Place, Int)
   | withdraw(Contest, Place)
-  | set_maximum(Place, Int)
-  | set_places(Contest, List<Place>)
+  | set_maximum(Place, Int, Bool)  // The Bool is `drop_ballots`, here and below.
+  | set_places(Contest, List<Place>, Bool)
   | set_names(Contest, List<Text>)  // It has as many as before.
 
 data Sent { by: Person, place: Place, entry: Entry }
@@ -173,19 +173,25 @@ pub fn Night.apply(edit self, action: Action) -> Int {
       @sent.retain(it => it.entry.contest != contest or it.place != place)
       204
     }
-    :set_maximum(place, maximum) => {
+    :set_maximum(place, maximum, is_meant) => {
+      is_lower = maximum < @maximums[Int(place)]
+      if is_lower and not is_meant and @ballot(place).any(it => @has_begun(it)) { return 409 }
       @maximums[Int(place)] = maximum
       200
     }
-    :set_places(contest, places) => {
+    :set_places(contest, places, is_meant) => {
       if places.is_empty() { return 400 }
       if @sent.any(it => it.entry.contest == contest and not places.has(it.place)) { return 409 }
+      leaves_one_out = @places[Int(contest)].any(it => not places.has(it))
+      if leaves_one_out and not is_meant and @has_begun(contest) { return 409 }
       @places[Int(contest)] = places
       200
     }
     :set_names(contest, names) => @take_names(contest, names)
   }
 }
+
+fn Night.has_begun(self, contest: Contest) -> Bool { @sent.any(it => it.entry.contest == contest) }
 
 fn people_in(names: [Text]) -> List<Text> { names.map(it => it.trim().lower_ascii()) }
 

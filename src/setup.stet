@@ -14,15 +14,35 @@ pub fn add_routes(edit router: http.Router<Text>) {
   router.write("DELETE /races/:id", delete_race)
 }
 
-data PrecinctForm is Json { name: Name, max_ballots: Ballots }
+// A reply repeats its form, without `drop_ballots`.
+data PrecinctForm is Json { name: Name, max_ballots: Ballots, drop_ballots: Bool? = none }
 
 fn put_precinct(editor: Staff<Text>, request: Request, id: Str, form: PrecinctForm) -> Response {
   check_id(id)
   database.write(request, editor, (state, _) => {
     status: u16 = if state.precincts.has(id) { 200 } else { 201 }
-    state.precincts.put(id, Precinct { name: form.name, max_ballots: form.max_ballots })
-    http.json_of(status, form)
+    precinct = Precinct { name: form.name, max_ballots: form.max_ballots }
+    save_precinct(edit state, id, precinct, may_drop_ballots: form.drop_ballots == true)
+    http.json_of(status, PrecinctForm { ..form, drop_ballots: none })
   })
+}
+
+fn save_precinct(edit state: State, id: Str, precinct: Precinct, may_drop_ballots: Bool) {
+  claim may_drop_ballots or keeps_ballots(old state, state)
+
+  state.precincts.put(id, precinct)
+}
+
+// The harm would be a race that's called because a slip took away ballots that were still to come.
+spec fn keeps_ballots(before: State, after: State) -> Bool {
+  every race_id: Text, precinct_id: Text {
+    if before.has_any_figure(race_id) and before.is_on_ballot(race_id, precinct_id) {
+      after.is_on_ballot(race_id, precinct_id)
+        and if before.precincts.row(precinct_id) is some(was) {
+          after.precincts.row(precinct_id) is some(now) and now.max_ballots >= was.max_ballots
+        }
+    }
+  }
 }
 
 fn delete_precinct(editor: Staff<Text>, request: Request, id: Str) -> Response {
@@ -39,25 +59,31 @@ fn delete_precinct(editor: Staff<Text>, request: Request, id: Str) -> Response {
   })
 }
 
-data RaceForm is Json { name: Name, candidates: Candidates, precincts: List<Id> }
+data RaceForm is Json {
+  name: Name,
+  candidates: Candidates,
+  precincts: List<Id>,
+  drop_ballots: Bool? = none,
+}
 
 fn put_race(editor: Staff<Text>, request: Request, id: Str, form: RaceForm) -> Response {
   check_id(id)
   race = form.to_race()
   database.write(request, editor, (state, _) => {
     status: u16 = if state.races.has(id) { 200 } else { 201 }
-    save_race(edit state, id, race)
-    http.json_of(status, form)
+    save_race(edit state, id, race, may_drop_ballots: form.drop_ballots == true)
+    http.json_of(status, RaceForm { ..form, drop_ballots: none })
   })
 }
 
-fn save_race(edit state: State, id: Str, race: Race) {
+fn save_race(edit state: State, id: Str, race: Race, may_drop_ballots: Bool) {
   claim succeeds == is_acceptable(old state, id, race)
   claim if succeeds {
     state.races.row(id) is some(saved) and identical(saved, race)
   }
 
   claim if fails { identical(state, old state) }
+  claim may_drop_ballots or keeps_ballots(old state, state)
 
   // One harm would be a mend that changes what the totals, marks and jobs are worked out from.
   claim identical(state, State { ..old state, races: state.races })

@@ -124,6 +124,10 @@ pub spec fn State.is_on_ballot(self, race_id: Str, precinct_id: Str) -> Bool {
   @races.row(race_id) is some(race) and race.precincts.has(precinct_id)
 }
 
+pub spec fn State.has_any_figure(self, race_id: Str) -> Bool {
+  any precinct_id: Text { @figures.row((race_id, precinct_id)) is not none }
+}
+
 spec fn State.stored_size(self, race_id: Str, precinct_id: Str) -> Int {
   figure = @figures.row((race_id, precinct_id)) else return 0
   latest = figure.counts.sum() + figure.uncounted
