@@ -32,6 +32,8 @@
 13. An open race's leader never owes that place to one unconfirmed batch that has no job, unless it has
     the race's only votes.
 14. A figure that two people agreed on stays in sight until two agree again or it's withdrawn.
+15. Once a race has a figure, it loses a precinct, or part of a maximum, only when the editor says
+    that's meant.
 
 ## Other rules
 
@@ -89,6 +91,9 @@
   take it back. So can a batch that narrows the lead, until it's confirmed.
 - A race that has figures keeps its number of candidates, and the precincts that reported, until the
   editor withdraws those figures. A precinct can't be deleted while it's in a race.
+- A precinct's maximum needs `drop_ballots` to be lowered if any of its races has a figure, in any
+  precinct and of any status. A race whose figures have all been withdrawn has none. A reply leaves the
+  field out.
 - The editor can mend the names in such a race. Each takes the place and the counts of the one at the
   same position, in last confirmed figures too. Names follow the rules for a new race's, which are
   checked before `has_figures`.

@@ -276,7 +276,7 @@ test "a race can't change in a way that would misplace reported counts" with sce
     expect put_race(eve, "mayor", ["north"], ["Ben", "Ada"]).text_at("error") == "has_figures"
     expect put_race(eve, "mayor", ["south"]).text_at("error") == "has_figures"
     expect eve.delete("/races/mayor").text_at("error") == "has_figures"
-    expect put_race(eve, "mayor", ["north", "south"]).status() == 200
+    expect put_race(eve, "mayor", ["north", "south"], drop_ballots: true).status() == 200
   })
 }
 
@@ -331,7 +331,7 @@ test "counts above the maximum are held out until they or the maximum are correc
 
     _ = put_precinct(eve, "west", 101)
     expect board(eve) == "60-41, 1300 unknown"
-    _ = put_precinct(eve, "west", 90)
+    _ = put_precinct(eve, "west", 90, drop_ballots: true)
     expect eve.get("/races/mayor").text_at("precincts.west") == "held"
     expect report(ann, "west", 6, 41) == "unconfirmed"
     expect board(eve) == "6-41, 1401 unknown"
@@ -785,7 +785,8 @@ test "a bank ends for good at a report that doesn't continue it" with scenarios 
 
 test "a bank is ignored while it's over the maximum, and ends with a withdrawal" with scenarios {
   with_north_banked((Newsroom { eve, .. }) => {
-    _ = put_precinct(eve, "north", 845)
+    expect outcome(put_precinct(eve, "north", 845)) == "409 drops_ballots"
+    expect put_precinct(eve, "north", 845, drop_ballots: true).status() == 200
     north = eve.get("/precincts/north")
     expect north.text_at("races.mayor.status") == "unconfirmed" and not north.contains("banked")
     expect board(eve) == "580-260, 950 unknown" and confirmed_votes(eve) == "0-0"
@@ -1336,6 +1337,20 @@ test "a race with no figure can lose ballots freely, even beside one that has so
   })
 }
 
+test "a slip in the setup that races with a first report is refused, unless it came first"
+    with scenarios {
+  with_newsroom((Newsroom { eve, ann, .. }) => {
+    _ = claim_precinct(ann, "north")
+    replies = simulate(only: [], () => tasks.map_index(2, i => {
+      if i == 0 { put_precinct(eve, "north", 100) } else { send_counts(ann, "north", 300, 200) }
+    }))
+
+    expect [(200, "held"), (409, "unconfirmed")].has(
+      (replies[0].status(), replies[1].text_at("statuses.mayor"))
+    )
+  })
+}
+
 fn try_password(name: Str, password: Str) -> Reply {
   anonymous().post("/login", json.object().put("name", name).put("password", password).finish())
 }
@@ -1640,7 +1655,7 @@ fn random_steps(edit rng: random.Rng) -> List<Step> {
   afresh = Contest.all.map(it => Step.withdraw(it, place))
     + [:release(:eve, place), :maximum(place, 4 + rng.below(4), true)]
 
-  match rng.below(27) {
+  match rng.below(28) {
     0 => [:claim_place(by, place)]
     1 | 2 => [:next_job(by)]
     3 => [:release(by, place)]
@@ -1665,6 +1680,7 @@ fn random_steps(edit rng: random.Rng) -> List<Step> {
       afresh + [small, :release(:eve, place), batch, :visit(by, place, [rng.below(3), 2, 1])]
     }
     23 => [:withdraw(contest, place), :add_or_drop(contest, place, rng.below(2) == 0)]
+    24 => Place.all.map(it => Step.release(:eve, it)) + [:finish(:north), :finish(:west)]
     else => afresh + [visit]
   }
 }
@@ -1703,9 +1719,12 @@ fn set_up_newsroom(name: Str) -> Customer {
   spare = log_in("{name}-spare")
   _ = editor.delete("/reporters/{spare_id}")
   (north, south) = ("{name}-north", "{name}-south")
-  for id in [north, south, "{name}-unused"] { _ = put_precinct(editor, id, 100) }
-  _ = put_race(editor, "{name}-mayor", [north, south])
-  _ = put_race(editor, "{name}-judge", [south])
+  for id in [north, south, "{name}-unused"] {
+    _ = put_precinct(editor, id, 100, drop_ballots: true)
+  }
+
+  _ = put_race(editor, "{name}-mayor", [north, south], drop_ballots: true)
+  _ = put_race(editor, "{name}-judge", [south], drop_ballots: false)
   _ = put_wait(editor, north, 20)
   for id in [north, south] { _ = claim_precinct(reporter, id) }
   votes = json.object().put("Ada", 60).put("Ben", 30)

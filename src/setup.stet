@@ -28,7 +28,22 @@ fn put_precinct(editor: Staff<Text>, request: Request, id: Str, form: PrecinctFo
 }
 
 fn save_precinct(edit state: State, id: Str, precinct: Precinct, may_drop_ballots: Bool) {
+  claim fails
+    == (not may_drop_ballots
+      and (old state).precincts.row(id) is some(was)
+      and precinct.max_ballots < was.max_ballots
+      and any race_id: Text {
+        (old state).is_on_ballot(race_id, id) and (old state).has_any_figure(race_id)
+      })
+
+  claim if succeeds { state.precincts.row(id) == precinct }
+  claim if fails { identical(state, old state) }
   claim may_drop_ballots or keeps_ballots(old state, state)
+
+  is_lower = state.precincts.get(id) is some(earlier) and precinct.max_ballots < earlier.max_ballots
+  if is_lower and not may_drop_ballots and state.races_in(id).any(it => state.has_figures(it)) {
+    fail drops_ballots()
+  }
 
   state.precincts.put(id, precinct)
 }
@@ -77,7 +92,10 @@ fn put_race(editor: Staff<Text>, request: Request, id: Str, form: RaceForm) -> R
 }
 
 fn save_race(edit state: State, id: Str, race: Race, may_drop_ballots: Bool) {
-  claim succeeds == is_acceptable(old state, id, race)
+  claim succeeds
+    == (is_acceptable(old state, id, race)
+      and (may_drop_ballots or not leaves_out_a_precinct(old state, id, race)))
+
   claim if succeeds {
     state.races.row(id) is some(saved) and identical(saved, race)
   }
@@ -113,8 +131,10 @@ fn save_race(edit state: State, id: Str, race: Race, may_drop_ballots: Bool) {
     }
   }
 
-  if state.races.get(id) is some(earlier) and not state.figures_allow(id, earlier, race) {
-    fail has_figures()
+  if state.races.get(id) is some(earlier) {
+    if not state.figures_allow(id, earlier, race) { fail has_figures() }
+    is_smaller = not race.precincts.has_all(earlier.precincts)
+    if is_smaller and not may_drop_ballots and state.has_figures(id) { fail drops_ballots() }
   }
 
   state.races.put(id, race)
@@ -127,6 +147,12 @@ spec fn is_acceptable(state: State, id: Str, race: Race) -> Bool {
           and state.figures.row((id, precinct_id)) is some(figure) {
             carries_over(figure, precinct_id, was, race)
           }
+  }
+}
+
+spec fn leaves_out_a_precinct(state: State, id: Str, race: Race) -> Bool {
+  state.has_any_figure(id) and any precinct_id: Text {
+    state.is_on_ballot(id, precinct_id) and not race.precincts.has(precinct_id)
   }
 }
 
@@ -153,6 +179,13 @@ fn delete_race(editor: Staff<Text>, request: Request, id: Str) -> Response {
 
 fn has_figures() -> error.Error {
   error.conflict("Withdraw the counts that this would lose or misplace.", code: "has_figures")
+}
+
+fn drops_ballots() -> error.Error {
+  error.conflict(
+    "This drops ballots from a race that has figures. If that's meant, add \"drop_ballots\":true.",
+    code: "drops_ballots",
+  )
 }
 
 fn check_id(id: Str) {

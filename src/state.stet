@@ -67,6 +67,12 @@ pub fn State.races_in(self, precinct_id: Str) -> List<Text> {
   ids
 }
 
+pub fn State.has_figures(self, race_id: Str) -> Bool {
+  claim result == @has_any_figure(race_id)
+
+  @figures.count_under(race_id) > 0
+}
+
 // The precinct has to exist, as those of a race do.
 pub fn State.max_ballots(self, precinct_id: Str) -> Ballots {
   @precincts.get(precinct_id)?.max_ballots else panic("the precinct doesn't exist")
