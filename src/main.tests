@@ -1351,6 +1351,44 @@ test "a slip in the setup that races with a first report is refused, unless it c
   })
 }
 
+// Starts a night on which Ada Lee is marked at 500-200 over Ben Ho.
+fn with_full_names(scene: fn(Newsroom)) {
+  with_north_confirmed(1_000, 100, (500, 200), room => {
+    expect name_candidates(room.eve, ["Ada Lee", "Ben Ho"]).status() == 200
+    scene(room)
+  })
+}
+
+test "a name that looks the same can't take another's votes, and is told to keep the order"
+    with scenarios {
+  with_full_names((Newsroom { eve, .. }) => {
+    earlier = whole_desk(eve)
+    (first, second) = each(
+      ("Ben  Ho", "Ada  Lee"),
+      ("Ben\u{a0}Ho", "Cy"),
+      ("Ben Ho\u{200b}", "Cy"),
+      ("Ben Ho", "Cy"),
+    )
+    refusal = name_candidates(eve, [first, second])
+    expect refusal.status() == 409 and refusal.text_at("error") == "has_figures"
+    message = refusal.text_at("message").lower_ascii()
+    expect message.contains("keep the order") and not message.contains("withdraw")
+    expect whole_desk(eve) == earlier and board(eve) == "500-200, 100 unknown, unbeatable"
+
+    expect name_candidates(eve, [first, second, "Di"]).text_at("message").contains("Withdraw")
+    expect name_candidates(eve, ["Ada  Lee", "Ben Ho"]).status() == 200
+    expect eve.get("/races/mayor").text_at("leader") == "Ada  Lee"
+  })
+}
+
+test "names that look the same are repeated, but a space still tells two apart" with scenarios {
+  with_newsroom((Newsroom { eve, .. }) => {
+    refusal = put_race(eve, "judge", ["north"], ["Ada", "A\u{ad}da"])
+    expect refusal.status() == 400 and refusal.text_at("error") == "repeated"
+    expect put_race(eve, "judge", ["north"], ["Jo Ann", "Joann"]).status() == 201
+  })
+}
+
 fn try_password(name: Str, password: Str) -> Reply {
   anonymous().post("/login", json.object().put("name", name).put("password", password).finish())
 }
