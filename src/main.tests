@@ -1477,7 +1477,18 @@ test "a login that races with a new password doesn't outlast it" with scenarios 
 const amounts: List<Int> = [0, 1, 2, 4, 5, 20, 45, 50]
 const maximums: List<Int> = [1, 2, 3, 5, 20, 50, 100, 200]
 const wait_minutes: List<Int> = [-1, 0, 1, 20, 25, 60, 180, 181]
-const spellings: List<Text> = ["Ada", "Adda", " ada", "Ben", "Benjamin", "Cy", "Di", "Flo"]
+
+const spellings: List<Text> = [
+  "Ada",
+  "Adda",
+  " a\u{ad}da",
+  "Ben",
+  "Ben Ho",
+  "Ben\u{a0} Ho",
+  "Di",
+  "Flo",
+]
+
 type Choice = Int where 0 <= it < 8
 type Choices = [Choice; 3]
 

@@ -193,7 +193,10 @@ pub fn Night.apply(edit self, action: Action) -> Int {
 
 fn Night.has_begun(self, contest: Contest) -> Bool { @sent.any(it => it.entry.contest == contest) }
 
-fn people_in(names: [Text]) -> List<Text> { names.map(it => it.trim().lower_ascii()) }
+fn people_in(names: [Text]) -> List<Text> {
+  shown = names.map(it => it.replace("\u{ad}", "").replace("\u{a0}", " ").lower_ascii())
+  shown.map(it => it.words().list().join(" "))
+}
 
 fn Night.take_names(edit self, contest: Contest, names: List<Text>) -> Int {
   (were, are) = (people_in(@names[Int(contest)]), people_in(names))
