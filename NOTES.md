@@ -99,7 +99,12 @@
   checked before `has_figures`.
 - A name that's in both the old list and the new has to keep its count in every figure and last
   confirmed figure, even a held one. The same goes for someone else's figure that an undisputed one
-  continues. Names are compared as for `repeated`, ignoring case and spaces at either end.
+  continues.
+- For that and for `repeated`, names are compared ignoring case, spaces at either end, and invisible
+  characters: Unicode's format and default-ignorable ones. Any run of spaces, of any kind, counts as one.
+  A saved race that has two such names keeps them, until the editor next sends it and has to mend one.
+- A change that moves a name is told to keep the order, unless it also has a list of another length or
+  leaves out a precinct that has reported. Then it's told to withdraw counts.
 - Dismissing a reporter ends their claims and sessions. Their figures and confirmations stay, and can
   still support a mark.
 - The editor chooses reporters' passwords, so "a second person" means a second account.

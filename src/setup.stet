@@ -1,11 +1,12 @@
 // The routes by which the editor describes the election.
 import error
 import json { Json }
-import unicode
 import server/http { Request, Response, Staff }
 import server/verbs { Verbs }
 import ./figures { Ballots }
-import ./state { are_level, Candidates, carries_over, database, Id, Name, Precinct, Race, State }
+import ./state {
+  are_level, candidate_key, Candidates, carries_over, database, Id, Name, Precinct, Race, State,
+}
 
 pub fn add_routes(edit router: http.Router<Text>) {
   router.write("PUT /precincts/:id", put_precinct)
@@ -118,7 +119,10 @@ fn save_race(edit state: State, id: Str, race: Race, may_drop_ballots: Bool) {
         and state.figures.row((id, precinct_id)) is some(figure) {
       every from, old_name in was.candidates {
         every to, name in now.candidates {
-          if name == old_name { are_level(figure, from, to) }
+          is_new_here = was.candidates.get(to) != name
+          if is_new_here and candidate_key(name) == candidate_key(old_name) {
+            are_level(figure, from, to)
+          }
         }
       }
     }
@@ -132,7 +136,12 @@ fn save_race(edit state: State, id: Str, race: Race, may_drop_ballots: Bool) {
   }
 
   if state.races.get(id) is some(earlier) {
-    if not state.figures_allow(id, earlier, race) { fail has_figures() }
+    if not state.figures_allow(id, earlier, race) {
+      is_just_a_move = race.candidates.size == earlier.candidates.size
+        and state.figures_allow(id, earlier, Race { ..race, candidates: earlier.candidates })
+      fail if is_just_a_move { moves_a_name() } else { has_figures() }
+    }
+
     is_smaller = not race.precincts.has_all(earlier.precincts)
     if is_smaller and not may_drop_ballots and state.has_figures(id) { fail drops_ballots() }
   }
@@ -157,7 +166,7 @@ spec fn leaves_out_a_precinct(state: State, id: Str, race: Race) -> Bool {
 }
 
 fn RaceForm.to_race(self) -> Race {
-  names = Set.of(@candidates.map(name => unicode.name_key(name)))
+  names = Set.of(@candidates.map(name => candidate_key(name)))
   error.check(names.size == @candidates.size, "A candidate is listed twice.", code: "repeated")
 
   var precincts = Set<Text>()
@@ -179,6 +188,13 @@ fn delete_race(editor: Staff<Text>, request: Request, id: Str) -> Response {
 
 fn has_figures() -> error.Error {
   error.conflict("Withdraw the counts that this would lose or misplace.", code: "has_figures")
+}
+
+fn moves_a_name() -> error.Error {
+  error.conflict(
+    "Counts go by position, so keep the order of the candidates, and leave the counts as they are.",
+    code: "has_figures",
+  )
 }
 
 fn drops_ballots() -> error.Error {

@@ -1,3 +1,4 @@
+import unicode
 import ./figures { Figure }
 
 // Returns how these names are refused, in place of Ada Lee and Ben Ho once they have 5-3.
@@ -31,9 +32,11 @@ fn chars_where(is_wanted: fn(Char) -> Bool) -> List<Char> {
   chars
 }
 
-test "no format character makes a name someone else's, wherever it is" {
+test "no invisible character makes a name someone else's, wherever it is" {
   plain = "Ada Lee"
-  for hidden in chars_where(it => unicode.category(it) == :format) {
+  for hidden in chars_where(
+    it => unicode.category(it) == :format or unicode.is_default_ignorable(it)
+  ) {
     for at in 0..=plain.size { expect_to_be_ada("{plain[..at]}{hidden}{plain[at..]}") }
     expect_to_be_ada("{hidden} ada {hidden} lee {hidden}")
   }

@@ -18,6 +18,18 @@ fn is_id(text: Str) -> Bool {
 
 pub type Name = Text where not it.is_blank() and it.size <= 200, "must be 1 to 200 bytes of text"
 
+// Two names are the same candidate if they have the same key. That ignores case, invisible
+// characters, spaces at either end, and the length and kind of each run of spaces.
+pub fn candidate_key(name: Str) -> Text {
+  var visible = ""
+  for char in name.chars {
+    is_invisible = unicode.category(char) == :format or unicode.is_default_ignorable(char)
+    if not is_invisible { visible.push_char(char) }
+  }
+
+  unicode.name_key(unicode.words(visible).join(" "))
+}
+
 pub data Precinct { name: Name, max_ballots: Ballots }
 
 pub type Candidates = List<Name> where 2 <= it.size <= 30, "must have 2 to 30 names"
@@ -237,21 +249,24 @@ fn names_keep_their_counts(
 ) -> Bool {
   claim result == every (_, figure) in rows { misplaces_nobody(figure, earlier, later) }
 
-  new_keys = later.map(name => unicode.name_key(name))
+  new_keys = later.map(name => candidate_key(name))
   for from, name in earlier {
     invariant every (_, figure) in rows {
-      every done in 0..from { keeps_own_count(figure, done, earlier[done], later) }
+      every done in 0..from { keeps_own_count(figure, done, earlier, later) }
     }
 
-    key = unicode.name_key(name)
+    key = candidate_key(name)
     for to in 0..new_keys.size {
       invariant every (_, figure) in rows {
         every done in 0..to {
-          if unicode.name_key(later[done]) == key { are_level(figure, from, done) }
+          if candidate_key(later[done]) == key and earlier.get(done) != later[done] {
+            are_level(figure, from, done)
+          }
         }
       }
 
-      if to == from or new_keys[to] != key { continue }
+      // Older data may have two names with one key. One that stays just as it was hasn't moved.
+      if to == from or new_keys[to] != key or earlier.get(to) == later[to] { continue }
       if not rows.all(((_, figure)) => figure.has_same_counts(from, to)) { return false }
     }
   }
@@ -266,12 +281,15 @@ pub spec fn carries_over(figure: Figure, precinct_id: Str, earlier: Race, later:
 }
 
 spec fn misplaces_nobody(figure: Figure, earlier: Candidates, later: Candidates) -> Bool {
-  every from, name in earlier { keeps_own_count(figure, from, name, later) }
+  every from in 0..earlier.size { keeps_own_count(figure, from, earlier, later) }
 }
 
-spec fn keeps_own_count(figure: Figure, from: Int, name: Str, later: Candidates) -> Bool {
+spec fn keeps_own_count(figure: Figure, from: Int, earlier: Candidates, later: Candidates) -> Bool {
+  name = earlier.get(from) else return true
   every to in 0..later.size {
-    if unicode.name_key(later[to]) == unicode.name_key(name) { are_level(figure, from, to) }
+    if candidate_key(later[to]) == candidate_key(name) and earlier.get(to) != later[to] {
+      are_level(figure, from, to)
+    }
   }
 }
 
