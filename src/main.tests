@@ -1389,6 +1389,16 @@ test "names that look the same are repeated, but a space still tells two apart" 
   })
 }
 
+test "a report that misspells a candidate is told how the name was entered" with scenarios {
+  with_full_names((Newsroom { eve, .. }) => {
+    expect name_candidates(eve, ["Ada  Lee", "Ben Ho"]).status() == 200
+    refusal = send_votes(eve, "north", [("Ada Lee", 500), ("Ben Ho", 200)])
+    expect refusal.status() == 400 and refusal.text_at("error") == "bad_counts"
+    expect refusal.text_at("message").contains(`"Ada  Lee"`)
+    expect refusal.text_at("field") == "counts.mayor"
+  })
+}
+
 fn try_password(name: Str, password: Str) -> Reply {
   anonymous().post("/login", json.object().put("name", name).put("password", password).finish())
 }
