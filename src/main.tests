@@ -1399,6 +1399,29 @@ test "a report that misspells a candidate is told how the name was entered" with
   })
 }
 
+type ShortText = Text where it.size <= 197
+
+test "a refused report quotes the first candidate with no count, whatever the name" (
+  drawn: ShortText,
+  has_count: [Bool; 3],
+) with scenarios {
+  with_server(() => {
+    eve = log_in("eve")
+    _ = put_precinct(eve, "north", 100)
+    odd_names: List<Text> = ["Ada ", `"Al" \ {name}`, "A\u{200b}\n\u{202e}da", "é".repeat(100)]
+    for name in odd_names + ["Ada{drawn}"] {
+      names: List<Text> = ["first of three", name, "last of three"]
+      expect put_race(eve, "mayor", ["north"], names).status() < 300
+      given = [0, 1, 2].filter(i => has_count[i]).map(i => (names[i][..], 1))
+      refusal = send_votes(eve, "north", given + [("nobody of the three", 1)])
+      hint = if has_count.find(false) is some(i) { " There's none for \"{names[i]}\"." } else { "" }
+      expect refusal.status() == 400 and refusal.text_at("error") == "bad_counts"
+      expect refusal.text_at("message")
+        == "counts.mayor: Give a count for each candidate, and no other.{hint}"
+    }
+  })
+}
+
 fn try_password(name: Str, password: Str) -> Reply {
   anonymous().post("/login", json.object().put("name", name).put("password", password).finish())
 }
