@@ -55,7 +55,8 @@
   leads, or make or break a tie for the lead, unless the race would then have no votes.
 - A report gives every candidate's count in each race that it names, and leaves the precinct's other
   races alone. If any part is refused, nothing is saved.
-- A report has to spell each candidate's name exactly as the editor last entered it.
+- A report has to spell each candidate's name exactly as the editor last entered it. Otherwise the
+  message of its 400 `bad_counts` quotes the first candidate who has no count, if there is one.
 - Every figure is unconfirmed until a second person reports the same counts and `uncounted`, even one
   with no job.
 - The lead that the desk sees includes unconfirmed votes, so a mark needs the lead in confirmed votes

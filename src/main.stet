@@ -72,7 +72,7 @@ fn main() {
         port,
         http_config,
         sign_in,
-        http.coded_errors,
+        reports.error_response,
         add_routes,
         store: database.upkeep(),
       )
