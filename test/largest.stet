@@ -9,8 +9,15 @@ import web
 
 data Login is Json { name: Text, password: Text }
 data Session is Json { token: Text }
-data Precinct is Json { name: Text, max_ballots: Int }
-data Race is Json { name: Text, candidates: List<Text>, precincts: List<Text> }
+data Precinct is Json { name: Text, max_ballots: Int, drop_ballots: Bool = false }
+
+data Race is Json {
+  name: Text,
+  candidates: List<Text>,
+  precincts: List<Text>,
+  drop_ballots: Bool = false,
+}
+
 data Report is Json { counts: Map<Text, Map<Text, Int>>, uncounted: Int }
 data Claim { reporter: Text }
 data Job { precinct: Text, claimed: Claim? }
@@ -110,8 +117,9 @@ fn list_jobs_during_report(api: web.Client, claimed_id: Str) {
   ensure(was_before or was_after, "a finished job is listed as free")
 }
 
-// A figure with a bank is about twice as large. `api` starts as Ann's, and ends as the editor's.
-fn bank_everything(edit api: web.Client, url: Url, edit server: exec.Child) {
+// A figure with a bank is about twice as large, and three times if it was taken over as well. `api`
+// starts and ends as Ann's.
+fn bank_everything(edit api: web.Client, url: Url, ann: Login, edit server: exec.Child) {
   (first, last) = (0.zero_pad(40), 999.zero_pad(40))
   timed("bank every figure", () => {
     for id in ids(1_000) { _ = send(api, "POST", "/precincts/{id}/claim") }
@@ -142,8 +150,12 @@ fn bank_everything(edit api: web.Client, url: Url, edit server: exec.Child) {
     ensure(send(api, "POST", "/jobs/next").at("precinct").text() == last, "the free job")
   })
 
+  _ = api.request("/precincts/{last}/claim", web.Request { method: "DELETE" })
+  log_in(edit api, url, ann)
+  _ = send(api, "POST", "/precincts/{last}/claim")
+
   // Only a figure with nothing uncounted is compared with its bank.
-  timed("report every last batch", () => report_everywhere(api, 400_000))
+  timed("take over every last batch", () => report_everywhere(api, 400_000))
   timed("list the jobs, with every batch to compare", () => {
     jobs = send(api, "GET", "/jobs?limit=1000").root().json()
     ensure(jobs.count("needed_to_call") == 100 * 1_000, "the last batches")
@@ -161,6 +173,36 @@ fn mend_every_name(api: web.Client) {
   ensure(race.at("leader").text() == names[0], "the mended name")
   ensure(race.at("lead").int() == 1_000 * 100_000, "the lead after a mend")
   ensure(send(api, "GET", "/jobs?limit=1000").root().json() == jobs, "the jobs after a mend")
+}
+
+fn is_refused(api: web.Client, method: Str, path: Url, body: Str) -> Bool {
+  _ = send(api, method, path, body) catch _ { return true }
+  false
+}
+
+// Each change is sent twice, and taken only when it insists.
+fn drop_ballots_everywhere(api: web.Client) {
+  last = 999.zero_pad(40)
+  timed(
+    "lower every maximum",
+    () => for id in ids(1_000) {
+      for drop_ballots in [false, true] {
+        body = json.encode(Precinct { name: "p", max_ballots: max_ballots - 1, drop_ballots })
+        ensure(is_refused(api, "PUT", "/precincts/{id}", body) != drop_ballots, "a lower maximum")
+      }
+    },
+  )
+
+  timed(
+    "leave a precinct out of every race",
+    () => for id in ids(100) {
+      _ = api.request("/precincts/{last}/reports/{id}", web.Request { method: "DELETE" })
+      for drop_ballots in [false, true] {
+        race = Race { name: "r", candidates: candidates(200), precincts: ids(999), drop_ballots }
+        ensure(is_refused(api, "PUT", "/races/{id}", json.encode(race)) != drop_ballots, "a drop")
+      }
+    },
+  )
 }
 
 fn main() {
@@ -226,9 +268,10 @@ fn main() {
     check_desk(api, unknown: 999 * max_ballots)
   })
 
-  if Env.args().any(it => it == "--banked") { bank_everything(edit api, url, edit server) }
+  if Env.args().any(it => it == "--banked") { bank_everything(edit api, url, ann, edit server) }
 
   log_in(edit api, url, editor)
   mend_every_name(api)
+  drop_ballots_everywhere(api)
   ensure(exec.stop(server, :term, 10s) is :exited(0), "how the server stopped")
 }
