@@ -2,13 +2,10 @@
 
 ## Questions for the owner
 
-- Should a mend be able to move a name to another place in the list, as in Ada, Ben to Ben, Ada? By the
-  ticket's words Ben would get Ada's counts, still confirmed by two people who never reported that, and
-  her mark with them. That breaks rules 1 and 4, so it still gets 409 `has_figures` whenever it would
-  change that name's count in a figure or a bank. Is that right?
-- The service can't tell a new spelling from another person, and keeps no earlier names. So Adda, Benn
-  to Ben, Ada is taken, and so is a swap that's made in two steps through other names. Rules 1 and 4
-  trust the editor there. Should a mend leave a record on the desk?
+- Should a moved name also have to keep its count in someone else's unconfirmed figure that the latest
+  one continues? Ann reports 300-200 with 300 uncounted, and Bob continues it to 300-300. After a swap,
+  his correction to Ada 250, Ben 300 would seem to continue hers, and get no dispute. So the swap gets 409
+  `has_figures`, though the two names are level in all that the desk shows. Is that right?
 
 ## What must always hold
 
@@ -30,10 +27,12 @@
 11. Mending a name changes no number on the desk, and no job.
 12. A refused change leaves the race as it was.
 13. An open race's leader never owes that place to one unconfirmed batch that has no job, unless it has
-    the race's only votes.
+    the race's only votes. A batch is only what a figure adds to its bank.
 14. A figure that two people agreed on stays in sight until two agree again or it's withdrawn.
 15. Once a race has a figure, it loses a precinct, or part of a maximum, only when the editor says
     that's meant.
+
+Rules 1 and 4 trust the editor to mend a name only to a spelling of the same person.
 
 ## Other rules
 
@@ -49,12 +48,13 @@
   any bank it's not in force while its size is over the maximum. A bank that has ended doesn't come
   back, even if a later report continues or repeats it.
 - A report that ends a bank by contradicting it is `disputed`, whoever sends it.
-- Data saved before disputes looked further back has only each latest figure and its bank, so a
-  correction there is compared with those alone.
+- A figure that an older build saved has only its bank from before it, which counts as its last
+  confirmed figure. No other earlier report there can start a dispute.
 - A figure with a bank in force also `swings_lead` if the bank's counts in its place would change who
   leads, or make or break a tie for the lead, unless the race would then have no votes.
 - A report gives every candidate's count in each race that it names, and leaves the precinct's other
   races alone. If any part is refused, nothing is saved.
+- Names are shown exactly as entered.
 - A report has to spell each candidate's name exactly as the editor last entered it. Otherwise the
   message of its 400 `bad_counts` quotes the first candidate who has no count, if there is one.
 - Every figure is unconfirmed until a second person reports the same counts and `uncounted`, even one
@@ -95,9 +95,9 @@
 - A precinct's maximum needs `drop_ballots` to be lowered if any of its races has a figure, in any
   precinct and of any status. A race whose figures have all been withdrawn has none. A reply leaves the
   field out.
-- The editor can mend the names in such a race. Each takes the place and the counts of the one at the
-  same position, in last confirmed figures too. Names follow the rules for a new race's, which are
-  checked before `has_figures`.
+- The editor can mend the names in a race that has figures. Each takes the place and the counts of the
+  one at the same position, in last confirmed figures too. Names follow the rules for a new race's, which
+  are checked before `has_figures`.
 - A name that's in both the old list and the new has to keep its count in every figure and last
   confirmed figure, even a held one. The same goes for someone else's figure that an undisputed one
   continues.

@@ -1,5 +1,7 @@
 # Reviews
 
+The owner has decided cases 1 to 10 below. Cases 4 to 7 are mended, and README.md gives the rest as limits.
+
 ## 2027-01-08, at 70ae912
 
 **No bug found.**

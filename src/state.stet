@@ -329,7 +329,7 @@ fn is_rightly_banked(earlier: Figure?, later: Figure) -> Bool {
     and if was.confirmed_by is none { was.bank() == bank } else { was.posting() == bank }
 }
 
-// Returns whether `later` has kept just what two people last agreed on, unless two agree on it.
+// Returns whether `later` keeps just what two people last agreed on, until it's confirmed itself.
 fn keeps_last_confirmed(earlier: Figure?, later: Figure) -> Bool {
   kept = later.last_confirmed
   if later.confirmed_by is not none { return kept is none }
