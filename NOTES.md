@@ -1,12 +1,5 @@
 # Notes
 
-## Questions for the owner
-
-- Should a moved name also have to keep its count in someone else's unconfirmed figure that the latest
-  one continues? Ann reports 300-200 with 300 uncounted, and Bob continues it to 300-300. After a swap,
-  his correction to Ada 250, Ben 300 would seem to continue hers, and get no dispute. So the swap gets 409
-  `has_figures`, though the two names are level in all that the desk shows. Is that right?
-
 ## What must always hold
 
 1. A lead that's marked unbeatable can't be lost or tied, however the uncounted and other unknown
@@ -99,8 +92,8 @@ Rules 1 and 4 trust the editor to mend a name only to a spelling of the same per
   one at the same position, in last confirmed figures too. Names follow the rules for a new race's, which
   are checked before `has_figures`.
 - A name that's in both the old list and the new has to keep its count in every figure and last
-  confirmed figure, even a held one. The same goes for someone else's figure that an undisputed one
-  continues.
+  confirmed figure, even a held one. Nor can it move onto different counts in a figure that was taken
+  over, which is someone else's that an undisputed one continues, though the desk doesn't show that.
 - For that and for `repeated`, names are compared ignoring case, spaces at either end, and invisible
   characters: Unicode's format and default-ignorable ones. Any run of spaces, of any kind, counts as one.
   A saved race that has two such names keeps them, until the editor next sends it and has to mend one.
