@@ -177,7 +177,7 @@ test "deleting a precinct ends its claim" with scenarios {
     _ = put_precinct(eve, "east", 100)
     expect claim_precinct(ann, "east").status() == 200
     expect eve.delete("/precincts/east").status() == 204
-    expect send_counts(ann, "east", 5, 3).status() == 404
+    expect send_counts(ann, "east", [5, 3]).status() == 404
     _ = put_precinct(eve, "east", 100)
     expect claim_precinct(bo, "east").status() == 200
   })
@@ -202,30 +202,54 @@ test "of two reporters who claim a precinct at once, one gets it" with scenarios
   })
 }
 
-fn counts_json(race: Str, ada: Int, ben: Int) -> Text {
-  votes = json.object().put("Ada", ada).put("Ben", ben)
-  json.object().object("counts", json.object().object(race, votes)).finish()
+// A race, and how a report spells its candidates.
+data Ballot { race: Text, names: List<Text> = ["Ada", "Ben"] }
+
+const mayor = Ballot { race: "mayor" }
+const judge = Ballot { race: "judge" }
+const levy = Ballot { race: "levy", names: ["Yes", "No"] }
+
+fn mayor_as(names: List<Text>) -> Ballot { Ballot { ..mayor, names } }
+
+// Sends counts by race and then by candidate. The body has an `uncounted` only if it's given.
+fn send_report(
+  client: TestClient,
+  id: Str,
+  counts: Map<Text, Map<Text, Int>>,
+  uncounted: Int?,
+) -> Reply {
+  var body = json.object().put("counts", counts)
+  if uncounted is some(it) { body = body.put("uncounted", it) }
+  client.post("/precincts/{id}/reports", body.finish())
 }
 
-fn send_counts(client: TestClient, id: Str, ada: Int, ben: Int) -> Reply {
-  client.post("/precincts/{id}/reports", counts_json("mayor", ada, ben))
+// Reports one race, with its votes in the ballot's order.
+fn send_counts(
+  client: TestClient,
+  id: Str,
+  votes: [Int],
+  uncounted: Int? = none,
+  ballot: Ballot = mayor,
+) -> Reply {
+  by_name = Map.of_pairs(List.filled_by(votes.size, i => (copy ballot.names[i], votes[i])))
+  send_report(client, id, Map.of_pairs([(copy ballot.race, by_name)]), uncounted)
 }
 
 // Claims a precinct, reports its counts for mayor, and returns their status.
 fn report(client: TestClient, id: Str, ada: Int, ben: Int) -> Text {
   expect claim_precinct(client, id).status() == 200
-  send_counts(client, id, ada, ben).text_at("statuses.mayor")
+  send_counts(client, id, [ada, ben]).text_at("statuses.mayor")
 }
 
 test "a report takes a claim, unless it's the editor's or corrects one's own" with scenarios {
   with_newsroom((Newsroom { eve, ann, bo }) => {
-    expect send_counts(ann, "north", 5, 3).text_at("error") == "not_claimed"
+    expect send_counts(ann, "north", [5, 3]).text_at("error") == "not_claimed"
     expect report(ann, "north", 5, 3) == "unconfirmed"
 
     // Ann's claim ended with her report, and neither of these reports ends Bo's.
     expect claim_precinct(bo, "north").status() == 200
-    expect send_counts(ann, "north", 6, 3).text_at("statuses.mayor") == "unconfirmed"
-    expect send_counts(eve, "north", 6, 3).text_at("statuses.mayor") == "confirmed"
+    expect send_counts(ann, "north", [6, 3]).text_at("statuses.mayor") == "unconfirmed"
+    expect send_counts(eve, "north", [6, 3]).text_at("statuses.mayor") == "confirmed"
     expect claim_precinct(ann, "north").status() == 409
   })
 }
@@ -235,8 +259,8 @@ test "a late report is taken, unless someone else has been sent" with scenarios 
     for id in ["north", "south"] { _ = claim_precinct(ann, id) }
     wait(1h)
     _ = claim_precinct(bo, "south")
-    expect send_counts(ann, "north", 5, 3).status() == 200
-    expect send_counts(ann, "south", 5, 3).status() == 409
+    expect send_counts(ann, "north", [5, 3]).status() == 200
+    expect send_counts(ann, "south", [5, 3]).status() == 409
   })
 }
 
@@ -304,7 +328,7 @@ test "a lead becomes unbeatable once it's confirmed, and a correction takes that
         + `"precinct_counts":{"missing":2,"held":0,"unconfirmed":0,"confirmed":1},`
         + `"partial_precincts":0}`
 
-    _ = send_counts(bo, "north", 510, 290)
+    _ = send_counts(bo, "north", [510, 290])
     expect board(eve) == "510-290, 1400 unknown"
   })
 }
@@ -387,7 +411,7 @@ test "a small precinct in a close race outranks a larger one in a wide race" wit
     expect queue(ann) == ["north collect 100000", "south collect 30000", "west collect 10000"]
     _ = put_precinct(eve, "east", 100)
     _ = put_race(eve, "judge", ["east", "west"])
-    _ = eve.post("/precincts/east/reports", counts_json("judge", 41, 40))
+    _ = send_counts(eve, "east", [41, 40], ballot: judge)
     _ = report(ann, "north", 549, 250)
     expect queue(ann) == ["west collect 5034", "south collect 100"]
 
@@ -410,7 +434,7 @@ test "of jobs with the same score, the larger precinct comes first" with scenari
 test "a decisive figure becomes a job for someone else, until it's confirmed" with scenarios {
   with_newsroom((Newsroom { eve, ann, bo }) => {
     expect next_job(ann).text_at("precinct") == "north"
-    _ = send_counts(ann, "north", 700, 200)
+    _ = send_counts(ann, "north", [700, 200])
     expect next_job(ann).text_at("precinct") == "south"
 
     job = next_job(bo)
@@ -418,7 +442,7 @@ test "a decisive figure becomes a job for someone else, until it's confirmed" wi
     expect job.json_at("needs") == `[{"race":"mayor","reason":"needed_to_call"}]`
     expect eve.get("/jobs").text_at("jobs.0.claimed.reporter") == "bo"
 
-    _ = send_counts(bo, "north", 700, 200)
+    _ = send_counts(bo, "north", [700, 200])
     expect queue(eve) == ["south collect 0", "west collect 0"]
   })
 }
@@ -437,7 +461,7 @@ test "a disputed figure is a job until a second person agrees" with scenarios {
 test "a job is to collect if any of its races is missing, whichever comes last" with scenarios {
   with_newsroom((Newsroom { eve, .. }) => {
     for race in ["judge", "mayor"] { _ = put_race(eve, race, ["west"]) }
-    _ = eve.post("/precincts/west/reports", counts_json(each("judge", "mayor"), 0, 0))
+    _ = send_counts(eve, "west", [0, 0], ballot: each(judge, mayor))
     expect queue(eve) == ["west collect 20000"]
   })
 }
@@ -448,18 +472,13 @@ test "a held figure that two people agree on stays listed, but nobody is sent" w
     _ = report(ann, "west", 70, 50)
     expect next_job(ann).status() == 204
     expect next_job(bo).text_at("needs.0.reason") == "over_maximum"
-    _ = send_counts(bo, "west", 70, 50)
+    _ = send_counts(bo, "west", [70, 50])
     expect queue(eve) == ["west confirm 12000"]
     for client in [eve, ann, bo] { expect next_job(client).status() == 204 }
 
     _ = put_precinct(eve, "west", 150)
     expect queue(eve).is_empty()
   })
-}
-
-fn send_levy(client: TestClient, id: Str, yes: Int, no: Int) -> Reply {
-  counts = json.object().object("levy", json.object().put("Yes", yes).put("No", no))
-  client.post("/precincts/{id}/reports", json.object().object("counts", counts).finish())
 }
 
 // Starts a night on which North and West vote for mayor and on a levy, and North is confirmed at
@@ -471,7 +490,7 @@ fn with_two_races(scene: fn(Newsroom)) {
     for reporter in [room.ann, room.bo] {
       _ = report(reporter, "north", 500, 300)
       _ = claim_precinct(reporter, "north")  // Bo's claim has ended, since nothing was missing.
-      expect send_levy(reporter, "north", 500, 300).status() == 200
+      expect send_counts(reporter, "north", [500, 300], ballot: levy).status() == 200
     }
 
     scene(room)
@@ -490,7 +509,7 @@ test "a count that's held in one race holds up the mark in the precinct's others
 test "once nothing in a precinct is held, its maximum applies again" with scenarios {
   with_two_races((Newsroom { eve, ann, .. }) => {
     _ = report(ann, "west", 200, 600)
-    _ = send_counts(ann, "west", 20, 60)
+    _ = send_counts(ann, "west", [20, 60])
     expect board(eve) == "520-360, 100 unknown, unbeatable"
     expect board(eve, "levy") == "500-300, 100 unknown, unbeatable"
 
@@ -504,11 +523,12 @@ test "beside a held figure, another leaves as many ballots unknown until it's co
     with scenarios {
   with_two_races((Newsroom { eve, ann, .. }) => {
     _ = report(ann, "west", 200, 600)
-    expect send_levy(ann, "west", 30, 40).text_at("statuses.levy") == "unconfirmed"
+    expect send_counts(ann, "west", [30, 40], ballot: levy).text_at("statuses.levy")
+      == "unconfirmed"
     expect board(eve, "levy") == "530-340, 800 unknown"
     expect eve.get("/jobs").json_at("jobs.0.needs.0") == `{"race":"levy","reason":"needed_to_call"}`
 
-    _ = send_levy(eve, "west", 30, 40)
+    _ = send_counts(eve, "west", [30, 40], ballot: levy)
     expect board(eve, "levy") == "530-340, 0 unknown, unbeatable"
     expect board(eve) == "500-300, 800 unknown"
   })
@@ -517,7 +537,7 @@ test "beside a held figure, another leaves as many ballots unknown until it's co
 test "a precinct's possible ballots are those of its largest held figure" with scenarios {
   with_two_races((Newsroom { eve, ann, .. }) => {
     _ = report(ann, "west", 200, 600)
-    expect send_levy(ann, "west", 100, 50).text_at("statuses.levy") == "held"
+    expect send_counts(ann, "west", [100, 50], ballot: levy).text_at("statuses.levy") == "held"
     for race in ["mayor", "levy"] { expect board(eve, race) == "500-300, 800 unknown" }
 
     _ = eve.delete("/precincts/west/reports/mayor")
@@ -532,12 +552,12 @@ test "a claim stays as it was until a report leaves none of the precinct's races
   with_two_races((Newsroom { eve, ann, bo }) => {
     granted = claim_precinct(ann, "west").body
     wait(10m)
-    expect send_counts(ann, "west", 200, 600).text_at("statuses.mayor") == "held"
+    expect send_counts(ann, "west", [200, 600]).text_at("statuses.mayor") == "held"
     expect eve.get("/precincts/west").json_at("claimed") == granted
     expect claim_precinct(bo, "west").status() == 409
     expect next_job(bo).status() == 204
 
-    expect send_levy(ann, "west", 30, 40).status() == 200
+    expect send_counts(ann, "west", [30, 40], ballot: levy).status() == 200
     expect not eve.get("/precincts/west").contains("claimed")
   })
 }
@@ -546,9 +566,9 @@ test "a claim that outlasts a report still expires, and can be renewed or releas
   with_two_races((Newsroom { ann, bo, .. }) => {
     _ = claim_precinct(ann, "west")
     wait(20m)
-    expect send_counts(ann, "west", 20, 60).status() == 200
+    expect send_counts(ann, "west", [20, 60]).status() == 200
     wait(10m)
-    expect send_counts(ann, "west", 21, 60).status() == 200
+    expect send_counts(ann, "west", [21, 60]).status() == 200
     expect report(bo, "west", 21, 60) == "confirmed"
 
     wait(20m)
@@ -562,7 +582,7 @@ test "a claim that outlasts a report still expires, and can be renewed or releas
 test "someone else's report of the last missing race doesn't end a claim" with scenarios {
   with_two_races((Newsroom { eve, ann, .. }) => {
     _ = report(ann, "west", 20, 60)
-    expect send_levy(eve, "west", 30, 40).status() == 200
+    expect send_counts(eve, "west", [30, 40], ballot: levy).status() == 200
     expect eve.get("/precincts/west").text_at("claimed.reporter") == "ann"
   })
 }
@@ -595,7 +615,11 @@ test "a correction that races with a confirmation is never left confirmed" with 
     _ = report(ann, "north", 700, 200)
     _ = claim_precinct(bo, "north")
     _ = simulate(only: [], () => tasks.map_index(2, i => {
-      if i == 0 { send_counts(ann, "north", 200, 700) } else { send_counts(bo, "north", 700, 200) }
+      if i == 0 {
+        send_counts(ann, "north", [200, 700])
+      } else {
+        send_counts(bo, "north", [700, 200])
+      }
     }))
 
     expect ["200-700, 1400 unknown", "700-200, 1400 unknown"].has(board(eve))
@@ -607,7 +631,7 @@ test "a report that races with a reordering of the candidates keeps each one's v
   with_newsroom((Newsroom { eve, ann, .. }) => {
     _ = claim_precinct(ann, "north")
     replies = simulate(only: [], () => tasks.map_index(2, i => {
-      if i == 0 { return send_counts(ann, "north", 700, 200) }
+      if i == 0 { return send_counts(ann, "north", [700, 200]) }
       put_race(eve, "mayor", ["north"], ["Ben", "Ada"])
     }))
 
@@ -622,22 +646,16 @@ test "whatever fails, an acknowledged report is kept, and a retry counts it once
   with_newsroom((Newsroom { eve, ann, .. }) => {
     ids = ["north", "south"]
     for id in ids { _ = claim_precinct(ann, id) }
-    replies = simulate(() => tasks.map(ids, id => send_counts(ann, id, 40, 30)))
+    replies = simulate(() => tasks.map(ids, id => send_counts(ann, id, [40, 30])))
     for i, reply in replies {
       if reply.end is :status(200) {
         expect eve.get("/races/mayor").text_at("precincts.{ids[i]}") == "unconfirmed"
       }
     }
 
-    for id in ids { expect send_counts(ann, id, 40, 30).status() == 200 }
+    for id in ids { expect send_counts(ann, id, [40, 30]).status() == 200 }
     expect board(eve) == "80-60, 1400 unknown"
   })
-}
-
-fn send_partial(client: TestClient, ada: Int, ben: Int, uncounted: Int) -> Reply {
-  counts = json.object().object("mayor", json.object().put("Ada", ada).put("Ben", ben))
-  body = json.object().object("counts", counts).put("uncounted", uncounted)
-  client.post("/precincts/north/reports", body.finish())
 }
 
 // Starts a night on which North and West vote for mayor. Ann has claimed North, and has reported
@@ -646,7 +664,8 @@ fn with_north_counting(scene: fn(Newsroom)) {
   with_newsroom(room => {
     _ = put_race(room.eve, "mayor", ["north", "west"])
     _ = claim_precinct(room.ann, "north")
-    expect send_partial(room.ann, 500, 200, 150).text_at("statuses.mayor") == "unconfirmed"
+    expect send_counts(room.ann, "north", [500, 200], uncounted: 150).text_at("statuses.mayor")
+      == "unconfirmed"
     scene(room)
   })
 }
@@ -667,7 +686,8 @@ test "a confirmed partial figure leaves just its uncounted ballots unknown" with
     expect eve.get("/precincts/north").int_at("races.mayor.uncounted") == 150
     expect north_job(eve) == "collect for partial, 333"
 
-    expect send_partial(eve, 500, 200, 150).text_at("statuses.mayor") == "confirmed"
+    expect send_counts(eve, "north", [500, 200], uncounted: 150).text_at("statuses.mayor")
+      == "confirmed"
     expect board(eve) == "500-200, 250 unknown, unbeatable"
     expect north_job(eve) == "collect for partial, 0"
   })
@@ -675,9 +695,11 @@ test "a confirmed partial figure leaves just its uncounted ballots unknown" with
 
 test "a confirmation has to match the uncounted ballots too" with scenarios {
   with_north_counting((Newsroom { eve, ann, .. }) => {
-    expect send_partial(eve, 500, 200, 200).text_at("statuses.mayor") == "unconfirmed"
+    expect send_counts(eve, "north", [500, 200], uncounted: 200).text_at("statuses.mayor")
+      == "unconfirmed"
     expect north_job(eve) == "confirm for disputed, 333"
-    expect send_partial(ann, 500, 200, 200).text_at("statuses.mayor") == "confirmed"
+    expect send_counts(ann, "north", [500, 200], uncounted: 200).text_at("statuses.mayor")
+      == "confirmed"
     expect board(eve) == "500-200, 300 unknown"
     expect north_job(eve) == "collect for partial, 67"
 
@@ -688,14 +710,15 @@ test "a confirmation has to match the uncounted ballots too" with scenarios {
 
 test "a figure's size decides whether it's held, a high turnout or empty" with scenarios {
   with_north_counting((Newsroom { eve, ann, .. }) => {
-    expect send_partial(ann, 500, 200, 301).text_at("statuses.mayor") == "held"
+    expect send_counts(ann, "north", [500, 200], uncounted: 301).text_at("statuses.mayor") == "held"
     expect board(eve) == "0-0, 1101 unknown"
     expect eve.get("/races").int_at("races.0.partial_precincts") == 1
 
-    expect send_partial(ann, 500, 200, 300).text_at("statuses.mayor") == "unconfirmed"
+    expect send_counts(ann, "north", [500, 200], uncounted: 300).text_at("statuses.mayor")
+      == "unconfirmed"
     expect north_job(eve) == "confirm for high_turnout, 333"
 
-    _ = send_partial(ann, 0, 0, 850)
+    _ = send_counts(ann, "north", [0, 0], uncounted: 850)
     expect north_job(eve) == "collect for partial, 100000"
   })
 }
@@ -703,9 +726,13 @@ test "a figure's size decides whether it's held, a high turnout or empty" with s
 test "an `uncounted` that's out of range is refused, and changes nothing" with scenarios {
   with_north_counting((Newsroom { eve, ann, .. }) => {
     earlier = eve.get("/precincts/north").body
-    for bad in [-1, 10_000_001] { expect send_partial(ann, 510, 200, bad).status() == 400 }
+    for bad in [-1, 10_000_001] {
+      expect send_counts(ann, "north", [510, 200], uncounted: bad).status() == 400
+    }
+
     expect eve.get("/precincts/north").body == earlier
-    expect send_partial(ann, 510, 200, 10_000_000).text_at("statuses.mayor") == "held"
+    expect send_counts(ann, "north", [510, 200], uncounted: 10_000_000).text_at("statuses.mayor")
+      == "held"
   })
 }
 
@@ -714,11 +741,11 @@ test "a claim stays as it was until a report leaves nothing uncounted" with scen
     granted = claim_precinct(ann, "north").body
     for uncounted in [150, 301, 1] {
       wait(5m)
-      expect send_partial(ann, 500, 200, uncounted).status() == 200
+      expect send_counts(ann, "north", [500, 200], uncounted).status() == 200
       expect eve.get("/precincts/north").json_at("claimed") == granted
     }
 
-    _ = send_counts(ann, "north", 501, 200)
+    _ = send_counts(ann, "north", [501, 200])
     expect not eve.get("/precincts/north").contains("claimed")
   })
 }
@@ -726,7 +753,7 @@ test "a claim stays as it was until a report leaves nothing uncounted" with scen
 test "a reporter is sent back to her own partial figure, unless it's held" with scenarios {
   with_north_counting((Newsroom { ann, .. }) => {
     (uncounted, place) = each((150, "north"), (300, "north"), (301, "west"))
-    _ = send_partial(ann, 500, 200, uncounted)
+    _ = send_counts(ann, "north", [500, 200], uncounted)
     expect ann.delete("/precincts/north/claim").status() == 204
     expect next_job(ann).text_at("precinct") == place
   })
@@ -735,7 +762,7 @@ test "a reporter is sent back to her own partial figure, unless it's held" with 
 // Goes on from there. The editor confirms Ann's figure, and Bo reports the last batch, at 580-260.
 fn with_north_banked(scene: fn(Newsroom)) {
   with_north_counting(room => {
-    _ = send_partial(room.eve, 500, 200, 150)
+    _ = send_counts(room.eve, "north", [500, 200], uncounted: 150)
     expect room.ann.delete("/precincts/north/claim").status() == 204
     expect report(room.bo, "north", 580, 260) == "unconfirmed"
     scene(room)
@@ -762,7 +789,7 @@ test "a confirmed figure is banked until the batch that continues it is confirme
     expect board(eve) == "580-260, 250 unknown, unbeatable" and confirmed_votes(eve) == "500-200"
     expect eve.get("/races/mayor").int_at("partial_precincts") == 0
 
-    _ = send_counts(eve, "north", 580, 260)
+    _ = send_counts(eve, "north", [580, 260])
     expect board(eve) == "580-260, 100 unknown, unbeatable" and confirmed_votes(eve) == "580-260"
     expect not eve.get("/precincts/north").contains("banked")
   })
@@ -770,15 +797,15 @@ test "a confirmed figure is banked until the batch that continues it is confirme
 
 test "a bank ends for good at a report that doesn't continue it" with scenarios {
   with_north_banked((Newsroom { eve, bo, .. }) => {
-    _ = send_counts(bo, "north", 570, 270)
+    _ = send_counts(bo, "north", [570, 270])
     expect board(eve) == "570-270, 250 unknown, unbeatable" and confirmed_votes(eve) == "500-200"
     expect north_job(eve) == "none"
 
-    _ = send_counts(bo, "north", 499, 270)
+    _ = send_counts(bo, "north", [499, 270])
     expect board(eve) == "499-270, 1100 unknown" and confirmed_votes(eve) == "0-0"
     expect north_job(eve) == "confirm for disputed, 435"
 
-    _ = send_counts(bo, "north", 570, 270)
+    _ = send_counts(bo, "north", [570, 270])
     expect board(eve) == "570-270, 1100 unknown" and confirmed_votes(eve) == "0-0"
   })
 }
@@ -800,7 +827,7 @@ test "a bank is ignored while it's over the maximum, and ends with a withdrawal"
     }
 
     _ = eve.delete("/precincts/north/reports/mayor")
-    _ = send_counts(eve, "north", 580, 260)
+    _ = send_counts(eve, "north", [580, 260])
     expect board(eve) == "580-260, 1100 unknown" and confirmed_votes(eve) == "0-0"
   })
 }
@@ -808,8 +835,8 @@ test "a bank is ignored while it's over the maximum, and ends with a withdrawal"
 test "a held figure that two people agree on is banked, in case the maximum is raised"
     with scenarios {
   with_north_counting((Newsroom { eve, ann, .. }) => {
-    for client in [ann, eve] { _ = send_partial(client, 500, 200, 301) }
-    _ = send_counts(ann, "north", 580, 260)
+    for client in [ann, eve] { _ = send_counts(client, "north", [500, 200], uncounted: 301) }
+    _ = send_counts(ann, "north", [580, 260])
     expect board(eve) == "580-260, 1101 unknown" and confirmed_votes(eve) == "0-0"
 
     _ = put_precinct(eve, "north", 1_001)
@@ -830,7 +857,11 @@ test "a first figure that's held raises the unknown ballots, even beside a next 
 test "a batch that races with a confirmation banks only what two people agreed on" with scenarios {
   with_north_counting((Newsroom { eve, ann, .. }) => {
     _ = simulate(only: [], () => tasks.map_index(2, i => {
-      if i == 0 { send_partial(eve, 500, 200, 150) } else { send_partial(ann, 580, 260, 0) }
+      if i == 0 {
+        send_counts(eve, "north", [500, 200], uncounted: 150)
+      } else {
+        send_counts(ann, "north", [580, 260], uncounted: 0)
+      }
     }))
 
     expect [("580-260, 250 unknown, unbeatable", "500-200"), ("500-200, 1100 unknown", "0-0")].has(
@@ -848,7 +879,10 @@ fn with_last_batch_due(east_for_ben: Int, scene: fn(Newsroom)) {
     _ = put_race(room.eve, "mayor", ids)
     for reporter in [room.ann, room.bo] { _ = report(reporter, "east", 100, east_for_ben) }
     _ = claim_precinct(room.ann, "north")
-    for client in [room.ann, room.eve] { _ = send_partial(client, 500, 200, 300) }
+    for client in [room.ann, room.eve] {
+      _ = send_counts(client, "north", [500, 200], uncounted: 300)
+    }
+
     scene(room)
   })
 }
@@ -856,11 +890,11 @@ fn with_last_batch_due(east_for_ben: Int, scene: fn(Newsroom)) {
 test "a last batch that changes the leader is a job until it's confirmed" with scenarios {
   with_last_batch_due(350, (Newsroom { eve, ann, .. }) => {
     expect board(eve) == "600-550, 1500 unknown"
-    _ = send_counts(ann, "north", 600, 400)
+    _ = send_counts(ann, "north", [600, 400])
     expect board(eve) == "700-750, 1500 unknown"
     expect north_job(eve) == "confirm for swings_lead, 589"
 
-    _ = send_counts(eve, "north", 600, 400)
+    _ = send_counts(eve, "north", [600, 400])
     expect north_job(eve) == "none"
   })
 }
@@ -868,7 +902,7 @@ test "a last batch that changes the leader is a job until it's confirmed" with s
 test "a last batch that breaks a tie is a job, and one that widens a lead isn't" with scenarios {
   (ben, lead, job) = each((400, 100, "confirm for swings_lead, 298"), (450, 150, "none"))
   with_last_batch_due(ben, (Newsroom { eve, ann, .. }) => {
-    _ = send_counts(ann, "north", 600, 400)
+    _ = send_counts(ann, "north", [600, 400])
     race = eve.get("/races/mayor")
     expect race.text_at("leader") == "Ben" and race.int_at("lead") == lead
     expect north_job(eve) == job
@@ -910,10 +944,10 @@ test "a wait leaves others' claims alone, and outlasts them until a report" with
     expect earlier.text_at("claimed.reporter") == "ann"
     expect ann.delete("/precincts/north/claim").status() == 204
     expect claim_precinct(bo, "north").status() == 200
-    expect bo.post("/precincts/north/reports", counts_json("judge", 5, 3)).status() == 400
+    expect send_counts(bo, "north", [5, 3], ballot: judge).status() == 400
     expect eve.get("/precincts/north").text_at("waiting_until") == earlier.text_at("waiting_until")
 
-    expect send_partial(bo, 540, 230, 80).status() == 200
+    expect send_counts(bo, "north", [540, 230], uncounted: 80).status() == 200
     north = eve.get("/precincts/north")
     expect not north.contains("waiting_until") and not north.contains("banked")
     expect north.text_at("claimed.reporter") == "bo"
@@ -970,30 +1004,21 @@ test "nobody is sent to a precinct between its claim's end and its wait's start"
   })
 }
 
-fn send_votes(
-  client: TestClient,
-  id: Str,
-  votes: [(Str, Int)],
-  uncounted: Int = 0,
-  race: Str = "mayor",
-) -> Reply {
-  counts = json.object().put(race, Map.of(votes, ((name, count)) => (copy name, count)))
-  body = json.object().object("counts", counts).put("uncounted", uncounted)
-  client.post("/precincts/{id}/reports", body.finish())
-}
-
 fn name_candidates(client: TestClient, names: List<Text>) -> Reply {
   put_race(client, "mayor", ["north", "west"], names)
 }
+
+const misspelled = mayor_as(["Adda", "Ben"])
 
 // Starts a night on which North and West vote for mayor, and Ada is entered as Adda. Ann holds
 // North, which is confirmed at 500-200 with 150 uncounted.
 fn with_misspelling(scene: fn(Newsroom)) {
   with_newsroom(room => {
-    _ = name_candidates(room.eve, ["Adda", "Ben"])
+    _ = name_candidates(room.eve, misspelled.names)
     _ = claim_precinct(room.ann, "north")
     for client in [room.ann, room.eve] {
-      expect send_votes(client, "north", [("Adda", 500), ("Ben", 200)], 150).status() == 200
+      expect send_counts(client, "north", [500, 200], uncounted: 150, ballot: misspelled).status()
+        == 200
     }
 
     scene(room)
@@ -1028,30 +1053,33 @@ test "a mended name keeps its counts, its sources and its mark" with scenarios {
 
 test "mended names show in a bank, and don't let anyone confirm their own figure" with scenarios {
   with_misspelling((Newsroom { eve, ann, .. }) => {
-    _ = send_votes(ann, "north", [("Adda", 580), ("Ben", 260)])
+    _ = send_counts(ann, "north", [580, 260], ballot: misspelled)
     expect name_candidates(eve, ["Ada", "Benjamin"]).status() == 200
     north = eve.get("/precincts/north")
     expect north.json_at("races.mayor.counts") == `{"Ada":580,"Benjamin":260}`
     expect north.json_at("races.mayor.banked.counts") == `{"Ada":500,"Benjamin":200}`
     expect board(eve) == "580-260, 250 unknown, unbeatable"
 
-    votes = [("Ada", 580), ("Benjamin", 260)]
-    expect send_votes(ann, "north", votes).text_at("statuses.mayor") == "unconfirmed"
-    expect send_votes(eve, "north", votes).text_at("statuses.mayor") == "confirmed"
+    mended = mayor_as(["Ada", "Benjamin"])
+    expect send_counts(ann, "north", [580, 260], ballot: mended).text_at("statuses.mayor")
+      == "unconfirmed"
+    expect send_counts(eve, "north", [580, 260], ballot: mended).text_at("statuses.mayor")
+      == "confirmed"
     expect board(eve) == "580-260, 100 unknown, unbeatable"
   })
 }
 
 test "a mend leaves other races alone, and the old spelling is then refused" with scenarios {
   with_misspelling((Newsroom { eve, ann, .. }) => {
-    _ = put_race(eve, "council", ["north"], ["Adda", "Cy"])
-    _ = send_votes(ann, "north", [("Adda", 400), ("Cy", 300)], race: "council")
+    council = Ballot { race: "council", names: ["Adda", "Cy"] }
+    _ = put_race(eve, council.race, ["north"], council.names)
+    _ = send_counts(ann, "north", [400, 300], ballot: council)
     expect name_candidates(eve, ["Ada", "Ben"]).status() == 200
     expect eve.get("/races/council").json_at("candidates.0")
       == `{"name":"Adda","votes":400,"confirmed_votes":0}`
 
     earlier = whole_desk(eve)
-    refusal = send_votes(ann, "north", [("Adda", 580), ("Ben", 260)])
+    refusal = send_counts(ann, "north", [580, 260], ballot: misspelled)
     expect refusal.status() == 400 and refusal.text_at("error") == "bad_counts"
     expect whole_desk(eve) == earlier
   })
@@ -1059,7 +1087,7 @@ test "a mend leaves other races alone, and the old spelling is then refused" wit
 
 test "a mend leaves a held figure, a wait and the jobs as they were" with scenarios {
   with_misspelling((Newsroom { eve, .. }) => {
-    _ = send_votes(eve, "west", [("Adda", 90), ("Ben", 20)])
+    _ = send_counts(eve, "west", [90, 20], ballot: misspelled)
     _ = put_wait(eve, "west", 20)
     earlier = eve.get("/jobs").body
     expect name_candidates(eve, ["Ada", "Ben"]).status() == 200
@@ -1101,22 +1129,23 @@ test "a mend can't hand one candidate's counts to another who is on the list" wi
 
 test "names can change places only while they're level in every figure and bank" with scenarios {
   with_newsroom((Newsroom { eve, ann, .. }) => {
-    _ = name_candidates(eve, ["Ada", "Ben", "Cy"])
+    three = mayor_as(["Ada", "Ben", "Cy"])
+    _ = name_candidates(eve, three.names)
     _ = claim_precinct(ann, "north")
     for client in [ann, eve] {
-      _ = send_votes(client, "north", [("Ada", 50), ("Ben", 20), ("Cy", 20)], 10)
+      _ = send_counts(client, "north", [50, 20, 20], uncounted: 10, ballot: three)
     }
 
     expect outcome(name_candidates(eve, ["Ada", "Ben"])) == "409 has_figures"
     expect name_candidates(eve, ["Ada", "Cy", "Ben"]).status() == 200
 
     for client in [ann, eve] {
-      _ = send_votes(client, "north", [("Ada", 50), ("Ben", 25), ("Cy", 20)], 5)
+      _ = send_counts(client, "north", [50, 25, 20], uncounted: 5, ballot: three)
     }
 
-    _ = send_votes(ann, "north", [("Ada", 50), ("Ben", 25), ("Cy", 25)])
+    _ = send_counts(ann, "north", [50, 25, 25], ballot: three)
     expect outcome(name_candidates(eve, ["Ada", "Ben", "Cy"])) == "409 has_figures"
-    _ = send_votes(eve, "north", [("Ada", 50), ("Ben", 25), ("Cy", 25)])
+    _ = send_counts(eve, "north", [50, 25, 25], ballot: three)
     expect name_candidates(eve, ["Ada", "Ben", "Cy"]).status() == 200
   })
 }
@@ -1125,7 +1154,7 @@ test "a report that races with a mend is saved under the new name, or refused" w
   with_misspelling((Newsroom { eve, ann, .. }) => {
     replies = simulate(only: [], () => tasks.map_index(2, i => {
       if i == 0 { return name_candidates(eve, ["Ada", "Ben"]) }
-      send_votes(ann, "north", [("Adda", 580), ("Ben", 260)])
+      send_counts(ann, "north", [580, 260], ballot: misspelled)
     }))
 
     counts = eve.get("/precincts/north").json_at("races.mayor.counts")
@@ -1173,13 +1202,15 @@ test "a confirmed figure that's contradicted stays in sight until two agree agai
     expect name_candidates(eve, ["Ada", "Benjamin"]).status() == 200
     expect last_confirmed(eve, "north") == `{"counts":{"Ada":500,"Benjamin":200},"uncounted":0}`
 
-    votes = [("Ada", 500), ("Benjamin", 200)]
+    mended = mayor_as(["Ada", "Benjamin"])
     _ = claim_precinct(ann, "north")
-    expect send_votes(ann, "north", votes).text_at("statuses.mayor") == "unconfirmed"
+    expect send_counts(ann, "north", [500, 200], ballot: mended).text_at("statuses.mayor")
+      == "unconfirmed"
     expect board(eve) == "500-200, 1100 unknown" and last_confirmed(eve, "north") != "none"
 
     _ = claim_precinct(bo, "north")
-    expect send_votes(bo, "north", votes).text_at("statuses.mayor") == "confirmed"
+    expect send_counts(bo, "north", [500, 200], ballot: mended).text_at("statuses.mayor")
+      == "confirmed"
     expect board(eve) == "500-200, 100 unknown, unbeatable"
     expect last_confirmed(eve, "north") == "none"
   })
@@ -1190,11 +1221,11 @@ test "a confirmed figure that's contradicted stays in sight until two agree agai
 fn with_uncounted_forgotten(scene: fn(Newsroom)) {
   with_north_confirmed(2_000, 500, (900, 300), room => {
     _ = claim_precinct(room.ann, "west")
-    _ = send_votes(room.ann, "west", [("Ada", 150), ("Ben", 150)], 900)
+    _ = send_counts(room.ann, "west", [150, 150], uncounted: 900)
     _ = room.ann.delete("/precincts/west/claim")
     _ = claim_precinct(room.bo, "west")
-    _ = send_votes(room.bo, "west", [("Ada", 150), ("Ben", 150)], 900)
-    expect send_counts(room.bo, "west", 160, 160).text_at("statuses.mayor") == "unconfirmed"
+    _ = send_counts(room.bo, "west", [150, 150], uncounted: 900)
+    expect send_counts(room.bo, "west", [160, 160]).text_at("statuses.mayor") == "unconfirmed"
     scene(room)
   })
 }
@@ -1205,7 +1236,7 @@ test "one person can't drop ballots that two agreed on" with scenarios {
     expect board(eve) == "1060-460, 1200 unknown"
     expect job_in(eve, :west) == "confirm for over_maximum, 200"
 
-    _ = send_counts(bo, "west", 140, 160)
+    _ = send_counts(bo, "west", [140, 160])
     if each(false, true) {
       kill()
       start([])
@@ -1215,7 +1246,7 @@ test "one person can't drop ballots that two agreed on" with scenarios {
     expect job_in(eve, :west) == "confirm for over_maximum, 207"
     expect next_job(bo).status() == 204 and next_job(ann).text_at("precinct") == "west"
 
-    _ = send_counts(ann, "west", 140, 160)
+    _ = send_counts(ann, "west", [140, 160])
     expect board(eve) == "1040-460, 0 unknown, unbeatable"
     expect last_confirmed(eve, "west") == "none"
   })
@@ -1226,7 +1257,7 @@ test "a last confirmed figure's ballots stay possible in the precinct's other ra
   with_uncounted_forgotten((Newsroom { eve, ann, .. }) => {
     _ = put_race(eve, "levy", ["north", "west"], ["Yes", "No"])
     _ = claim_precinct(ann, "north")
-    for client in [ann, eve] { _ = send_levy(client, "north", 900, 300) }
+    for client in [ann, eve] { _ = send_counts(client, "north", [900, 300], ballot: levy) }
     expect board(eve) == "1060-460, 1200 unknown" and board(eve, "levy") == "900-300, 1200 unknown"
 
     if each(false, true) {
@@ -1249,19 +1280,19 @@ test "continuing someone's figure doesn't let a reporter contradict it with no d
     _ = put_precinct(eve, "west", 5_000)
     _ = put_race(eve, "mayor", ["north", "west"])
     _ = claim_precinct(ann, "north")
-    _ = send_partial(ann, 300, 200, 300)
+    _ = send_counts(ann, "north", [300, 200], uncounted: 300)
     _ = ann.delete("/precincts/north/claim")
 
     (corrector, job) = each((bo, "confirm for disputed, 333"), (ann, "none"))
     _ = claim_precinct(corrector, "north")
     for (ada, uncounted) in [(310, 290), (305, 295)] {
-      expect send_partial(corrector, ada, 200, uncounted).status() == 200
+      expect send_counts(corrector, "north", [ada, 200], uncounted).status() == 200
       expect north_job(eve).starts_with("collect for partial")
     }
 
     kill()
     start([])
-    expect send_counts(corrector, "north", 100, 400).status() == 200
+    expect send_counts(corrector, "north", [100, 400]).status() == 200
     expect north_job(eve) == job and last_confirmed(eve, "north") == "none"
   })
 }
@@ -1269,14 +1300,14 @@ test "continuing someone's figure doesn't let a reporter contradict it with no d
 test "moving names can't hide a disagreement with a figure that was taken over" with scenarios {
   with_north_counting((Newsroom { eve, ann, .. }) => {
     // After a swap, Ada 250 and Ben 300 would seem to continue Ann's Ada 300 and Ben 200.
-    _ = send_partial(ann, 300, 200, 300)
-    _ = send_partial(eve, 300, 300, 200)
+    _ = send_counts(ann, "north", [300, 200], uncounted: 300)
+    _ = send_counts(eve, "north", [300, 300], uncounted: 200)
     expect outcome(name_candidates(eve, ["Ben", "Ada"])) == "409 has_figures"
-    _ = send_partial(eve, 250, 300, 200)
+    _ = send_counts(eve, "north", [250, 300], uncounted: 200)
     expect north_job(eve).starts_with("confirm for disputed")
 
     // Once there's a dispute, Ann's figure no longer matters.
-    _ = send_partial(eve, 300, 300, 200)
+    _ = send_counts(eve, "north", [300, 300], uncounted: 200)
     expect name_candidates(eve, ["Ben", "Ada"]).status() == 200
   })
 }
@@ -1342,7 +1373,7 @@ test "a slip in the setup that races with a first report is refused, unless it c
   with_newsroom((Newsroom { eve, ann, .. }) => {
     _ = claim_precinct(ann, "north")
     replies = simulate(only: [], () => tasks.map_index(2, i => {
-      if i == 0 { put_precinct(eve, "north", 100) } else { send_counts(ann, "north", 300, 200) }
+      if i == 0 { put_precinct(eve, "north", 100) } else { send_counts(ann, "north", [300, 200]) }
     }))
 
     expect [(200, "held"), (409, "unconfirmed")].has(
@@ -1392,7 +1423,7 @@ test "names that look the same are repeated, but a space still tells two apart" 
 test "a report that misspells a candidate is told how the name was entered" with scenarios {
   with_full_names((Newsroom { eve, .. }) => {
     expect name_candidates(eve, ["Ada  Lee", "Ben Ho"]).status() == 200
-    refusal = send_votes(eve, "north", [("Ada Lee", 500), ("Ben Ho", 200)])
+    refusal = send_counts(eve, "north", [500, 200], ballot: mayor_as(["Ada Lee", "Ben Ho"]))
     expect refusal.status() == 400 and refusal.text_at("error") == "bad_counts"
     expect refusal.text_at("message").contains(`"Ada  Lee"`)
     expect refusal.text_at("field") == "counts.mayor"
@@ -1412,8 +1443,9 @@ test "a refused report quotes the first candidate with no count, whatever the na
     for name in odd_names + ["Ada{drawn}"] {
       names: List<Text> = ["first of three", name, "last of three"]
       expect put_race(eve, "mayor", ["north"], names).status() < 300
-      given = [0, 1, 2].filter(i => has_count[i]).map(i => (names[i][..], 1))
-      refusal = send_votes(eve, "north", given + [("nobody of the three", 1)])
+      given = [0, 1, 2].filter(i => has_count[i]).map(i => copy names[i])
+      wrong = mayor_as(given + ["nobody of the three"])
+      refusal = send_counts(eve, "north", wrong.names.map(_ => 1), ballot: wrong)
       hint = if has_count.find(false) is some(i) { " There's none for \"{names[i]}\"." } else { "" }
       expect refusal.status() == 400 and refusal.text_at("error") == "bad_counts"
       expect refusal.text_at("message")
@@ -1458,7 +1490,7 @@ test "a reporter with a new password keeps her claim, and can't confirm her own 
     expect set_password(eve, account_id("ann")).status() == 204
 
     ann_again = as_user("ann").with_login(try_password("ann", new_password))
-    expect send_counts(ann_again, "west", 200, 600).status() == 200
+    expect send_counts(ann_again, "west", [200, 600]).status() == 200
     west = eve.get("/precincts/west")
     expect west.text_at("claimed.reporter") == "ann" and not west.contains("confirmed_by")
     expect west.body == earlier.body
@@ -1609,9 +1641,7 @@ fn send(clients: [TestClient], night: Night, action: Action) -> Reply {
     :release(by, place) => clients[Int(by)].delete("/precincts/{place.name}/claim")
     :report(by, place, entries) => {
       counts = Map.of(entries, it => (copy it.contest.name, night.by_name(it)))
-      uncounted = entries.first()?.uncounted else 0
-      body = json.object().put("counts", counts).put("uncounted", uncounted).finish()
-      clients[Int(by)].post("/precincts/{place.name}/reports", body)
+      send_report(clients[Int(by)], place.name, counts, entries.first()?.uncounted)
     }
     :set_wait(by, place, minutes) => put_wait(clients[Int(by)], place.name, minutes)
     :withdraw(contest, place) => eve.delete("/precincts/{place.name}/reports/{contest.name}")
@@ -1809,14 +1839,9 @@ fn set_up_newsroom(name: Str) -> Customer {
   _ = put_race(editor, "{name}-judge", [south], drop_ballots: false)
   _ = put_wait(editor, north, 20)
   for id in [north, south] { _ = claim_precinct(reporter, id) }
-  votes = json.object().put("Ada", 60).put("Ben", 30)
-  both_races = json.object().object("{name}-mayor", votes).object("{name}-judge", votes)
-  for client in [reporter, editor] {
-    _ = client.post(
-      "/precincts/{south}/reports",
-      json.object().object("counts", both_races).put("uncounted", 5).finish(),
-    )
-  }
+  votes = Map<Text, Int>.of_pairs([("Ada", 60), ("Ben", 30)])
+  both_races = Map.of(["mayor", "judge"], race => ("{name}-{race}", votes))
+  for client in [reporter, editor] { _ = send_report(client, south, both_races, uncounted: 5) }
 
   _ = editor.delete("/precincts/{south}/reports/{name}-judge")
   Customer {
