@@ -13,6 +13,14 @@ const editor_settings: List<Text> = ["EDITOR_NAME=eve", "EDITOR_PASSWORD=eve pas
 
 fn with_server(scene: fn()) { scenarios.run(main, settings: editor_settings, scene) }
 
+fn crash_and_restart() {
+  kill()
+  start([])
+}
+
+// Returns a refusal's status and code, such as "409 claimed".
+fn outcome(reply: Reply) -> Text { "{reply.status()} {reply.text_at("error")}" }
+
 fn log_in(name: Str) -> TestClient {
   as_user(name)
     .with_login(anonymous().post("/login", "name={name}&password={name}+password", :form))
@@ -32,11 +40,10 @@ fn put_precinct(
 test "the editor enters a precinct, and it survives a crash" with scenarios {
   with_server(() => {
     eve = log_in("eve")
-    expect put_precinct(anonymous(), "north", 100).status() == 401
+    expect outcome(put_precinct(anonymous(), "north", 100)) == "401 bad_key"
     expect put_precinct(eve, "north", 100).status() == 201
 
-    kill()
-    start([])
+    crash_and_restart()
     expect put_precinct(eve, "north", 120).status() == 200
   })
 }
@@ -44,8 +51,11 @@ test "the editor enters a precinct, and it survives a crash" with scenarios {
 test "a precinct needs a plain id and a maximum in range" with scenarios {
   with_server(() => {
     eve = log_in("eve")
-    expect put_precinct(eve, "North", 100).text_at("error") == "bad_id"
-    for bad in [-1, 0, 10_000_001] { expect put_precinct(eve, "north", bad).status() == 400 }
+    expect outcome(put_precinct(eve, "North", 100)) == "400 bad_id"
+    for bad in [-1, 0, 10_000_001] {
+      expect outcome(put_precinct(eve, "north", bad)) == "400 bad_request"
+    }
+
     expect put_precinct(eve, "north", 10_000_000).status() == 201
   })
 }
@@ -62,13 +72,15 @@ fn hire(editor: TestClient, name: Str) -> TestClient {
   log_in(name)
 }
 
+fn dismiss(editor: TestClient, id: Str) -> Reply { editor.delete("/reporters/{id}") }
+
 test "only the editor adds reporters and precincts" with scenarios {
   with_server(() => {
     eve = log_in("eve")
     ann = hire(eve, "ann")
-    expect add_reporter(eve, "Ann").status() == 409
-    expect add_reporter(ann, "bo").status() == 403
-    expect put_precinct(ann, "north", 100).status() == 403
+    expect outcome(add_reporter(eve, "Ann")) == "409 taken"
+    expect outcome(add_reporter(ann, "bo")) == "403 forbidden"
+    expect outcome(put_precinct(ann, "north", 100)) == "403 forbidden"
   })
 }
 
@@ -77,10 +89,11 @@ test "a dismissed reporter is shut out" with scenarios {
     eve = log_in("eve")
     ann = hire(eve, "ann")
     id = eve.get("/reporters").text_at("reporters.0.id")
-    expect eve.delete("/reporters/nobody").status() == 404
-    expect eve.delete("/reporters/{id}").status() == 204
-    expect ann.post("/logout", "").status() == 401
-    expect anonymous().post("/login", "name=ann&password=ann+password", :form).status() == 403
+    expect outcome(dismiss(eve, "nobody")) == "404 not_found"
+    expect dismiss(eve, id).status() == 204
+    expect outcome(ann.post("/logout", "")) == "401 bad_key"
+    expect outcome(anonymous().post("/login", "name=ann&password=ann+password", :form))
+      == "403 shut_out"
     expect eve.get("/reporters").json_at("reporters.0.dismissed") == "true"
   })
 }
@@ -103,9 +116,9 @@ test "a race has two candidates or more, and known precincts, each listed once" 
     eve = log_in("eve")
     _ = put_precinct(eve, "north", 100)
     expect put_race(eve, "mayor", ["north"], ["Ada"]).text_at("field") == "candidates"
-    expect put_race(eve, "mayor", ["north"], ["Ada", " ada"]).text_at("error") == "repeated"
-    expect put_race(eve, "mayor", ["north", "north"]).text_at("error") == "repeated"
-    expect put_race(eve, "mayor", []).text_at("error") == "no_precincts"
+    expect outcome(put_race(eve, "mayor", ["north"], ["Ada", " ada"])) == "400 repeated"
+    expect outcome(put_race(eve, "mayor", ["north", "north"])) == "400 repeated"
+    expect outcome(put_race(eve, "mayor", [])) == "400 no_precincts"
     expect put_race(eve, "mayor", ["north", "south"]).text_at("field") == "precincts.south"
     expect put_race(eve, "mayor", ["north"]).status() == 201
     expect put_race(eve, "mayor", ["north"], ["Ada", "Ben", "Cy"]).status() == 200
@@ -117,10 +130,10 @@ test "a precinct can be deleted once it's in no race" with scenarios {
     eve = log_in("eve")
     _ = put_precinct(eve, "north", 100)
     _ = put_race(eve, "mayor", ["north"])
-    expect eve.delete("/precincts/north").text_at("error") == "in_a_race"
+    expect outcome(eve.delete("/precincts/north")) == "409 in_a_race"
     for path in ["/races/mayor", "/precincts/north"] {
       expect eve.delete(path).status() == 204
-      expect eve.delete(path).status() == 404
+      expect outcome(eve.delete(path)) == "404 not_found"
     }
   })
 }
@@ -141,14 +154,16 @@ fn with_newsroom(scene: fn(Newsroom)) {
 
 fn claim_precinct(client: TestClient, id: Str) -> Reply { client.post("/precincts/{id}/claim", "") }
 
+fn release(client: TestClient, id: Str) -> Reply { client.delete("/precincts/{id}/claim") }
+
 test "a claim keeps others out for 30 minutes from when it was last made" with scenarios {
   with_newsroom((Newsroom { ann, bo, .. }) => {
-    expect claim_precinct(ann, "nowhere").status() == 404
+    expect outcome(claim_precinct(ann, "nowhere")) == "404 not_found"
     expect claim_precinct(ann, "north").text_at("reporter") == "ann"
     wait(20m)
     expect claim_precinct(ann, "north").status() == 200
     wait(29m)
-    expect claim_precinct(bo, "north").status() == 409
+    expect outcome(claim_precinct(bo, "north")) == "409 claimed"
     wait(1m)
     expect claim_precinct(bo, "north").text_at("reporter") == "bo"
   })
@@ -159,16 +174,16 @@ test "a claim ends when its holder or the editor releases it, or its holder is d
   with_newsroom((Newsroom { eve, ann, bo }) => {
     for releaser in [ann, eve] {
       expect claim_precinct(ann, "north").status() == 200
-      expect bo.delete("/precincts/north/claim").status() == 403
-      expect releaser.delete("/precincts/north/claim").status() == 204
-      expect releaser.delete("/precincts/north/claim").status() == 404
+      expect outcome(release(bo, "north")) == "403 claimed"
+      expect release(releaser, "north").status() == 204
+      expect outcome(release(releaser, "north")) == "404 not_found"
     }
 
     _ = claim_precinct(ann, "north")
     _ = claim_precinct(bo, "south")
-    _ = eve.delete("/reporters/{eve.get("/reporters").text_at("reporters.0.id")}")
+    _ = dismiss(eve, account_id("ann"))
     expect claim_precinct(eve, "north").status() == 200
-    expect claim_precinct(eve, "south").status() == 409
+    expect outcome(claim_precinct(eve, "south")) == "409 claimed"
   })
 }
 
@@ -177,7 +192,7 @@ test "deleting a precinct ends its claim" with scenarios {
     _ = put_precinct(eve, "east", 100)
     expect claim_precinct(ann, "east").status() == 200
     expect eve.delete("/precincts/east").status() == 204
-    expect send_counts(ann, "east", [5, 3]).status() == 404
+    expect outcome(send_counts(ann, "east", [5, 3])) == "404 not_found"
     _ = put_precinct(eve, "east", 100)
     expect claim_precinct(bo, "east").status() == 200
   })
@@ -185,9 +200,9 @@ test "deleting a precinct ends its claim" with scenarios {
 
 test "a claim that races with its holder's dismissal doesn't outlast it" with scenarios {
   with_newsroom((Newsroom { eve, ann, bo }) => {
-    id = eve.get("/reporters").text_at("reporters.0.id")
+    id = account_id("ann")
     _ = simulate(only: [], () => tasks.map_index(2, i => {
-      if i == 0 { eve.delete("/reporters/{id}") } else { claim_precinct(ann, "north") }
+      if i == 0 { dismiss(eve, id) } else { claim_precinct(ann, "north") }
     }))
 
     expect claim_precinct(bo, "north").status() == 200
@@ -241,16 +256,20 @@ fn report(client: TestClient, id: Str, ada: Int, ben: Int) -> Text {
   send_counts(client, id, [ada, ben]).text_at("statuses.mayor")
 }
 
+fn withdraw(editor: TestClient, id: Str, race: Str = "mayor") -> Reply {
+  editor.delete("/precincts/{id}/reports/{race}")
+}
+
 test "a report takes a claim, unless it's the editor's or corrects one's own" with scenarios {
   with_newsroom((Newsroom { eve, ann, bo }) => {
-    expect send_counts(ann, "north", [5, 3]).text_at("error") == "not_claimed"
+    expect outcome(send_counts(ann, "north", [5, 3])) == "409 not_claimed"
     expect report(ann, "north", 5, 3) == "unconfirmed"
 
     // Ann's claim ended with her report, and neither of these reports ends Bo's.
     expect claim_precinct(bo, "north").status() == 200
     expect send_counts(ann, "north", [6, 3]).text_at("statuses.mayor") == "unconfirmed"
     expect send_counts(eve, "north", [6, 3]).text_at("statuses.mayor") == "confirmed"
-    expect claim_precinct(ann, "north").status() == 409
+    expect outcome(claim_precinct(ann, "north")) == "409 claimed"
   })
 }
 
@@ -260,23 +279,23 @@ test "a late report is taken, unless someone else has been sent" with scenarios 
     wait(1h)
     _ = claim_precinct(bo, "south")
     expect send_counts(ann, "north", [5, 3]).status() == 200
-    expect send_counts(ann, "south", [5, 3]).status() == 409
+    expect outcome(send_counts(ann, "south", [5, 3])) == "409 not_claimed"
   })
 }
 
 test "a report with any bad part saves nothing" with scenarios {
   with_newsroom((Newsroom { eve, ann, .. }) => {
     _ = put_race(eve, "judge", ["south"])
-    for counts in [
-      `{}`,
-      `{"mayor":{"Ada":5}}`,
-      `{"mayor":{"Ada":5,"Ben":-1}}`,
-      `{"mayor":{"Ada":5,"Ben":1000000001}}`,
-      `{"mayor":{"Ada":5,"Ben":3,"Cy":1}}`,
-      `{"mayor":{"Ada":9,"Ada":5,"Ben":3}}`,
-      `{"mayor":{"Ada":5,"Ben":3},"judge":{"Ada":5,"Ben":3}}`,
+    for (counts, refusal) in [
+      (`{}`, "400 bad_counts"),
+      (`{"mayor":{"Ada":5}}`, "400 bad_counts"),
+      (`{"mayor":{"Ada":5,"Ben":-1}}`, "400 bad_request"),
+      (`{"mayor":{"Ada":5,"Ben":1000000001}}`, "400 bad_request"),
+      (`{"mayor":{"Ada":5,"Ben":3,"Cy":1}}`, "400 bad_counts"),
+      (`{"mayor":{"Ada":9,"Ada":5,"Ben":3}}`, "400 bad_request"),
+      (`{"mayor":{"Ada":5,"Ben":3},"judge":{"Ada":5,"Ben":3}}`, "400 unknown_race"),
     ] {
-      expect eve.post("/precincts/north/reports", "\{\"counts\":{counts}}").status() == 400
+      expect outcome(eve.post("/precincts/north/reports", "\{\"counts\":{counts}}")) == refusal
     }
 
     expect report(ann, "north", 5, 3) == "unconfirmed"
@@ -297,9 +316,9 @@ test "a report saves each of its races, under the candidates that it names" with
 test "a race can't change in a way that would misplace reported counts" with scenarios {
   with_newsroom((Newsroom { eve, ann, .. }) => {
     _ = report(ann, "north", 5, 3)
-    expect put_race(eve, "mayor", ["north"], ["Ben", "Ada"]).text_at("error") == "has_figures"
-    expect put_race(eve, "mayor", ["south"]).text_at("error") == "has_figures"
-    expect eve.delete("/races/mayor").text_at("error") == "has_figures"
+    expect outcome(put_race(eve, "mayor", ["north"], ["Ben", "Ada"])) == "409 has_figures"
+    expect outcome(put_race(eve, "mayor", ["south"])) == "409 has_figures"
+    expect outcome(eve.delete("/races/mayor")) == "409 has_figures"
     expect put_race(eve, "mayor", ["north", "south"], drop_ballots: true).status() == 200
   })
 }
@@ -391,7 +410,9 @@ test "a precinct shows who has claimed it, and where its figures came from" with
 
     wait(30m)
     expect not eve.get("/precincts").contains("claimed")
-    for path in ["/precincts/east", "/races/clerk"] { expect eve.get(path).status() == 404 }
+    for path in ["/precincts/east", "/races/clerk"] {
+      expect outcome(eve.get(path)) == "404 not_found"
+    }
   })
 }
 
@@ -540,7 +561,7 @@ test "a precinct's possible ballots are those of its largest held figure" with s
     expect send_counts(ann, "west", [100, 50], ballot: levy).text_at("statuses.levy") == "held"
     for race in ["mayor", "levy"] { expect board(eve, race) == "500-300, 800 unknown" }
 
-    _ = eve.delete("/precincts/west/reports/mayor")
+    _ = withdraw(eve, "west")
     for race in ["mayor", "levy"] {
       expect board(eve, race) == "500-300, 150 unknown, unbeatable"
     }
@@ -554,7 +575,7 @@ test "a claim stays as it was until a report leaves none of the precinct's races
     wait(10m)
     expect send_counts(ann, "west", [200, 600]).text_at("statuses.mayor") == "held"
     expect eve.get("/precincts/west").json_at("claimed") == granted
-    expect claim_precinct(bo, "west").status() == 409
+    expect outcome(claim_precinct(bo, "west")) == "409 claimed"
     expect next_job(bo).status() == 204
 
     expect send_counts(ann, "west", [30, 40], ballot: levy).status() == 200
@@ -574,8 +595,8 @@ test "a claim that outlasts a report still expires, and can be renewed or releas
     wait(20m)
     expect claim_precinct(bo, "west").status() == 200
     wait(20m)
-    expect claim_precinct(ann, "west").status() == 409
-    expect bo.delete("/precincts/west/claim").status() == 204
+    expect outcome(claim_precinct(ann, "west")) == "409 claimed"
+    expect release(bo, "west").status() == 204
   })
 }
 
@@ -601,10 +622,9 @@ test "reporters who ask at once are sent to different precincts" with scenarios 
 test "the editor can withdraw a figure, which is then missing again" with scenarios {
   with_newsroom((Newsroom { eve, ann, bo }) => {
     for reporter in [ann, bo] { _ = report(reporter, "north", 700, 200) }
-    path = "/precincts/north/reports/mayor"
-    expect ann.delete(path).status() == 403
-    expect eve.delete(path).status() == 204
-    expect eve.delete(path).status() == 404
+    expect outcome(withdraw(ann, "north")) == "403 forbidden"
+    expect withdraw(eve, "north").status() == 204
+    expect outcome(withdraw(eve, "north")) == "404 not_found"
     expect board(eve) == "0-0, 1400 unknown"
     expect queue(eve)[0] == "north collect 100000"
   })
@@ -676,20 +696,18 @@ fn job_in(client: TestClient, place: Place) -> Text {
   "{job.kind} for {job.needs[0].reason}, {job.score}"
 }
 
-fn north_job(client: TestClient) -> Text { job_in(client, :north) }
-
 test "a confirmed partial figure leaves just its uncounted ballots unknown" with scenarios {
   with_north_counting((Newsroom { eve, .. }) => {
     expect board(eve) == "500-200, 1100 unknown"
     expect eve.get("/races/mayor").int_at("lead") == 300
     expect eve.get("/races/mayor").int_at("partial_precincts") == 1
     expect eve.get("/precincts/north").int_at("races.mayor.uncounted") == 150
-    expect north_job(eve) == "collect for partial, 333"
+    expect job_in(eve, :north) == "collect for partial, 333"
 
     expect send_counts(eve, "north", [500, 200], uncounted: 150).text_at("statuses.mayor")
       == "confirmed"
     expect board(eve) == "500-200, 250 unknown, unbeatable"
-    expect north_job(eve) == "collect for partial, 0"
+    expect job_in(eve, :north) == "collect for partial, 0"
   })
 }
 
@@ -697,13 +715,13 @@ test "a confirmation has to match the uncounted ballots too" with scenarios {
   with_north_counting((Newsroom { eve, ann, .. }) => {
     expect send_counts(eve, "north", [500, 200], uncounted: 200).text_at("statuses.mayor")
       == "unconfirmed"
-    expect north_job(eve) == "confirm for disputed, 333"
+    expect job_in(eve, :north) == "confirm for disputed, 333"
     expect send_counts(ann, "north", [500, 200], uncounted: 200).text_at("statuses.mayor")
       == "confirmed"
     expect board(eve) == "500-200, 300 unknown"
-    expect north_job(eve) == "collect for partial, 67"
+    expect job_in(eve, :north) == "collect for partial, 67"
 
-    expect ann.delete("/precincts/north/claim").status() == 204
+    expect release(ann, "north").status() == 204
     expect next_job(ann).text_at("precinct") == "north"
   })
 }
@@ -716,10 +734,10 @@ test "a figure's size decides whether it's held, a high turnout or empty" with s
 
     expect send_counts(ann, "north", [500, 200], uncounted: 300).text_at("statuses.mayor")
       == "unconfirmed"
-    expect north_job(eve) == "confirm for high_turnout, 333"
+    expect job_in(eve, :north) == "confirm for high_turnout, 333"
 
     _ = send_counts(ann, "north", [0, 0], uncounted: 850)
-    expect north_job(eve) == "collect for partial, 100000"
+    expect job_in(eve, :north) == "collect for partial, 100000"
   })
 }
 
@@ -727,7 +745,7 @@ test "an `uncounted` that's out of range is refused, and changes nothing" with s
   with_north_counting((Newsroom { eve, ann, .. }) => {
     earlier = eve.get("/precincts/north").body
     for bad in [-1, 10_000_001] {
-      expect send_counts(ann, "north", [510, 200], uncounted: bad).status() == 400
+      expect outcome(send_counts(ann, "north", [510, 200], uncounted: bad)) == "400 bad_request"
     }
 
     expect eve.get("/precincts/north").body == earlier
@@ -754,7 +772,7 @@ test "a reporter is sent back to her own partial figure, unless it's held" with 
   with_north_counting((Newsroom { ann, .. }) => {
     (uncounted, place) = each((150, "north"), (300, "north"), (301, "west"))
     _ = send_counts(ann, "north", [500, 200], uncounted)
-    expect ann.delete("/precincts/north/claim").status() == 204
+    expect release(ann, "north").status() == 204
     expect next_job(ann).text_at("precinct") == place
   })
 }
@@ -763,7 +781,7 @@ test "a reporter is sent back to her own partial figure, unless it's held" with 
 fn with_north_banked(scene: fn(Newsroom)) {
   with_north_counting(room => {
     _ = send_counts(room.eve, "north", [500, 200], uncounted: 150)
-    expect room.ann.delete("/precincts/north/claim").status() == 204
+    expect release(room.ann, "north").status() == 204
     expect report(room.bo, "north", 580, 260) == "unconfirmed"
     scene(room)
   })
@@ -776,16 +794,13 @@ fn confirmed_votes(client: TestClient) -> Text {
 
 test "a confirmed figure is banked until the batch that continues it is confirmed" with scenarios {
   with_north_banked((Newsroom { eve, .. }) => {
-    if each(false, true) {
-      kill()
-      start([])
-    }
+    if each(false, true) { crash_and_restart() }
 
     north = eve.get("/precincts/north")
     expect north.json_at("races.mayor")
       == `{"status":"unconfirmed","counts":{"Ada":580,"Ben":260},"reported_by":"bo",`
         + `"banked":{"counts":{"Ada":500,"Ben":200},"uncounted":150}}`
-    expect not north.contains("claimed") and north_job(eve) == "none"
+    expect not north.contains("claimed") and job_in(eve, :north) == "none"
     expect board(eve) == "580-260, 250 unknown, unbeatable" and confirmed_votes(eve) == "500-200"
     expect eve.get("/races/mayor").int_at("partial_precincts") == 0
 
@@ -799,11 +814,11 @@ test "a bank ends for good at a report that doesn't continue it" with scenarios 
   with_north_banked((Newsroom { eve, bo, .. }) => {
     _ = send_counts(bo, "north", [570, 270])
     expect board(eve) == "570-270, 250 unknown, unbeatable" and confirmed_votes(eve) == "500-200"
-    expect north_job(eve) == "none"
+    expect job_in(eve, :north) == "none"
 
     _ = send_counts(bo, "north", [499, 270])
     expect board(eve) == "499-270, 1100 unknown" and confirmed_votes(eve) == "0-0"
-    expect north_job(eve) == "confirm for disputed, 435"
+    expect job_in(eve, :north) == "confirm for disputed, 435"
 
     _ = send_counts(bo, "north", [570, 270])
     expect board(eve) == "570-270, 1100 unknown" and confirmed_votes(eve) == "0-0"
@@ -818,7 +833,7 @@ test "a bank is ignored while it's over the maximum, and ends with a withdrawal"
     expect north.text_at("races.mayor.status") == "unconfirmed" and not north.contains("banked")
     expect board(eve) == "580-260, 950 unknown" and confirmed_votes(eve) == "0-0"
     expect last_confirmed(eve, "north") == `{"counts":{"Ada":500,"Ben":200},"uncounted":150}`
-    expect north_job(eve) == "confirm for over_maximum, 265"
+    expect job_in(eve, :north) == "confirm for over_maximum, 265"
 
     for maximum in [850, 1_000] {
       _ = put_precinct(eve, "north", maximum)
@@ -826,7 +841,7 @@ test "a bank is ignored while it's over the maximum, and ends with a withdrawal"
       expect board(eve) == "580-260, 250 unknown, unbeatable"
     }
 
-    _ = eve.delete("/precincts/north/reports/mayor")
+    _ = withdraw(eve, "north")
     _ = send_counts(eve, "north", [580, 260])
     expect board(eve) == "580-260, 1100 unknown" and confirmed_votes(eve) == "0-0"
   })
@@ -892,10 +907,10 @@ test "a last batch that changes the leader is a job until it's confirmed" with s
     expect board(eve) == "600-550, 1500 unknown"
     _ = send_counts(ann, "north", [600, 400])
     expect board(eve) == "700-750, 1500 unknown"
-    expect north_job(eve) == "confirm for swings_lead, 589"
+    expect job_in(eve, :north) == "confirm for swings_lead, 589"
 
     _ = send_counts(eve, "north", [600, 400])
-    expect north_job(eve) == "none"
+    expect job_in(eve, :north) == "none"
   })
 }
 
@@ -905,7 +920,7 @@ test "a last batch that breaks a tie is a job, and one that widens a lead isn't"
     _ = send_counts(ann, "north", [600, 400])
     race = eve.get("/races/mayor")
     expect race.text_at("leader") == "Ben" and race.int_at("lead") == lead
-    expect north_job(eve) == job
+    expect job_in(eve, :north) == job
   })
 }
 
@@ -917,10 +932,7 @@ test "a wait keeps a job listed, but nobody is sent until it ends" with scenario
   with_north_counting((Newsroom { eve, ann, bo }) => {
     asked = Clock.now()
     expect put_wait(ann, "north", 20).status() == 204
-    if each(false, true) {
-      kill()
-      start([])
-    }
+    if each(false, true) { crash_and_restart() }
 
     north = eve.get("/precincts/north")
     expect not north.contains("claimed")
@@ -942,16 +954,16 @@ test "a wait leaves others' claims alone, and outlasts them until a report" with
     expect put_wait(eve, "north", 60).status() == 204
     earlier = eve.get("/precincts/north")
     expect earlier.text_at("claimed.reporter") == "ann"
-    expect ann.delete("/precincts/north/claim").status() == 204
+    expect release(ann, "north").status() == 204
     expect claim_precinct(bo, "north").status() == 200
-    expect send_counts(bo, "north", [5, 3], ballot: judge).status() == 400
+    expect outcome(send_counts(bo, "north", [5, 3], ballot: judge)) == "400 unknown_race"
     expect eve.get("/precincts/north").text_at("waiting_until") == earlier.text_at("waiting_until")
 
     expect send_counts(bo, "north", [540, 230], uncounted: 80).status() == 200
     north = eve.get("/precincts/north")
     expect not north.contains("waiting_until") and not north.contains("banked")
     expect north.text_at("claimed.reporter") == "bo"
-    expect north_job(eve) == "collect for partial, 322"
+    expect job_in(eve, :north) == "collect for partial, 322"
   })
 }
 
@@ -959,15 +971,20 @@ test "a refused wait changes nothing" with scenarios {
   with_north_counting((Newsroom { eve, ann, bo }) => {
     expect put_wait(eve, "north", 180).status() == 204
     earlier = eve.get("/precincts/north").body
-    refusal = put_wait(bo, "north", each(0, 20))
-    expect refusal.status() == 409 and refusal.text_at("error") == "not_claimed"
-    for bad in [-1, 181] { expect put_wait(ann, "north", bad).status() == 400 }
-    for bad in [`{}`, `{"minutes":1.5}`] {
-      expect ann.put("/precincts/north/wait", bad).status() == 400
+    expect outcome(put_wait(bo, "north", each(0, 20))) == "409 not_claimed"
+    for bad in [-1, 181] {
+      expect outcome(put_wait(ann, "north", bad)) == "400 bad_request"
     }
 
-    for client in [eve, ann] { expect put_wait(client, "east", 20).status() == 404 }
-    expect put_wait(ann, "east", 181).status() == 400
+    for bad in [`{}`, `{"minutes":1.5}`] {
+      expect outcome(ann.put("/precincts/north/wait", bad)) == "400 bad_request"
+    }
+
+    for client in [eve, ann] {
+      expect outcome(put_wait(client, "east", 20)) == "404 not_found"
+    }
+
+    expect outcome(put_wait(ann, "east", 181)) == "400 bad_request"
     expect eve.get("/precincts/north").body == earlier
   })
 }
@@ -978,7 +995,7 @@ test "a wait on an expired claim is taken once, unless someone else has been sen
     wait(1h)
     _ = claim_precinct(bo, "south")
     expect put_wait(ann, "north", 20).status() == 204
-    for id in ["north", "south"] { expect put_wait(ann, id, 20).status() == 409 }
+    for id in ["north", "south"] { expect outcome(put_wait(ann, id, 20)) == "409 not_claimed" }
   })
 }
 
@@ -1035,10 +1052,7 @@ test "a mended name keeps its counts, its sources and its mark" with scenarios {
   with_misspelling((Newsroom { eve, .. }) => {
     earlier = whole_desk(eve)
     expect name_candidates(eve, ["Ada", "Ben"]).status() == 200
-    if each(false, true) {
-      kill()
-      start([])
-    }
+    if each(false, true) { crash_and_restart() }
 
     expect eve.get("/races/mayor").text_at("leader") == "Ada"
     expect board(eve) == "500-200, 250 unknown, unbeatable" and confirmed_votes(eve) == "500-200"
@@ -1079,8 +1093,7 @@ test "a mend leaves other races alone, and the old spelling is then refused" wit
       == `{"name":"Adda","votes":400,"confirmed_votes":0}`
 
     earlier = whole_desk(eve)
-    refusal = send_counts(ann, "north", [580, 260], ballot: misspelled)
-    expect refusal.status() == 400 and refusal.text_at("error") == "bad_counts"
+    expect outcome(send_counts(ann, "north", [580, 260], ballot: misspelled)) == "400 bad_counts"
     expect whole_desk(eve) == earlier
   })
 }
@@ -1098,8 +1111,6 @@ test "a mend leaves a held figure, a wait and the jobs as they were" with scenar
   })
 }
 
-fn outcome(reply: Reply) -> Text { "{reply.status()} {reply.text_at("error")}" }
-
 test "a refused mend leaves the race as it was" with scenarios {
   with_misspelling((Newsroom { eve, ann, .. }) => {
     earlier = whole_desk(eve)
@@ -1109,10 +1120,10 @@ test "a refused mend leaves the race as it was" with scenarios {
     expect outcome(name_candidates(eve, ["Ada", "Ada"])) == "400 repeated"
     expect outcome(name_candidates(eve, ["Ada", "Ben", " ada"])) == "400 repeated"
     for bad in ["", " ", "a".repeat(201)] {
-      expect name_candidates(eve, [bad, "Ben"]).status() == 400
+      expect outcome(name_candidates(eve, [bad, "Ben"])) == "400 bad_request"
     }
 
-    expect name_candidates(ann, ["Ada", "Ben"]).status() == 403
+    expect outcome(name_candidates(ann, ["Ada", "Ben"])) == "403 forbidden"
     expect eve.get("/races/mayor").text_at("leader") == "Adda" and whole_desk(eve) == earlier
   })
 }
@@ -1191,13 +1202,12 @@ test "a confirmed figure that's contradicted stays in sight until two agree agai
     cy = hire(eve, "cy")
     for (ada, ben, score) in [(200, 500, 333), (300, 300, 100_000)] {
       _ = report(cy, "north", ada, ben)
-      expect north_job(eve) == "confirm for disputed, {score}"
+      expect job_in(eve, :north) == "confirm for disputed, {score}"
       expect last_confirmed(eve, "north") == `{"counts":{"Ada":500,"Ben":200},"uncounted":0}`
       expect board(eve) == "{ada}-{ben}, 1100 unknown" and confirmed_votes(eve) == "0-0"
     }
 
-    kill()
-    start([])
+    crash_and_restart()
     expect outcome(name_candidates(eve, ["Ben", "Ada"])) == "409 has_figures"
     expect name_candidates(eve, ["Ada", "Benjamin"]).status() == 200
     expect last_confirmed(eve, "north") == `{"counts":{"Ada":500,"Benjamin":200},"uncounted":0}`
@@ -1222,7 +1232,7 @@ fn with_uncounted_forgotten(scene: fn(Newsroom)) {
   with_north_confirmed(2_000, 500, (900, 300), room => {
     _ = claim_precinct(room.ann, "west")
     _ = send_counts(room.ann, "west", [150, 150], uncounted: 900)
-    _ = room.ann.delete("/precincts/west/claim")
+    _ = release(room.ann, "west")
     _ = claim_precinct(room.bo, "west")
     _ = send_counts(room.bo, "west", [150, 150], uncounted: 900)
     expect send_counts(room.bo, "west", [160, 160]).text_at("statuses.mayor") == "unconfirmed"
@@ -1237,10 +1247,7 @@ test "one person can't drop ballots that two agreed on" with scenarios {
     expect job_in(eve, :west) == "confirm for over_maximum, 200"
 
     _ = send_counts(bo, "west", [140, 160])
-    if each(false, true) {
-      kill()
-      start([])
-    }
+    if each(false, true) { crash_and_restart() }
 
     expect board(eve) == "1040-460, 1200 unknown"
     expect job_in(eve, :west) == "confirm for over_maximum, 207"
@@ -1261,7 +1268,7 @@ test "a last confirmed figure's ballots stay possible in the precinct's other ra
     expect board(eve) == "1060-460, 1200 unknown" and board(eve, "levy") == "900-300, 1200 unknown"
 
     if each(false, true) {
-      _ = eve.delete("/precincts/west/reports/mayor")
+      _ = withdraw(eve, "west")
       for race in ["mayor", "levy"] {
         expect board(eve, race) == "900-300, 500 unknown, unbeatable"
       }
@@ -1281,19 +1288,18 @@ test "continuing someone's figure doesn't let a reporter contradict it with no d
     _ = put_race(eve, "mayor", ["north", "west"])
     _ = claim_precinct(ann, "north")
     _ = send_counts(ann, "north", [300, 200], uncounted: 300)
-    _ = ann.delete("/precincts/north/claim")
+    _ = release(ann, "north")
 
     (corrector, job) = each((bo, "confirm for disputed, 333"), (ann, "none"))
     _ = claim_precinct(corrector, "north")
     for (ada, uncounted) in [(310, 290), (305, 295)] {
       expect send_counts(corrector, "north", [ada, 200], uncounted).status() == 200
-      expect north_job(eve).starts_with("collect for partial")
+      expect job_in(eve, :north).starts_with("collect for partial")
     }
 
-    kill()
-    start([])
+    crash_and_restart()
     expect send_counts(corrector, "north", [100, 400]).status() == 200
-    expect north_job(eve) == job and last_confirmed(eve, "north") == "none"
+    expect job_in(eve, :north) == job and last_confirmed(eve, "north") == "none"
   })
 }
 
@@ -1304,7 +1310,7 @@ test "moving names can't hide a disagreement with a figure that was taken over" 
     _ = send_counts(eve, "north", [300, 300], uncounted: 200)
     expect outcome(name_candidates(eve, ["Ben", "Ada"])) == "409 has_figures"
     _ = send_counts(eve, "north", [250, 300], uncounted: 200)
-    expect north_job(eve).starts_with("confirm for disputed")
+    expect job_in(eve, :north).starts_with("confirm for disputed")
 
     // Once there's a dispute, Ann's figure no longer matters.
     _ = send_counts(eve, "north", [300, 300], uncounted: 200)
@@ -1322,7 +1328,7 @@ test "a slip in the setup can't drop ballots from a race that has a figure" with
       put_precinct(eve, "west", 4_999, drop_ballots),
       put_precinct(eve, "north", 999, drop_ballots),
     ] {
-      expect refusal.status() == 409 and refusal.text_at("error") == "drops_ballots"
+      expect outcome(refusal) == "409 drops_ballots"
       expect refusal.text_at("message").contains(`"drop_ballots":true`)
     }
 
@@ -1344,8 +1350,8 @@ test "the editor can insist on dropping ballots, and that does nothing else" wit
         expect outcome(put_race(eve, "mayor", [id], [first, second], drop_ballots)) == refusal
       }
 
-      expect put_precinct(eve, "west", 0, drop_ballots).status() == 400
-      expect put_precinct(ann, "west", 50, drop_ballots).status() == 403
+      expect outcome(put_precinct(eve, "west", 0, drop_ballots)) == "400 bad_request"
+      expect outcome(put_precinct(ann, "west", 50, drop_ballots)) == "403 forbidden"
     }
 
     expect put_precinct(eve, "west", 50, true).body == `{"name":"west","max_ballots":50}`
@@ -1362,7 +1368,7 @@ test "a race with no figure can lose ballots freely, even beside one that has so
     expect put_precinct(eve, "south", 50).status() == 200
     expect put_race(eve, "judge", ["south"]).status() == 200
 
-    _ = eve.delete("/precincts/north/reports/mayor")
+    _ = withdraw(eve, "north")
     expect put_precinct(eve, "west", 50).status() == 200
     expect put_race(eve, "mayor", ["north"]).status() == 200
   })
@@ -1401,7 +1407,7 @@ test "a name that looks the same can't take another's votes, and is told to keep
       ("Ben Ho", "Cy"),
     )
     refusal = name_candidates(eve, [first, second])
-    expect refusal.status() == 409 and refusal.text_at("error") == "has_figures"
+    expect outcome(refusal) == "409 has_figures"
     message = refusal.text_at("message").lower_ascii()
     expect message.contains("keep the order") and not message.contains("withdraw")
     expect whole_desk(eve) == earlier and board(eve) == "500-200, 100 unknown, unbeatable"
@@ -1414,8 +1420,7 @@ test "a name that looks the same can't take another's votes, and is told to keep
 
 test "names that look the same are repeated, but a space still tells two apart" with scenarios {
   with_newsroom((Newsroom { eve, .. }) => {
-    refusal = put_race(eve, "judge", ["north"], ["Ada", "A\u{ad}da"])
-    expect refusal.status() == 400 and refusal.text_at("error") == "repeated"
+    expect outcome(put_race(eve, "judge", ["north"], ["Ada", "A\u{ad}da"])) == "400 repeated"
     expect put_race(eve, "judge", ["north"], ["Jo Ann", "Joann"]).status() == 201
   })
 }
@@ -1424,7 +1429,7 @@ test "a report that misspells a candidate is told how the name was entered" with
   with_full_names((Newsroom { eve, .. }) => {
     expect name_candidates(eve, ["Ada  Lee", "Ben Ho"]).status() == 200
     refusal = send_counts(eve, "north", [500, 200], ballot: mayor_as(["Ada Lee", "Ben Ho"]))
-    expect refusal.status() == 400 and refusal.text_at("error") == "bad_counts"
+    expect outcome(refusal) == "400 bad_counts"
     expect refusal.text_at("message").contains(`"Ada  Lee"`)
     expect refusal.text_at("field") == "counts.mayor"
   })
@@ -1447,7 +1452,7 @@ test "a refused report quotes the first candidate with no count, whatever the na
       wrong = mayor_as(given + ["nobody of the three"])
       refusal = send_counts(eve, "north", wrong.names.map(_ => 1), ballot: wrong)
       hint = if has_count.find(false) is some(i) { " There's none for \"{names[i]}\"." } else { "" }
-      expect refusal.status() == 400 and refusal.text_at("error") == "bad_counts"
+      expect outcome(refusal) == "400 bad_counts"
       expect refusal.text_at("message")
         == "counts.mayor: Give a count for each candidate, and no other.{hint}"
     }
@@ -1470,13 +1475,10 @@ test "a new password ends the old one and all of that reporter's sessions" with 
   with_newsroom((Newsroom { eve, ann, bo }) => {
     sessions = [ann, log_in("ann")]
     expect set_password(eve, account_id("ann")).status() == 204
-    if each(false, true) {
-      kill()
-      start([])
-    }
+    if each(false, true) { crash_and_restart() }
 
-    for session in sessions { expect session.get("/races").status() == 401 }
-    expect try_password("ann", "ann password").status() == 401
+    for session in sessions { expect outcome(session.get("/races")) == "401 bad_key" }
+    expect outcome(try_password("ann", "ann password")) == "401 bad_password"
     expect try_password("ann", new_password).status() == 200
     for other in [eve, bo] { expect other.get("/races").status() == 200 }
   })
@@ -1501,11 +1503,13 @@ test "only the editor sets a password, only a reporter's, and a refusal changes 
     with scenarios {
   with_newsroom((Newsroom { eve, ann, bo }) => {
     id = account_id("ann")
-    for reporter in [ann, bo] { expect set_password(reporter, id).status() == 403 }
-    short = set_password(eve, id, "short")
-    expect short.status() == 400 and short.text_at("error") == "bad_password"
-    expect set_password(eve, "nobody").status() == 404
-    expect set_password(eve, account_id("eve")).status() == 404
+    for reporter in [ann, bo] {
+      expect outcome(set_password(reporter, id)) == "403 forbidden"
+    }
+
+    expect outcome(set_password(eve, id, "short")) == "400 bad_password"
+    expect outcome(set_password(eve, "nobody")) == "404 not_found"
+    expect outcome(set_password(eve, account_id("eve"))) == "404 not_found"
 
     for client in [ann, eve] { expect client.get("/races").status() == 200 }
     for name in ["ann", "eve"] { expect try_password(name, "{name} password").status() == 200 }
@@ -1515,11 +1519,10 @@ test "only the editor sets a password, only a reporter's, and a refusal changes 
 test "a dismissed reporter gets no new password" with scenarios {
   with_newsroom((Newsroom { eve, .. }) => {
     id = account_id("bo")
-    _ = eve.delete("/reporters/{id}")
-    refusal = set_password(eve, id)
-    expect refusal.status() == 409 and refusal.text_at("error") == "dismissed"
-    expect try_password("bo", "bo password").status() == 403
-    expect try_password("bo", new_password).status() == 401
+    _ = dismiss(eve, id)
+    expect outcome(set_password(eve, id)) == "409 dismissed"
+    expect outcome(try_password("bo", "bo password")) == "403 shut_out"
+    expect outcome(try_password("bo", new_password)) == "401 bad_password"
   })
 }
 
@@ -1532,7 +1535,7 @@ test "a login that races with a new password doesn't outlast it" with scenarios 
 
     expect replies[0].status() == 204
     if replies[1].status() != 401 {
-      expect as_user("ann").with_login(replies[1]).get("/races").status() == 401
+      expect outcome(as_user("ann").with_login(replies[1]).get("/races")) == "401 bad_key"
     }
   })
 }
@@ -1638,13 +1641,13 @@ fn send(clients: [TestClient], night: Night, action: Action) -> Reply {
   match action {
     :claim_place(by, place) => claim_precinct(clients[Int(by)], place.name)
     :next_job(by) => next_job(clients[Int(by)])
-    :release(by, place) => clients[Int(by)].delete("/precincts/{place.name}/claim")
+    :release(by, place) => release(clients[Int(by)], place.name)
     :report(by, place, entries) => {
       counts = Map.of(entries, it => (copy it.contest.name, night.by_name(it)))
       send_report(clients[Int(by)], place.name, counts, entries.first()?.uncounted)
     }
     :set_wait(by, place, minutes) => put_wait(clients[Int(by)], place.name, minutes)
-    :withdraw(contest, place) => eve.delete("/precincts/{place.name}/reports/{contest.name}")
+    :withdraw(contest, place) => withdraw(eve, place.name, contest.name)
     :set_maximum(place, maximum, is_meant) => put_precinct(eve, place.name, maximum, is_meant)
     :set_places(contest, places, is_meant) => {
       ids = places.map(it => copy it.name)
@@ -1716,8 +1719,7 @@ fn compare_with_model(steps: [Step], watch: fn(Night)) {
         wait(20m)
         night.elapsed += 20m
       } else if step is :crash {
-        kill()
-        start([])
+        crash_and_restart()
       }
 
       for action in actions_in(step, night) {
@@ -1829,7 +1831,7 @@ fn set_up_newsroom(name: Str) -> Customer {
   spare_id = add_reporter(editor, "{name}-spare").text_at("id")
   _ = set_password(editor, spare_id, "{name}-spare password")
   spare = log_in("{name}-spare")
-  _ = editor.delete("/reporters/{spare_id}")
+  _ = dismiss(editor, spare_id)
   (north, south) = ("{name}-north", "{name}-south")
   for id in [north, south, "{name}-unused"] {
     _ = put_precinct(editor, id, 100, drop_ballots: true)
@@ -1843,7 +1845,7 @@ fn set_up_newsroom(name: Str) -> Customer {
   both_races = Map.of(["mayor", "judge"], race => ("{name}-{race}", votes))
   for client in [reporter, editor] { _ = send_report(client, south, both_races, uncounted: 5) }
 
-  _ = editor.delete("/precincts/{south}/reports/{name}-judge")
+  _ = withdraw(editor, south, "{name}-judge")
   Customer {
     people: [editor, reporter],
     refused: [
