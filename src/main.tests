@@ -4,37 +4,22 @@ import random
 import tasks
 import server/access_test { Customer }
 import server/request_search
-import server/scenarios { Reply, TestClient, anonymous, as_user, kill, start, wait }
+import server/scenarios { anonymous, as_user, Reply, TestClient, wait }
+import ./harness/nights {
+  crash_and_restart, misspelled, Newsroom, with_full_names, with_last_batch_due, with_misspelling,
+  with_newsroom, with_north_banked, with_north_confirmed, with_north_counting, with_server,
+  with_two_races, with_uncounted_forgotten,
+}
+import ./harness/readings {
+  board, confirmed_votes, fetch, job_in, last_confirmed, outcome, queue, ShownJobs, whole_desk,
+}
+import ./harness/requests {
+  account_id, add_reporter, Ballot, claim_precinct, dismiss, hire, judge, levy, log_in, mayor,
+  mayor_as, name_candidates, new_password, next_job, put_precinct, put_race, put_wait, release,
+  report, send_counts, send_report, set_password, try_password, withdraw,
+}
 import ./model {
   Action, Contest, Entry, Night, Person, Place, Reason, ShownJob, ShownPrecinct, ShownRace,
-}
-
-const editor_settings: List<Text> = ["EDITOR_NAME=eve", "EDITOR_PASSWORD=eve password"]
-
-fn with_server(scene: fn()) { scenarios.run(main, settings: editor_settings, scene) }
-
-fn crash_and_restart() {
-  kill()
-  start([])
-}
-
-// Returns a refusal's status and code, such as "409 claimed".
-fn outcome(reply: Reply) -> Text { "{reply.status()} {reply.text_at("error")}" }
-
-fn log_in(name: Str) -> TestClient {
-  as_user(name)
-    .with_login(anonymous().post("/login", "name={name}&password={name}+password", :form))
-}
-
-fn put_precinct(
-  editor: TestClient,
-  id: Str,
-  max_ballots: Int,
-  drop_ballots: Bool? = none,
-) -> Reply {
-  var precinct = json.object().put("name", id).put("max_ballots", max_ballots)
-  if drop_ballots is some(it) { precinct = precinct.put("drop_ballots", it) }
-  editor.put("/precincts/{id}", precinct.finish())
 }
 
 test "the editor enters a precinct, and it survives a crash" with scenarios {
@@ -60,20 +45,6 @@ test "a precinct needs a plain id and a maximum in range" with scenarios {
   })
 }
 
-fn add_reporter(editor: TestClient, name: Str) -> Reply {
-  editor.post(
-    "/reporters",
-    json.object().put("name", name).put("password", "{name} password").finish(),
-  )
-}
-
-fn hire(editor: TestClient, name: Str) -> TestClient {
-  expect add_reporter(editor, name).status() == 201
-  log_in(name)
-}
-
-fn dismiss(editor: TestClient, id: Str) -> Reply { editor.delete("/reporters/{id}") }
-
 test "only the editor adds reporters and precincts" with scenarios {
   with_server(() => {
     eve = log_in("eve")
@@ -96,19 +67,6 @@ test "a dismissed reporter is shut out" with scenarios {
       == "403 shut_out"
     expect eve.get("/reporters").json_at("reporters.0.dismissed") == "true"
   })
-}
-
-// Enters a race between Ada and Ben, unless it's given other candidates.
-fn put_race(
-  editor: TestClient,
-  id: Str,
-  precincts: List<Text>,
-  candidates: List<Text> = ["Ada", "Ben"],
-  drop_ballots: Bool? = none,
-) -> Reply {
-  var race = json.object().put("name", id).put("candidates", candidates).put("precincts", precincts)
-  if drop_ballots is some(it) { race = race.put("drop_ballots", it) }
-  editor.put("/races/{id}", race.finish())
 }
 
 test "a race has two candidates or more, and known precincts, each listed once" with scenarios {
@@ -137,24 +95,6 @@ test "a precinct can be deleted once it's in no race" with scenarios {
     }
   })
 }
-
-data Newsroom { eve: TestClient, ann: TestClient, bo: TestClient }
-
-// Starts a night with two reporters, and a race for mayor in three precincts.
-fn with_newsroom(scene: fn(Newsroom)) {
-  with_server(() => {
-    eve = log_in("eve")
-    _ = put_precinct(eve, "north", 1_000)
-    _ = put_precinct(eve, "south", 300)
-    _ = put_precinct(eve, "west", 100)
-    expect put_race(eve, "mayor", ["north", "south", "west"]).status() == 201
-    scene(Newsroom { eve, ann: hire(eve, "ann"), bo: hire(eve, "bo") })
-  })
-}
-
-fn claim_precinct(client: TestClient, id: Str) -> Reply { client.post("/precincts/{id}/claim", "") }
-
-fn release(client: TestClient, id: Str) -> Reply { client.delete("/precincts/{id}/claim") }
 
 test "a claim keeps others out for 30 minutes from when it was last made" with scenarios {
   with_newsroom((Newsroom { ann, bo, .. }) => {
@@ -215,49 +155,6 @@ test "of two reporters who claim a precinct at once, one gets it" with scenarios
       simulate(only: [], () => tasks.map([ann, bo], it => claim_precinct(it, "north").status()))
     expect statuses.sorted() == [200, 409]
   })
-}
-
-// A race, and how a report spells its candidates.
-data Ballot { race: Text, names: List<Text> = ["Ada", "Ben"] }
-
-const mayor = Ballot { race: "mayor" }
-const judge = Ballot { race: "judge" }
-const levy = Ballot { race: "levy", names: ["Yes", "No"] }
-
-fn mayor_as(names: List<Text>) -> Ballot { Ballot { ..mayor, names } }
-
-// Sends counts by race and then by candidate. The body has an `uncounted` only if it's given.
-fn send_report(
-  client: TestClient,
-  id: Str,
-  counts: Map<Text, Map<Text, Int>>,
-  uncounted: Int?,
-) -> Reply {
-  var body = json.object().put("counts", counts)
-  if uncounted is some(it) { body = body.put("uncounted", it) }
-  client.post("/precincts/{id}/reports", body.finish())
-}
-
-// Reports one race, with its votes in the ballot's order.
-fn send_counts(
-  client: TestClient,
-  id: Str,
-  votes: [Int],
-  uncounted: Int? = none,
-  ballot: Ballot = mayor,
-) -> Reply {
-  by_name = Map.of_pairs(List.filled_by(votes.size, i => (copy ballot.names[i], votes[i])))
-  send_report(client, id, Map.of_pairs([(copy ballot.race, by_name)]), uncounted)
-}
-
-// Claims a precinct, reports its counts for mayor, and returns their status.
-fn report(client: TestClient, id: Str, ada: Int, ben: Int) -> Text {
-  expect claim_precinct(client, id).status() == 200
-  send_counts(client, id, [ada, ben]).text_at("statuses.mayor")
-}
-
-fn withdraw(editor: TestClient, id: Str, race: Str = "mayor") -> Reply {
-  editor.delete("/precincts/{id}/reports/{race}")
 }
 
 test "a report takes a claim, unless it's the editor's or corrects one's own" with scenarios {
@@ -321,14 +218,6 @@ test "a race can't change in a way that would misplace reported counts" with sce
     expect outcome(eve.delete("/races/mayor")) == "409 has_figures"
     expect put_race(eve, "mayor", ["north", "south"], drop_ballots: true).status() == 200
   })
-}
-
-// Returns a race between two candidates in a line, as the desk would read it out.
-fn board(client: TestClient, race_id: Str = "mayor") -> Text {
-  race = client.get("/races/{race_id}")
-  (first, second) = (race.int_at("candidates.0.votes"), race.int_at("candidates.1.votes"))
-  mark = if race.json_at("unbeatable") == "true" { ", unbeatable" } else { "" }
-  "{first}-{second}, {race.int_at("unknown_ballots")} unknown{mark}"
 }
 
 test "a lead becomes unbeatable once it's confirmed, and a correction takes that back"
@@ -416,17 +305,6 @@ test "a precinct shows who has claimed it, and where its figures came from" with
   })
 }
 
-// Returns each job's precinct, kind and score.
-fn queue(client: TestClient) -> List<Text> {
-  reply = client.get("/jobs")
-  List.filled_by(reply.int_at("jobs.size"), i => {
-    at = "jobs.{i}"
-    "{reply.text_at("{at}.precinct")} {reply.text_at("{at}.kind")} {reply.int_at("{at}.score")}"
-  })
-}
-
-fn next_job(client: TestClient) -> Reply { client.post("/jobs/next", "") }
-
 test "a small precinct in a close race outranks a larger one in a wide race" with scenarios {
   with_newsroom((Newsroom { eve, ann, bo }) => {
     expect queue(ann) == ["north collect 100000", "south collect 30000", "west collect 10000"]
@@ -499,22 +377,6 @@ test "a held figure that two people agree on stays listed, but nobody is sent" w
 
     _ = put_precinct(eve, "west", 150)
     expect queue(eve).is_empty()
-  })
-}
-
-// Starts a night on which North and West vote for mayor and on a levy, and North is confirmed at
-// 500-300 in each.
-fn with_two_races(scene: fn(Newsroom)) {
-  with_newsroom(room => {
-    _ = put_race(room.eve, "mayor", ["north", "west"])
-    _ = put_race(room.eve, "levy", ["north", "west"], ["Yes", "No"])
-    for reporter in [room.ann, room.bo] {
-      _ = report(reporter, "north", 500, 300)
-      _ = claim_precinct(reporter, "north")  // Bo's claim has ended, since nothing was missing.
-      expect send_counts(reporter, "north", [500, 300], ballot: levy).status() == 200
-    }
-
-    scene(room)
   })
 }
 
@@ -678,24 +540,6 @@ test "whatever fails, an acknowledged report is kept, and a retry counts it once
   })
 }
 
-// Starts a night on which North and West vote for mayor. Ann has claimed North, and has reported
-// 500-200 with 150 uncounted.
-fn with_north_counting(scene: fn(Newsroom)) {
-  with_newsroom(room => {
-    _ = put_race(room.eve, "mayor", ["north", "west"])
-    _ = claim_precinct(room.ann, "north")
-    expect send_counts(room.ann, "north", [500, 200], uncounted: 150).text_at("statuses.mayor")
-      == "unconfirmed"
-    scene(room)
-  })
-}
-
-fn job_in(client: TestClient, place: Place) -> Text {
-  jobs = fetch<ShownJobs>(client, "/jobs").jobs
-  job = jobs.first_where(it => it.precinct == place) else return "none"
-  "{job.kind} for {job.needs[0].reason}, {job.score}"
-}
-
 test "a confirmed partial figure leaves just its uncounted ballots unknown" with scenarios {
   with_north_counting((Newsroom { eve, .. }) => {
     expect board(eve) == "500-200, 1100 unknown"
@@ -775,21 +619,6 @@ test "a reporter is sent back to her own partial figure, unless it's held" with 
     expect release(ann, "north").status() == 204
     expect next_job(ann).text_at("precinct") == place
   })
-}
-
-// Goes on from there. The editor confirms Ann's figure, and Bo reports the last batch, at 580-260.
-fn with_north_banked(scene: fn(Newsroom)) {
-  with_north_counting(room => {
-    _ = send_counts(room.eve, "north", [500, 200], uncounted: 150)
-    expect release(room.ann, "north").status() == 204
-    expect report(room.bo, "north", 580, 260) == "unconfirmed"
-    scene(room)
-  })
-}
-
-fn confirmed_votes(client: TestClient) -> Text {
-  race = client.get("/races/mayor")
-  "{race.int_at("candidates.0.confirmed_votes")}-{race.int_at("candidates.1.confirmed_votes")}"
 }
 
 test "a confirmed figure is banked until the batch that continues it is confirmed" with scenarios {
@@ -885,23 +714,6 @@ test "a batch that races with a confirmation banks only what two people agreed o
   })
 }
 
-// Starts a night on which three precincts of 1,200 vote for mayor, and West is missing. Ann holds
-// North, which is confirmed at 500-200 with 300 uncounted.
-fn with_last_batch_due(east_for_ben: Int, scene: fn(Newsroom)) {
-  with_newsroom(room => {
-    ids: List<Text> = ["north", "east", "west"]
-    for id in ids { _ = put_precinct(room.eve, id, 1_200) }
-    _ = put_race(room.eve, "mayor", ids)
-    for reporter in [room.ann, room.bo] { _ = report(reporter, "east", 100, east_for_ben) }
-    _ = claim_precinct(room.ann, "north")
-    for client in [room.ann, room.eve] {
-      _ = send_counts(client, "north", [500, 200], uncounted: 300)
-    }
-
-    scene(room)
-  })
-}
-
 test "a last batch that changes the leader is a job until it's confirmed" with scenarios {
   with_last_batch_due(350, (Newsroom { eve, ann, .. }) => {
     expect board(eve) == "600-550, 1500 unknown"
@@ -922,10 +734,6 @@ test "a last batch that breaks a tie is a job, and one that widens a lead isn't"
     expect race.text_at("leader") == "Ben" and race.int_at("lead") == lead
     expect job_in(eve, :north) == job
   })
-}
-
-fn put_wait(client: TestClient, id: Str, minutes: Int) -> Reply {
-  client.put("/precincts/{id}/wait", json.object().put("minutes", minutes).finish())
 }
 
 test "a wait keeps a job listed, but nobody is sent until it ends" with scenarios {
@@ -1019,33 +827,6 @@ test "nobody is sent to a precinct between its claim's end and its wait's start"
 
     expect replies[0].status() == 204 and replies[1].text_at("precinct") == "west"
   })
-}
-
-fn name_candidates(client: TestClient, names: List<Text>) -> Reply {
-  put_race(client, "mayor", ["north", "west"], names)
-}
-
-const misspelled = mayor_as(["Adda", "Ben"])
-
-// Starts a night on which North and West vote for mayor, and Ada is entered as Adda. Ann holds
-// North, which is confirmed at 500-200 with 150 uncounted.
-fn with_misspelling(scene: fn(Newsroom)) {
-  with_newsroom(room => {
-    _ = name_candidates(room.eve, misspelled.names)
-    _ = claim_precinct(room.ann, "north")
-    for client in [room.ann, room.eve] {
-      expect send_counts(client, "north", [500, 200], uncounted: 150, ballot: misspelled).status()
-        == 200
-    }
-
-    scene(room)
-  })
-}
-
-// Returns all that the desk can see of the race for mayor.
-fn whole_desk(client: TestClient) -> Text {
-  paths = ["/races", "/races/mayor", "/precincts/north", "/precincts/west", "/jobs"]
-  paths.map(path => client.get(path).body).join("\n")
 }
 
 test "a mended name keeps its counts, its sources and its mark" with scenarios {
@@ -1176,27 +957,6 @@ test "a report that races with a mend is saved under the new name, or refused" w
   })
 }
 
-// Starts a night on which North and West vote for mayor. Ann and Bo have confirmed North, and West
-// is missing. Each precinct is given by its maximum.
-fn with_north_confirmed(north: Int, west: Int, votes: (Int, Int), scene: fn(Newsroom)) {
-  with_newsroom(room => {
-    _ = put_precinct(room.eve, "north", north)
-    _ = put_precinct(room.eve, "west", west)
-    _ = put_race(room.eve, "mayor", ["north", "west"])
-    for reporter in [room.ann, room.bo] { _ = report(reporter, "north", votes.0, votes.1) }
-    scene(room)
-  })
-}
-
-fn last_confirmed(client: TestClient, id: Str) -> Text {
-  precinct = client.get("/precincts/{id}")
-  if precinct.contains("last_confirmed") {
-    precinct.json_at("races.mayor.last_confirmed")
-  } else {
-    "none"
-  }
-}
-
 test "a confirmed figure that's contradicted stays in sight until two agree again" with scenarios {
   with_north_confirmed(1_000, 100, (500, 200), (Newsroom { eve, ann, bo }) => {
     cy = hire(eve, "cy")
@@ -1223,20 +983,6 @@ test "a confirmed figure that's contradicted stays in sight until two agree agai
       == "confirmed"
     expect board(eve) == "500-200, 100 unknown, unbeatable"
     expect last_confirmed(eve, "north") == "none"
-  })
-}
-
-// Starts a night on which North (2,000) is confirmed at 900-300. In West (500), Ann and Bo agree on
-// 150-150 with 900 uncounted, and Bo then reports 160-160 with none.
-fn with_uncounted_forgotten(scene: fn(Newsroom)) {
-  with_north_confirmed(2_000, 500, (900, 300), room => {
-    _ = claim_precinct(room.ann, "west")
-    _ = send_counts(room.ann, "west", [150, 150], uncounted: 900)
-    _ = release(room.ann, "west")
-    _ = claim_precinct(room.bo, "west")
-    _ = send_counts(room.bo, "west", [150, 150], uncounted: 900)
-    expect send_counts(room.bo, "west", [160, 160]).text_at("statuses.mayor") == "unconfirmed"
-    scene(room)
   })
 }
 
@@ -1388,14 +1134,6 @@ test "a slip in the setup that races with a first report is refused, unless it c
   })
 }
 
-// Starts a night on which Ada Lee is marked at 500-200 over Ben Ho.
-fn with_full_names(scene: fn(Newsroom)) {
-  with_north_confirmed(1_000, 100, (500, 200), room => {
-    expect name_candidates(room.eve, ["Ada Lee", "Ben Ho"]).status() == 200
-    scene(room)
-  })
-}
-
 test "a name that looks the same can't take another's votes, and is told to keep the order"
     with scenarios {
   with_full_names((Newsroom { eve, .. }) => {
@@ -1457,18 +1195,6 @@ test "a refused report quotes the first candidate with no count, whatever the na
         == "counts.mayor: Give a count for each candidate, and no other.{hint}"
     }
   })
-}
-
-fn try_password(name: Str, password: Str) -> Reply {
-  anonymous().post("/login", json.object().put("name", name).put("password", password).finish())
-}
-
-fn account_id(name: Str) -> Text { try_password(name, "{name} password").text_at("id") }
-
-const new_password = "a new password"
-
-fn set_password(client: TestClient, id: Str, password: Str = new_password) -> Reply {
-  client.put("/reporters/{id}/password", json.object().put("password", password).finish())
 }
 
 test "a new password ends the old one and all of that reporter's sessions" with scenarios {
@@ -1658,10 +1384,6 @@ fn send(clients: [TestClient], night: Night, action: Action) -> Reply {
   }
 }
 
-fn fetch<T: json.Json + Owned>(client: TestClient, path: Str) -> T {
-  json.decode<T>(client.get(path).body)
-}
-
 data ShownRaces is json.Json { races: List<ShownRace> }
 
 fn expect_same_desk(client: TestClient, night: Night) {
@@ -1673,8 +1395,6 @@ fn expect_same_desk(client: TestClient, night: Night) {
     expect fetch<ShownPrecinct>(client, "/precincts/{place}") == night.precinct(place)
   }
 }
-
-data ShownJobs is json.Json { total: Int, jobs: List<ShownJob> }
 
 fn expect_same_jobs(client: TestClient, night: Night) {
   (listed, jobs) = (fetch<ShownJobs>(client, "/jobs"), night.jobs())
