@@ -1,5 +1,5 @@
 // A plain model of the whole service, written from README.md and NOTES.md. It keeps every report,
-// and imports none of the server's code. main.tests compares the two.
+// and imports none of the server's code. scenes/model_comparison.tests compares the two.
 import json { Json }
 
 // These are in the order of their ids, as the server lists them.
