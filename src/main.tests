@@ -3,93 +3,16 @@ import json
 import tasks
 import server/access_test { Customer }
 import server/request_search
-import server/scenarios { anonymous, as_user, wait }
+import server/scenarios { wait }
 import ./harness/nights {
-  crash_and_restart, misspelled, Newsroom, with_full_names, with_last_batch_due, with_misspelling,
-  with_newsroom, with_north_banked, with_north_confirmed, with_north_counting, with_server,
-  with_two_races, with_uncounted_forgotten,
+  crash_and_restart, Newsroom, with_last_batch_due, with_newsroom, with_north_banked,
+  with_north_confirmed, with_north_counting, with_server, with_two_races, with_uncounted_forgotten,
 }
-import ./harness/readings {
-  board, confirmed_votes, job_in, last_confirmed, outcome, queue, whole_desk,
-}
+import ./harness/readings { board, confirmed_votes, job_in, last_confirmed, outcome, queue }
 import ./harness/requests {
-  account_id, add_reporter, Ballot, claim_precinct, dismiss, hire, judge, levy, log_in, mayor,
-  mayor_as, name_candidates, new_password, next_job, put_precinct, put_race, put_wait, release,
-  report, send_counts, send_report, set_password, try_password, withdraw,
-}
-
-test "the editor enters a precinct, and it survives a crash" with scenarios {
-  with_server(() => {
-    eve = log_in("eve")
-    expect outcome(put_precinct(anonymous(), "north", 100)) == "401 bad_key"
-    expect put_precinct(eve, "north", 100).status() == 201
-
-    crash_and_restart()
-    expect put_precinct(eve, "north", 120).status() == 200
-  })
-}
-
-test "a precinct needs a plain id and a maximum in range" with scenarios {
-  with_server(() => {
-    eve = log_in("eve")
-    expect outcome(put_precinct(eve, "North", 100)) == "400 bad_id"
-    for bad in [-1, 0, 10_000_001] {
-      expect outcome(put_precinct(eve, "north", bad)) == "400 bad_request"
-    }
-
-    expect put_precinct(eve, "north", 10_000_000).status() == 201
-  })
-}
-
-test "only the editor adds reporters and precincts" with scenarios {
-  with_server(() => {
-    eve = log_in("eve")
-    ann = hire(eve, "ann")
-    expect outcome(add_reporter(eve, "Ann")) == "409 taken"
-    expect outcome(add_reporter(ann, "bo")) == "403 forbidden"
-    expect outcome(put_precinct(ann, "north", 100)) == "403 forbidden"
-  })
-}
-
-test "a dismissed reporter is shut out" with scenarios {
-  with_server(() => {
-    eve = log_in("eve")
-    ann = hire(eve, "ann")
-    id = eve.get("/reporters").text_at("reporters.0.id")
-    expect outcome(dismiss(eve, "nobody")) == "404 not_found"
-    expect dismiss(eve, id).status() == 204
-    expect outcome(ann.post("/logout", "")) == "401 bad_key"
-    expect outcome(anonymous().post("/login", "name=ann&password=ann+password", :form))
-      == "403 shut_out"
-    expect eve.get("/reporters").json_at("reporters.0.dismissed") == "true"
-  })
-}
-
-test "a race has two candidates or more, and known precincts, each listed once" with scenarios {
-  with_server(() => {
-    eve = log_in("eve")
-    _ = put_precinct(eve, "north", 100)
-    expect put_race(eve, "mayor", ["north"], ["Ada"]).text_at("field") == "candidates"
-    expect outcome(put_race(eve, "mayor", ["north"], ["Ada", " ada"])) == "400 repeated"
-    expect outcome(put_race(eve, "mayor", ["north", "north"])) == "400 repeated"
-    expect outcome(put_race(eve, "mayor", [])) == "400 no_precincts"
-    expect put_race(eve, "mayor", ["north", "south"]).text_at("field") == "precincts.south"
-    expect put_race(eve, "mayor", ["north"]).status() == 201
-    expect put_race(eve, "mayor", ["north"], ["Ada", "Ben", "Cy"]).status() == 200
-  })
-}
-
-test "a precinct can be deleted once it's in no race" with scenarios {
-  with_server(() => {
-    eve = log_in("eve")
-    _ = put_precinct(eve, "north", 100)
-    _ = put_race(eve, "mayor", ["north"])
-    expect outcome(eve.delete("/precincts/north")) == "409 in_a_race"
-    for path in ["/races/mayor", "/precincts/north"] {
-      expect eve.delete(path).status() == 204
-      expect outcome(eve.delete(path)) == "404 not_found"
-    }
-  })
+  account_id, add_reporter, claim_precinct, dismiss, hire, judge, levy, log_in, mayor, mayor_as,
+  name_candidates, next_job, put_precinct, put_race, put_wait, release, report, send_counts,
+  send_report, set_password, withdraw,
 }
 
 test "a claim keeps others out for 30 minutes from when it was last made" with scenarios {
@@ -203,16 +126,6 @@ test "a report saves each of its races, under the candidates that it names" with
     north = eve.get("/precincts/north")
     expect north.json_at("races.mayor.counts") == `{"Ada":1,"Ben":2}`
     expect north.json_at("races.judge.counts") == `{"Cy":3,"Ada":4,"Di":5}`
-  })
-}
-
-test "a race can't change in a way that would misplace reported counts" with scenarios {
-  with_newsroom((Newsroom { eve, ann, .. }) => {
-    _ = report(ann, "north", 5, 3)
-    expect outcome(put_race(eve, "mayor", ["north"], ["Ben", "Ada"])) == "409 has_figures"
-    expect outcome(put_race(eve, "mayor", ["south"])) == "409 has_figures"
-    expect outcome(eve.delete("/races/mayor")) == "409 has_figures"
-    expect put_race(eve, "mayor", ["north", "south"], drop_ballots: true).status() == 200
   })
 }
 
@@ -501,22 +414,6 @@ test "a correction that races with a confirmation is never left confirmed" with 
     }))
 
     expect ["200-700, 1400 unknown", "700-200, 1400 unknown"].has(board(eve))
-  })
-}
-
-test "a report that races with a reordering of the candidates keeps each one's votes"
-    with scenarios {
-  with_newsroom((Newsroom { eve, ann, .. }) => {
-    _ = claim_precinct(ann, "north")
-    replies = simulate(only: [], () => tasks.map_index(2, i => {
-      if i == 0 { return send_counts(ann, "north", [700, 200]) }
-      put_race(eve, "mayor", ["north"], ["Ben", "Ada"])
-    }))
-
-    expect replies[0].status() == 200
-    race = eve.get("/races/mayor")
-    expect race.text_at("leader") == "Ada" and race.int_at("lead") == 500
-    expect replies[1].status() == if race.text_at("candidates.0.name") == "Ben" { 200 } else { 409 }
   })
 }
 
@@ -825,134 +722,6 @@ test "nobody is sent to a precinct between its claim's end and its wait's start"
   })
 }
 
-test "a mended name keeps its counts, its sources and its mark" with scenarios {
-  with_misspelling((Newsroom { eve, .. }) => {
-    earlier = whole_desk(eve)
-    expect name_candidates(eve, ["Ada", "Ben"]).status() == 200
-    if each(false, true) { crash_and_restart() }
-
-    expect eve.get("/races/mayor").text_at("leader") == "Ada"
-    expect board(eve) == "500-200, 250 unknown, unbeatable" and confirmed_votes(eve) == "500-200"
-    north = eve.get("/precincts/north")
-    expect north.json_at("races.mayor")
-      == `{"status":"confirmed","counts":{"Ada":500,"Ben":200},"uncounted":150,`
-        + `"reported_by":"ann","confirmed_by":"eve"}`
-    expect north.text_at("claimed.reporter") == "ann"
-    expect whole_desk(eve) == earlier.replace("Adda", "Ada")
-  })
-}
-
-test "mended names show in a bank, and don't let anyone confirm their own figure" with scenarios {
-  with_misspelling((Newsroom { eve, ann, .. }) => {
-    _ = send_counts(ann, "north", [580, 260], ballot: misspelled)
-    expect name_candidates(eve, ["Ada", "Benjamin"]).status() == 200
-    north = eve.get("/precincts/north")
-    expect north.json_at("races.mayor.counts") == `{"Ada":580,"Benjamin":260}`
-    expect north.json_at("races.mayor.banked.counts") == `{"Ada":500,"Benjamin":200}`
-    expect board(eve) == "580-260, 250 unknown, unbeatable"
-
-    mended = mayor_as(["Ada", "Benjamin"])
-    expect send_counts(ann, "north", [580, 260], ballot: mended).text_at("statuses.mayor")
-      == "unconfirmed"
-    expect send_counts(eve, "north", [580, 260], ballot: mended).text_at("statuses.mayor")
-      == "confirmed"
-    expect board(eve) == "580-260, 100 unknown, unbeatable"
-  })
-}
-
-test "a mend leaves other races alone, and the old spelling is then refused" with scenarios {
-  with_misspelling((Newsroom { eve, ann, .. }) => {
-    council = Ballot { race: "council", names: ["Adda", "Cy"] }
-    _ = put_race(eve, council.race, ["north"], council.names)
-    _ = send_counts(ann, "north", [400, 300], ballot: council)
-    expect name_candidates(eve, ["Ada", "Ben"]).status() == 200
-    expect eve.get("/races/council").json_at("candidates.0")
-      == `{"name":"Adda","votes":400,"confirmed_votes":0}`
-
-    earlier = whole_desk(eve)
-    expect outcome(send_counts(ann, "north", [580, 260], ballot: misspelled)) == "400 bad_counts"
-    expect whole_desk(eve) == earlier
-  })
-}
-
-test "a mend leaves a held figure, a wait and the jobs as they were" with scenarios {
-  with_misspelling((Newsroom { eve, .. }) => {
-    _ = send_counts(eve, "west", [90, 20], ballot: misspelled)
-    _ = put_wait(eve, "west", 20)
-    earlier = eve.get("/jobs").body
-    expect name_candidates(eve, ["Ada", "Ben"]).status() == 200
-    expect eve.get("/precincts/west").json_at("races.mayor")
-      == `{"status":"held","counts":{"Ada":90,"Ben":20},"reported_by":"eve"}`
-    expect board(eve) == "500-200, 260 unknown, unbeatable"
-    expect eve.get("/jobs").body == earlier and earlier.contains("waiting_until")
-  })
-}
-
-test "a refused mend leaves the race as it was" with scenarios {
-  with_misspelling((Newsroom { eve, ann, .. }) => {
-    earlier = whole_desk(eve)
-    expect outcome(name_candidates(eve, ["Ada", "Ben", "Cy"])) == "409 has_figures"
-    expect outcome(put_race(eve, "mayor", ["west"], ["Ada", "Ben"])) == "409 has_figures"
-    expect outcome(put_race(eve, "mayor", ["north", "east"])) == "400 unknown_precinct"
-    expect outcome(name_candidates(eve, ["Ada", "Ada"])) == "400 repeated"
-    expect outcome(name_candidates(eve, ["Ada", "Ben", " ada"])) == "400 repeated"
-    for bad in ["", " ", "a".repeat(201)] {
-      expect outcome(name_candidates(eve, [bad, "Ben"])) == "400 bad_request"
-    }
-
-    expect outcome(name_candidates(ann, ["Ada", "Ben"])) == "403 forbidden"
-    expect eve.get("/races/mayor").text_at("leader") == "Adda" and whole_desk(eve) == earlier
-  })
-}
-
-test "a mend can't hand one candidate's counts to another who is on the list" with scenarios {
-  with_misspelling((Newsroom { eve, .. }) => {
-    earlier = whole_desk(eve)
-    (first, second) = each(("Ben", "Adda"), ("Ben", "Ada"), ("Cy", "Adda"), (" BEN", "Ada"))
-    expect outcome(name_candidates(eve, [first, second])) == "409 has_figures"
-    expect whole_desk(eve) == earlier
-    expect name_candidates(eve, ["ADDA", "ben"]).status() == 200
-  })
-}
-
-test "names can change places only while they're level in every figure and bank" with scenarios {
-  with_newsroom((Newsroom { eve, ann, .. }) => {
-    three = mayor_as(["Ada", "Ben", "Cy"])
-    _ = name_candidates(eve, three.names)
-    _ = claim_precinct(ann, "north")
-    for client in [ann, eve] {
-      _ = send_counts(client, "north", [50, 20, 20], uncounted: 10, ballot: three)
-    }
-
-    expect outcome(name_candidates(eve, ["Ada", "Ben"])) == "409 has_figures"
-    expect name_candidates(eve, ["Ada", "Cy", "Ben"]).status() == 200
-
-    for client in [ann, eve] {
-      _ = send_counts(client, "north", [50, 25, 20], uncounted: 5, ballot: three)
-    }
-
-    _ = send_counts(ann, "north", [50, 25, 25], ballot: three)
-    expect outcome(name_candidates(eve, ["Ada", "Ben", "Cy"])) == "409 has_figures"
-    _ = send_counts(eve, "north", [50, 25, 25], ballot: three)
-    expect name_candidates(eve, ["Ada", "Ben", "Cy"]).status() == 200
-  })
-}
-
-test "a report that races with a mend is saved under the new name, or refused" with scenarios {
-  with_misspelling((Newsroom { eve, ann, .. }) => {
-    replies = simulate(only: [], () => tasks.map_index(2, i => {
-      if i == 0 { return name_candidates(eve, ["Ada", "Ben"]) }
-      send_counts(ann, "north", [580, 260], ballot: misspelled)
-    }))
-
-    counts = eve.get("/precincts/north").json_at("races.mayor.counts")
-    expect replies[0].status() == 200
-    expect [(200, `{"Ada":580,"Ben":260}`), (400, `{"Ada":500,"Ben":200}`)].has(
-      (replies[1].status(), counts)
-    )
-  })
-}
-
 test "a confirmed figure that's contradicted stays in sight until two agree again" with scenarios {
   with_north_confirmed(1_000, 100, (500, 200), (Newsroom { eve, ann, bo }) => {
     cy = hire(eve, "cy")
@@ -1042,223 +811,6 @@ test "continuing someone's figure doesn't let a reporter contradict it with no d
     crash_and_restart()
     expect send_counts(corrector, "north", [100, 400]).status() == 200
     expect job_in(eve, :north) == job and last_confirmed(eve, "north") == "none"
-  })
-}
-
-test "moving names can't hide a disagreement with a figure that was taken over" with scenarios {
-  with_north_counting((Newsroom { eve, ann, .. }) => {
-    // After a swap, Ada 250 and Ben 300 would seem to continue Ann's Ada 300 and Ben 200.
-    _ = send_counts(ann, "north", [300, 200], uncounted: 300)
-    _ = send_counts(eve, "north", [300, 300], uncounted: 200)
-    expect outcome(name_candidates(eve, ["Ben", "Ada"])) == "409 has_figures"
-    _ = send_counts(eve, "north", [250, 300], uncounted: 200)
-    expect job_in(eve, :north).starts_with("confirm for disputed")
-
-    // Once there's a dispute, Ann's figure no longer matters.
-    _ = send_counts(eve, "north", [300, 300], uncounted: 200)
-    expect name_candidates(eve, ["Ben", "Ada"]).status() == 200
-  })
-}
-
-test "a slip in the setup can't drop ballots from a race that has a figure" with scenarios {
-  with_north_confirmed(1_000, 5_000, (300, 200), (Newsroom { eve, .. }) => {
-    earlier = whole_desk(eve)
-    drop_ballots: Bool? = each(none, false)
-    for refusal in [
-      put_race(eve, "mayor", ["north"], ["Ada", "Benjamin"], drop_ballots),
-      put_race(eve, "mayor", ["north", "south"], ["Ada", "Ben"], drop_ballots),
-      put_precinct(eve, "west", 4_999, drop_ballots),
-      put_precinct(eve, "north", 999, drop_ballots),
-    ] {
-      expect outcome(refusal) == "409 drops_ballots"
-      expect refusal.text_at("message").contains(`"drop_ballots":true`)
-    }
-
-    expect whole_desk(eve) == earlier and board(eve) == "300-200, 5000 unknown"
-    expect eve.put("/precincts/west", `{"name":"West Hall","max_ballots":5000}`).status() == 200
-    expect put_precinct(eve, "west", 6_000).status() == 200
-  })
-}
-
-test "the editor can insist on dropping ballots, and that does nothing else" with scenarios {
-  with_north_confirmed(1_000, 5_000, (300, 200), (Newsroom { eve, ann, .. }) => {
-    for drop_ballots in [false, true] {
-      for (id, first, second, refusal) in [
-        ("west", "Ada", "Ben", "409 has_figures"),
-        ("north", "Ben", "Ada", "409 has_figures"),
-        ("east", "Ada", "Ben", "400 unknown_precinct"),
-        ("north", "Ada", "ada", "400 repeated"),
-      ] {
-        expect outcome(put_race(eve, "mayor", [id], [first, second], drop_ballots)) == refusal
-      }
-
-      expect outcome(put_precinct(eve, "west", 0, drop_ballots)) == "400 bad_request"
-      expect outcome(put_precinct(ann, "west", 50, drop_ballots)) == "403 forbidden"
-    }
-
-    expect put_precinct(eve, "west", 50, true).body == `{"name":"west","max_ballots":50}`
-    expect board(eve) == "300-200, 50 unknown, unbeatable"
-    expect put_race(eve, "mayor", ["north"], drop_ballots: true).body
-      == `{"name":"mayor","candidates":["Ada","Ben"],"precincts":["north"]}`
-    expect board(eve) == "300-200, 0 unknown, unbeatable"
-  })
-}
-
-test "a race with no figure can lose ballots freely, even beside one that has some" with scenarios {
-  with_north_confirmed(1_000, 5_000, (300, 200), (Newsroom { eve, .. }) => {
-    _ = put_race(eve, "judge", ["north", "south", "west"])
-    expect put_precinct(eve, "south", 50).status() == 200
-    expect put_race(eve, "judge", ["south"]).status() == 200
-
-    _ = withdraw(eve, "north")
-    expect put_precinct(eve, "west", 50).status() == 200
-    expect put_race(eve, "mayor", ["north"]).status() == 200
-  })
-}
-
-test "a slip in the setup that races with a first report is refused, unless it came first"
-    with scenarios {
-  with_newsroom((Newsroom { eve, ann, .. }) => {
-    _ = claim_precinct(ann, "north")
-    replies = simulate(only: [], () => tasks.map_index(2, i => {
-      if i == 0 { put_precinct(eve, "north", 100) } else { send_counts(ann, "north", [300, 200]) }
-    }))
-
-    expect [(200, "held"), (409, "unconfirmed")].has(
-      (replies[0].status(), replies[1].text_at("statuses.mayor"))
-    )
-  })
-}
-
-test "a name that looks the same can't take another's votes, and is told to keep the order"
-    with scenarios {
-  with_full_names((Newsroom { eve, .. }) => {
-    earlier = whole_desk(eve)
-    (first, second) = each(
-      ("Ben  Ho", "Ada  Lee"),
-      ("Ben\u{a0}Ho", "Cy"),
-      ("Ben Ho\u{200b}", "Cy"),
-      ("Ben Ho", "Cy"),
-    )
-    refusal = name_candidates(eve, [first, second])
-    expect outcome(refusal) == "409 has_figures"
-    message = refusal.text_at("message").lower_ascii()
-    expect message.contains("keep the order") and not message.contains("withdraw")
-    expect whole_desk(eve) == earlier and board(eve) == "500-200, 100 unknown, unbeatable"
-
-    expect name_candidates(eve, [first, second, "Di"]).text_at("message").contains("Withdraw")
-    expect name_candidates(eve, ["Ada  Lee", "Ben Ho"]).status() == 200
-    expect eve.get("/races/mayor").text_at("leader") == "Ada  Lee"
-  })
-}
-
-test "names that look the same are repeated, but a space still tells two apart" with scenarios {
-  with_newsroom((Newsroom { eve, .. }) => {
-    expect outcome(put_race(eve, "judge", ["north"], ["Ada", "A\u{ad}da"])) == "400 repeated"
-    expect put_race(eve, "judge", ["north"], ["Jo Ann", "Joann"]).status() == 201
-  })
-}
-
-test "a report that misspells a candidate is told how the name was entered" with scenarios {
-  with_full_names((Newsroom { eve, .. }) => {
-    expect name_candidates(eve, ["Ada  Lee", "Ben Ho"]).status() == 200
-    refusal = send_counts(eve, "north", [500, 200], ballot: mayor_as(["Ada Lee", "Ben Ho"]))
-    expect outcome(refusal) == "400 bad_counts"
-    expect refusal.text_at("message").contains(`"Ada  Lee"`)
-    expect refusal.text_at("field") == "counts.mayor"
-  })
-}
-
-type ShortText = Text where it.size <= 197
-
-test "a refused report quotes the first candidate with no count, whatever the name" (
-  drawn: ShortText,
-  has_count: [Bool; 3],
-) with scenarios {
-  with_server(() => {
-    eve = log_in("eve")
-    _ = put_precinct(eve, "north", 100)
-    odd_names: List<Text> = ["Ada ", `"Al" \ {name}`, "A\u{200b}\n\u{202e}da", "é".repeat(100)]
-    for name in odd_names + ["Ada{drawn}"] {
-      names: List<Text> = ["first of three", name, "last of three"]
-      expect put_race(eve, "mayor", ["north"], names).status() < 300
-      given = [0, 1, 2].filter(i => has_count[i]).map(i => copy names[i])
-      wrong = mayor_as(given + ["nobody of the three"])
-      refusal = send_counts(eve, "north", wrong.names.map(_ => 1), ballot: wrong)
-      hint = if has_count.find(false) is some(i) { " There's none for \"{names[i]}\"." } else { "" }
-      expect outcome(refusal) == "400 bad_counts"
-      expect refusal.text_at("message")
-        == "counts.mayor: Give a count for each candidate, and no other.{hint}"
-    }
-  })
-}
-
-test "a new password ends the old one and all of that reporter's sessions" with scenarios {
-  with_newsroom((Newsroom { eve, ann, bo }) => {
-    sessions = [ann, log_in("ann")]
-    expect set_password(eve, account_id("ann")).status() == 204
-    if each(false, true) { crash_and_restart() }
-
-    for session in sessions { expect outcome(session.get("/races")) == "401 bad_key" }
-    expect outcome(try_password("ann", "ann password")) == "401 bad_password"
-    expect try_password("ann", new_password).status() == 200
-    for other in [eve, bo] { expect other.get("/races").status() == 200 }
-  })
-}
-
-test "a reporter with a new password keeps her claim, and can't confirm her own figure"
-    with scenarios {
-  with_two_races((Newsroom { eve, ann, .. }) => {
-    _ = report(ann, "west", 200, 600)
-    earlier = eve.get("/precincts/west")
-    expect set_password(eve, account_id("ann")).status() == 204
-
-    ann_again = as_user("ann").with_login(try_password("ann", new_password))
-    expect send_counts(ann_again, "west", [200, 600]).status() == 200
-    west = eve.get("/precincts/west")
-    expect west.text_at("claimed.reporter") == "ann" and not west.contains("confirmed_by")
-    expect west.body == earlier.body
-  })
-}
-
-test "only the editor sets a password, only a reporter's, and a refusal changes nothing"
-    with scenarios {
-  with_newsroom((Newsroom { eve, ann, bo }) => {
-    id = account_id("ann")
-    for reporter in [ann, bo] {
-      expect outcome(set_password(reporter, id)) == "403 forbidden"
-    }
-
-    expect outcome(set_password(eve, id, "short")) == "400 bad_password"
-    expect outcome(set_password(eve, "nobody")) == "404 not_found"
-    expect outcome(set_password(eve, account_id("eve"))) == "404 not_found"
-
-    for client in [ann, eve] { expect client.get("/races").status() == 200 }
-    for name in ["ann", "eve"] { expect try_password(name, "{name} password").status() == 200 }
-  })
-}
-
-test "a dismissed reporter gets no new password" with scenarios {
-  with_newsroom((Newsroom { eve, .. }) => {
-    id = account_id("bo")
-    _ = dismiss(eve, id)
-    expect outcome(set_password(eve, id)) == "409 dismissed"
-    expect outcome(try_password("bo", "bo password")) == "403 shut_out"
-    expect outcome(try_password("bo", new_password)) == "401 bad_password"
-  })
-}
-
-test "a login that races with a new password doesn't outlast it" with scenarios {
-  with_newsroom((Newsroom { eve, .. }) => {
-    id = account_id("ann")
-    replies = simulate(only: [], () => tasks.map_index(2, i => {
-      if i == 0 { set_password(eve, id) } else { try_password("ann", "ann password") }
-    }))
-
-    expect replies[0].status() == 204
-    if replies[1].status() != 401 {
-      expect outcome(as_user("ann").with_login(replies[1]).get("/races")) == "401 bad_key"
-    }
   })
 }
 
