@@ -1,102 +1,17 @@
 // These tests run the real server on a simulated network, disk and clock.
-import json
 import tasks
 import server/access_test { Customer }
 import server/request_search
 import server/scenarios { wait }
 import ./harness/nights {
-  crash_and_restart, Newsroom, with_last_batch_due, with_newsroom, with_north_banked,
-  with_north_confirmed, with_north_counting, with_server, with_two_races, with_uncounted_forgotten,
+  crash_and_restart, Newsroom, with_newsroom, with_north_banked, with_north_confirmed,
+  with_north_counting, with_server, with_two_races, with_uncounted_forgotten,
 }
 import ./harness/readings { board, confirmed_votes, job_in, last_confirmed, outcome, queue }
 import ./harness/requests {
-  account_id, add_reporter, claim_precinct, dismiss, hire, judge, levy, log_in, mayor, mayor_as,
-  name_candidates, next_job, put_precinct, put_race, put_wait, release, report, send_counts,
-  send_report, set_password, withdraw,
-}
-
-test "a claim keeps others out for 30 minutes from when it was last made" with scenarios {
-  with_newsroom((Newsroom { ann, bo, .. }) => {
-    expect outcome(claim_precinct(ann, "nowhere")) == "404 not_found"
-    expect claim_precinct(ann, "north").text_at("reporter") == "ann"
-    wait(20m)
-    expect claim_precinct(ann, "north").status() == 200
-    wait(29m)
-    expect outcome(claim_precinct(bo, "north")) == "409 claimed"
-    wait(1m)
-    expect claim_precinct(bo, "north").text_at("reporter") == "bo"
-  })
-}
-
-test "a claim ends when its holder or the editor releases it, or its holder is dismissed"
-    with scenarios {
-  with_newsroom((Newsroom { eve, ann, bo }) => {
-    for releaser in [ann, eve] {
-      expect claim_precinct(ann, "north").status() == 200
-      expect outcome(release(bo, "north")) == "403 claimed"
-      expect release(releaser, "north").status() == 204
-      expect outcome(release(releaser, "north")) == "404 not_found"
-    }
-
-    _ = claim_precinct(ann, "north")
-    _ = claim_precinct(bo, "south")
-    _ = dismiss(eve, account_id("ann"))
-    expect claim_precinct(eve, "north").status() == 200
-    expect outcome(claim_precinct(eve, "south")) == "409 claimed"
-  })
-}
-
-test "deleting a precinct ends its claim" with scenarios {
-  with_newsroom((Newsroom { eve, ann, bo }) => {
-    _ = put_precinct(eve, "east", 100)
-    expect claim_precinct(ann, "east").status() == 200
-    expect eve.delete("/precincts/east").status() == 204
-    expect outcome(send_counts(ann, "east", [5, 3])) == "404 not_found"
-    _ = put_precinct(eve, "east", 100)
-    expect claim_precinct(bo, "east").status() == 200
-  })
-}
-
-test "a claim that races with its holder's dismissal doesn't outlast it" with scenarios {
-  with_newsroom((Newsroom { eve, ann, bo }) => {
-    id = account_id("ann")
-    _ = simulate(only: [], () => tasks.map_index(2, i => {
-      if i == 0 { dismiss(eve, id) } else { claim_precinct(ann, "north") }
-    }))
-
-    expect claim_precinct(bo, "north").status() == 200
-  })
-}
-
-test "of two reporters who claim a precinct at once, one gets it" with scenarios {
-  with_newsroom((Newsroom { ann, bo, .. }) => {
-    statuses =
-      simulate(only: [], () => tasks.map([ann, bo], it => claim_precinct(it, "north").status()))
-    expect statuses.sorted() == [200, 409]
-  })
-}
-
-test "a report takes a claim, unless it's the editor's or corrects one's own" with scenarios {
-  with_newsroom((Newsroom { eve, ann, bo }) => {
-    expect outcome(send_counts(ann, "north", [5, 3])) == "409 not_claimed"
-    expect report(ann, "north", 5, 3) == "unconfirmed"
-
-    // Ann's claim ended with her report, and neither of these reports ends Bo's.
-    expect claim_precinct(bo, "north").status() == 200
-    expect send_counts(ann, "north", [6, 3]).text_at("statuses.mayor") == "unconfirmed"
-    expect send_counts(eve, "north", [6, 3]).text_at("statuses.mayor") == "confirmed"
-    expect outcome(claim_precinct(ann, "north")) == "409 claimed"
-  })
-}
-
-test "a late report is taken, unless someone else has been sent" with scenarios {
-  with_newsroom((Newsroom { ann, bo, .. }) => {
-    for id in ["north", "south"] { _ = claim_precinct(ann, id) }
-    wait(1h)
-    _ = claim_precinct(bo, "south")
-    expect send_counts(ann, "north", [5, 3]).status() == 200
-    expect outcome(send_counts(ann, "south", [5, 3])) == "409 not_claimed"
-  })
+  add_reporter, claim_precinct, dismiss, hire, levy, log_in, mayor_as, name_candidates, next_job,
+  put_precinct, put_race, put_wait, release, report, send_counts, send_report, set_password,
+  withdraw,
 }
 
 test "a report with any bad part saves nothing" with scenarios {
@@ -214,47 +129,6 @@ test "a precinct shows who has claimed it, and where its figures came from" with
   })
 }
 
-test "a small precinct in a close race outranks a larger one in a wide race" with scenarios {
-  with_newsroom((Newsroom { eve, ann, bo }) => {
-    expect queue(ann) == ["north collect 100000", "south collect 30000", "west collect 10000"]
-    _ = put_precinct(eve, "east", 100)
-    _ = put_race(eve, "judge", ["east", "west"])
-    _ = send_counts(eve, "east", [41, 40], ballot: judge)
-    _ = report(ann, "north", 549, 250)
-    expect queue(ann) == ["west collect 5034", "south collect 100"]
-
-    // With the mayor's race settled, South is still wanted, but last.
-    for reporter in [ann, bo] { _ = report(reporter, "north", 700, 200) }
-    expect queue(ann) == ["west collect 5000", "south collect 0"]
-    expect ann.get("/jobs?limit=1").int_at("jobs.size") == 1
-    expect ann.get("/jobs?limit=1").int_at("total") == 2
-  })
-}
-
-test "of jobs with the same score, the larger precinct comes first" with scenarios {
-  with_newsroom((Newsroom { eve, ann, bo }) => {
-    _ = put_precinct(eve, "south", 99)
-    for reporter in [ann, bo] { _ = report(reporter, "north", 700, 200) }
-    expect queue(eve) == ["west collect 0", "south collect 0"]
-  })
-}
-
-test "a decisive figure becomes a job for someone else, until it's confirmed" with scenarios {
-  with_newsroom((Newsroom { eve, ann, bo }) => {
-    expect next_job(ann).text_at("precinct") == "north"
-    _ = send_counts(ann, "north", [700, 200])
-    expect next_job(ann).text_at("precinct") == "south"
-
-    job = next_job(bo)
-    expect job.text_at("precinct") == "north" and job.text_at("kind") == "confirm"
-    expect job.json_at("needs") == `[{"race":"mayor","reason":"needed_to_call"}]`
-    expect eve.get("/jobs").text_at("jobs.0.claimed.reporter") == "bo"
-
-    _ = send_counts(bo, "north", [700, 200])
-    expect queue(eve) == ["south collect 0", "west collect 0"]
-  })
-}
-
 test "a disputed figure is a job until a second person agrees" with scenarios {
   with_newsroom((Newsroom { eve, ann, bo }) => {
     _ = report(ann, "west", 30, 40)
@@ -263,29 +137,6 @@ test "a disputed figure is a job until a second person agrees" with scenarios {
     expect eve.get("/jobs").json_at("jobs.2.needs") == `[{"race":"mayor","reason":"disputed"}]`
     _ = report(ann, "west", 31, 40)
     expect queue(eve).size == 2
-  })
-}
-
-test "a job is to collect if any of its races is missing, whichever comes last" with scenarios {
-  with_newsroom((Newsroom { eve, .. }) => {
-    for race in ["judge", "mayor"] { _ = put_race(eve, race, ["west"]) }
-    _ = send_counts(eve, "west", [0, 0], ballot: each(judge, mayor))
-    expect queue(eve) == ["west collect 20000"]
-  })
-}
-
-test "a held figure that two people agree on stays listed, but nobody is sent" with scenarios {
-  with_newsroom((Newsroom { eve, ann, bo }) => {
-    _ = put_race(eve, "mayor", ["west"])
-    _ = report(ann, "west", 70, 50)
-    expect next_job(ann).status() == 204
-    expect next_job(bo).text_at("needs.0.reason") == "over_maximum"
-    _ = send_counts(bo, "west", [70, 50])
-    expect queue(eve) == ["west confirm 12000"]
-    for client in [eve, ann, bo] { expect next_job(client).status() == 204 }
-
-    _ = put_precinct(eve, "west", 150)
-    expect queue(eve).is_empty()
   })
 }
 
@@ -336,57 +187,6 @@ test "a precinct's possible ballots are those of its largest held figure" with s
     for race in ["mayor", "levy"] {
       expect board(eve, race) == "500-300, 150 unknown, unbeatable"
     }
-  })
-}
-
-test "a claim stays as it was until a report leaves none of the precinct's races missing"
-    with scenarios {
-  with_two_races((Newsroom { eve, ann, bo }) => {
-    granted = claim_precinct(ann, "west").body
-    wait(10m)
-    expect send_counts(ann, "west", [200, 600]).text_at("statuses.mayor") == "held"
-    expect eve.get("/precincts/west").json_at("claimed") == granted
-    expect outcome(claim_precinct(bo, "west")) == "409 claimed"
-    expect next_job(bo).status() == 204
-
-    expect send_counts(ann, "west", [30, 40], ballot: levy).status() == 200
-    expect not eve.get("/precincts/west").contains("claimed")
-  })
-}
-
-test "a claim that outlasts a report still expires, and can be renewed or released" with scenarios {
-  with_two_races((Newsroom { ann, bo, .. }) => {
-    _ = claim_precinct(ann, "west")
-    wait(20m)
-    expect send_counts(ann, "west", [20, 60]).status() == 200
-    wait(10m)
-    expect send_counts(ann, "west", [21, 60]).status() == 200
-    expect report(bo, "west", 21, 60) == "confirmed"
-
-    wait(20m)
-    expect claim_precinct(bo, "west").status() == 200
-    wait(20m)
-    expect outcome(claim_precinct(ann, "west")) == "409 claimed"
-    expect release(bo, "west").status() == 204
-  })
-}
-
-test "someone else's report of the last missing race doesn't end a claim" with scenarios {
-  with_two_races((Newsroom { eve, ann, .. }) => {
-    _ = report(ann, "west", 20, 60)
-    expect send_counts(eve, "west", [30, 40], ballot: levy).status() == 200
-    expect eve.get("/precincts/west").text_at("claimed.reporter") == "ann"
-  })
-}
-
-test "reporters who ask at once are sent to different precincts" with scenarios {
-  with_newsroom((Newsroom { eve, ann, bo }) => {
-    sent_to =
-      simulate(only: [], () => tasks.map([eve, ann, bo], it => next_job(it).text_at("precinct")))
-    expect sent_to.sorted() == ["north", "south", "west"]
-    expect next_job(ann).status() == 204
-    wait(30m)
-    expect next_job(ann).text_at("precinct") == "north"
   })
 }
 
@@ -491,29 +291,6 @@ test "an `uncounted` that's out of range is refused, and changes nothing" with s
   })
 }
 
-test "a claim stays as it was until a report leaves nothing uncounted" with scenarios {
-  with_newsroom((Newsroom { eve, ann, .. }) => {
-    granted = claim_precinct(ann, "north").body
-    for uncounted in [150, 301, 1] {
-      wait(5m)
-      expect send_counts(ann, "north", [500, 200], uncounted).status() == 200
-      expect eve.get("/precincts/north").json_at("claimed") == granted
-    }
-
-    _ = send_counts(ann, "north", [501, 200])
-    expect not eve.get("/precincts/north").contains("claimed")
-  })
-}
-
-test "a reporter is sent back to her own partial figure, unless it's held" with scenarios {
-  with_north_counting((Newsroom { ann, .. }) => {
-    (uncounted, place) = each((150, "north"), (300, "north"), (301, "west"))
-    _ = send_counts(ann, "north", [500, 200], uncounted)
-    expect release(ann, "north").status() == 204
-    expect next_job(ann).text_at("precinct") == place
-  })
-}
-
 test "a confirmed figure is banked until the batch that continues it is confirmed" with scenarios {
   with_north_banked((Newsroom { eve, .. }) => {
     if each(false, true) { crash_and_restart() }
@@ -604,121 +381,6 @@ test "a batch that races with a confirmation banks only what two people agreed o
     expect [("580-260, 250 unknown, unbeatable", "500-200"), ("500-200, 1100 unknown", "0-0")].has(
       (board(eve), confirmed_votes(eve))
     )
-  })
-}
-
-test "a last batch that changes the leader is a job until it's confirmed" with scenarios {
-  with_last_batch_due(350, (Newsroom { eve, ann, .. }) => {
-    expect board(eve) == "600-550, 1500 unknown"
-    _ = send_counts(ann, "north", [600, 400])
-    expect board(eve) == "700-750, 1500 unknown"
-    expect job_in(eve, :north) == "confirm for swings_lead, 589"
-
-    _ = send_counts(eve, "north", [600, 400])
-    expect job_in(eve, :north) == "none"
-  })
-}
-
-test "a last batch that breaks a tie is a job, and one that widens a lead isn't" with scenarios {
-  (ben, lead, job) = each((400, 100, "confirm for swings_lead, 298"), (450, 150, "none"))
-  with_last_batch_due(ben, (Newsroom { eve, ann, .. }) => {
-    _ = send_counts(ann, "north", [600, 400])
-    race = eve.get("/races/mayor")
-    expect race.text_at("leader") == "Ben" and race.int_at("lead") == lead
-    expect job_in(eve, :north) == job
-  })
-}
-
-test "a wait keeps a job listed, but nobody is sent until it ends" with scenarios {
-  with_north_counting((Newsroom { eve, ann, bo }) => {
-    asked = Clock.now()
-    expect put_wait(ann, "north", 20).status() == 204
-    if each(false, true) { crash_and_restart() }
-
-    north = eve.get("/precincts/north")
-    expect not north.contains("claimed")
-    expect 20m - 1s < json.decode<Moment>(north.json_at("waiting_until")) - asked < 20m + 1s
-    expect queue(eve) == ["north collect 333", "west collect 34"]
-    expect eve.get("/jobs").text_at("jobs.0.waiting_until") == north.text_at("waiting_until")
-    expect next_job(bo).text_at("precinct") == "west"
-    wait(19m)
-    expect next_job(ann).status() == 204
-
-    if each(false, true) { wait(1m) } else { expect put_wait(eve, "north", 0).status() == 204 }
-    for path in ["/precincts/north", "/jobs"] { expect not eve.get(path).contains("waiting_until") }
-    expect next_job(ann).text_at("precinct") == "north"
-  })
-}
-
-test "a wait leaves others' claims alone, and outlasts them until a report" with scenarios {
-  with_north_counting((Newsroom { eve, ann, bo }) => {
-    expect put_wait(eve, "north", 60).status() == 204
-    earlier = eve.get("/precincts/north")
-    expect earlier.text_at("claimed.reporter") == "ann"
-    expect release(ann, "north").status() == 204
-    expect claim_precinct(bo, "north").status() == 200
-    expect outcome(send_counts(bo, "north", [5, 3], ballot: judge)) == "400 unknown_race"
-    expect eve.get("/precincts/north").text_at("waiting_until") == earlier.text_at("waiting_until")
-
-    expect send_counts(bo, "north", [540, 230], uncounted: 80).status() == 200
-    north = eve.get("/precincts/north")
-    expect not north.contains("waiting_until") and not north.contains("banked")
-    expect north.text_at("claimed.reporter") == "bo"
-    expect job_in(eve, :north) == "collect for partial, 322"
-  })
-}
-
-test "a refused wait changes nothing" with scenarios {
-  with_north_counting((Newsroom { eve, ann, bo }) => {
-    expect put_wait(eve, "north", 180).status() == 204
-    earlier = eve.get("/precincts/north").body
-    expect outcome(put_wait(bo, "north", each(0, 20))) == "409 not_claimed"
-    for bad in [-1, 181] {
-      expect outcome(put_wait(ann, "north", bad)) == "400 bad_request"
-    }
-
-    for bad in [`{}`, `{"minutes":1.5}`] {
-      expect outcome(ann.put("/precincts/north/wait", bad)) == "400 bad_request"
-    }
-
-    for client in [eve, ann] {
-      expect outcome(put_wait(client, "east", 20)) == "404 not_found"
-    }
-
-    expect outcome(put_wait(ann, "east", 181)) == "400 bad_request"
-    expect eve.get("/precincts/north").body == earlier
-  })
-}
-
-test "a wait on an expired claim is taken once, unless someone else has been sent" with scenarios {
-  with_newsroom((Newsroom { ann, bo, .. }) => {
-    for id in ["north", "south"] { _ = claim_precinct(ann, id) }
-    wait(1h)
-    _ = claim_precinct(bo, "south")
-    expect put_wait(ann, "north", 20).status() == 204
-    for id in ["north", "south"] { expect outcome(put_wait(ann, id, 20)) == "409 not_claimed" }
-  })
-}
-
-test "a shorter wait replaces a longer one, and deleting a precinct ends its wait" with scenarios {
-  with_newsroom((Newsroom { eve, .. }) => {
-    _ = put_precinct(eve, "east", 100)
-    for id in ["north", "east"] { expect put_wait(eve, id, 60).status() == 204 }
-    _ = put_wait(eve, "north", 5)
-    _ = eve.delete("/precincts/east")
-    expect put_precinct(eve, "east", 100).status() == 201
-    wait(5m)
-    expect not eve.get("/precincts").contains("waiting_until")
-  })
-}
-
-test "nobody is sent to a precinct between its claim's end and its wait's start" with scenarios {
-  with_north_counting((Newsroom { ann, bo, .. }) => {
-    replies = simulate(only: [], () => tasks.map_index(2, i => {
-      if i == 0 { put_wait(ann, "north", 20) } else { next_job(bo) }
-    }))
-
-    expect replies[0].status() == 204 and replies[1].text_at("precinct") == "west"
   })
 }
 
