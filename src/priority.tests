@@ -1,28 +1,8 @@
-fn missing(max_ballots: Ballots) -> PrecinctCount {
-  PrecinctCount { max_ballots, possible_ballots: max_ballots, figure: none }
-}
-
-fn reported(max_ballots: Ballots, counts: Counts, confirmed_by: Text? = none) -> PrecinctCount {
-  PrecinctCount {
-    max_ballots,
-    possible_ballots: max(max_ballots, counts.sum()),
-    figure: Figure { counts, reported_by: "ann", confirmed_by },
-  }
-}
-
-// A precinct of 100 ballots that's still counting.
-fn counting(
-  counts: Counts,
-  uncounted: figures.Uncounted,
-  confirmed_by: Text? = none,
-) -> PrecinctCount {
-  figure = Figure { counts, uncounted, reported_by: "ann", confirmed_by }
-  PrecinctCount { max_ballots: 100, possible_ballots: max(100, figure.size()), figure }
-}
+import ./harness/precincts { confirmed, missing, precinct_with, reported }
 
 // Returns the reason to visit the first of a race's precincts.
-fn first_reason(precincts: [PrecinctCount]) -> Reason? {
-  reason_to_visit(precincts[0], tally.standing(2, precincts))
+fn first_reason(race: [PrecinctCount]) -> Reason? {
+  reason_to_visit(race[0], tally.standing(2, race))
 }
 
 // The same for a precinct of 100 ballots, early in a long night.
@@ -45,8 +25,8 @@ test "the maximum decides what's held or a high turnout, even when more ballots 
 
 test "a disputed figure needs a visit, however ordinary it looks and however wide the lead" {
   figure = Figure { counts: [30, 40], reported_by: "bo", is_disputed: true }
-  for other in [missing(9_000), reported(9_000, [5_000, 1_000], "bo")] {
-    expect first_reason([PrecinctCount { ..missing(100), figure }, other]) == :disputed
+  for other in [missing(9_000), confirmed(9_000, [5_000, 1_000])] {
+    expect first_reason([precinct_with(100, figure), other]) == :disputed
   }
 }
 
@@ -58,37 +38,33 @@ test "a figure is decisive if someone else would lead without it" {
 }
 
 test "a figure is decisive if it breaks a tie, or takes someone past two who are level" {
-  level = [reported(1_000, [300, 300], "bo"), missing(9_000)]
+  level = [confirmed(1_000, [300, 300]), missing(9_000)]
   expect first_reason([reported(1_000, [400, 100])] + level) == :swings_lead
   expect first_reason([reported(1_000, [100, 100])] + level) is none
 
-  from_third = [
-    reported(1_000, [400, 100, 100]),
-    reported(1_000, [50, 200, 200], "bo"),
-    missing(9_000),
-  ]
+  from_third = [reported(1_000, [400, 100, 100]), confirmed(1_000, [50, 200, 200]), missing(9_000)]
   expect reason_to_visit(from_third[0], tally.standing(3, from_third)) == :swings_lead
 }
 
 // A precinct of 1,000 ballots, whose last batch followed a confirmed figure of size 900.
 fn finished(counts: Counts, bank: Counts) -> PrecinctCount {
   last_confirmed = figures.Posting { counts: bank, uncounted: 900 - bank.sum() }
-  PrecinctCount { ..missing(1_000), figure: Figure { counts, reported_by: "ann", last_confirmed } }
+  precinct_with(1_000, Figure { counts, reported_by: "ann", last_confirmed })
 }
 
 test "a last batch is decisive if it changes who leads, or makes or breaks a tie" {
-  others = [reported(1_000, [100, 350], "bo"), missing(9_000)]
+  others = [confirmed(1_000, [100, 350]), missing(9_000)]
   expect first_reason([finished([500, 251], [500, 200])] + others) == :swings_lead
   expect first_reason([finished([500, 300], [500, 250])] + others) == :swings_lead
   expect first_reason([finished([500, 300], [500, 251])] + others) is none
 
-  level = [reported(1_000, [100, 100], "bo"), missing(9_000)]
+  level = [confirmed(1_000, [100, 100]), missing(9_000)]
   expect first_reason([finished([300, 300], [300, 299])] + level) == :swings_lead
   expect first_reason([finished([300, 300], [299, 299])] + level) is none
 }
 
 test "a figure with a bank is still decisive if someone else would lead without all of it" {
-  others = [reported(1_000, [100, 350], "bo"), missing(9_000)]
+  others = [confirmed(1_000, [100, 350]), missing(9_000)]
   expect first_reason([finished([510, 200], [500, 200])] + others) == :swings_lead
 }
 
@@ -113,7 +89,7 @@ test "a batch isn't compared with a bank that has ended" {
     bank_has_ended: true,
   }
 
-  expect first_reason([PrecinctCount { ..missing(1_000), figure: ended }, missing(9_000)]) is none
+  expect first_reason([precinct_with(1_000, ended), missing(9_000)]) is none
 }
 
 test "a batch that swings the lead shows that after being implausible, and before being needed" {
@@ -132,20 +108,21 @@ test "a figure is decisive once only confirmations stand in the way of a result"
 }
 
 test "a partial figure is implausible first, and only partial once it's confirmed" {
-  expect first_reason([counting([4, 46], 30)]) == :lopsided
-  expect first_reason([counting([49, 0], 30)]) == :partial
-  expect first_reason([counting([4, 46], 50, "bo")]) == :partial
-  expect first_reason([counting([4, 46], 51, "bo")]) == :over_maximum
+  expect first_reason([reported(100, [4, 46], uncounted: 30)]) == :lopsided
+  expect first_reason([reported(100, [49, 0], uncounted: 30)]) == :partial
+  expect first_reason([confirmed(100, [4, 46], uncounted: 50)]) == :partial
+  expect first_reason([confirmed(100, [4, 46], uncounted: 51)]) == :over_maximum
 }
 
 test "a figure isn't needed for a call that uncounted ballots would still hold up" {
-  second: Text? = each(none, "bo")
-  expect first_reason([reported(100, [50, 30]), counting([0, 0], 20, second)]) is none
-  expect first_reason([reported(100, [50, 30]), counting([0, 0], 19, second)]) == :needed_to_call
+  (uncounted, reason) = each((20, none), (19, some(Reason.needed_to_call)))
+  for counting in [reported(100, [0, 0], uncounted), confirmed(100, [0, 0], uncounted)] {
+    expect first_reason([reported(100, [50, 30]), counting]) == reason
+  }
 }
 
 test "in an unbeatable race, only an implausible figure needs confirming" {
-  landslide = reported(9_000, [5_000, 1_000], "bo")
+  landslide = confirmed(9_000, [5_000, 1_000])
   expect first_reason([reported(100, [30, 40]), landslide]) is none
   expect first_reason([reported(100, [0, 0]), landslide]) == :no_votes
 }

@@ -1,24 +1,4 @@
-import ./figures { Ballots, Counts, Figure }
-
-fn missing(max_ballots: Ballots) -> PrecinctCount {
-  PrecinctCount { max_ballots, possible_ballots: max_ballots, figure: none }
-}
-
-fn reported(max_ballots: Ballots, counts: Counts) -> PrecinctCount {
-  PrecinctCount {
-    max_ballots,
-    possible_ballots: max(max_ballots, counts.sum()),
-    figure: Figure { counts, reported_by: "ann" },
-  }
-}
-
-fn confirmed(max_ballots: Ballots, counts: Counts) -> PrecinctCount {
-  PrecinctCount {
-    max_ballots,
-    possible_ballots: max(max_ballots, counts.sum()),
-    figure: Figure { counts, reported_by: "ann", confirmed_by: "bo" },
-  }
-}
+import ./harness/precincts { confirmed, missing, reported }
 
 test "a lead has to exceed the unknown ballots, since matching them could end in a tie" {
   expect not standing(2, [confirmed(500, [200, 100]), missing(100)]).is_unbeatable
