@@ -30,13 +30,20 @@ pub fn with_newsroom(scene: fn(Newsroom)) {
   })
 }
 
+// The same, but only North (1,000) and West (100) vote for mayor.
+pub fn with_north_and_west(scene: fn(Newsroom)) {
+  with_newsroom(room => {
+    _ = put_race(room.eve, "mayor", ["north", "west"])
+    scene(room)
+  })
+}
+
 // Starts a night on which North and West vote for mayor. Ann and Bo have confirmed North, and West
 // is missing. Each precinct is given by its maximum.
 pub fn with_north_confirmed(north: Int, west: Int, votes: (Int, Int), scene: fn(Newsroom)) {
-  with_newsroom(room => {
+  with_north_and_west(room => {
     _ = put_precinct(room.eve, "north", north)
     _ = put_precinct(room.eve, "west", west)
-    _ = put_race(room.eve, "mayor", ["north", "west"])
     for reporter in [room.ann, room.bo] { _ = report(reporter, "north", votes.0, votes.1) }
     scene(room)
   })
@@ -45,8 +52,7 @@ pub fn with_north_confirmed(north: Int, west: Int, votes: (Int, Int), scene: fn(
 // Starts a night on which North and West vote for mayor and on a levy, and North is confirmed at
 // 500-300 in each.
 pub fn with_two_races(scene: fn(Newsroom)) {
-  with_newsroom(room => {
-    _ = put_race(room.eve, "mayor", ["north", "west"])
+  with_north_and_west(room => {
     _ = put_race(room.eve, "levy", ["north", "west"], ["Yes", "No"])
     for reporter in [room.ann, room.bo] {
       _ = report(reporter, "north", 500, 300)
@@ -61,8 +67,7 @@ pub fn with_two_races(scene: fn(Newsroom)) {
 // Starts a night on which North and West vote for mayor. Ann has claimed North, and has reported
 // 500-200 with 150 uncounted.
 pub fn with_north_counting(scene: fn(Newsroom)) {
-  with_newsroom(room => {
-    _ = put_race(room.eve, "mayor", ["north", "west"])
+  with_north_and_west(room => {
     _ = claim_precinct(room.ann, "north")
     expect send_counts(room.ann, "north", [500, 200], uncounted: 150).text_at("statuses.mayor")
       == "unconfirmed"

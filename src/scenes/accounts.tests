@@ -1,8 +1,11 @@
 // Adding and dismissing reporters, and setting their passwords.
 import tasks
-import server/scenarios { anonymous, as_user }
-import ../harness/nights { crash_and_restart, Newsroom, with_newsroom, with_server, with_two_races }
-import ../harness/readings { outcome }
+import server/scenarios { anonymous, as_user, start }
+import ../harness/nights {
+  crash_and_restart, Newsroom, with_newsroom, with_north_and_west, with_north_confirmed,
+  with_server, with_two_races,
+}
+import ../harness/readings { board, outcome }
 import ../harness/requests {
   account_id, add_reporter, dismiss, hire, log_in, new_password, put_precinct, report, send_counts,
   set_password, try_password,
@@ -29,6 +32,32 @@ test "a dismissed reporter is shut out" with scenarios {
     expect outcome(anonymous().post("/login", "name=ann&password=ann+password", :form))
       == "403 shut_out"
     expect eve.get("/reporters").json_at("reporters.0.dismissed") == "true"
+  })
+}
+
+test "a figure that dismissed reporters confirmed keeps their names and its mark" with scenarios {
+  with_north_confirmed(1_000, 100, (500, 200), (Newsroom { eve, .. }) => {
+    for name in ["ann", "bo"] { expect dismiss(eve, account_id(name)).status() == 204 }
+    crash_and_restart()
+    expect board(eve) == "500-200, 100 unknown, unbeatable"
+    expect eve.get("/precincts/north").json_at("races.mayor")
+      == `{"status":"confirmed","counts":{"Ada":500,"Ben":200},`
+        + `"reported_by":"ann","confirmed_by":"bo"}`
+  })
+}
+
+test "a start with a new editor's name adds an editor, who counts as a second person"
+    with scenarios {
+  with_north_and_west(_ => {
+    start(["EDITOR_NAME=fay", "EDITOR_PASSWORD=fay password"])
+    (eve, fay) = (log_in("eve"), log_in("fay"))
+    expect send_counts(eve, "north", [500, 200]).text_at("statuses.mayor") == "unconfirmed"
+    expect send_counts(fay, "north", [500, 200]).text_at("statuses.mayor") == "confirmed"
+    for editor in [eve, fay] {
+      list = editor.get("/reporters")
+      names = List.filled_by(list.int_at("reporters.size"), i => list.text_at("reporters.{i}.name"))
+      expect names.sorted() == ["ann", "bo"]
+    }
   })
 }
 

@@ -1,8 +1,8 @@
 // What the desk sees of a race and a precinct.
 import server/scenarios { wait }
-import ../harness/nights { Newsroom, with_newsroom }
-import ../harness/readings { board, outcome }
-import ../harness/requests { claim_precinct, put_race, report, send_counts }
+import ../harness/nights { Newsroom, with_newsroom, with_north_and_west }
+import ../harness/readings { board, job_in, outcome }
+import ../harness/requests { claim_precinct, name_candidates, put_race, report, send_counts }
 
 test "a lead becomes unbeatable once it's confirmed, and a correction takes that back"
     with scenarios {
@@ -33,6 +33,20 @@ test "the desk sees confirmed votes apart from the rest" with scenarios {
     expect race.text_at("leader") == "Ben"
     expect (race.int_at("lead"), race.int_at("confirmed_lead")) == (480, -20)
     expect race.json_at("candidates.0") == `{"name":"Ada","votes":200,"confirmed_votes":50}`
+  })
+}
+
+test "in a tie, the confirmed lead is that of whoever is listed first" with scenarios {
+  (first, second, confirmed_lead) = each(("Ada", "Ben", -50), ("Ben", "Ada", 50))
+  with_north_and_west((Newsroom { eve, ann, bo }) => {
+    expect name_candidates(eve, [first, second]).status() == 200
+    for reporter in [ann, bo] { _ = report(reporter, "north", 200, 250) }
+    _ = report(ann, "west", 70, 20)
+    race = eve.get("/races/mayor")
+    expect race.json_at("leader") == "null"
+    expect (race.int_at("lead"), race.int_at("confirmed_lead")) == (0, confirmed_lead)
+    expect board(eve) == "270-270, 100 unknown"
+    expect job_in(eve, :west) == "confirm for swings_lead, 10000"
   })
 }
 

@@ -1,7 +1,8 @@
 // Reports that take back what someone else said: disputes, and last confirmed figures.
 import server/scenarios
 import ../harness/nights {
-  crash_and_restart, Newsroom, with_newsroom, with_north_confirmed, with_uncounted_forgotten,
+  crash_and_restart, Newsroom, with_newsroom, with_north_and_west, with_north_confirmed,
+  with_uncounted_forgotten,
 }
 import ../harness/readings { board, confirmed_votes, job_in, last_confirmed, outcome, queue }
 import ../harness/requests {
@@ -17,6 +18,18 @@ test "a disputed figure is a job until a second person agrees" with scenarios {
     expect eve.get("/jobs").json_at("jobs.2.needs") == `[{"race":"mayor","reason":"disputed"}]`
     _ = report(ann, "west", 31, 40)
     expect queue(eve).size == 2
+  })
+}
+
+test "a withdrawal ends a dispute" with scenarios {
+  with_north_and_west((Newsroom { eve, ann, bo }) => {
+    _ = report(ann, "north", 300, 200)
+    _ = report(bo, "north", 200, 300)
+    expect job_in(eve, :north) == "confirm for disputed, 991"
+
+    expect withdraw(eve, "north").status() == 204
+    expect report(bo, "north", 200, 300) == "unconfirmed"
+    expect queue(eve) == ["west collect 100"]
   })
 }
 

@@ -1,10 +1,13 @@
 // Which figures are jobs, how the jobs rank, and who is sent to them.
 import tasks
 import server/scenarios { wait }
-import ../harness/nights { Newsroom, with_last_batch_due, with_newsroom, with_north_counting }
-import ../harness/readings { board, job_in, queue }
+import ../harness/nights {
+  Newsroom, with_last_batch_due, with_newsroom, with_north_and_west, with_north_counting,
+  with_server,
+}
+import ../harness/readings { board, job_in, outcome, queue }
 import ../harness/requests {
-  judge, mayor, next_job, put_precinct, put_race, release, report, send_counts,
+  judge, levy, log_in, mayor, next_job, put_precinct, put_race, release, report, send_counts,
 }
 
 test "a small precinct in a close race outranks a larger one in a wide race" with scenarios {
@@ -29,6 +32,25 @@ test "of jobs with the same score, the larger precinct comes first" with scenari
     _ = put_precinct(eve, "south", 99)
     for reporter in [ann, bo] { _ = report(reporter, "north", 700, 200) }
     expect queue(eve) == ["west collect 0", "south collect 0"]
+  })
+}
+
+test "jobs that tie go by precinct id, and 50 are listed unless a limit says otherwise"
+    with scenarios {
+  with_server(() => {
+    eve = log_in("eve")
+    ids = List.filled_by(60, i => "p{(i + 1).zero_pad(2)}")
+    for id in reverse ids { _ = put_precinct(eve, id, 100) }
+    _ = put_race(eve, "mayor", ids.reversed())
+    for (path, count) in [("/jobs", 50), ("/jobs?limit=1000", 60)] {
+      page = eve.get(path)
+      listed = List.filled_by(page.int_at("jobs.size"), i => page.text_at("jobs.{i}.precinct"))
+      expect page.int_at("total") == 60 and listed == ids[..count]
+    }
+
+    for bad in ["0", "1001", "all"] {
+      expect outcome(eve.get("/jobs?limit={bad}")) == "400 bad_request"
+    }
   })
 }
 
@@ -75,6 +97,21 @@ test "a last batch that breaks a tie is a job, and one that widens a lead isn't"
     race = eve.get("/races/mayor")
     expect race.text_at("leader") == "Ben" and race.int_at("lead") == lead
     expect job_in(eve, :north) == job
+  })
+}
+
+test "the next job has only the races that its caller can help with" with scenarios {
+  with_north_and_west((Newsroom { eve, ann, .. }) => {
+    _ = put_race(eve, "levy", ["north", "west"], levy.names)
+    _ = report(ann, "north", 0, 0)
+    expect release(ann, "north").status() == 204
+    expect queue(eve)[0] == "north collect 200000"
+    expect eve.get("/jobs").json_at("jobs.0.needs")
+      == `[{"race":"levy","reason":"missing"},{"race":"mayor","reason":"no_votes"}]`
+
+    job = next_job(ann)
+    expect job.text_at("precinct") == "north" and job.int_at("score") == 100_000
+    expect job.json_at("needs") == `[{"race":"levy","reason":"missing"}]`
   })
 }
 

@@ -2,10 +2,13 @@
 import json
 import tasks
 import server/scenarios { wait }
-import ../harness/nights { crash_and_restart, Newsroom, with_newsroom, with_north_counting }
+import ../harness/nights {
+  crash_and_restart, Newsroom, with_newsroom, with_north_and_west, with_north_counting,
+}
 import ../harness/readings { job_in, outcome, queue }
 import ../harness/requests {
-  claim_precinct, judge, next_job, put_precinct, put_wait, release, send_counts,
+  account_id, claim_precinct, dismiss, judge, next_job, put_precinct, put_wait, release,
+  send_counts, withdraw,
 }
 
 test "a wait keeps a job listed, but nobody is sent until it ends" with scenarios {
@@ -44,6 +47,26 @@ test "a wait leaves others' claims alone, and outlasts them until a report" with
     expect not north.contains("waiting_until") and not north.contains("banked")
     expect north.text_at("claimed.reporter") == "bo"
     expect job_in(eve, :north) == "collect for partial, 322"
+  })
+}
+
+test "a wait outlasts a withdrawal and a dismissal, and one of 0 minutes still ends a claim"
+    with scenarios {
+  with_north_and_west((Newsroom { eve, ann, bo }) => {
+    _ = claim_precinct(ann, "north")
+    _ = send_counts(ann, "north", [300, 200], uncounted: 100)
+    _ = put_wait(ann, "north", 60)
+    until = eve.get("/precincts/north").text_at("waiting_until")
+    expect withdraw(eve, "north").status() == 204
+    expect dismiss(eve, account_id("ann")).status() == 204
+    expect eve.get("/precincts/north").text_at("waiting_until") == until
+    expect job_in(eve, :north) == "collect for missing, 100000"
+
+    expect next_job(bo).text_at("precinct") == "west"
+    expect next_job(bo).status() == 204
+    expect put_wait(bo, "west", 0).status() == 204
+    west = eve.get("/precincts/west")
+    expect not west.contains("claimed") and not west.contains("waiting_until")
   })
 }
 
