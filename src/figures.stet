@@ -57,13 +57,6 @@ pub fn Figure.turnout(self) -> Int {
 
 pub fn Figure.is_partial(self) -> Bool { @uncounted > 0 }
 
-// Returns whether two candidates are level here, and in each earlier figure that's kept.
-pub fn Figure.has_same_counts(self, first: Int, second: Int) -> Bool {
-  @counts.get(first) == @counts.get(second)
-    and @last_confirmed?.counts.get(first) == @last_confirmed?.counts.get(second)
-    and @taken_over?.counts.get(first) == @taken_over?.counts.get(second)
-}
-
 pub spec fn Figure.continues_its_bank(self) -> Bool {
   if @bank() is some(bank) { @posting().continues(bank) }
 }

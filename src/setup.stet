@@ -4,9 +4,8 @@ import json { Json }
 import server/http { Request, Response, Staff }
 import server/verbs { Verbs }
 import ./figures { Ballots }
-import ./state {
-  are_level, candidate_key, Candidates, carries_over, database, Id, Name, Precinct, Race, State,
-}
+import ./mends { are_level, candidate_key, carries_over, Obstacle }
+import ./state { Candidates, database, Id, Name, Precinct, Race, State }
 
 pub fn add_routes(edit router: http.Router<Text>) {
   router.write("PUT /precincts/:id", put_precinct)
@@ -136,12 +135,7 @@ fn save_race(edit state: State, id: Str, race: Race, may_drop_ballots: Bool) {
   }
 
   if state.races.get(id) is some(earlier) {
-    if not state.figures_allow(id, earlier, race) {
-      is_just_a_move = race.candidates.size == earlier.candidates.size
-        and state.figures_allow(id, earlier, Race { ..race, candidates: earlier.candidates })
-      fail if is_just_a_move { moves_a_name() } else { has_figures() }
-    }
-
+    if mends.obstacle(state, id, earlier, race) is some(it) { fail refusal_for(it) }
     is_smaller = not race.precincts.has_all(earlier.precincts)
     if is_smaller and not may_drop_ballots and state.has_figures(id) { fail drops_ballots() }
   }
@@ -180,21 +174,20 @@ fn RaceForm.to_race(self) -> Race {
 
 fn delete_race(editor: Staff<Text>, request: Request, id: Str) -> Response {
   database.write(request, editor, (state, _) => {
-    if not state.figures_allow(id, error.found(state.races.get(id)), none) { fail has_figures() }
+    race = error.found(state.races.get(id))
+    if mends.obstacle(state, id, race, none) is some(it) { fail refusal_for(it) }
     state.races.remove(id)
     http.empty(204)
   })
 }
 
-fn has_figures() -> error.Error {
-  error.conflict("Withdraw the counts that this would lose or misplace.", code: "has_figures")
-}
+fn refusal_for(obstacle: Obstacle) -> error.Error {
+  advice: error.Sentence = match obstacle {
+    :loses_counts => "Withdraw the counts that this would lose or misplace."
+    :moves_a_name => "Counts go by position, so keep the order of the candidates, and leave the counts as they are."
+  }
 
-fn moves_a_name() -> error.Error {
-  error.conflict(
-    "Counts go by position, so keep the order of the candidates, and leave the counts as they are.",
-    code: "has_figures",
-  )
+  error.conflict(advice, code: "has_figures")
 }
 
 fn drops_ballots() -> error.Error {

@@ -1,8 +1,8 @@
 // The stored data of one election night, and the rules that every change to it has to pass.
-import unicode
 import server/saved_state { Tx }
 import server/store
 import ./figures { Ballots, Figure, PrecinctCount, Status }
+import ./mends
 
 pub const editor_role = 1
 
@@ -17,18 +17,6 @@ fn is_id(text: Str) -> Bool {
 }
 
 pub type Name = Text where not it.is_blank() and it.size <= 200, "must be 1 to 200 bytes of text"
-
-// Two names are the same candidate if they have the same key. That ignores case, invisible
-// characters, spaces at either end, and the length and kind of each run of spaces.
-pub fn candidate_key(name: Str) -> Text {
-  var visible = ""
-  for char in name.chars {
-    is_invisible = unicode.category(char) == :format or unicode.is_default_ignorable(char)
-    if not is_invisible { visible.push_char(char) }
-  }
-
-  unicode.name_key(unicode.words(visible).join(" "))
-}
 
 pub data Precinct { name: Name, max_ballots: Ballots }
 
@@ -216,89 +204,6 @@ pub spec fn State.is_valid(self) -> Bool {
 
 pub proof fn new_state_is_valid() { claim State {}.is_valid() }
 
-// Returns whether a race could be replaced, or deleted if `later` is none, without leaving a figure
-// behind or giving its votes to other candidates. Counts go by position, so a name can be mended.
-// But one that moves would get counts that nobody reported for it, and perhaps a rival's mark.
-pub fn State.figures_allow(self, race_id: Str, earlier: Race, later: Race?) -> Bool {
-  claim result == every precinct_id: Text {
-    if @figures.row((race_id, precinct_id)) is some(figure) {
-      later is some(race) and carries_over(figure, precinct_id, earlier, race)
-    }
-  }
-
-  reported = @figures.all().under(race_id).to_list()
-  prove every precinct_id: Text {
-    if @figures.row((race_id, precinct_id)) is some(figure) {
-      any row in reported { row.0.1 == precinct_id and row.1 == figure }
-    }
-  }
-
-  prove every row in reported { @figures.row((race_id, row.0.1)) == row.1 }
-
-  if reported.is_empty() { return true }
-  race = later else return false
-  race.candidates.size == earlier.candidates.size
-    and reported.all((((_, precinct_id), _)) => race.precincts.has(precinct_id))
-    and names_keep_their_counts(reported, earlier.candidates, race.candidates)
-}
-
-fn names_keep_their_counts(
-  rows: [((Text, Text), Figure)],
-  earlier: Candidates,
-  later: Candidates,
-) -> Bool {
-  claim result == every (_, figure) in rows { misplaces_nobody(figure, earlier, later) }
-
-  new_keys = later.map(name => candidate_key(name))
-  for from, name in earlier {
-    invariant every (_, figure) in rows {
-      every done in 0..from { keeps_own_count(figure, done, earlier, later) }
-    }
-
-    key = candidate_key(name)
-    for to in 0..new_keys.size {
-      invariant every (_, figure) in rows {
-        every done in 0..to {
-          if candidate_key(later[done]) == key and earlier.get(done) != later[done] {
-            are_level(figure, from, done)
-          }
-        }
-      }
-
-      // Older data may have two names with one key. One that stays just as it was hasn't moved.
-      if to == from or new_keys[to] != key or earlier.get(to) == later[to] { continue }
-      if not rows.all(((_, figure)) => figure.has_same_counts(from, to)) { return false }
-    }
-  }
-
-  true
-}
-
-pub spec fn carries_over(figure: Figure, precinct_id: Str, earlier: Race, later: Race) -> Bool {
-  later.precincts.has(precinct_id)
-    and later.candidates.size == earlier.candidates.size
-    and misplaces_nobody(figure, earlier.candidates, later.candidates)
-}
-
-spec fn misplaces_nobody(figure: Figure, earlier: Candidates, later: Candidates) -> Bool {
-  every from in 0..earlier.size { keeps_own_count(figure, from, earlier, later) }
-}
-
-spec fn keeps_own_count(figure: Figure, from: Int, earlier: Candidates, later: Candidates) -> Bool {
-  name = earlier.get(from) else return true
-  every to in 0..later.size {
-    if candidate_key(later[to]) == candidate_key(name) and earlier.get(to) != later[to] {
-      are_level(figure, from, to)
-    }
-  }
-}
-
-pub spec fn are_level(figure: Figure, first: Int, second: Int) -> Bool {
-  figure.counts.get(first) == figure.counts.get(second)
-    and (if figure.last_confirmed is some(it) { it.counts.get(first) == it.counts.get(second) })
-    and if figure.taken_over is some(it) { it.counts.get(first) == it.counts.get(second) }
-}
-
 pub fn State.live_claim(self, precinct_id: Str, now: Moment) -> Claim? {
   current = try @claims.get(precinct_id)
   if now < current.expires { current } else { none }
@@ -398,7 +303,7 @@ pub State is saved_state.Stored {
         and figure.counts.size == race.candidates.size
     })
       and races.all_changes(before.races, (id, earlier, later) => {
-        after.figures_allow(id, earlier else return true, later)
+        mends.obstacle(after, id, earlier else return true, later) is none
       })
 
     kept_figures_fit = tx.keeps_rule("a figure fits its race", figures_fit)

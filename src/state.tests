@@ -154,11 +154,3 @@ test "a figure that two agreed on is kept until two agree again" {
     expect not keeps_last_confirmed(earlier, Figure { ..later, confirmed_by: "ann" })
   }
 }
-
-test "two saved names that look the same can be told apart, but not swapped" {
-  twins = Race { ..race_in("north"), candidates: ["Ada Lee", "Ada  Lee"] }
-  (first, second, is_taken) =
-    each(("Ada Lee", "Ben", true), ("Ben", "Ada  Lee", true), ("Ada  Lee", "Ben", false))
-  mended = Race { ..twins, candidates: [first, second] }
-  expect sample_state().figures_allow("mayor", twins, mended) == is_taken
-}
