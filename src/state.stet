@@ -1,4 +1,6 @@
-// The stored data of one election night, and the rules that every change to it has to pass.
+// The stored data of one election night. rules.stet has the rules that every change has to pass.
+part rules
+
 import server/saved_state { Tx }
 import server/store
 import ./figures { Ballots, Figure, PrecinctCount, Status }
@@ -186,24 +188,6 @@ pub spec fn State.stored_counts(self, race_id: Str, race: Race) -> [PrecinctCoun
   race.precincts.keys().map(precinct_id => @stored_count(race_id, precinct_id))
 }
 
-// Each of a race's precincts exists, and each figure has a count for every candidate in its race
-// and continues any bank.
-pub spec fn State.is_valid(self) -> Bool {
-  every race_id: Text, precinct_id: Text {
-    figure = @figures.row((race_id, precinct_id))
-    if @races.row(race_id) is some(race) and race.precincts.has(precinct_id) {
-      @precincts.row(precinct_id) is not none
-        and if figure is some(it) {
-          it.counts.size == race.candidates.size and it.continues_its_bank()
-        }
-    } else {
-      figure is none
-    }
-  }
-}
-
-pub proof fn new_state_is_valid() { claim State {}.is_valid() }
-
 pub fn State.live_claim(self, precinct_id: Str, now: Moment) -> Claim? {
   current = try @claims.get(precinct_id)
   if now < current.expires { current } else { none }
@@ -212,146 +196,4 @@ pub fn State.live_claim(self, precinct_id: Str, now: Moment) -> Claim? {
 pub fn State.waiting_until(self, precinct_id: Str, now: Moment) -> Moment? {
   end = try @waits.get(precinct_id)
   if now < end { end } else { none }
-}
-
-// Returns whether `user_id` can take a figure from `earlier` to `later`: by reporting it, or by
-// confirming it just as it was. A Figure's own `where` keeps its two sources apart.
-fn is_work_of(user_id: Str, earlier: Figure?, later: Figure) -> Bool {
-  second = later.confirmed_by else return later.reported_by == user_id
-  second == user_id
-    and earlier is some(was)
-    and was.counts == later.counts
-    and was.uncounted == later.uncounted
-    and was.reported_by == later.reported_by
-}
-
-// Returns whether any bank that `later` has was confirmed or banked before, and is continued by it.
-fn is_rightly_banked(earlier: Figure?, later: Figure) -> Bool {
-  bank = later.bank() else return true
-  later.confirmed_by is none
-    and later.posting().continues(bank)
-    and earlier is some(was)
-    and if was.confirmed_by is none { was.bank() == bank } else { was.posting() == bank }
-}
-
-// Returns whether `later` keeps just what two people last agreed on, until it's confirmed itself.
-fn keeps_last_confirmed(earlier: Figure?, later: Figure) -> Bool {
-  kept = later.last_confirmed
-  if later.confirmed_by is not none { return kept is none }
-  was = earlier else return kept is none
-  if was.confirmed_by is none { kept == was.last_confirmed } else { kept == was.posting() }
-}
-
-pub State is saved_state.Stored {
-  keeps_members = true
-
-  fn rules(before: State, after: State, edit tx: Tx) {
-    // A new table won't compile until it's listed here.
-    State { precincts, races, claims, waits, figures: _ } = after
-
-    is_editor = tx.role >= editor_role
-    only_editor = precincts.all_changes(before.precincts, (_, _, _) => is_editor)
-      and races.all_changes(before.races, (_, _, _) => is_editor)
-    kept_only_editor = tx.keeps_rule("only the editor changes precincts and races", only_editor)
-    proved require kept_only_editor
-
-    precincts_exist = races.all_new_values(
-      before.races,
-      race => race.precincts,
-      ids => ids.all(id => precincts.has(id)),
-    )
-      and precincts.all_changes(before.precincts, (id, _, kept) => {
-        kept is not none or after.races_in(id).is_empty()
-      })
-
-    kept_precincts_exist = tx.keeps_rule("a race's precincts exist", precincts_exist)
-    proved require kept_precincts_exist
-
-    nobody_displaced = claims.all_changes(before.claims, (_, earlier, later) => {
-      match (earlier, later) {
-        (some(was), some(now)) => now.reporter == was.reporter or was.expires <= tx.now
-        else => true
-      }
-    })
-
-    kept_nobody_displaced = tx.keeps_rule("a live claim is never taken over", nobody_displaced)
-    proved require kept_nobody_displaced
-
-    own_claims = claims.all_changes(before.claims, (_, _, later) => {
-      made = later else return true
-      made.reporter == tx.user_id
-    })
-      and claims.all_old_rows(before.claims, was => {
-        was.reporter == tx.user_id or was.expires <= tx.now or is_editor
-      })
-
-    kept_own_claims = tx.keeps_rule("reporters make and end only their own claims", own_claims)
-    proved require kept_own_claims
-
-    waits_allowed = waits.all_changes(before.waits, (id, _, later) => {
-      later is none or is_editor or before.claims.get(id)?.reporter == tx.user_id
-    })
-
-    kept_waits_allowed =
-      tx.keeps_rule("only a claim's holder or the editor sets a wait", waits_allowed)
-    proved require kept_waits_allowed
-
-    figures_fit = after.figures.all_changes(before.figures, ((race_id, precinct_id), _, later) => {
-      figure = later else return true
-      races.get(race_id) is some(race)
-        and race.precincts.has(precinct_id)
-        and figure.counts.size == race.candidates.size
-    })
-      and races.all_changes(before.races, (id, earlier, later) => {
-        mends.obstacle(after, id, earlier else return true, later) is none
-      })
-
-    kept_figures_fit = tx.keeps_rule("a figure fits its race", figures_fit)
-    proved require kept_figures_fit
-
-    honestly_sourced = after.figures.all_changes(before.figures, (_, earlier, later) => {
-      is_work_of(tx.user_id, earlier, later else return is_editor)
-    })
-
-    kept_honestly_sourced =
-      tx.keeps_rule("a figure is confirmed only by a second person's own report", honestly_sourced)
-    proved require kept_honestly_sourced
-
-    rightly_banked = after.figures.all_changes(before.figures, (_, earlier, later) => {
-      is_rightly_banked(earlier, later else return true)
-    })
-
-    kept_rightly_banked =
-      tx.keeps_rule("only a confirmed figure that's continued is banked", rightly_banked)
-    proved require kept_rightly_banked
-
-    agreement_stays = after.figures.all_changes(before.figures, (_, earlier, later) => {
-      keeps_last_confirmed(earlier, later else return true)
-    })
-
-    kept_agreement_stays =
-      tx.keeps_rule("a figure that two agreed on is kept until two agree again", agreement_stays)
-    proved require kept_agreement_stays
-
-    // A change with no caller has the user "", who would otherwise pass for a second person.
-    has_author = after.figures.all_changes(before.figures, (_, _, _) => tx.user_id != "")
-    tx.guard_rule("only someone who is signed in changes a figure", has_author)
-
-    tx.guard_rule(
-      "there are at most 1,000 precincts",
-      precincts.size() <= max_precincts,
-      message: "There can be at most 1,000 precincts.",
-    )
-
-    tx.guard_rule(
-      "there are at most 100 races",
-      races.size() <= max_races,
-      message: "There can be at most 100 races.",
-    )
-
-    // The rules above look only at the rows that changed. This shows that they miss none.
-    if not tx.skips_proof {
-      proved require if before.is_valid() { after.is_valid() }
-    }
-  }
 }
