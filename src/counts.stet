@@ -3,93 +3,97 @@
 part of state
 
 // This finds a precinct's largest figure without reading its others.
-pub data FigureIndexes { precinct_and_turnout: store.Index<(Text, Int)> }
+pub data FigureIndexes { precinct_and_largest_size: store.Index<(Text, Int)> }
 
 pub FigureIndexes is store.Indexes<(Text, Text), Figure> {
   fn add_keys(edit self, key: (Text, Text), figure: Figure) {
-    @precinct_and_turnout.add((key.1, figure.turnout()))
+    @precinct_and_largest_size.add((key.1, figure.largest_size()))
   }
 }
 
 // The size of each precinct's largest figure in any race, counting last confirmed ones. A request
 // looks these up once, and not again for each race.
-pub type Turnouts { by_precinct: Map<Text, Int> }
+pub type LargestSizes { by_precinct: Map<Text, Int> }
 
-pub fn State.turnouts(self) -> Turnouts {
+pub fn State.largest_sizes(self) -> LargestSizes {
   claim result.are_those_of(self)
 
   var by_precinct = Map<Text, Int>()
-  for id in @precincts.all().keys() { by_precinct[id] = @turnout(id) }
+  for id in @precincts.all().keys() { by_precinct[id] = @largest_size_in(id) }
 
-  Turnouts { by_precinct }
+  LargestSizes { by_precinct }
 }
 
-fn State.turnout(self, precinct_id: Str) -> Int {
-  claim @is_turnout(result, precinct_id)
+fn State.largest_size_in(self, precinct_id: Str) -> Int {
+  claim @is_largest_size_in(result, precinct_id)
 
-  by_turnout = @figures.all_by(it => it.precinct_and_turnout).under(precinct_id)
-  [largest] = by_turnout.reversed().limit(1).values() else return 0
-  largest.turnout()
+  by_size = @figures.all_by(it => it.precinct_and_largest_size).under(precinct_id)
+  [largest] = by_size.reversed().limit(1).values() else return 0
+  largest.largest_size()
 }
 
 // Returns a count for each of a race's precincts, in the race's order.
-pub fn State.counts(self, race_id: Str, race: Race, turnouts: Turnouts) -> List<PrecinctCount> {
-  proved require turnouts.are_those_of(self)
+pub fn State.counts(self, race_id: Str, race: Race, sizes: LargestSizes) -> List<PrecinctCount> {
+  proved require sizes.are_those_of(self)
   claim result == @stored_counts(race_id, race)
 
-  race.precincts.map(precinct_id => @count(race_id, precinct_id, turnouts))
+  race.precincts.map(precinct_id => @count(race_id, precinct_id, sizes))
 }
 
-fn State.count(self, race_id: Str, precinct_id: Str, turnouts: Turnouts) -> PrecinctCount {
-  proved require turnouts.are_those_of(self)
+fn State.count(self, race_id: Str, precinct_id: Str, sizes: LargestSizes) -> PrecinctCount {
+  proved require sizes.are_those_of(self)
   claim result == @stored_count(race_id, precinct_id)
 
   max_ballots = @max_ballots(precinct_id)
-  turnout = turnouts.by_precinct.get(precinct_id) else panic("each precinct has a turnout")
+  largest_size = sizes.by_precinct.get(precinct_id) else panic("each precinct has a size")
   PrecinctCount {
     max_ballots,
-    possible_ballots: max(max_ballots, turnout),
+    possible_ballots: max(max_ballots, largest_size),
     figure: @figures.get((race_id, precinct_id)),
   }
 }
 
 // The terms that claims use. They read the stored rows themselves.
 
-spec fn State.stored_size(self, race_id: Str, precinct_id: Str) -> Int {
+spec fn State.stored_largest_in_figure(self, race_id: Str, precinct_id: Str) -> Int {
   figure = @figures.row((race_id, precinct_id)) else return 0
   latest = figure.counts.sum() + figure.uncounted
   agreed = figure.last_confirmed else return latest
   max(latest, agreed.counts.sum() + agreed.uncounted)
 }
 
-spec fn State.is_turnout(self, ballots: Int, precinct_id: Str) -> Bool {
-  (every race_id: Text { @stored_size(race_id, precinct_id) <= ballots })
-    and (ballots == 0 or any race_id: Text { @stored_size(race_id, precinct_id) == ballots })
+spec fn State.is_largest_size_in(self, ballots: Int, precinct_id: Str) -> Bool {
+  (every race_id: Text { @stored_largest_in_figure(race_id, precinct_id) <= ballots })
+    and (ballots == 0
+      or any race_id: Text { @stored_largest_in_figure(race_id, precinct_id) == ballots })
 }
 
-spec fn State.stored_turnout(self, precinct_id: Str) -> Int {
+spec fn State.stored_largest_in_precinct(self, precinct_id: Str) -> Int {
   opaque
 
-  claim 0 <= result <= Int.max_value() and @is_turnout(result, precinct_id)
+  claim 0 <= result <= Int.max_value() and @is_largest_size_in(result, precinct_id)
 
-  largest_size(@figures.entries(), precinct_id)
+  largest_size_among(@figures.entries(), precinct_id)
 }
 
-spec fn largest_size(rows: [((Text, Text), Figure)], precinct_id: Str) -> Int {
+spec fn largest_size_among(rows: [((Text, Text), Figure)], precinct_id: Str) -> Int {
   claim 0 <= result <= Int.max_value()
-  claim every ((_, place), figure) in rows { place != precinct_id or figure.turnout() <= result }
+  claim every ((_, place), figure) in rows {
+    place != precinct_id or figure.largest_size() <= result
+  }
+
   claim result == 0
-    or any ((_, place), figure) in rows { place == precinct_id and figure.turnout() == result }
+    or any ((_, place), figure) in rows { place == precinct_id and figure.largest_size() == result }
 
   ((_, place), figure) = rows.first() else return 0
-  largest_other = largest_size(rows[1..], precinct_id)
-  if place == precinct_id { max(figure.turnout(), largest_other) } else { largest_other }
+  largest_other = largest_size_among(rows[1..], precinct_id)
+  if place == precinct_id { max(figure.largest_size(), largest_other) } else { largest_other }
 }
 
-pub spec fn Turnouts.are_those_of(self, state: State) -> Bool {
+pub spec fn LargestSizes.are_those_of(self, state: State) -> Bool {
   every precinct_id: Text {
     state.precincts.row(precinct_id) is none
-      or @by_precinct.get(precinct_id) == state.stored_turnout(precinct_id)
+      or @by_precinct.get(precinct_id) == state.stored_largest_in_precinct(precinct_id)
   }
 }
 
@@ -98,7 +102,7 @@ pub spec fn State.stored_count(self, race_id: Str, precinct_id: Str) -> Precinct
   max_ballots = @precincts.row(precinct_id)?.max_ballots else 1
   PrecinctCount {
     max_ballots,
-    possible_ballots: max(max_ballots, @stored_turnout(precinct_id)),
+    possible_ballots: max(max_ballots, @stored_largest_in_precinct(precinct_id)),
     figure: @figures.row((race_id, precinct_id)),
   }
 }

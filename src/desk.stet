@@ -7,7 +7,7 @@ import server/verbs { Verbs }
 import ./accounts
 import ./claims { ClaimView }
 import ./figures { Counts, Posting, Status, Votes }
-import ./state { database, Race, State, Turnouts }
+import ./state { database, Race, State, LargestSizes }
 import ./tally
 
 pub fn add_routes(edit router: http.Router<Text>) {
@@ -56,9 +56,9 @@ fn race_list(state: State) -> RaceList {
   claim result.races.size == state.races.entries().size
   claim every i, row in state.races.entries() { shows_race(result.races[i], state, row.0, row.1) }
 
-  turnouts = state.turnouts()
+  sizes = state.largest_sizes()
   races = state.races.all().to_list()
-  RaceList { races: races.map(((id, race)) => race_view(state, id, race, turnouts)) }
+  RaceList { races: races.map(((id, race)) => race_view(state, id, race, sizes)) }
 }
 
 fn race_in_detail(state: State, id: Str) -> RaceView {
@@ -70,15 +70,15 @@ fn race_in_detail(state: State, id: Str) -> RaceView {
 
   race = error.found(state.races.get(id))
   statuses = race.precincts.map(it => (it, state.status(id, it)))
-  view = race_view(state, id, race, state.turnouts())
+  view = race_view(state, id, race, state.largest_sizes())
   RaceView { ..view, precincts: some(Map.of_pairs(statuses)) }
 }
 
-fn race_view(state: State, id: Str, race: Race, turnouts: Turnouts) -> RaceView {
-  proved require turnouts.are_those_of(state)
+fn race_view(state: State, id: Str, race: Race, sizes: LargestSizes) -> RaceView {
+  proved require sizes.are_those_of(state)
   claim shows_race(result, state, id, race)
 
-  counts = state.counts(id, race, turnouts)
+  counts = state.counts(id, race, sizes)
   standing = tally.standing(race.candidates.size, counts)
   statuses = counts.map(count => count.status())
   RaceView {
@@ -138,7 +138,7 @@ pub proof fn marked_leader_wins(
   finals: [Counts],
 ) {
   require shows_race(view, state, id, race) and view.unbeatable
-  require could_end_as(state, id, race, finals)
+  require race_could_end_as(state, id, race, finals)
   claim any winner in 0..race.candidates.size {
     view.leader == race.candidates[winner] and every rival in 0..race.candidates.size {
       rival == winner or tally.final_total(finals, winner) > tally.final_total(finals, rival)
@@ -155,7 +155,7 @@ pub proof fn marked_leader_wins(
 
 // A precinct with nothing confirmed or banked may have as many voters as anyone has said: the
 // editor, by its maximum, or a reporter, by its latest or last confirmed figure in any race.
-spec fn could_end_as(state: State, id: Str, race: Race, finals: [Counts]) -> Bool {
+spec fn race_could_end_as(state: State, id: Str, race: Race, finals: [Counts]) -> Bool {
   finals.size == race.precincts.size and every i, precinct_id in race.precincts.keys() {
     count = state.stored_count(id, precinct_id)
     if tally.certain_part(count) is some(certain) {

@@ -51,7 +51,7 @@ pub fn Figure.size(self) -> Int { @counts.sum() + @uncounted }
 
 // Returns the most ballots that this says its precinct has. One person can't take back ballots that
 // two agreed on.
-pub fn Figure.turnout(self) -> Int {
+pub fn Figure.largest_size(self) -> Int {
   if @last_confirmed is some(agreed) { max(@size(), agreed.size()) } else { @size() }
 }
 

@@ -6,7 +6,7 @@ import server/verbs { Verbs }
 import ./claims { ClaimView }
 import ./figures { PrecinctCount }
 import ./priority { Reason }
-import ./state { Race, database, State, Turnouts }
+import ./state { Race, database, State, LargestSizes }
 import ./tally
 
 pub fn add_routes(edit router: http.Router<Text>) {
@@ -41,7 +41,7 @@ fn ranked_jobs(state: State, is_wanted: pure fn(PrecinctCount) -> Bool) -> List<
   claim every i in 1..result.size { result[i - 1].score >= result[i].score }
 
   var by_precinct = Map<Text, Job>()
-  turnouts = state.turnouts()
+  sizes = state.largest_sizes()
   races = state.races.all().to_list()
   for done, (race_id, race) in races {
     invariant are_well_formed(by_precinct)
@@ -54,7 +54,7 @@ fn ranked_jobs(state: State, is_wanted: pure fn(PrecinctCount) -> Bool) -> List<
       }
     }
 
-    add_race(edit by_precinct, state, race_id, race, turnouts, is_wanted)
+    add_race(edit by_precinct, state, race_id, race, sizes, is_wanted)
   }
 
   prove every race_id: Text, precinct: Text {
@@ -72,11 +72,11 @@ fn add_race(
   state: State,
   race_id: Text,
   race: Race,
-  turnouts: Turnouts,
+  sizes: LargestSizes,
   is_wanted: pure fn(PrecinctCount) -> Bool,
 ) {
   proved require state.races.row(race_id) is some(stored) and identical(stored, race)
-  proved require turnouts.are_those_of(state)
+  proved require sizes.are_those_of(state)
   claim extends(jobs, old jobs)
   claim every precinct: Text {
     if is_due(state, race_id, precinct) and is_wanted(state.stored_count(race_id, precinct)) {
@@ -84,7 +84,7 @@ fn add_race(
     }
   }
 
-  counts = state.counts(race_id, race, turnouts)
+  counts = state.counts(race_id, race, sizes)
   standing = tally.standing(race.candidates.size, counts)
   precincts = race.precincts.keys()
   for i, precinct in precincts {

@@ -45,7 +45,7 @@ pub fn reason_to_visit(precinct: PrecinctCount, race: Standing) -> Reason? {
 
 fn why_implausible(figure: Figure, max_ballots: Ballots) -> Reason? {
   (total, size) = (figure.counts.sum(), figure.size())
-  if figure.turnout() > max_ballots { return :over_maximum }
+  if figure.largest_size() > max_ballots { return :over_maximum }
   if figure.is_disputed { return :disputed }
   if size == 0 { return :no_votes }
   if size * 100 > max_ballots * 95 { return :high_turnout }
@@ -80,7 +80,8 @@ fn swings_lead(counts: [Int], race: Standing) -> Bool {
 // Returns whether confirming what has been reported is all that it would take to know how an open
 // race ends. That includes a tie with nothing left to count.
 fn could_be_settled(race: Standing) -> Bool {
-  not race.is_unbeatable and (race.lead > race.uncounted_ballots or race.uncounted_ballots == 0)
+  not race.is_unbeatable
+    and (race.lead > race.unknown_if_confirmed or race.unknown_if_confirmed == 0)
 }
 
 // README.md's table of reasons, for claims to use. It shares nothing with the code above.
@@ -108,8 +109,8 @@ spec fn was_agreed_to_exceed(figure: Figure, max_ballots: Int) -> Bool {
 
 spec fn is_decisive(figure: Figure, max_ballots: Int, race: Standing) -> Bool {
   not race.is_unbeatable
-    and (race.lead > race.uncounted_ballots
-      or race.uncounted_ballots == 0
+    and (race.lead > race.unknown_if_confirmed
+      or race.unknown_if_confirmed == 0
       or is_swung(race, figure.counts, [])
       or (figure.bank() is some(bank)
         and bank.counts.sum() + bank.uncounted <= max_ballots

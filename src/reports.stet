@@ -71,7 +71,7 @@ fn is_fully_counted(state: State, precinct_id: Str) -> Bool {
 fn save_report(edit state: State, tx: Tx, precinct_id: Str, report: Report) -> Receipt {
   // A complete report is taken from anyone who may send it, and no other is.
   claim succeeds == every race_id, by_name in report.counts {
-    is_acceptable(old state, tx, race_id, precinct_id, by_name)
+    is_complete_and_allowed(old state, tx, race_id, precinct_id, by_name)
   }
 
   // Each race that it names then has its counts, under the right candidates, and its `uncounted`.
@@ -100,7 +100,7 @@ fn save_report(edit state: State, tx: Tx, precinct_id: Str, report: Report) -> R
 
     invariant every done, given in report.counts {
       _rest.has(done)
-        or (is_acceptable(old state, tx, done, precinct_id, given)
+        or (is_complete_and_allowed(old state, tx, done, precinct_id, given)
           and is_saved(state, done, precinct_id, given, report.uncounted))
     }
 
@@ -115,7 +115,7 @@ fn save_report(edit state: State, tx: Tx, precinct_id: Str, report: Report) -> R
   Receipt { statuses }
 }
 
-spec fn is_acceptable(
+spec fn is_complete_and_allowed(
   state: State,
   tx: Tx,
   race_id: Str,

@@ -93,7 +93,7 @@ fn put_race(editor: Staff<Text>, request: Request, id: Str, form: RaceForm) -> R
 
 fn save_race(edit state: State, id: Str, race: Race, may_drop_ballots: Bool) {
   claim succeeds
-    == (is_acceptable(old state, id, race)
+    == (fits_precincts_and_figures(old state, id, race)
       and (may_drop_ballots or not leaves_out_a_precinct(old state, id, race)))
 
   claim if succeeds {
@@ -143,7 +143,7 @@ fn save_race(edit state: State, id: Str, race: Race, may_drop_ballots: Bool) {
   state.races.put(id, race)
 }
 
-spec fn is_acceptable(state: State, id: Str, race: Race) -> Bool {
+spec fn fits_precincts_and_figures(state: State, id: Str, race: Race) -> Bool {
   every precinct_id: Text {
     (if race.precincts.has(precinct_id) { state.precincts.row(precinct_id) is not none })
       and if state.races.row(id) is some(was)

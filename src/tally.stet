@@ -7,9 +7,9 @@ pub data Standing {
   confirmed_votes: List<Int>,  // from confirmed and banked ones
   front_runner: Size,          // If the lead is 0, this is just the first of those who are level.
   lead: Int,
-  confirmed_lead: Int,     // It's negative if the front-runner trails in confirmed votes.
-  uncounted_ballots: Int,  // what would stay unknown if every unconfirmed figure were confirmed
+  confirmed_lead: Int,  // It's negative if the front-runner trails in confirmed votes.
   unknown_ballots: Int,
+  unknown_if_confirmed: Int,  // what would stay unknown if every unconfirmed figure were confirmed
   is_unbeatable: Bool,
 }
 
@@ -22,7 +22,7 @@ pub fn standing(candidates: Size, precincts: [PrecinctCount]) -> Standing {
       and result.confirmed_votes[candidate] == precincts.sum(it => confirmed_in(it, candidate))
   }
 
-  claim result.uncounted_ballots == precincts.sum(it => uncounted_in(it))
+  claim result.unknown_if_confirmed == precincts.sum(it => unknown_if_confirmed_in(it))
   claim result.unknown_ballots == precincts.sum(it => unknown_in(it))
   claim result.lead >= 0 and is_margin(result.lead, result.votes, result.front_runner)
   claim is_margin(result.confirmed_lead, result.confirmed_votes, result.front_runner)
@@ -30,7 +30,7 @@ pub fn standing(candidates: Size, precincts: [PrecinctCount]) -> Standing {
     == (result.lead > result.unknown_ballots and result.confirmed_lead > result.unknown_ballots)
 
   var votes = List.filled(candidates, 0), confirmed_votes = List.filled(candidates, 0)
-  var uncounted_ballots = 0, unknown_ballots = 0
+  var unknown_if_confirmed = 0, unknown_ballots = 0
   for done, precinct in precincts {
     // Each total covers just the precincts so far.
     invariant every candidate in 0..candidates {
@@ -38,18 +38,18 @@ pub fn standing(candidates: Size, precincts: [PrecinctCount]) -> Standing {
         and confirmed_votes[candidate] == precincts[..done].sum(it => confirmed_in(it, candidate))
     }
 
-    invariant uncounted_ballots == precincts[..done].sum(it => uncounted_in(it))
+    invariant unknown_if_confirmed == precincts[..done].sum(it => unknown_if_confirmed_in(it))
     invariant unknown_ballots == precincts[..done].sum(it => unknown_in(it))
 
     unknown_ballots += precinct.unknown_ballots()
     status = precinct.status()
     if status is :missing | :held {
-      uncounted_ballots += precinct.possible_ballots
+      unknown_if_confirmed += precinct.possible_ballots
       continue
     }
 
     figure = precinct.figure else panic("a counted precinct has a figure")
-    uncounted_ballots += figure.uncounted
+    unknown_if_confirmed += figure.uncounted
     add_votes(edit votes, figure.counts)
     if status == :confirmed {
       add_votes(edit confirmed_votes, figure.counts)
@@ -67,7 +67,7 @@ pub fn standing(candidates: Size, precincts: [PrecinctCount]) -> Standing {
     front_runner,
     lead,
     confirmed_lead,
-    uncounted_ballots,
+    unknown_if_confirmed,
     unknown_ballots,
     is_unbeatable: min(lead, confirmed_lead) > unknown_ballots,
   }
@@ -104,7 +104,7 @@ pub proof fn unbeatable_lead_wins(
   rival: Size,
 ) {
   require candidates >= 2 and rival < candidates
-  require could_end_as(precincts, finals)
+  require precincts_could_end_as(precincts, finals)
   claim if standing(candidates, precincts) returns race {
     if race.is_unbeatable and rival != race.front_runner {
       final_total(finals, race.front_runner) > final_total(finals, rival)
@@ -124,7 +124,7 @@ pub proof fn unbeatable_lead_wins(
 
 // A candidate ends with their confirmed votes, and at most all of the unknown ballots.
 pub proof fn final_total_is_bounded(precincts: [PrecinctCount], finals: [Counts], candidate: Size) {
-  require could_end_as(precincts, finals)
+  require precincts_could_end_as(precincts, finals)
   claim 0
     <= final_total(finals, candidate) - precincts.sum(it => confirmed_in(it, candidate))
     <= precincts.sum(it => unknown_in(it))
@@ -147,7 +147,7 @@ pub proof fn no_batch_counts_twice(precinct: PrecinctCount, candidate: Size) {
   }
 }
 
-pub spec fn could_end_as(precincts: [PrecinctCount], finals: [Counts]) -> Bool {
+pub spec fn precincts_could_end_as(precincts: [PrecinctCount], finals: [Counts]) -> Bool {
   finals.size == precincts.size and every i in 0..precincts.size {
     if certain_part(precincts[i]) is some(certain) {
       could_grow_to(certain, finals[i])
@@ -209,7 +209,7 @@ pub spec fn confirmed_in(precinct: PrecinctCount, candidate: Int) -> Int {
   if certain_part(precinct) is some(certain) { certain.counts.get(candidate) else 0 } else { 0 }
 }
 
-pub spec fn uncounted_in(precinct: PrecinctCount) -> Int {
+pub spec fn unknown_if_confirmed_in(precinct: PrecinctCount) -> Int {
   if is_within_maximum(precinct) and precinct.figure is some(figure) {
     figure.uncounted
   } else {

@@ -31,5 +31,5 @@ test "a candidate who looks third can stand in the way" {
 test "held counts are in no total, and leave their precinct unknown" {
   race = standing(2, [confirmed(100, [90, 11]), reported(50, [20, 30])])
   expect race.votes == [20, 30] and race.confirmed_votes == [0, 0]
-  expect race.uncounted_ballots == 101 and race.unknown_ballots == 151
+  expect race.unknown_if_confirmed == 101 and race.unknown_ballots == 151
 }

@@ -14,5 +14,5 @@ pub fn confirmed(max_ballots: Ballots, counts: Counts, uncounted: Uncounted = 0)
 }
 
 pub fn precinct_with(max_ballots: Ballots, figure: Figure) -> PrecinctCount {
-  PrecinctCount { max_ballots, possible_ballots: max(max_ballots, figure.turnout()), figure }
+  PrecinctCount { max_ballots, possible_ballots: max(max_ballots, figure.largest_size()), figure }
 }
