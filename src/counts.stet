@@ -58,7 +58,7 @@ fn State.count(self, race_id: Str, precinct_id: Str, sizes: LargestSizes) -> Pre
 spec fn State.stored_largest_in_figure(self, race_id: Str, precinct_id: Str) -> Int {
   figure = @figures.row((race_id, precinct_id)) else return 0
   latest = figure.counts.sum() + figure.uncounted
-  agreed = figure.last_confirmed else return latest
+  agreed = figure.saved_last_confirmed else return latest
   max(latest, agreed.counts.sum() + agreed.uncounted)
 }
 

@@ -164,7 +164,7 @@ spec fn race_could_end_as(state: State, id: Str, race: Race, finals: [Counts]) -
       finals[i].sum() <= count.max_ballots or any race_id: Text {
         state.figures.row((race_id, precinct_id)) is some(figure)
           and (finals[i].sum() <= figure.counts.sum() + figure.uncounted
-            or (figure.last_confirmed is some(agreed)
+            or (figure.saved_last_confirmed is some(agreed)
               and finals[i].sum() <= agreed.counts.sum() + agreed.uncounted))
       }
     }
@@ -225,11 +225,12 @@ fn figure_view(state: State, people: Members, race_id: Str, precinct_id: Str) ->
   race = state.races.get(race_id) else panic("the race doesn't exist")
   figure = state.figures.get((race_id, precinct_id)) else return FigureView { status: :missing }
   is_banked = figure.bank_in_force(state.max_ballots(precinct_id)) is not none
-  agreed = figure.last_confirmed.map(it => posting_view(race, it))
+  latest = figure.latest()
+  agreed = figure.last_confirmed().map(it => posting_view(race, it))
   FigureView {
     status: state.status(race_id, precinct_id),
-    counts: by_candidate(race, figure.counts),
-    uncounted: if figure.is_partial() { figure.uncounted } else { none },
+    counts: by_candidate(race, latest.counts),
+    uncounted: if figure.is_partial() { latest.uncounted } else { none },
     reported_by: accounts.name_of(people, figure.reported_by),
     confirmed_by: figure.confirmed_by.map(id => accounts.name_of(people, id)),
     banked: if is_banked { agreed } else { none },

@@ -12,8 +12,11 @@ pub type Counts = List<Votes> where it.size <= 30
 
 pub type Uncounted = Int where 0 <= it <= 10_000_000
 
-// What a precinct has posted in one race: its counts so far, and the ballots still to count.
-pub data Posting { counts: Counts, uncounted: Uncounted }
+// What a precinct has posted in one race: its counts so far, and the ballots still to count. It
+// borrows its counts from a report or a figure, so it costs nothing to make.
+pub data Posting { counts: read Counts, uncounted: Uncounted }
+
+pub fn Posting.size(self) -> Int { @counts.sum() + @uncounted }
 
 // Returns whether this could be the same count, further on.
 pub fn Posting.continues(self, earlier: Posting) -> Bool {
@@ -22,43 +25,61 @@ pub fn Posting.continues(self, earlier: Posting) -> Bool {
     and @size() <= earlier.size()
 }
 
-pub fn Posting.size(self) -> Int { @counts.sum() + @uncounted }
+fn Posting.contradicts(self, earlier: Posting?) -> Bool {
+  earlier is some(it) and not @continues(it)
+}
 
+// The fields are laid out as they're stored, which can't change without shutting out older builds.
+// Code reads a figure's counts as Postings, by `latest`, `last_confirmed`, `bank` and `taken_over`.
 pub data Figure {
   counts: Counts,
   uncounted: Uncounted = 0,
   reported_by: Text,
   confirmed_by: Text? = none,
-  is_disputed: Bool = false,        // It contradicts what someone else reported.
-  last_confirmed: Posting? = none,  // what two people last agreed on, until two agree again
-  bank_has_ended: Bool = false,     // A report since then didn't continue it.
+  is_disputed: Bool = false,  // It contradicts what someone else reported.
+  // what two people last agreed on, until two agree again
+  saved_last_confirmed: SavedPosting? = none,
+  bank_has_ended: Bool = false,  // A report since then didn't continue it.
 
   // The unconfirmed figure that its reporter took over from someone else, until there's a dispute.
-  taken_over: Posting? = none,
+  saved_taken_over: SavedPosting? = none,
 } where confirmed_by != some(reported_by)
 
 // Older data has only banks, which are read as last confirmed figures.
-pub Figure is store.Row { last_confirmed as "banked" }
-
-// The last confirmed figure is a bank for as long as every report continues it.
-pub fn Figure.bank(self) -> read Posting? {
-  if not @bank_has_ended and @last_confirmed is some(agreed) { agreed } else { none }
+pub Figure is store.Row {
+  saved_last_confirmed as "banked"
+  saved_taken_over as "taken_over"
 }
 
-pub fn Figure.posting(self) -> Posting { Posting { counts: @counts, uncounted: @uncounted } }
+pub data SavedPosting { counts: Counts, uncounted: Uncounted }
 
-pub fn Figure.size(self) -> Int { @counts.sum() + @uncounted }
+fn Posting.to_saved(self) -> SavedPosting {
+  SavedPosting { counts: @counts, uncounted: @uncounted }
+}
 
-// Returns the most ballots that this says its precinct has. One person can't take back ballots that
-// two agreed on.
+fn SavedPosting.posting(self) -> Posting { Posting { counts: @counts, uncounted: @uncounted } }
+
+pub fn Figure.latest(self) -> Posting { Posting { counts: @counts, uncounted: @uncounted } }
+
+pub fn Figure.last_confirmed(self) -> Posting? { @saved_last_confirmed?.posting() }
+
+pub fn Figure.bank(self) -> Posting? {
+  if @bank_has_ended { none } else { @last_confirmed() }
+}
+
+pub fn Figure.taken_over(self) -> Posting? { @saved_taken_over?.posting() }
+
+// Returns the larger of the latest and last confirmed sizes. One person can't take back ballots
+// that two agreed on.
 pub fn Figure.largest_size(self) -> Int {
-  if @last_confirmed is some(agreed) { max(@size(), agreed.size()) } else { @size() }
+  size = @latest().size()
+  if @last_confirmed() is some(agreed) { max(size, agreed.size()) } else { size }
 }
 
 pub fn Figure.is_partial(self) -> Bool { @uncounted > 0 }
 
 pub spec fn Figure.continues_its_bank(self) -> Bool {
-  if @bank() is some(bank) { @posting().continues(bank) }
+  if @bank() is some(bank) { @latest().continues(bank) }
 }
 
 pub fn Figure.is_vouched_for_by(self, reporter: Str) -> Bool {
@@ -78,38 +99,38 @@ pub fn after_report(earlier: Figure?, posting: Posting, reporter: Str) -> Figure
   // A dispute begins when a report contradicts someone else, and only a confirmation ends it.
   claim result.is_disputed
     == (earlier is some(was)
-      and if was.posting() == posting {
+      and if was.latest() == posting {
         was.is_disputed and result.confirmed_by == was.confirmed_by
       } else {
         was.is_disputed
           or (was.bank() is some(bank) and not posting.continues(bank))
           or (was.reported_by == reporter
             and was.confirmed_by is none
-            and was.taken_over is some(theirs)
+            and was.taken_over() is some(theirs)
             and not posting.continues(theirs))
-          or (not posting.continues(was.posting())
+          or (not posting.continues(was.latest())
             and (was.reported_by != reporter
               or (was.confirmed_by is some(second) and second != reporter)))
       })
 
   // Someone else's unconfirmed figure is remembered through all of this reporter's corrections.
-  claim if earlier is some(was) and was.posting() != posting {
+  claim if earlier is some(was) and was.latest() != posting {
     if result.is_disputed or was.confirmed_by is not none {
-      result.taken_over is none
+      result.saved_taken_over is none
     } else if was.reported_by == reporter {
-      result.taken_over == was.taken_over
+      result.saved_taken_over == was.saved_taken_over
     } else {
-      result.taken_over == was.posting()
+      result.taken_over() == was.latest()
     }
   } else {
-    result.taken_over is none or earlier == result
+    result.saved_taken_over is none or earlier == result
   }
 
   // A bank begins when a confirmed figure is continued, and lasts until a report doesn't continue
   // it, or confirms a later one.
   claim if earlier is some(was) and result != was and result.confirmed_by is none {
-    if was.confirmed_by is not none and posting.continues(was.posting()) {
-      result.bank() == was.posting()
+    if was.confirmed_by is not none and posting.continues(was.latest()) {
+      result.bank() == was.latest()
     } else if was.confirmed_by is none and was.bank() is some(bank) and posting.continues(bank) {
       result.bank() == bank
     } else {
@@ -119,13 +140,13 @@ pub fn after_report(earlier: Figure?, posting: Posting, reporter: Str) -> Figure
     result.bank() is none or earlier == result
   }
 
-  claim if earlier is some(was) and was.posting() == posting and was.reported_by == reporter {
+  claim if earlier is some(was) and was.latest() == posting and was.reported_by == reporter {
     result == was
   }
 
   fresh = Figure { counts: posting.counts, uncounted: posting.uncounted, reported_by: reporter }
   some(was) = earlier else return fresh
-  if was.posting() != posting { return in_place_of(was, fresh) }
+  if was.latest() != posting { return in_place_of(was, fresh) }
   if was.confirmed_by is none and was.reported_by != reporter {
     return Figure { ..fresh, reported_by: was.reported_by, confirmed_by: reporter }
   }
@@ -135,10 +156,10 @@ pub fn after_report(earlier: Figure?, posting: Posting, reporter: Str) -> Figure
 
 // Returns a changed figure, with what it has to remember of the one that it replaces.
 fn in_place_of(was: Figure, fresh: Figure) -> Figure {
-  (posting, was_confirmed) = (fresh.posting(), was.confirmed_by is not none)
+  (posting, was_confirmed) = (fresh.latest(), was.confirmed_by is not none)
   is_own = was.reported_by == fresh.reported_by and not was_confirmed
-  theirs: Posting? = if is_own { was.taken_over } else { was.posting() }
-  agreed: Posting? = if was_confirmed { was.posting() } else { was.last_confirmed }
+  theirs: Posting? = if is_own { was.taken_over() } else { was.latest() }
+  agreed: Posting? = if was_confirmed { was.latest() } else { was.last_confirmed() }
 
   // Two people agreed on a bank, so even a correction of one's own batch can contradict someone
   // else.
@@ -147,13 +168,9 @@ fn in_place_of(was: Figure, fresh: Figure) -> Figure {
     ..fresh,
     is_disputed,
     bank_has_ended: (was.bank_has_ended and not was_confirmed) or posting.contradicts(agreed),
-    last_confirmed: agreed,
-    taken_over: if is_disputed or was_confirmed { none } else { theirs },
+    saved_last_confirmed: agreed?.to_saved(),
+    saved_taken_over: if is_disputed or was_confirmed { none } else { theirs?.to_saved() },
   }
-}
-
-fn Posting.contradicts(self, earlier: Posting?) -> Bool {
-  earlier is some(it) and not @continues(it)
 }
 
 pub type Status = missing | held | unconfirmed | confirmed
@@ -164,12 +181,12 @@ pub fn status_of(latest: Figure?, max_ballots: Ballots) -> Status {
   claim (result == :held) == (latest is some(it) and it.counts.sum() + it.uncounted > max_ballots)
 
   figure = latest else return :missing
-  if figure.size() > max_ballots { return :held }
+  if figure.latest().size() > max_ballots { return :held }
   if figure.confirmed_by is none { :unconfirmed } else { :confirmed }
 }
 
 // A bank that's over the maximum is kept, since it may be the maximum that's wrong.
-pub fn Figure.bank_in_force(self, max_ballots: Ballots) -> read Posting? {
+pub fn Figure.bank_in_force(self, max_ballots: Ballots) -> Posting? {
   if @bank() is some(bank) and bank.size() <= max_ballots { bank } else { none }
 }
 

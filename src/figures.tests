@@ -24,7 +24,7 @@ test "a correction has to be confirmed again" {
     counts: [6, 0],
     reported_by: "ann",
     is_disputed: true,
-    last_confirmed: Posting { counts: [5, 0], uncounted: 0 },
+    saved_last_confirmed: SavedPosting { counts: [5, 0], uncounted: 0 },
     bank_has_ended: true,
   }
 }
@@ -75,17 +75,17 @@ type Few = Int where 0 <= it <= 3
 test "a change is disputed just if it contradicts someone else's latest report, or already was" (
   reports: List<(Reporter, Few, Few)>,
 ) {
-  var figure: Figure? = none, sent = List<(Reporter, Posting)>()
+  var figure: Figure? = none, sent = List<(Reporter, SavedPosting)>()
   for (reporter, votes, short) in reports {
     posting = Posting { counts: [votes, 0], uncounted: 6 - votes - short }
     next = after_report(figure, posting, reporter.name)
-    if figure is some(was) and was.posting() != posting {
+    if figure is some(was) and was.latest() != posting {
       other = sent.last_where(it => it.0 != reporter)
-      contradicts = other is some((_, theirs)) and not posting.continues(theirs)
+      contradicts = other is some((_, theirs)) and not posting.continues(theirs.posting())
       expect next.is_disputed == (was.is_disputed or contradicts)
     }
 
-    sent.push((reporter, posting))
+    sent.push((reporter, posting.to_saved()))
     figure = next
   }
 }

@@ -2,7 +2,7 @@
 // mended. But one that moves would get counts that nobody reported for it, and perhaps a rival's
 // mark.
 import unicode
-import ./figures { Figure }
+import ./figures { Figure, Posting }
 import ./state { Candidates, Race, State }
 
 // Two names are the same candidate if they have the same key. That ignores case, invisible
@@ -82,9 +82,13 @@ fn names_keep_their_counts(
 
 // Returns whether two candidates are level in a figure, and in each earlier one that it keeps.
 fn has_same_counts(figure: Figure, first: Int, second: Int) -> Bool {
-  figure.counts.get(first) == figure.counts.get(second)
-    and figure.last_confirmed?.counts.get(first) == figure.last_confirmed?.counts.get(second)
-    and figure.taken_over?.counts.get(first) == figure.taken_over?.counts.get(second)
+  not tells_apart(figure.latest(), first, second)
+    and not tells_apart(figure.last_confirmed(), first, second)
+    and not tells_apart(figure.taken_over(), first, second)
+}
+
+fn tells_apart(posting: Posting?, first: Int, second: Int) -> Bool {
+  posting is some(it) and it.counts.get(first) != it.counts.get(second)
 }
 
 // The terms that the claims use. They share only `candidate_key` with the code above.
@@ -110,6 +114,8 @@ spec fn keeps_own_count(figure: Figure, from: Int, earlier: Candidates, later: C
 
 pub spec fn are_level(figure: Figure, first: Int, second: Int) -> Bool {
   figure.counts.get(first) == figure.counts.get(second)
-    and (if figure.last_confirmed is some(it) { it.counts.get(first) == it.counts.get(second) })
-    and if figure.taken_over is some(it) { it.counts.get(first) == it.counts.get(second) }
+    and (if figure.saved_last_confirmed is some(it) {
+      it.counts.get(first) == it.counts.get(second)
+    })
+    and if figure.saved_taken_over is some(it) { it.counts.get(first) == it.counts.get(second) }
 }

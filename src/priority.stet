@@ -43,23 +43,27 @@ pub fn reason_to_visit(precinct: PrecinctCount, race: Standing) -> Reason? {
   }
 }
 
+// A held figure doesn't get this far, so its latest size is within the maximum.
 fn why_implausible(figure: Figure, max_ballots: Ballots) -> Reason? {
-  (total, size) = (figure.counts.sum(), figure.size())
-  if figure.largest_size() > max_ballots { return :over_maximum }
+  if figure.last_confirmed() is some(it) and it.size() > max_ballots { return :over_maximum }
   if figure.is_disputed { return :disputed }
+
+  latest = figure.latest()
+  (total, size) = (latest.counts.sum(), latest.size())
   if size == 0 { return :no_votes }
   if size * 100 > max_ballots * 95 { return :high_turnout }
 
   // A handful of voters can easily all agree.
-  if total >= 50 and figure.counts.any(votes => votes * 100 > total * 90) { return :lopsided }
+  if total >= 50 and latest.counts.any(votes => votes * 100 > total * 90) { return :lopsided }
   none
 }
 
 fn why_decisive(figure: Figure, max_ballots: Ballots, race: Standing) -> Reason? {
   if race.is_unbeatable { return none }
-  if swings_lead(figure.counts, race) { return :swings_lead }
+  latest = figure.latest()
+  if swings_lead(latest.counts, race) { return :swings_lead }
   if figure.bank_in_force(max_ballots) is some(bank) {
-    batch = List.filled_by(race.votes.size, i => figure.counts[i] - bank.counts[i])
+    batch = List.filled_by(race.votes.size, i => latest.counts[i] - bank.counts[i])
     if swings_lead(batch, race) { return :swings_lead }
   }
 
@@ -104,7 +108,8 @@ spec fn is_implausible(figure: Figure, max_ballots: Int) -> Bool {
 }
 
 spec fn was_agreed_to_exceed(figure: Figure, max_ballots: Int) -> Bool {
-  figure.last_confirmed is some(agreed) and agreed.counts.sum() + agreed.uncounted > max_ballots
+  figure.saved_last_confirmed is some(agreed)
+    and agreed.counts.sum() + agreed.uncounted > max_ballots
 }
 
 spec fn is_decisive(figure: Figure, max_ballots: Int, race: Standing) -> Bool {

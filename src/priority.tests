@@ -48,8 +48,8 @@ test "a figure is decisive if it breaks a tie, or takes someone past two who are
 
 // A precinct of 1,000 ballots, whose last batch followed a confirmed figure of size 900.
 fn finished(counts: Counts, bank: Counts) -> PrecinctCount {
-  last_confirmed = figures.Posting { counts: bank, uncounted: 900 - bank.sum() }
-  precinct_with(1_000, Figure { counts, reported_by: "ann", last_confirmed })
+  saved_last_confirmed = figures.SavedPosting { counts: bank, uncounted: 900 - bank.sum() }
+  precinct_with(1_000, Figure { counts, reported_by: "ann", saved_last_confirmed })
 }
 
 test "a last batch is decisive if it changes who leads, or makes or breaks a tie" {
@@ -85,7 +85,7 @@ test "a batch isn't compared with a bank that has ended" {
   ended = Figure {
     counts: [300, 400],
     reported_by: "ann",
-    last_confirmed: figures.Posting { counts: [300, 200], uncounted: 400 },
+    saved_last_confirmed: figures.SavedPosting { counts: [300, 200], uncounted: 400 },
     bank_has_ended: true,
   }
 

@@ -160,7 +160,7 @@ spec fn is_reported_by(reporter: Str, before: State, after: State) -> Bool {
     (was, now) =
       (before.figures.row((race_id, precinct_id)), after.figures.row((race_id, precinct_id)))
     now == was
-      or (now is some(figure) and figure == figures.after_report(was, figure.posting(), reporter))
+      or (now is some(figure) and figure == figures.after_report(was, figure.latest(), reporter))
   }
 }
 
@@ -169,9 +169,9 @@ spec fn only_continues(before: State, after: State) -> Bool {
   every race_id: Text, precinct_id: Text {
     if after.figures.row((race_id, precinct_id)) is some(figure) {
       if before.figures.row((race_id, precinct_id)) is some(was) {
-        figure.posting().continues(was.posting())
+        figure.latest().continues(was.latest())
       } else {
-        figure.size() <= before.stored_count(race_id, precinct_id).max_ballots
+        figure.latest().size() <= before.stored_count(race_id, precinct_id).max_ballots
       }
     }
   }
@@ -233,8 +233,8 @@ proof fn batch_loses_nothing(
   require was.figure is some(earlier)
     and now.figure is some(later)
     and earlier.continues_its_bank()
-    and later.posting().continues(earlier.posting())
-    and later == figures.after_report(earlier, later.posting(), reporter)
+    and later.latest().continues(earlier.latest())
+    and later == figures.after_report(earlier, later.latest(), reporter)
   claim loses_nothing(was, now, candidate)
 }
 
@@ -249,7 +249,7 @@ fn withdraw_figure(editor: Staff<Text>, request: Request, id: Str, race: Str) ->
 
 fn save_counts(edit state: State, race_id: Str, precinct_id: Str, posting: Posting, reporter: Str) {
   // The report's counts take the place of any earlier ones, and no other figure changes.
-  claim state.figures.row((race_id, precinct_id)) is some(saved) and saved.posting() == posting
+  claim state.figures.row((race_id, precinct_id)) is some(saved) and saved.latest() == posting
   claim state.figures.differs_only_at(old state.figures, (race_id, precinct_id))
 
   // It's confirmed or disputed according to the figure that was stored.

@@ -102,7 +102,7 @@ inline fn check_figures_fit(before: State, after: State, edit tx: Tx) {
     figure = later else return true
     after.races.get(race_id) is some(race)
       and race.precincts.has(precinct_id)
-      and figure.counts.size == race.candidates.size
+      and figure.latest().counts.size == race.candidates.size
   })
     and after.races.all_changes(before.races, (id, earlier, later) => {
       mends.obstacle(after, id, earlier else return true, later) is none
@@ -132,8 +132,7 @@ fn is_work_of(user_id: Str, earlier: Figure?, later: Figure) -> Bool {
   second = later.confirmed_by else return later.reported_by == user_id
   second == user_id
     and earlier is some(was)
-    and was.counts == later.counts
-    and was.uncounted == later.uncounted
+    and was.latest() == later.latest()
     and was.reported_by == later.reported_by
 }
 
@@ -159,17 +158,17 @@ inline fn check_last_confirmed(before: State, after: State, edit tx: Tx) {
 fn is_rightly_banked(earlier: Figure?, later: Figure) -> Bool {
   bank = later.bank() else return true
   later.confirmed_by is none
-    and later.posting().continues(bank)
+    and later.latest().continues(bank)
     and earlier is some(was)
-    and if was.confirmed_by is none { was.bank() == bank } else { was.posting() == bank }
+    and if was.confirmed_by is none { was.bank() == bank } else { was.latest() == bank }
 }
 
 // Returns whether `later` keeps just what two people last agreed on, until it's confirmed itself.
 fn keeps_last_confirmed(earlier: Figure?, later: Figure) -> Bool {
-  kept = later.last_confirmed
+  kept = later.last_confirmed()
   if later.confirmed_by is not none { return kept is none }
   was = earlier else return kept is none
-  if was.confirmed_by is none { kept == was.last_confirmed } else { kept == was.posting() }
+  if was.confirmed_by is none { kept == was.last_confirmed() } else { kept == was.latest() }
 }
 
 fn check_limits(after: State, edit tx: Tx) {

@@ -124,8 +124,8 @@ test "only someone who is signed in changes a figure" {
 }
 
 test "only a confirmed figure that's continued is banked" {
-  bank = figures.Posting { counts: [5, 3], uncounted: 0 }
-  later = Figure { counts: [5, 3], reported_by: "bo", last_confirmed: bank }
+  bank = figures.SavedPosting { counts: [5, 3], uncounted: 0 }
+  later = Figure { counts: [5, 3], reported_by: "bo", saved_last_confirmed: bank }
   expect not may_save("bo", later)
 
   confirmed = Figure { counts: [5, 3], reported_by: "ann", confirmed_by: "cy" }
@@ -136,7 +136,7 @@ test "only a confirmed figure that's continued is banked" {
     expect not is_rightly_banked(earlier, Figure { ..later, confirmed_by: "ann" })
     expect not is_rightly_banked(earlier, Figure {
       ..later,
-      last_confirmed: figures.Posting { ..bank, uncounted: 1 },
+      saved_last_confirmed: figures.SavedPosting { ..bank, uncounted: 1 },
     })
   }
 }
@@ -144,13 +144,19 @@ test "only a confirmed figure that's continued is banked" {
 test "a figure that two agreed on is kept until two agree again" {
   confirmed = Figure { counts: [5, 3], reported_by: "ann", confirmed_by: "cy" }
   bare = Figure { counts: [3, 5], reported_by: "bo", bank_has_ended: true }
-  later = Figure { ..bare, last_confirmed: confirmed.posting() }
+  agreed = figures.SavedPosting { counts: confirmed.counts, uncounted: 0 }
+  later = Figure { ..bare, saved_last_confirmed: agreed }
+  wrong = Figure {
+    ..bare,
+    saved_last_confirmed: figures.SavedPosting { ..agreed, counts: bare.counts },
+  }
+
   expect may_save("bo", bare) and not may_save("bo", later)
 
   for earlier in [confirmed, later] {
     expect keeps_last_confirmed(earlier, later)
     expect not keeps_last_confirmed(earlier, bare)
-    expect not keeps_last_confirmed(earlier, Figure { ..later, last_confirmed: later.posting() })
+    expect not keeps_last_confirmed(earlier, wrong)
     expect not keeps_last_confirmed(earlier, Figure { ..later, confirmed_by: "ann" })
   }
 }

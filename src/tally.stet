@@ -49,10 +49,11 @@ pub fn standing(candidates: Size, precincts: [PrecinctCount]) -> Standing {
     }
 
     figure = precinct.figure else panic("a counted precinct has a figure")
-    unknown_if_confirmed += figure.uncounted
-    add_votes(edit votes, figure.counts)
+    latest = figure.latest()
+    unknown_if_confirmed += latest.uncounted
+    add_votes(edit votes, latest.counts)
     if status == :confirmed {
-      add_votes(edit confirmed_votes, figure.counts)
+      add_votes(edit confirmed_votes, latest.counts)
     } else if figure.bank_in_force(precinct.max_ballots) is some(bank) {
       add_votes(edit confirmed_votes, bank.counts)
     }
