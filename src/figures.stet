@@ -29,21 +29,45 @@ fn Posting.contradicts(self, earlier: Posting?) -> Bool {
   earlier is some(it) and not @continues(it)
 }
 
-// The fields are laid out as they're stored, which can't change without shutting out older builds.
-// Code reads a figure's counts as Postings, by `latest`, `last_confirmed`, `bank` and `taken_over`.
+// A figure's life:
+// 1. A first report makes it, unconfirmed.
+// 2. When a second person reports the same, it's confirmed, and keeps nothing from before.
+// 3. Any other posting replaces it, unconfirmed again. If what that replaces is
+//    - confirmed, it's kept as the last confirmed one, until step 2 comes again. That's a bank
+//      until a report fails to continue it.
+//    - unconfirmed and someone else's, it's kept as taken over, through all of the new reporter's
+//      own corrections.
+// 4. A report that fails to continue the bank, or what was taken over, starts a dispute, which only
+//    step 2 ends. What was taken over is then dropped, since it was kept just to notice that.
+//
+// `is_consistent` says which mixes this leaves. The fields are laid out as they're stored, so code
+// reads the counts as Postings instead, by `latest`, `last_confirmed`, `bank` and `taken_over`.
 pub data Figure {
   counts: Counts,
   uncounted: Uncounted = 0,
   reported_by: Text,
   confirmed_by: Text? = none,
-  is_disputed: Bool = false,  // It contradicts what someone else reported.
-  // what two people last agreed on, until two agree again
+  is_disputed: Bool = false,
   saved_last_confirmed: SavedPosting? = none,
-  bank_has_ended: Bool = false,  // A report since then didn't continue it.
-
-  // The unconfirmed figure that its reporter took over from someone else, until there's a dispute.
+  bank_has_ended: Bool = false,
   saved_taken_over: SavedPosting? = none,
 } where confirmed_by != some(reported_by)
+
+// A figure is confirmed, disputed or neither. It's proved that reports make no other mix.
+spec fn Figure.is_consistent(self) -> Bool {
+  if @confirmed_by is not none {
+    not @is_disputed
+      and @saved_last_confirmed is none
+      and not @bank_has_ended
+      and @saved_taken_over is none
+  } else if @is_disputed {
+    // It may have a bank, or a last confirmed figure whose bank has ended.
+    @saved_taken_over is none and if @bank_has_ended { @saved_last_confirmed is not none }
+  } else {
+    // It may have a bank, a figure that was taken over, or both.
+    not @bank_has_ended
+  }
+}
 
 // Older data has only banks, which are read as last confirmed figures.
 pub Figure is store.Row {
@@ -96,21 +120,22 @@ pub fn after_report(earlier: Figure?, posting: Posting, reporter: Str) -> Figure
       and was.uncounted == posting.uncounted
       and (was.confirmed_by is not none or was.reported_by != reporter))
 
+  claim result.is_consistent() or (earlier is some(was) and not was.is_consistent())
+
   // A dispute begins when a report contradicts someone else, and only a confirmation ends it.
   claim result.is_disputed
     == (earlier is some(was)
       and if was.latest() == posting {
         was.is_disputed and result.confirmed_by == was.confirmed_by
+      } else if was.confirmed_by is not none {
+        not posting.continues(was.latest())
       } else {
         was.is_disputed
           or (was.bank() is some(bank) and not posting.continues(bank))
           or (was.reported_by == reporter
-            and was.confirmed_by is none
             and was.taken_over() is some(theirs)
             and not posting.continues(theirs))
-          or (not posting.continues(was.latest())
-            and (was.reported_by != reporter
-              or (was.confirmed_by is some(second) and second != reporter)))
+          or (was.reported_by != reporter and not posting.continues(was.latest()))
       })
 
   // Someone else's unconfirmed figure is remembered through all of this reporter's corrections.
@@ -144,32 +169,45 @@ pub fn after_report(earlier: Figure?, posting: Posting, reporter: Str) -> Figure
     result == was
   }
 
-  fresh = Figure { counts: posting.counts, uncounted: posting.uncounted, reported_by: reporter }
-  some(was) = earlier else return fresh
-  if was.latest() != posting { return in_place_of(was, fresh) }
-  if was.confirmed_by is none and was.reported_by != reporter {
-    return Figure { ..fresh, reported_by: was.reported_by, confirmed_by: reporter }
+  was = earlier else return first_report(posting, reporter)
+  if posting == was.latest() { return after_repeat(was, reporter) }
+  if was.confirmed_by is none {
+    in_place_of_unconfirmed(was, posting, reporter)
+  } else {
+    in_place_of_confirmed(was, posting, reporter)
   }
-
-  was
 }
 
-// Returns a changed figure, with what it has to remember of the one that it replaces.
-fn in_place_of(was: Figure, fresh: Figure) -> Figure {
-  (posting, was_confirmed) = (fresh.latest(), was.confirmed_by is not none)
-  is_own = was.reported_by == fresh.reported_by and not was_confirmed
-  theirs: Posting? = if is_own { was.taken_over() } else { was.latest() }
-  agreed: Posting? = if was_confirmed { was.latest() } else { was.last_confirmed() }
+fn first_report(posting: Posting, reporter: Str) -> Figure {
+  Figure { counts: posting.counts, uncounted: posting.uncounted, reported_by: reporter }
+}
 
-  // Two people agreed on a bank, so even a correction of one's own batch can contradict someone
-  // else.
-  is_disputed = was.is_disputed or posting.contradicts(theirs) or posting.contradicts(was.bank())
+fn after_repeat(was: Figure, reporter: Str) -> Figure {
+  if was.confirmed_by is not none or was.reported_by == reporter { return was }
+  Figure { ..first_report(was.latest(), was.reported_by), confirmed_by: reporter }
+}
+
+fn in_place_of_confirmed(was: Figure, posting: Posting, reporter: Str) -> Figure {
+  ends_bank = not posting.continues(was.latest())
   Figure {
-    ..fresh,
+    ..first_report(posting, reporter),
+    is_disputed: ends_bank,
+    saved_last_confirmed: was.latest().to_saved(),
+    bank_has_ended: ends_bank,
+  }
+}
+
+// Two people agreed on a bank, so even a correction of one's own batch can start a dispute.
+fn in_place_of_unconfirmed(was: Figure, posting: Posting, reporter: Str) -> Figure {
+  ends_bank = posting.contradicts(was.bank())
+  taken_over: Posting? = if was.reported_by == reporter { was.taken_over() } else { was.latest() }
+  is_disputed = was.is_disputed or ends_bank or posting.contradicts(taken_over)
+  Figure {
+    ..first_report(posting, reporter),
     is_disputed,
-    bank_has_ended: (was.bank_has_ended and not was_confirmed) or posting.contradicts(agreed),
-    saved_last_confirmed: agreed?.to_saved(),
-    saved_taken_over: if is_disputed or was_confirmed { none } else { theirs?.to_saved() },
+    saved_last_confirmed: was.saved_last_confirmed,
+    bank_has_ended: was.bank_has_ended or ends_bank,
+    saved_taken_over: if is_disputed { none } else { taken_over?.to_saved() },
   }
 }
 
