@@ -13,6 +13,7 @@ import ./accounts
 import ./claims
 import ./desk
 import ./jobs
+import ./refusals
 import ./reports
 import ./setup
 import ./state { database, editor_role }
@@ -72,7 +73,7 @@ fn main() {
         port,
         http_config,
         sign_in,
-        reports.error_response,
+        refusals.respond,
         add_routes,
         store: database.upkeep(),
       )

@@ -7,6 +7,7 @@ import server/saved_state { Tx }
 import server/verbs { Verbs }
 import ./claims
 import ./figures { Counts, Posting, PrecinctCount, Status, Uncounted, Votes }
+import ./refusals
 import ./state { database, editor_role, Race, State }
 import ./tally
 
@@ -286,26 +287,8 @@ fn counts_in_order(race: Race, race_id: Str, by_name: Map<Text, Votes>) -> Count
   counts
 }
 
-// An error's own message is logged, so it can't hold a name. `error_response` adds that.
 fn bad_counts(race: Race, by_name: Map<Text, Votes>) -> error.Error {
   wrong = error.bad_request("Give a count for each candidate, and no other.", code: "bad_counts")
   name = race.candidates.first_where(it => not by_name.has(it)) else return wrong
-  error.with_sentence(wrong, `There's none for "{name}".`, [("name", name)])
-}
-
-data Refusal is Json { error: Text, message: Text, field: Text }
-
-// Responds as `http.coded_errors` does, but also says which candidate a report left out.
-pub fn error_response(request: Request, failure: error.Error) -> Response {
-  if failure.client_code() == "bad_counts" and failure.sentence() is some((hint, [(_, name)])) {
-    refusal = Refusal {
-      error: failure.client_code(),
-      message: "{failure.public_message()} {hint.replace(`{name}`, name)}",
-      field: error.field_of(failure),
-    }
-
-    return http.json(failure.status, json.encode(refusal))
-  }
-
-  http.coded_errors(request, failure)
+  refusals.with_hint(wrong, "There's none for \"{name}\".")
 }
