@@ -1,5 +1,7 @@
 // Reporters return a precinct's counts. A first report, a correction and a confirmation are all the
 // same request.
+part continuing
+
 import error
 import json { Json }
 import server/http { Request, Response, SignedIn, Staff }
@@ -27,14 +29,14 @@ fn file_report(caller: SignedIn<Text>, request: Request, id: Str, report: Report
   error.check(not report.counts.is_empty(), "A report needs counts for a race.", code: "bad_counts")
   database.write(request, caller, (state, tx) => {
     if not state.precincts.has(id) { fail error.not_found() }
-    receipt = take_report(edit state, tx, id, report)
+    receipt = apply_report(edit state, tx, id, report)
     http.json_of(200, receipt)
   })
 }
 
 // Saves a report, which ends any wait. It ends its sender's claim too, if the precinct has nothing
 // left to collect.
-fn take_report(edit state: State, tx: Tx, precinct_id: Str, report: Report) -> Receipt {
+fn apply_report(edit state: State, tx: Tx, precinct_id: Str, report: Report) -> Receipt {
   claim if succeeds and (old state).claims.row(precinct_id)?.reporter == tx.user_id {
     (state.claims.row(precinct_id) is none) == every race_id: Text {
       if state.is_on_ballot(race_id, precinct_id) {
@@ -53,7 +55,7 @@ fn take_report(edit state: State, tx: Tx, precinct_id: Str, report: Report) -> R
   claim if succeeds { state.waits.row(precinct_id) is none }
   claim state.waits.differs_only_at(old state.waits, precinct_id)
 
-  receipt = save_report(edit state, tx, precinct_id, report)
+  receipt = update_each_race(edit state, tx, precinct_id, report)
   state.waits.remove(precinct_id)
   if claims.is_claimant(state, tx, precinct_id) and is_fully_counted(state, precinct_id) {
     state.claims.remove(precinct_id)
@@ -68,8 +70,9 @@ fn is_fully_counted(state: State, precinct_id: Str) -> Bool {
   })
 }
 
-// If this fails partway, the store discards the races that it had saved.
-fn save_report(edit state: State, tx: Tx, precinct_id: Str, report: Report) -> Receipt {
+// Gives each race in a report its new figure. If this fails partway, the store discards the races
+// that it had saved.
+fn update_each_race(edit state: State, tx: Tx, precinct_id: Str, report: Report) -> Receipt {
   // A complete report is taken from anyone who may send it, and no other is.
   claim succeeds == every race_id, by_name in report.counts {
     is_complete_and_allowed(old state, tx, race_id, precinct_id, by_name)
@@ -109,12 +112,74 @@ fn save_report(edit state: State, tx: Tx, precinct_id: Str, report: Report) -> R
     if not may_report(state, tx, race_id, precinct_id) { fail claims.not_claimed() }
 
     posting = Posting { counts, uncounted: report.uncounted }
-    save_counts(edit state, race_id, precinct_id, posting, tx.user_id)
+    replace_figure(edit state, race_id, precinct_id, posting, tx.user_id)
     statuses[race_id] = state.status(race_id, precinct_id)
   }
 
   Receipt { statuses }
 }
+
+fn race_on_ballot(state: State, race_id: Str, precinct_id: Str) -> Race {
+  if state.races.get(race_id) is some(race) and race.precincts.has(precinct_id) { return race }
+  unknown = error.bad_request("That race isn't on this precinct's ballot.", code: "unknown_race")
+  fail error.with_field(unknown, "counts.{race_id}")
+}
+
+// A candidate who is left out isn't taken to have no votes, since that could hide a slip.
+fn counts_in_order(race: Race, race_id: Str, by_name: Map<Text, Votes>) -> Counts {
+  claim succeeds == names_each_candidate(by_name, race)
+  claim if succeeds { are_in_order(result, race, by_name) }
+
+  counts = race.candidates.filter_map(name => by_name.get(name))
+  if counts.size != race.candidates.size or by_name.size != counts.size {
+    fail error.with_field(bad_counts(race, by_name), "counts.{race_id}")
+  }
+
+  counts
+}
+
+fn bad_counts(race: Race, by_name: Map<Text, Votes>) -> error.Error {
+  wrong = error.bad_request("Give a count for each candidate, and no other.", code: "bad_counts")
+  name = race.candidates.first_where(it => not by_name.has(it)) else return wrong
+  refusals.with_hint(wrong, "There's none for \"{name}\".")
+}
+
+// A correction of one's own figure mustn't have to wait for someone else's claim.
+fn may_report(state: State, tx: Tx, race_id: Str, precinct_id: Str) -> Bool {
+  tx.role >= editor_role
+    or claims.is_claimant(state, tx, precinct_id)
+    or (state.figures.get((race_id, precinct_id)) is some(it) and it.is_vouched_for_by(tx.user_id))
+}
+
+fn replace_figure(
+  edit state: State,
+  race_id: Str,
+  precinct_id: Str,
+  posting: Posting,
+  reporter: Str,
+) {
+  // The report's counts take the place of any earlier ones, and no other figure changes.
+  claim state.figures.row((race_id, precinct_id)) is some(saved) and saved.latest() == posting
+  claim state.figures.differs_only_at(old state.figures, (race_id, precinct_id))
+
+  // It's confirmed or disputed according to the figure that was stored.
+  claim state.figures.row((race_id, precinct_id))
+    == figures.after_report((old state).figures.row((race_id, precinct_id)), posting, reporter)
+
+  earlier = state.figures.get((race_id, precinct_id))
+  state.figures.put((race_id, precinct_id), figures.after_report(earlier, posting, reporter))
+}
+
+// For counts that were filed under the wrong precinct, when the right ones aren't known yet.
+fn withdraw_figure(editor: Staff<Text>, request: Request, id: Str, race: Str) -> Response {
+  database.write(request, editor, (state, _) => {
+    if not state.figures.has((race, id)) { fail error.not_found() }
+    state.figures.remove((race, id))
+    http.empty(204)
+  })
+}
+
+// The terms that the claims use.
 
 spec fn is_complete_and_allowed(
   state: State,
@@ -163,132 +228,4 @@ spec fn is_reported_by(reporter: Str, before: State, after: State) -> Bool {
     now == was
       or (now is some(figure) and figure == figures.after_report(was, figure.latest(), reporter))
   }
-}
-
-// A first figure that's held is left out, since it has to raise its precinct's possible ballots.
-spec fn only_continues(before: State, after: State) -> Bool {
-  every race_id: Text, precinct_id: Text {
-    if after.figures.row((race_id, precinct_id)) is some(figure) {
-      if before.figures.row((race_id, precinct_id)) is some(was) {
-        figure.latest().continues(was.latest())
-      } else {
-        figure.latest().size() <= before.stored_count(race_id, precinct_id).max_ballots
-      }
-    }
-  }
-}
-
-// The harm would be a next batch that sets the desk back, in its own race or any other.
-pub proof fn continuing_report_loses_nothing(
-  reporter: Str,
-  before: State,
-  after: State,
-  race_id: Text,
-  race: Race,
-  candidate: Size,
-) {
-  require before.is_valid(), is_reported_by(reporter, before, after), only_continues(before, after)
-  claim after.stored_counts(race_id, race).sum(it => tally.confirmed_in(it, candidate))
-    >= before.stored_counts(race_id, race).sum(it => tally.confirmed_in(it, candidate))
-  claim after.stored_counts(race_id, race).sum(it => tally.unknown_in(it))
-    <= before.stored_counts(race_id, race).sum(it => tally.unknown_in(it))
-
-  (was, now) = (before.stored_counts(race_id, race), after.stored_counts(race_id, race))
-  prove every i in 0..was.size { loses_nothing(was[i], now[i], candidate) } by {
-    precinct_loses_nothing(reporter, before, after, race_id, race.precincts.keys()[i], candidate)
-  }
-}
-
-spec fn loses_nothing(was: PrecinctCount, now: PrecinctCount, candidate: Int) -> Bool {
-  tally.confirmed_in(now, candidate) >= tally.confirmed_in(was, candidate)
-    and tally.unknown_in(now) <= tally.unknown_in(was)
-}
-
-proof fn precinct_loses_nothing(
-  reporter: Str,
-  before: State,
-  after: State,
-  race_id: Text,
-  id: Text,
-  candidate: Size,
-) {
-  require before.is_valid(), is_reported_by(reporter, before, after), only_continues(before, after)
-  claim loses_nothing(before.stored_count(race_id, id), after.stored_count(race_id, id), candidate)
-
-  (was, now) = (before.stored_count(race_id, id), after.stored_count(race_id, id))
-
-  // No figure there has grown, in any race.
-  prove now.possible_ballots <= was.possible_ballots
-  if now.figure != was.figure and was.figure is not none {
-    batch_loses_nothing(reporter, was, now, candidate)
-  }
-}
-
-proof fn batch_loses_nothing(
-  reporter: Str,
-  was: PrecinctCount,
-  now: PrecinctCount,
-  candidate: Size,
-) {
-  require now.max_ballots == was.max_ballots and now.possible_ballots <= was.possible_ballots
-  require was.figure is some(earlier)
-    and now.figure is some(later)
-    and earlier.continues_its_bank()
-    and later.latest().continues(earlier.latest())
-    and later == figures.after_report(earlier, later.latest(), reporter)
-  claim loses_nothing(was, now, candidate)
-}
-
-// For counts that were filed under the wrong precinct, when the right ones aren't known yet.
-fn withdraw_figure(editor: Staff<Text>, request: Request, id: Str, race: Str) -> Response {
-  database.write(request, editor, (state, _) => {
-    if not state.figures.has((race, id)) { fail error.not_found() }
-    state.figures.remove((race, id))
-    http.empty(204)
-  })
-}
-
-fn save_counts(edit state: State, race_id: Str, precinct_id: Str, posting: Posting, reporter: Str) {
-  // The report's counts take the place of any earlier ones, and no other figure changes.
-  claim state.figures.row((race_id, precinct_id)) is some(saved) and saved.latest() == posting
-  claim state.figures.differs_only_at(old state.figures, (race_id, precinct_id))
-
-  // It's confirmed or disputed according to the figure that was stored.
-  claim state.figures.row((race_id, precinct_id))
-    == figures.after_report((old state).figures.row((race_id, precinct_id)), posting, reporter)
-
-  earlier = state.figures.get((race_id, precinct_id))
-  state.figures.put((race_id, precinct_id), figures.after_report(earlier, posting, reporter))
-}
-
-// A correction of one's own figure mustn't have to wait for someone else's claim.
-fn may_report(state: State, tx: Tx, race_id: Str, precinct_id: Str) -> Bool {
-  tx.role >= editor_role
-    or claims.is_claimant(state, tx, precinct_id)
-    or (state.figures.get((race_id, precinct_id)) is some(it) and it.is_vouched_for_by(tx.user_id))
-}
-
-fn race_on_ballot(state: State, race_id: Str, precinct_id: Str) -> Race {
-  if state.races.get(race_id) is some(race) and race.precincts.has(precinct_id) { return race }
-  unknown = error.bad_request("That race isn't on this precinct's ballot.", code: "unknown_race")
-  fail error.with_field(unknown, "counts.{race_id}")
-}
-
-// A candidate who is left out isn't taken to have no votes, since that could hide a slip.
-fn counts_in_order(race: Race, race_id: Str, by_name: Map<Text, Votes>) -> Counts {
-  claim succeeds == names_each_candidate(by_name, race)
-  claim if succeeds { are_in_order(result, race, by_name) }
-
-  counts = race.candidates.filter_map(name => by_name.get(name))
-  if counts.size != race.candidates.size or by_name.size != counts.size {
-    fail error.with_field(bad_counts(race, by_name), "counts.{race_id}")
-  }
-
-  counts
-}
-
-fn bad_counts(race: Race, by_name: Map<Text, Votes>) -> error.Error {
-  wrong = error.bad_request("Give a count for each candidate, and no other.", code: "bad_counts")
-  name = race.candidates.first_where(it => not by_name.has(it)) else return wrong
-  refusals.with_hint(wrong, "There's none for \"{name}\".")
 }
