@@ -96,34 +96,8 @@ pub fn margin(votes: [Int], candidate: Size) -> Int {
   votes[candidate] - votes[nearest]
 }
 
-// The harm that must never happen is a wrong call. So let every precinct end in any way that it
-// could: whoever was marked unbeatable still beats each rival outright.
-pub proof fn unbeatable_lead_wins(
-  candidates: Size,
-  precincts: [PrecinctCount],
-  finals: [Counts],
-  rival: Size,
-) {
-  require candidates >= 2 and rival < candidates
-  require precincts_could_end_as(precincts, finals)
-  claim if standing(candidates, precincts) returns race {
-    if race.is_unbeatable and rival != race.front_runner {
-      final_total(finals, race.front_runner) > final_total(finals, rival)
-    }
-  }
-
-  if standing(candidates, precincts) returns race {
-    prove race.confirmed_votes[rival] == precincts.sum(it => confirmed_in(it, rival))
-
-    // The front-runner keeps their confirmed votes,
-    final_total_is_bounded(precincts, finals, race.front_runner)
-
-    // and the rival gains at most the unknown ballots, which are fewer than the confirmed lead.
-    final_total_is_bounded(precincts, finals, rival)
-  }
-}
-
-// A candidate ends with their confirmed votes, and at most all of the unknown ballots.
+// A candidate ends with their confirmed votes, and at most all of the unknown ballots. The proof
+// against a wrong call, `desk.marked_leader_wins`, rests on this.
 pub proof fn final_total_is_bounded(precincts: [PrecinctCount], finals: [Counts], candidate: Size) {
   require precincts_could_end_as(precincts, finals)
   claim 0
@@ -136,8 +110,8 @@ pub proof fn final_total_is_bounded(precincts: [PrecinctCount], finals: [Counts]
   }
 }
 
-// Another harm would be a batch that counts twice: among the confirmed votes and the unknown
-// ballots, or in a bank and in the figure that continues it.
+// The harm would be a batch that counts twice: among the confirmed votes and the unknown ballots,
+// or in a bank and in the figure that continues it.
 pub proof fn no_batch_counts_twice(precinct: PrecinctCount, candidate: Size) {
   require if precinct.figure is some(figure) { figure.continues_its_bank() }
   claim confirmed_in(precinct, candidate)
@@ -148,7 +122,7 @@ pub proof fn no_batch_counts_twice(precinct: PrecinctCount, candidate: Size) {
   }
 }
 
-pub spec fn precincts_could_end_as(precincts: [PrecinctCount], finals: [Counts]) -> Bool {
+spec fn precincts_could_end_as(precincts: [PrecinctCount], finals: [Counts]) -> Bool {
   finals.size == precincts.size and every i in 0..precincts.size {
     if certain_part(precincts[i]) is some(certain) {
       could_grow_to(certain, finals[i])
