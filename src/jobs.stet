@@ -6,7 +6,7 @@ import server/verbs { Verbs }
 import ./claims { ClaimView }
 import ./figures { PrecinctCount }
 import ./priority { Reason }
-import ./state { Race, database, State, LargestSizes }
+import ./state { Claim, database, LargestSizes, Race, State }
 import ./tally
 
 pub fn add_routes(edit router: http.Router<Text>) {
@@ -155,22 +155,28 @@ data JobList is Json { total: Int, jobs: List<Job> }
 
 fn list_jobs(_: SignedIn<Text>, request: Request, wanted: Wanted) -> JobList {
   now = Clock.now()
-  (total, page) = database.read(request, state => {
-    ranked = ranked_jobs(state, _ => true)
-    first = ranked.first_items(wanted.limit)
-      .map(job => Job { ..job, waiting_until: state.waiting_until(job.precinct, now) })
-    (ranked.size, first.map(job => (copy job, state.live_claim(job.precinct, now))))
-  })
+  var page = database.read(request, state => first_page(state, wanted.limit, now))
 
   // The members are read after the state, so they include everyone that it names.
   people = database.members()
-  JobList {
-    total,
-    jobs: page.map(((job, live)) => Job {
-      ..job,
-      claimed: live.map(it => claims.view(it, people)),
-    }),
+  for i, live in page.live_claims {
+    page.jobs[i].claimed = live.map(it => claims.view(it, people))
   }
+
+  JobList { total: page.total, jobs: take page.jobs }
+}
+
+// Each job's claim is kept at the same position, until its holder's name can be looked up.
+data Page { total: Int, jobs: List<Job>, live_claims: List<Claim?> }
+
+fn first_page(state: State, limit: PageSize, now: Moment) -> Page {
+  var jobs = ranked_jobs(state, _ => true)
+  total = jobs.size
+  jobs.truncate(limit)
+  for edit job in jobs { job.waiting_until = state.waiting_until(job.precinct, now) }
+
+  live_claims = jobs.map(job => state.live_claim(job.precinct, now))
+  Page { total, jobs, live_claims }
 }
 
 // This ranks and claims in one change, so reporters who ask at once are sent to different places.
