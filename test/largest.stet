@@ -20,61 +20,196 @@ data Race is Json {
 
 data Report is Json { counts: Map<Text, Map<Text, Int>>, uncounted: Int }
 data Claim { reporter: Text }
-data Job { precinct: Text, claimed: Claim? }
+data Job is Json { precinct: Text, kind: Text, claimed: Claim? }
 data JobList is Json { total: Int, jobs: List<Job> }
 
 const max_ballots = 10_000_000
+const first_precinct = 0.zero_pad(40)
+const last_precinct = 999.zero_pad(40)
 const editor = Login { name: "eve", password: "a long password" }
+const reporter = Login { name: "ann", password: "the longest password".pad_end(4_096, '!') }
 
-// Starts the server, and waits until it says that it's ready.
-fn start() -> exec.Child {
-  program = settings.program("PROGRAM") else panic("PROGRAM isn't set")
-  options = exec.Start {
-    output: :pipe,
-    env: [
-      exec.Variable { name: "EDITOR_NAME", value: editor.name },
-      exec.Variable { name: "EDITOR_PASSWORD", value: editor.password },
-    ],
-    overrides: exec.any_environment(),
+// Each step goes on from the night that the one before it left.
+fn main() {
+  var server = start()
+  eve = log_in(editor)
+  enter_election(eve)
+  send_longest_report(eve)
+  report_every_precinct(eve)
+
+  ann = hire_reporter(eve)
+  confirm_first_precinct(ann)
+  show_details(ann)
+  timed("restart after a kill", () => {
+    restart(edit server)
+    check_desk(ann, unknown: 999 * max_ballots)
+  })
+
+  if Env.args().any(it => it == "--banked") {
+    bank_every_figure(eve, ann)
+    put_waits(eve)
+    timed("restart with banks and waits", () => restart(edit server))
+    show_banks_and_waits(eve)
+    claim_free_job(eve, ann)
+    take_over_every_figure(ann)
   }
 
-  :started(server) = exec.start(program, options) else panic("the server didn't start")
-  if Exec.stream(server, :output)?.next() is none { panic("the server didn't start") }
-  server
+  mend_every_name(eve)
+  timed("lower every maximum", () => lower_every_maximum(eve))
+  timed("leave a precinct out of every race", () => leave_out_last_precinct(eve))
+  ensure(exec.stop(server, :term, 10s) is :exited(0), "how the server stopped")
 }
 
-// This fails unless the reply is a 2xx.
-fn send(api: web.Client, method: Str, path: Url, body: Str = "") -> json.Doc {
-  request = web.Request {
-    method,
-    body: if body.is_empty() { :empty } else { :bytes("application/json", copy body.bytes) },
-  }
-
-  json.parse(api.request(path, request).body)
-}
-
-// The same for a PUT whose reply has no body.
-fn put(api: web.Client, path: Url, body: Str) {
-  _ = api.request(path, web.Request {
-    method: "PUT",
-    body: :bytes("application/json", copy body.bytes),
+fn enter_election(eve: web.Client) {
+  timed("enter the election", () => {
+    precinct = json.encode(Precinct { name: "p".repeat(200), max_ballots })
+    for id in ids(1_000) { _ = send(eve, "PUT", "/precincts/{id}", precinct) }
+    put_races(eve, candidates(200))
   })
 }
 
-fn log_in(edit api: web.Client, url: Url, login: Login) {
-  session = api.post_json<Session>("/login", json.encode(login))
-  api.auth = web.bearer_from_secret(copy session.token, url)
+// The report is withdrawn again afterward.
+fn send_longest_report(eve: web.Client) {
+  timed("send the longest report", () => {
+    body = report(candidates(200), 1_000_000_000, max_ballots)
+    _ = send(eve, "POST", "/precincts/{first_precinct}/reports", body)
+  })
+
+  timed("claim a job, with nearly all missing", () => { _ = send(eve, "POST", "/jobs/next") })
+  for id in ids(100) {
+    _ = send(eve, "DELETE", "/precincts/{first_precinct}/reports/{id}")
+  }
 }
 
-fn timed<E>(what: Str, work: fn() fails E) {
-  started = Clock.monotonic()
-  work()
-  Console.print("{what}: {Clock.monotonic() - started}")
+fn report_every_precinct(eve: web.Client) {
+  // Shorter names save sending 600 MB, and the figures that are stored are just as large.
+  put_races(eve, candidates(2))
+  timed("report every precinct", () => report_everywhere(eve, 400_000))
+  timed("show the races", () => check_desk(eve, unknown: 1_000 * max_ballots))
+  timed("list the jobs", () => check_job_everywhere(eve))
 }
 
-fn ensure(holds: Bool, what: Str) {
-  if not holds { panic("wrong: {what}") }
+fn hire_reporter(eve: web.Client) -> web.Client {
+  first_login = Login { ..reporter, password: "another long password" }
+  id = json.parse(send(eve, "POST", "/reporters", json.encode(first_login))).at("id").text()
+  timed("set the longest password", () => {
+    body = json.object().put("password", reporter.password).finish()
+    _ = send(eve, "PUT", "/reporters/{id}/password", body)
+  })
+
+  log_in(reporter)
 }
+
+fn confirm_first_precinct(ann: web.Client) {
+  timed(
+    "claim a job, with all to confirm",
+    () => ensure(next_job(ann).kind == "confirm", "the job"),
+  )
+  timed("list the jobs during a report", () => list_jobs_during_report(ann))
+}
+
+// Only a long ranking lets another request in, so a scene can't test this.
+fn list_jobs_during_report(ann: web.Client) {
+  body = report(candidates(2), 400_000)
+  replies = tasks.map_index(2, i => {
+    if i == 0 { return send(ann, "GET", "/jobs") }
+    _ = tasks.sleep(20ms)
+    send(ann, "POST", "/precincts/{first_precinct}/reports", body)
+  })
+
+  list = json.decode<JobList>(replies[0])
+  was_before = list.total == 1_000 and list.jobs[0].claimed is not none
+  was_after = list.total == 999 and list.jobs[0].precinct != first_precinct
+  ensure(was_before or was_after, "a finished job is listed as free")
+}
+
+fn show_details(api: web.Client) {
+  timed("show one race", () => { _ = send(api, "GET", "/races/{0.zero_pad(40)}") })
+  timed("show the precincts", () => {
+    _ = send(api, "GET", "/precincts/{first_precinct}")
+    _ = send(api, "GET", "/precincts")
+  })
+}
+
+// Ann ends up holding every precinct, since its figures are partial.
+fn bank_every_figure(eve: web.Client, ann: web.Client) {
+  timed("bank every figure", () => {
+    for id in ids(1_000) { _ = send(ann, "POST", "/precincts/{id}/claim") }
+    report_everywhere(ann, 350_000, uncounted: 70_000)
+    report_everywhere(eve, 350_000, uncounted: 70_000)
+    report_everywhere(eve, 400_000, uncounted: 20_000)
+  })
+}
+
+fn put_waits(eve: web.Client) {
+  timed("put a wait on all but the last", () => {
+    for id in ids(999) {
+      _ = send(eve, "PUT", "/precincts/{id}/wait", `{"minutes":180}`)
+    }
+  })
+}
+
+fn show_banks_and_waits(eve: web.Client) {
+  timed("show the banked races", () => check_desk(eve, unknown: 1_000 * 70_000))
+  timed("show a banked precinct", () => { _ = send(eve, "GET", "/precincts/{first_precinct}") })
+  timed("list the waiting jobs", () => check_job_everywhere(eve))
+}
+
+// Eve takes the last precinct from Ann, and then gives it back.
+fn claim_free_job(eve: web.Client, ann: web.Client) {
+  path: Url = "/precincts/{last_precinct}/claim"
+  _ = send(eve, "DELETE", path)
+  timed("claim the job with no wait", () => {
+    ensure(next_job(eve).precinct == last_precinct, "the free job")
+  })
+
+  _ = send(eve, "DELETE", path)
+  _ = send(ann, "POST", path)
+}
+
+// A figure with a bank is about twice as large, and three times if it was taken over as well.
+fn take_over_every_figure(ann: web.Client) {
+  // Only a figure with nothing uncounted is compared with its bank.
+  timed("take over every last batch", () => report_everywhere(ann, 400_000))
+  timed("list the jobs, with every batch to compare", () => {
+    ensure(all_jobs(ann).count("needed_to_call") == 100 * 1_000, "the last batches")
+  })
+}
+
+// All but the leader are level, so they can change places, which checks every figure and bank.
+fn mend_every_name(eve: web.Client) {
+  jobs = all_jobs(eve)
+  names = candidates(200)
+  timed("mend every name", () => put_races(eve, names))
+  timed("move all names but the leader's", () => put_races(eve, names[..1] + names[1..].reversed()))
+
+  race = json.parse(send(eve, "GET", "/races/{99.zero_pad(40)}"))
+  ensure(race.at("leader").text() == names[0], "the mended name")
+  ensure(race.at("lead").int() == 1_000 * 100_000, "the lead after a mend")
+  ensure(all_jobs(eve) == jobs, "the jobs after a mend")
+}
+
+// Here and below, each change is sent twice, and taken only when it insists.
+fn lower_every_maximum(eve: web.Client) {
+  for id in ids(1_000) {
+    for drop_ballots in [false, true] {
+      body = json.encode(Precinct { name: "p", max_ballots: max_ballots - 1, drop_ballots })
+      ensure(is_taken(eve, "PUT", "/precincts/{id}", body) == drop_ballots, "a lower maximum")
+    }
+  }
+}
+
+fn leave_out_last_precinct(eve: web.Client) {
+  for id in ids(100) {
+    _ = send(eve, "DELETE", "/precincts/{last_precinct}/reports/{id}")
+    for drop_ballots in [false, true] {
+      race = Race { name: "r", candidates: candidates(200), precincts: ids(999), drop_ballots }
+      ensure(is_taken(eve, "PUT", "/races/{id}", json.encode(race)) == drop_ballots, "a drop")
+    }
+  }
+}
+
+// The rest is what the steps share.
 
 fn ids(count: Size) -> List<Text> { List.filled_by(count, i => i.zero_pad(40)) }
 
@@ -97,181 +232,70 @@ fn report_everywhere(api: web.Client, first_votes: Int, uncounted: Int = 0) {
 }
 
 fn check_desk(api: web.Client, unknown: Int) {
-  desk = send(api, "GET", "/races")
+  desk = json.parse(send(api, "GET", "/races"))
   ensure(desk.at("races").item(99).at("lead").int() == 1_000 * 100_000, "the lead")
   ensure(desk.at("races").item(99).at("unknown_ballots").int() == unknown, "the unknown")
 }
 
-// Only a long ranking lets another request in, so a scene can't test this.
-fn list_jobs_during_report(api: web.Client, claimed_id: Str) {
-  body = report(candidates(2), 400_000)
-  replies = tasks.map_index(2, i => {
-    if i == 0 { return send(api, "GET", "/jobs") }
-    _ = tasks.sleep(20ms)
-    send(api, "POST", "/precincts/{claimed_id}/reports", body)
-  })
+fn all_jobs(api: web.Client) -> Text { send(api, "GET", "/jobs?limit=1000") }
 
-  list = replies[0].root().decode<JobList>()
-  was_before = list.total == 1_000 and list.jobs[0].claimed is not none
-  was_after = list.total == 999 and list.jobs[0].precinct != claimed_id
-  ensure(was_before or was_after, "a finished job is listed as free")
+fn check_job_everywhere(api: web.Client) {
+  ensure(json.decode<JobList>(all_jobs(api)).total == 1_000, "the number of jobs")
 }
 
-// A figure with a bank is about twice as large, and three times if it was taken over as well. `api`
-// starts and ends as Ann's.
-fn bank_everything(edit api: web.Client, url: Url, ann: Login, edit server: exec.Child) {
-  (first, last) = (0.zero_pad(40), 999.zero_pad(40))
-  timed("bank every figure", () => {
-    for id in ids(1_000) { _ = send(api, "POST", "/precincts/{id}/claim") }
-    report_everywhere(api, 350_000, uncounted: 70_000)
-    log_in(edit api, url, editor)
-    report_everywhere(api, 350_000, uncounted: 70_000)
-    report_everywhere(api, 400_000, uncounted: 20_000)
-  })
+fn next_job(api: web.Client) -> Job { json.decode<Job>(send(api, "POST", "/jobs/next")) }
 
-  timed("put a wait on all but the last", () => {
-    for id in ids(999) { put(api, "/precincts/{id}/wait", `{"minutes":180}`) }
-  })
-
-  timed("restart with banks and waits", () => {
-    _ = exec.stop(server, :kill, 0s)
-    server = start()
-  })
-
-  timed("show the banked races", () => check_desk(api, unknown: 1_000 * 70_000))
-  timed("show a banked precinct", () => { _ = send(api, "GET", "/precincts/{first}") })
-  timed("list the waiting jobs", () => {
-    ensure(send(api, "GET", "/jobs?limit=1000").at("total").int() == 1_000, "the waiting jobs")
-  })
-
-  // Ann still holds each precinct, since its figures are partial.
-  _ = api.request("/precincts/{last}/claim", web.Request { method: "DELETE" })
-  timed("claim the job with no wait", () => {
-    ensure(send(api, "POST", "/jobs/next").at("precinct").text() == last, "the free job")
-  })
-
-  _ = api.request("/precincts/{last}/claim", web.Request { method: "DELETE" })
-  log_in(edit api, url, ann)
-  _ = send(api, "POST", "/precincts/{last}/claim")
-
-  // Only a figure with nothing uncounted is compared with its bank.
-  timed("take over every last batch", () => report_everywhere(api, 400_000))
-  timed("list the jobs, with every batch to compare", () => {
-    jobs = send(api, "GET", "/jobs?limit=1000").root().json()
-    ensure(jobs.count("needed_to_call") == 100 * 1_000, "the last batches")
-  })
-}
-
-// All but the leader are level, so they can change places, which checks every figure and bank.
-fn mend_every_name(api: web.Client) {
-  jobs = send(api, "GET", "/jobs?limit=1000").root().json()
-  names = candidates(200)
-  timed("mend every name", () => put_races(api, names))
-  timed("move all names but the leader's", () => put_races(api, names[..1] + names[1..].reversed()))
-
-  race = send(api, "GET", "/races/{99.zero_pad(40)}")
-  ensure(race.at("leader").text() == names[0], "the mended name")
-  ensure(race.at("lead").int() == 1_000 * 100_000, "the lead after a mend")
-  ensure(send(api, "GET", "/jobs?limit=1000").root().json() == jobs, "the jobs after a mend")
-}
-
-fn is_refused(api: web.Client, method: Str, path: Url, body: Str) -> Bool {
-  _ = send(api, method, path, body) catch _ { return true }
-  false
-}
-
-// Each change is sent twice, and taken only when it insists.
-fn drop_ballots_everywhere(api: web.Client) {
-  last = 999.zero_pad(40)
-  timed(
-    "lower every maximum",
-    () => for id in ids(1_000) {
-      for drop_ballots in [false, true] {
-        body = json.encode(Precinct { name: "p", max_ballots: max_ballots - 1, drop_ballots })
-        ensure(is_refused(api, "PUT", "/precincts/{id}", body) != drop_ballots, "a lower maximum")
-      }
-    },
-  )
-
-  timed(
-    "leave a precinct out of every race",
-    () => for id in ids(100) {
-      _ = api.request("/precincts/{last}/reports/{id}", web.Request { method: "DELETE" })
-      for drop_ballots in [false, true] {
-        race = Race { name: "r", candidates: candidates(200), precincts: ids(999), drop_ballots }
-        ensure(is_refused(api, "PUT", "/races/{id}", json.encode(race)) != drop_ballots, "a drop")
-      }
-    },
-  )
-}
-
-fn main() {
+fn log_in(login: Login) -> web.Client {
   url = settings.url("URL") else panic("URL isn't set")
-  var api = web.Client { site: web.site(url) }, server = start()
-  log_in(edit api, url, editor)
-  first = 0.zero_pad(40)
+  var api = web.Client { site: web.site(url) }
+  session = json.decode<Session>(send(api, "POST", "/login", json.encode(login)))
+  api.auth = web.bearer_from_secret(copy session.token, url)
+  api
+}
 
-  timed("enter the election", () => {
-    precinct = json.encode(Precinct { name: "p".repeat(200), max_ballots })
-    for id in ids(1_000) { _ = send(api, "PUT", "/precincts/{id}", precinct) }
-    put_races(api, candidates(200))
-  })
-
-  timed("send the longest report", () => {
-    _ = send(
-      api,
-      "POST",
-      "/precincts/{first}/reports",
-      report(candidates(200), 1_000_000_000, max_ballots),
-    )
-  })
-
-  timed("claim a job, with nearly all missing", () => { _ = send(api, "POST", "/jobs/next") })
-
-  // Shorter names save sending 600 MB, and the figures that are stored are just as large.
-  for id in ids(100) {
-    _ = api.request("/precincts/{first}/reports/{id}", web.Request { method: "DELETE" })
+// Returns the reply's body, and fails unless it's a 2xx.
+fn send(api: web.Client, method: Str, path: Url, body: Str = "") -> Text {
+  request = web.Request {
+    method,
+    body: if body.is_empty() { :empty } else { :bytes("application/json", copy body.bytes) },
   }
 
-  put_races(api, candidates(2))
-  timed("report every precinct", () => report_everywhere(api, 400_000))
+  api.request(path, request).body.into_text() else panic("a reply isn't UTF-8")
+}
 
-  timed("show the races", () => check_desk(api, unknown: 1_000 * max_ballots))
-  timed("list the jobs", () => {
-    ensure(send(api, "GET", "/jobs?limit=1000").at("total").int() == 1_000, "the jobs")
-  })
+fn is_taken(api: web.Client, method: Str, path: Url, body: Str) -> Bool {
+  _ = send(api, method, path, body) catch _ { return false }
+  true
+}
 
-  var ann = Login { name: "ann", password: "another long password" }
-  hired = send(api, "POST", "/reporters", json.encode(ann))
-  ann.password = "the longest password".pad_end(4_096, '!')
-  timed("set the longest password", () => {
-    body = json.object().put("password", ann.password).finish()
-    put(api, "/reporters/{hired.at("id").text()}/password", body)
-  })
+// Starts the server, and waits until it says that it's ready.
+fn start() -> exec.Child {
+  program = settings.program("PROGRAM") else panic("PROGRAM isn't set")
+  options = exec.Start {
+    output: :pipe,
+    env: [
+      exec.Variable { name: "EDITOR_NAME", value: editor.name },
+      exec.Variable { name: "EDITOR_PASSWORD", value: editor.password },
+    ],
+    overrides: exec.any_environment(),
+  }
 
-  log_in(edit api, url, ann)
-  timed("claim a job, with all to confirm", () => {
-    ensure(send(api, "POST", "/jobs/next").at("kind").text() == "confirm", "the job")
-  })
+  :started(server) = exec.start(program, options) else panic("the server didn't start")
+  if Exec.stream(server, :output)?.next() is none { panic("the server didn't start") }
+  server
+}
 
-  timed("list the jobs during a report", () => list_jobs_during_report(api, first))
+fn restart(edit server: exec.Child) {
+  _ = exec.stop(server, :kill, 0s)
+  server = start()
+}
 
-  timed("show one race", () => { _ = send(api, "GET", "/races/{first}") })
-  timed("show the precincts", () => {
-    _ = send(api, "GET", "/precincts/{first}")
-    _ = send(api, "GET", "/precincts")
-  })
+fn timed<E>(what: Str, work: fn() fails E) {
+  started = Clock.monotonic()
+  work()
+  Console.print("{what}: {Clock.monotonic() - started}")
+}
 
-  timed("restart after a kill", () => {
-    _ = exec.stop(server, :kill, 0s)
-    server = start()
-    check_desk(api, unknown: 999 * max_ballots)
-  })
-
-  if Env.args().any(it => it == "--banked") { bank_everything(edit api, url, ann, edit server) }
-
-  log_in(edit api, url, editor)
-  mend_every_name(api)
-  drop_ballots_everywhere(api)
-  ensure(exec.stop(server, :term, 10s) is :exited(0), "how the server stopped")
+fn ensure(holds: Bool, what: Str) {
+  if not holds { panic("wrong: {what}") }
 }
